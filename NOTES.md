@@ -1,0 +1,46 @@
+# Notes
+
+## Open questions
+The brief leaves these open. Each has the answer that the game uses today.
+- **How many make "the group"?** More than half of the other players who are at the table, so a tie rejects a word. Asking everyone would let one slow friend hold up five.
+- **Does a rejected word cost the turn?** Yes. Its ants return, and the next player goes.
+- **What's the shortest overlap of a bridge of one word?** It has none, so the first word has to be shorter than the gap. That word is paid for in full.
+- **May a word overlap all of the previous one,** as ANTHEM does ANT? Yes, if the group approves.
+- **What if nobody can make a word?** Players may pass, or swap a few ants. Passing never ends a game, since friends pass to find out who has the strongest joint. The host can call it off.
+
+## Rules that always hold
+Who may see and do what:
+- A **visitor** can only sign in or make an account.
+- **Anyone who is signed in** can host a game. With its invitation code, they can see its name, host and gap, and take a seat before the deal.
+- A **player** sees their game's bridge, votes and talk, their own letters, and how many ants each friend holds.
+- The **host** is a player who also sets the gap and the size of a hand, removes players before the deal, deals, and can call the game off.
+- **Staff and admins** look after accounts. In games they're like anyone else.
+
+In every game:
+1. Nobody sees another player's letters, until they're played in a word.
+2. Nobody spends or changes another player's ants, and nobody spends an ant that they don't hold.
+3. Only its players can see or change a game, and nobody is seated by someone else.
+4. Only the host sets the gap and deals. The gap and the players are fixed from then on.
+5. A word is only proposed in turn, and in its author's own name.
+6. Each word after the first begins with the last letters of the one before, and costs just its new letters.
+7. No word joins the bridge until the group approves it, and none ever leaves it.
+8. Nobody votes for someone else, or on their own word.
+9. A rejected word returns its ants.
+10. The game ends as soon as the gap is spanned, and its result never changes.
+11. The number that cross is three times the shortest overlap, or the ants left in all hands if that's smaller.
+
+## Other rules
+- A game has 2 to 6 players, a gap of 10 to 40 ants, and hands of 8 to 20. It can't be dealt unless there are more ants than the gap takes.
+- Two in five of a hand's ants are vowels, rounded down. Hands are never refilled.
+- The host goes first, and the others follow in the order that they sat down.
+- A word has 2 to 20 letters from A to Z, adds at least one, and isn't on the bridge already. There's no dictionary: the group decides.
+- If a word could overlap in several ways, the longest counts.
+- Ants that overshoot the far bank are spent too.
+- A vote closes as soon as its outcome is sure. Until then a voter can change their mind, and the author can take the word back and keep the turn.
+- Twice in a game, a player can spend their turn to swap up to three ants for new ones.
+- A player can step away, and anyone who has kept the table waiting for two minutes can be marked away by another. Turns and votes then go on without them until they come back. Their ants still count, and a word always needs at least one friend's approval.
+- While the host is away, any player can call the game off. No ants cross then.
+- A move that was made on an out-of-date screen is refused.
+- Removing a player changes the invitation code.
+- After a game, the first player to ask for another hosts it, and the rest can follow them in.
+- A game keeps the newest 200 lines of its talk and moves.
