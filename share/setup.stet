@@ -1,0 +1,20 @@
+// What the host chooses before a game. A form shows the message that follows each `where`.
+
+pub const min_players = 2
+pub const max_players = 6
+
+pub const min_gap = 10
+pub const max_gap = 40
+
+pub const min_hand_size = 8
+pub const max_hand_size = 20
+
+pub type GameName = Text
+  where not it.is_blank() and it.char_count() <= 40, "Enter a name of up to 40 characters."
+
+// The gap is measured in ants.
+pub type Gap = Int where min_gap <= it <= max_gap, "Choose a gap of 10 to 40 ants."
+
+pub type HandSize = Int where min_hand_size <= it <= max_hand_size, "Choose a hand of 8 to 20 ants."
+
+pub data Setup { gap: Gap = 18, hand_size: HandSize = 15 }

@@ -1,0 +1,26 @@
+// The first screen's list of games, and hosting a new one.
+import server/backend { Tx, User }
+import ../share/setup { GameName }
+import ./access
+import ./account
+import ./game { Game, Seat, Stage }
+import ./state { State }
+
+pub data ListedGame { key id: Text, name: Text, players: List<Text>, stage: Stage, gap: Int }
+
+export query games(user: User, db: State) -> List<ListedGame> {
+  access.own_games(db, user).map(((id, game)) => ListedGame {
+    id,
+    name: game.name,
+    players: game.seats.map(seat => account.name_of(db, seat.player_id)),
+    stage: game.stage,
+    gap: game.setup.gap,
+  })
+}
+
+// Returns the new game's id.
+export mutation host(user: User, edit db: State, edit tx: Tx, name: GameName) -> Text {
+  id = tx.new_id()
+  db.games.insert(id, Game { name, host_id: user.id, seats: [Seat { player_id: user.id }] })
+  id
+}
