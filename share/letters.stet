@@ -1,0 +1,31 @@
+// Hands of letter ants, in which a letter can occur several times and the order doesn't matter.
+
+pub fn count_of(letters: [u8], letter: u8) -> Int { letters.count(other => other == letter) }
+
+// Removes one ant from `letters` for each that's in `taken`, as far as there are any.
+pub fn without(letters: [u8], taken: [u8]) -> List<u8> {
+  claim every letter: u8 {
+    count_of(result, letter) == max(0, count_of(letters, letter) - count_of(taken, letter))
+  }
+
+  var rest: List<u8> = copy letters
+  for ant in taken {
+    if rest.find(ant) is some(position) { _ = rest.remove(position) }
+  }
+
+  rest
+}
+
+// Whether the hand has an ant of its own for each of the letters.
+pub fn can_pay(hand: [u8], cost: [u8]) -> Bool {
+  claim result == every letter: u8 { count_of(cost, letter) <= count_of(hand, letter) }
+
+  cost.all(ant => count_of(cost, ant) <= count_of(hand, ant))
+}
+
+pub fn is_vowel(letter: u8) -> Bool { letter is 'A' | 'E' | 'I' | 'O' | 'U' }
+
+expect without("BANANA", "NAAZ") == "BNA".bytes
+expect can_pay("LEVER", "EEL")
+expect not can_pay("LOVER", "EEL")
+expect can_pay("", "") and not can_pay("", "A")
