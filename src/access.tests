@@ -13,6 +13,10 @@ test "each route keeps users apart" with scenarios {
   access_test.run(play, set_up_users, [
     :shared("/_calls/account/join"),
     :shared("/_calls/reset/*"),
+
+    // An invitation works for whoever has its code.
+    :shared("/_calls/invitations/*"),
+    :grants_access("/_calls/invitations/accept"),
   ])
 }
 

@@ -8,9 +8,12 @@ pub data Seat { player_id: Text }
 pub data Game {
   name: GameName,
   host_id: Text,
+  code: Text,  // Whoever has this can take a seat.
   setup: Setup = Setup {},
   seats: List<Seat>,  // in the order of play
   stage: Stage = :gathering,
 }
 
 pub fn Game.has_player(self, id: Str) -> Bool { @seats.any(seat => seat.player_id == id) }
+
+pub fn Game.seat_of(self, id: Str) -> Int? { @seats.find_where(seat => seat.player_id == id) }

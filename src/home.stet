@@ -1,5 +1,6 @@
 // The first screen's list of games, and hosting a new one.
 import server/backend { Tx, User }
+import ../share/codes
 import ../share/setup { GameName }
 import ./access
 import ./account
@@ -21,6 +22,7 @@ export query games(user: User, db: State) -> List<ListedGame> {
 // Returns the new game's id.
 export mutation host(user: User, edit db: State, edit tx: Tx, name: GameName) -> Text {
   id = tx.new_id()
-  db.games.insert(id, Game { name, host_id: user.id, seats: [Seat { player_id: user.id }] })
+  code = codes.from_id(tx.new_id())
+  db.games.insert(id, Game { name, host_id: user.id, code, seats: [Seat { player_id: user.id }] })
   id
 }

@@ -3,7 +3,10 @@ import server/backend
 import server/http
 import ./account
 import ./account_mail
+import ./board
 import ./home
+import ./invitations
+import ./lobby
 import ./people
 import ./reset
 import ./state { database }
@@ -18,7 +21,10 @@ pub fn config() -> http.Config {
 // A file's add_routes serves its queries and mutations.
 pub fn add(edit router: backend.Router) {
   account.add_routes(edit router)
+  board.add_routes(edit router)
   home.add_routes(edit router)
+  invitations.add_routes(edit router)
+  lobby.add_routes(edit router)
   people.add_routes(edit router)
   reset.add_routes(edit router)
   backend.add_sign_out(edit router, database)

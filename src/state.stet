@@ -4,16 +4,18 @@ import server/members
 import server/saved_state
 import server/store
 import ./game { Game }
+import ./game_rules
 import ./roles { Role }
 
 // A form shows the message that follows each `where`.
 pub type UserName = Text
   where not it.is_blank() and it.char_count() <= 100, "Enter a name of up to 100 characters."
 
-pub data GameIndexes { player: store.Index<Text> }
+pub data GameIndexes { code: store.Index<Text>, player: store.Index<Text> }
 
 pub GameIndexes is store.Indexes<Text, Game> {
   fn add_keys(edit self, _id: Text, game: Game) {
+    @code.add_unique(game.code)
     for seat in game.seats { @player.add(seat.player_id) }
   }
 }
@@ -56,7 +58,34 @@ pub State is saved_state.Stored {
       only_own_name or tx.role >= Role.staff.rank(),
     )
 
-    only_players = games.all_old_rows(before.games, game => game.has_player(tx.user_id))
-    tx.guard_rule("only its players change a game", only_players)
+    actor = tx.user_id
+    starts_empty = games.all_changes(before.games, (_, old_game, new_game) => {
+      new_game is some(game) and (old_game is not none or game_rules.is_fresh(game, actor))
+    })
+
+    kept_start =
+      tx.keeps_rule("a game begins with only its host, and is never deleted", starts_empty)
+    proved require kept_start
+
+    by_player = all_edits(before, after, (was, now) => game_rules.is_by_a_player(was, now, actor))
+    kept_players = tx.keeps_rule("only its players change a game", by_player)
+    proved require kept_players
+
+    own_seat = all_edits(before, after, (was, now) => game_rules.seats_nobody_else(was, now, actor))
+    kept_seats = tx.keeps_rule("nobody is seated by someone else", own_seat)
+    proved require kept_seats
+
+    by_host =
+      all_edits(before, after, (was, now) => game_rules.leaves_setup_to_host(was, now, actor))
+    kept_setup = tx.keeps_rule("only the host sets a game up, and the deal fixes that", by_host)
+    proved require kept_setup
   }
+}
+
+// Tests each game that a change has edited, as it was and as it is now.
+fn all_edits(before: State, after: State, rule: fn(Game, Game) -> Bool) -> Bool {
+  after.games.all_changes(before.games, (_, old_game, new_game) => match (old_game, new_game) {
+    (some(was), some(now)) => rule(was, now)
+    else => true
+  })
 }

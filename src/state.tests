@@ -1,29 +1,64 @@
 // These tests break each rule in `State.rules` on purpose. The mutations never do, so nothing else
-// would notice if a rule were weakened or removed. The same works for a rule that you add.
+// would notice if a rule were weakened or removed.
+import ./game { Seat }
 
-// Returns whether the rules let `user_id` make this edit, starting from a State in which Ann has
-// one game.
-fn is_allowed(user_id: Str, role: Int = 0, make_edit: fn(edit State)) -> Bool {
+fn gathering() -> Game {
+  seats = ["ann", "bo", "cy"].map(player_id => Seat { player_id })
+  Game { name: "Creek", host_id: "ann", code: "BCD", seats }
+}
+
+fn building() -> Game { Game { ..gathering(), stage: :building } }
+
+// Returns the rule that `actor` would break by this edit, in a State whose one game has the id "1".
+fn broken_rule(start: Game, actor: Str, role: Int = 0, make_edit: fn(edit State)) -> Text? {
   var before = State {}
-  before.games.insert("1", Game {
-    name: "Creek",
-    host_id: "ann",
-    seats: [game.Seat { player_id: "ann" }],
-  })
-
-  var after = copy before, tx = saved_state.fake_tx(user_id, Moment.epoch(), role)
+  before.games.insert("1", start)
+  var after = copy before, tx = saved_state.fake_tx(actor, Moment.epoch(), role)
   make_edit(edit after)
   saved_state.run_rules(before, after, edit tx)
-  tx.broken_rule is none  // It's an Error, whose text() is the rule's message, or else its name.
+  tx.broken_rule.map(rule => "{rule.text()}")
+}
+
+fn broken_game_rule(start: Game, actor: Str, make_edit: fn(edit Game)) -> Text? {
+  broken_rule(start, actor, db => { _ = db.games.update("1", make_edit) })
 }
 
 test "only staff can set someone else's name" {
-  expect is_allowed("ann", current => current.names.put("ann", "Ann"))
-  expect not is_allowed("bo", current => current.names.put("ann", "Ann"))
-  expect is_allowed("bo", Role.staff.rank(), current => current.names.put("ann", "Ann"))
+  expect broken_rule(gathering(), "ann", db => db.names.put("ann", "Ann")) is none
+  expect broken_rule(gathering(), "bo", db => db.names.put("ann", "Ann")) is not none
+  expect broken_rule(gathering(), "bo", Role.staff.rank(), db => db.names.put("ann", "Ann")) is none
+}
+
+test "a game begins with only its host, and is never deleted" {
+  rule = "a game begins with only its host, and is never deleted"
+  fresh = Game { ..gathering(), code: "FGH", seats: [Seat { player_id: "ann" }] }
+  expect broken_rule(gathering(), "ann", db => db.games.put("2", fresh)) is none
+  expect broken_rule(gathering(), "bo", db => db.games.put("2", fresh)) == rule
+  expect broken_rule(fresh, "ann", db => db.games.put("2", gathering())) == rule
+  expect broken_rule(gathering(), "ann", db => db.games.remove("1")) == rule
 }
 
 test "only its players change a game" {
-  expect is_allowed("ann", current => current.games.remove("1"))
-  expect not is_allowed("bo", current => current.games.remove("1"))
+  rule = "only its players change a game"
+  expect broken_game_rule(gathering(), "di", game => { game.name = "Mine" }) == rule
+  expect broken_game_rule(building(), "di", game => game.seats.push(Seat { player_id: "di" }))
+    == rule
+}
+
+test "nobody is seated by someone else" {
+  seat = Seat { player_id: "di" }
+  expect broken_game_rule(gathering(), "di", game => game.seats.push(seat)) is none
+  expect broken_game_rule(gathering(), "ann", game => game.seats.push(seat))
+    == "nobody is seated by someone else"
+}
+
+test "only the host sets a game up, and the deal fixes that" {
+  rule = "only the host sets a game up, and the deal fixes that"
+  expect broken_game_rule(gathering(), "ann", game => { game.setup.gap = 10 }) is none
+  expect broken_game_rule(gathering(), "bo", game => { game.setup.gap = 10 }) == rule
+  expect broken_game_rule(gathering(), "bo", game => { game.host_id = "bo" }) == rule
+  expect broken_game_rule(gathering(), "bo", game => { game.stage = :building }) == rule
+  expect broken_game_rule(building(), "ann", game => { game.setup.gap = 10 }) == rule
+  expect broken_game_rule(building(), "ann", game => { game.stage = :gathering }) == rule
+  expect broken_game_rule(building(), "ann", game => game.seats.truncate(2)) == rule
 }

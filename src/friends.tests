@@ -1,0 +1,21 @@
+// Helpers for scenes in which several friends play one game.
+import server/scenarios { TestClient }
+import ./account { joined }
+import ./board { Board }
+import ./home
+import ./invitations
+
+pub data Friends { id: Text, players: List<TestClient> }
+
+// Seats everyone in a new game, which the first of them hosts.
+pub fn gathered(names: [Str]) -> Friends {
+  players = names.map(name => joined(name))
+  friends = Friends { id: players[0].send(Server.home.host("Creek")), players }
+  for guest in friends.players[1..] {
+    _ = guest.send(Server.invitations.accept(friends.board().code))
+  }
+
+  friends
+}
+
+pub fn Friends.board(self, seat: Int = 0) -> Board { @players[seat].send(Server.board.show(@id)) }

@@ -1,0 +1,33 @@
+// How one change may alter a game. `State.rules` holds every mutation to these, and `actor` is
+// whoever made the change.
+import ./game { Game }
+
+pub fn is_fresh(game: Game, actor: Str) -> Bool {
+  game.stage is :gathering
+    and game.host_id == actor
+    and game.seats.all(seat => seat.player_id == actor)
+}
+
+// All that an outsider can do is take a seat.
+pub fn is_by_a_player(before: Game, after: Game, actor: Str) -> Bool {
+  before.has_player(actor) or (after.has_player(actor) and before.stage is :gathering)
+}
+
+pub fn seats_nobody_else(before: Game, after: Game, actor: Str) -> Bool {
+  after.seats.all(seat => seat.player_id == actor or before.has_player(seat.player_id))
+}
+
+pub fn leaves_setup_to_host(before: Game, after: Game, actor: Str) -> Bool {
+  if after.host_id != before.host_id { return false }
+  if before.stage is :gathering {
+    actor == before.host_id or (after.setup == before.setup and after.stage is :gathering)
+  } else {
+    after.stage is not :gathering
+      and after.setup == before.setup
+      and has_same_players(before, after)
+  }
+}
+
+fn has_same_players(before: Game, after: Game) -> Bool {
+  after.seats.map(seat => seat.player_id) == before.seats.map(seat => seat.player_id)
+}
