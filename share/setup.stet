@@ -18,3 +18,12 @@ pub type Gap = Int where min_gap <= it <= max_gap, "Choose a gap of 10 to 40 ant
 pub type HandSize = Int where min_hand_size <= it <= max_hand_size, "Choose a hand of 8 to 20 ants."
 
 pub data Setup { gap: Gap = 18, hand_size: HandSize = 15 }
+
+pub fn Setup.why_not_ready(self, player_count: Int) -> Str? {
+  if player_count < min_players { return "You need at least one friend to approve your words." }
+  if player_count * @hand_size <= @gap {
+    return "The gap is too wide for these ants, so none would be left to cross."
+  }
+
+  none
+}

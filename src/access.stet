@@ -2,6 +2,7 @@
 // test the user themselves.
 import calls
 import server/backend { User }
+import server/private_rows
 import ../share/codes
 import ./game { Game }
 import ./state { State }
@@ -29,4 +30,12 @@ pub fn hosted_game(db: State, user: User, id: Str) -> Game {
 pub fn game_by_code(db: State, code: Str) -> (Text, Game) {
   db.games.find(it => it.code, codes.tidy(code))
     else fail calls.not_found("No game has that code. Ask the host to send it again.")
+}
+
+// The ants that the user was dealt in a game, which are none before the deal.
+pub fn own_ants(db: State, user: User, id: Str) -> List<u8> {
+  claim before private_rows.read_as(owner) { owner == user.id }
+
+  stored = db.hands.get((id, user.id)) else return []
+  stored.read(private_rows.read_as(user.id))?.dealt else panic("a hand is saved under its owner")
 }

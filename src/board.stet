@@ -17,6 +17,7 @@ pub data Board {
   stage: Stage,
   players: List<Player>,
   me: Int,
+  hand: Text,  // in alphabetical order
 }
 
 export query show(user: User, db: State, id: Text) -> Board {
@@ -29,6 +30,7 @@ export query show(user: User, db: State, id: Text) -> Board {
     stage: game.stage,
     players: game.seats.map(seat => shown_player(db, game, seat)),
     me: position_of(game, user.id),
+    hand: access.own_ants(db, user, id).sorted().utf8_lossy(),
   }
 }
 

@@ -1,9 +1,11 @@
 // Helpers for scenes in which several friends play one game.
+import calls { Seen }
 import server/scenarios { TestClient }
 import ./account { joined }
 import ./board { Board }
 import ./home
 import ./invitations
+import ./dealing
 
 pub data Friends { id: Text, players: List<TestClient> }
 
@@ -19,3 +21,8 @@ pub fn gathered(names: [Str]) -> Friends {
 }
 
 pub fn Friends.board(self, seat: Int = 0) -> Board { @players[seat].send(Server.board.show(@id)) }
+
+pub fn Friends.deal(self, seat: Int = 0) {
+  seen = Seen.of(@board().players.map(player => player.id))
+  @players[seat].send(Server.dealing.deal(@id, seen))
+}

@@ -45,7 +45,7 @@ fn unseat(edit game: Game, player_id: Str) {
   _ = game.seats.remove(position)
 }
 
-fn check_is_gathering(game: Game) {
+pub fn check_is_gathering(game: Game) {
   match game.stage {
     :gathering => {}
     :building => fail calls.invalid("The ants have already been dealt.")

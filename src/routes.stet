@@ -4,6 +4,7 @@ import server/http
 import ./account
 import ./account_mail
 import ./board
+import ./dealing
 import ./home
 import ./invitations
 import ./lobby
@@ -22,6 +23,7 @@ pub fn config() -> http.Config {
 pub fn add(edit router: backend.Router) {
   account.add_routes(edit router)
   board.add_routes(edit router)
+  dealing.add_routes(edit router)
   home.add_routes(edit router)
   invitations.add_routes(edit router)
   lobby.add_routes(edit router)

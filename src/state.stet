@@ -1,6 +1,7 @@
 // What the server saves, and the rules that it follows. Rows are held in memory, and each change is
 // synced to a log on disk before the reply is sent.
 import server/members
+import server/private_rows { Private }
 import server/saved_state
 import server/store
 import ./game { Game }
@@ -20,10 +21,15 @@ pub GameIndexes is store.Indexes<Text, Game> {
   }
 }
 
+// All of a player's ants, including those that they've played. What they still hold is this less
+// their words, so no vote has to touch a hand, and a word that's dropped gives its ants back.
+pub data Hand { dealt: List<u8> }
+
 pub type State {
   // By user id. Show these to others, and not email addresses.
   pub names: store.Table<Text, UserName> = store.Table(),
   pub games: store.Table<Text, Game, store.InMemory, GameIndexes> = store.Table(),  // by id
+  pub hands: store.Table<(Text, Text), Private<Hand>> = store.Table(),  // by game and player
 }
 
 pub State is store.Tables
@@ -50,7 +56,7 @@ pub State is saved_state.Stored {
   // nothing is saved. state.tests breaks each one on purpose.
   fn rules(before: State, after: State, edit tx: saved_state.Tx) {
     // A new table won't compile until it's listed here. Give it a rule, or write `name: _`.
-    State { names, games } = after
+    State { names, games, hands } = after
 
     only_own_name = names.all_changes(before.names, (member_id, _, _) => member_id == tx.user_id)
     tx.guard_rule(
@@ -79,6 +85,14 @@ pub State is saved_state.Stored {
       all_edits(before, after, (was, now) => game_rules.leaves_setup_to_host(was, now, actor))
     kept_setup = tx.keeps_rule("only the host sets a game up, and the deal fixes that", by_host)
     proved require kept_setup
+
+    own_hand = hands.all_changes(before.hands, ((id, player_id), old_hand, new_hand) => {
+      may_write = if old_hand is none { is_dealer(before, id, actor) } else { player_id == actor }
+      may_write and new_hand?.owner == player_id
+    })
+
+    kept_hands = tx.keeps_rule("once a hand is dealt, only its owner changes it", own_hand)
+    proved require kept_hands
   }
 }
 
@@ -88,4 +102,8 @@ fn all_edits(before: State, after: State, rule: fn(Game, Game) -> Bool) -> Bool 
     (some(was), some(now)) => rule(was, now)
     else => true
   })
+}
+
+fn is_dealer(db: State, id: Str, actor: Str) -> Bool {
+  db.games.get(id) is some(game) and game.stage is :gathering and game.host_id == actor
 }

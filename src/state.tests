@@ -9,10 +9,18 @@ fn gathering() -> Game {
 
 fn building() -> Game { Game { ..gathering(), stage: :building } }
 
+fn give_hand(edit db: State, player_id: Str, dealt: Str) {
+  db.hands.put(("1", player_id), Private(player_id, Hand { dealt: dealt.bytes }))
+}
+
 // Returns the rule that `actor` would break by this edit, in a State whose one game has the id "1".
 fn broken_rule(start: Game, actor: Str, role: Int = 0, make_edit: fn(edit State)) -> Text? {
   var before = State {}
   before.games.insert("1", start)
+  if start.stage is not :gathering {
+    for seat in start.seats { give_hand(edit before, seat.player_id, "PLANTHEMBERSOIL") }
+  }
+
   var after = copy before, tx = saved_state.fake_tx(actor, Moment.epoch(), role)
   make_edit(edit after)
   saved_state.run_rules(before, after, edit tx)
@@ -61,4 +69,12 @@ test "only the host sets a game up, and the deal fixes that" {
   expect broken_game_rule(building(), "ann", game => { game.setup.gap = 10 }) == rule
   expect broken_game_rule(building(), "ann", game => { game.stage = :gathering }) == rule
   expect broken_game_rule(building(), "ann", game => game.seats.truncate(2)) == rule
+}
+
+test "once a hand is dealt, only its owner changes it" {
+  (rule, other) = ("once a hand is dealt, only its owner changes it", "ABCDEFGHIJKLMNO")
+  expect broken_rule(building(), "bo", db => give_hand(edit db, "bo", other)) is none
+  expect broken_rule(building(), "ann", db => give_hand(edit db, "bo", other)) == rule
+  expect broken_rule(building(), "ann", db => db.hands.remove(("1", "bo"))) == rule
+  expect broken_rule(gathering(), "bo", db => give_hand(edit db, "bo", other)) == rule
 }

@@ -1,0 +1,37 @@
+// The deal, which begins a game.
+import calls { Seen }
+import server/backend { After, Tx, User }
+import server/private_rows { Private }
+import ../share/setup { max_players }
+import ./access
+import ./lobby
+import ./nest { Nest }
+import ./state { Hand, State }
+
+// A transaction can't draw random numbers, so this shuffles a nest for every possible seat first.
+// `players` has the ids that the host saw, so nobody is dealt in or left out by surprise.
+export mutation deal(_: User, id: Text, players: Seen<List<Text>>) -> After<Deal, ()> {
+  After(Deal { id, players, nests: List.filled_by(max_players, _ => Nest()) })
+}
+
+data Deal { id: Text, players: Seen<List<Text>>, nests: List<Nest> }
+
+Deal is backend.Change {
+  fn save(self, user: User, edit db: State, edit _tx: Tx) {
+    var game = access.hosted_game(db, user, @id)
+    lobby.check_is_gathering(game)
+    @players.check_unchanged(
+      game.seats.map(seat => seat.player_id),
+      message: "Someone has just come or gone. Check the players, and deal again.",
+    )
+    if game.setup.why_not_ready(game.seats.size) is some(reason) { fail calls.invalid(reason) }
+
+    for position, seat in game.seats {
+      dealt = @nests[position].recruits([], game.setup.hand_size)
+      db.hands.insert((@id, seat.player_id), Private(seat.player_id, Hand { dealt }))
+    }
+
+    game.stage = :building
+    db.games.put(@id, game)
+  }
+}
