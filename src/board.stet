@@ -3,10 +3,12 @@ import server/backend { User }
 import ../share/setup { Setup }
 import ./access
 import ./account
-import ./game { Game, Seat, Stage }
+import ./game { Game, Seat, Stage, Word }
 import ./state { State }
 
-pub data Player { key id: Text, name: Text, is_host: Bool }
+pub data Player { key id: Text, name: Text, is_host: Bool, ants: Int }
+pub data PlayedWord { key text: Text, overlap: Size, author: Int }
+pub data Ballot { word: PlayedWord }
 
 // A player is named by their position in `players`.
 pub data Board {
@@ -18,6 +20,10 @@ pub data Board {
   players: List<Player>,
   me: Int,
   hand: Text,  // in alphabetical order
+  bridge: List<PlayedWord>,
+  proposal: Ballot?,
+  turn: Int,
+  step: Int,
 }
 
 export query show(user: User, db: State, id: Text) -> Board {
@@ -30,13 +36,31 @@ export query show(user: User, db: State, id: Text) -> Board {
     stage: game.stage,
     players: game.seats.map(seat => shown_player(db, game, seat)),
     me: position_of(game, user.id),
-    hand: access.own_ants(db, user, id).sorted().utf8_lossy(),
+    hand: game.hand_of(user.id, access.own_ants(db, user, id)).sorted().utf8_lossy(),
+    bridge: game.bridge.map(word => shown_word(game, word)),
+    proposal: shown_ballot(game),
+    turn: game.turn,
+    step: game.step,
   }
 }
 
 fn shown_player(db: State, game: Game, seat: Seat) -> Player {
   id = seat.player_id
-  Player { id, name: account.name_of(db, id), is_host: id == game.host_id }
+  Player {
+    id,
+    name: account.name_of(db, id),
+    is_host: id == game.host_id,
+    ants: game.ants_held_by(id),
+  }
+}
+
+fn shown_word(game: Game, word: Word) -> PlayedWord {
+  PlayedWord { text: word.text, overlap: word.overlap, author: position_of(game, word.author_id) }
+}
+
+fn shown_ballot(game: Game) -> Ballot? {
+  proposal = try game.proposal
+  Ballot { word: shown_word(game, proposal.word) }
 }
 
 fn position_of(game: Game, player_id: Str) -> Int {

@@ -1,9 +1,18 @@
 // A game, as it's saved. All of its players may know everything that's here.
+import ../share/letters
 import ../share/setup { GameName, Setup }
 
 pub type Stage = gathering | building | spanned | called_off
 
 pub data Seat { player_id: Text }
+
+// The first `overlap` letters are shared with the word before, and its author paid for the rest.
+pub data Word { text: Text, author_id: Text, overlap: Size } where overlap < text.size
+
+pub fn Word.cost(self) -> List<u8> { @text.bytes[@overlap..] }
+
+// A word that's waiting for the group's approval.
+pub data Proposal { word: Word }
 
 pub data Game {
   name: GameName,
@@ -12,8 +21,30 @@ pub data Game {
   setup: Setup = Setup {},
   seats: List<Seat>,  // in the order of play
   stage: Stage = :gathering,
+  bridge: List<Word> = [],
+  proposal: Proposal? = none,
+  turn: Int = 0,  // a position in `seats`
+
+  // This goes up whenever the turn or the proposal changes, so that a late move can be refused.
+  step: Int = 0,
 }
 
 pub fn Game.has_player(self, id: Str) -> Bool { @seats.any(seat => seat.player_id == id) }
 
 pub fn Game.seat_of(self, id: Str) -> Int? { @seats.find_where(seat => seat.player_id == id) }
+
+pub fn Game.is_turn_of(self, id: Str) -> Bool { @seats.get(@turn)?.player_id == id }
+
+// The player's ants that are in the bridge, or in the word that's being voted on.
+pub fn Game.played_by(self, id: Str) -> List<u8> {
+  in_bridge = @bridge.filter(word => word.author_id == id).flat_map(word => word.cost())
+  if @proposal is some(open) and open.word.author_id == id { return in_bridge + open.word.cost() }
+  in_bridge
+}
+
+// What the player still holds of the ants that they were dealt.
+pub fn Game.hand_of(self, id: Str, dealt: [u8]) -> List<u8> {
+  letters.without(dealt, @played_by(id))
+}
+
+pub fn Game.ants_held_by(self, id: Str) -> Int { @setup.hand_size - @played_by(id).size }

@@ -1,9 +1,11 @@
 // How one change may alter a game. `State.rules` holds every mutation to these, and `actor` is
 // whoever made the change.
-import ./game { Game }
+import ./game { Game, Word }
 
 pub fn is_fresh(game: Game, actor: Str) -> Bool {
   game.stage is :gathering
+    and game.bridge.is_empty()
+    and game.proposal is none
     and game.host_id == actor
     and game.seats.all(seat => seat.player_id == actor)
 }
@@ -30,4 +32,23 @@ pub fn leaves_setup_to_host(before: Game, after: Game, actor: Str) -> Bool {
 
 fn has_same_players(before: Game, after: Game) -> Bool {
   after.seats.map(seat => seat.player_id) == before.seats.map(seat => seat.player_id)
+}
+
+pub fn proposes_in_turn(before: Game, after: Game, actor: Str) -> Bool {
+  word = newly_proposed(before, after) else return true
+  before.stage is :building
+    and before.proposal is none
+    and before.is_turn_of(actor)
+    and word.author_id == actor
+}
+
+pub fn proposes_a_true_overlap(before: Game, after: Game) -> Bool {
+  word = newly_proposed(before, after) else return true
+  previous = after.bridge.last() else return word.overlap == 0
+  word.overlap > 0 and previous.text.bytes.ends_with(word.text.bytes[..word.overlap])
+}
+
+fn newly_proposed(before: Game, after: Game) -> Word? {
+  word = (try after.proposal).word
+  if before.proposal?.word == word { none } else { word }
 }

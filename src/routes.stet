@@ -8,6 +8,7 @@ import ./dealing
 import ./home
 import ./invitations
 import ./lobby
+import ./moves
 import ./people
 import ./reset
 import ./state { database }
@@ -27,6 +28,7 @@ pub fn add(edit router: backend.Router) {
   home.add_routes(edit router)
   invitations.add_routes(edit router)
   lobby.add_routes(edit router)
+  moves.add_routes(edit router)
   people.add_routes(edit router)
   reset.add_routes(edit router)
   backend.add_sign_out(edit router, database)

@@ -4,6 +4,7 @@ import server/members
 import server/private_rows { Private }
 import server/saved_state
 import server/store
+import ../share/letters
 import ./game { Game }
 import ./game_rules
 import ./roles { Role }
@@ -86,6 +87,14 @@ pub State is saved_state.Stored {
     kept_setup = tx.keeps_rule("only the host sets a game up, and the deal fixes that", by_host)
     proved require kept_setup
 
+    in_turn = all_edits(before, after, (was, now) => game_rules.proposes_in_turn(was, now, actor))
+    kept_turns = tx.keeps_rule("a word is proposed in turn, in its author's name", in_turn)
+    proved require kept_turns
+
+    overlaps = all_edits(before, after, game_rules.proposes_a_true_overlap)
+    kept_overlaps = tx.keeps_rule("a word begins with the end of the one before", overlaps)
+    proved require kept_overlaps
+
     own_hand = hands.all_changes(before.hands, ((id, player_id), old_hand, new_hand) => {
       may_write = if old_hand is none { is_dealer(before, id, actor) } else { player_id == actor }
       may_write and new_hand?.owner == player_id
@@ -93,6 +102,17 @@ pub State is saved_state.Stored {
 
     kept_hands = tx.keeps_rule("once a hand is dealt, only its owner changes it", own_hand)
     proved require kept_hands
+
+    adds_up = all_touched_games(before, after, (id, game) => {
+      game.seats.all(seat => {
+        played = game.played_by(seat.player_id)
+        stored = hands.get((id, seat.player_id)) else return played.is_empty()
+        hand = stored.read(private_rows.read_as(seat.player_id)) else return false
+        hand.dealt.size == game.setup.hand_size and letters.can_pay(hand.dealt, played)
+      })
+    })
+
+    tx.guard_rule("every ant that's played comes from its player's own hand", adds_up)
   }
 }
 
@@ -102,6 +122,14 @@ fn all_edits(before: State, after: State, rule: fn(Game, Game) -> Bool) -> Bool 
     (some(was), some(now)) => rule(was, now)
     else => true
   })
+}
+
+// Tests each game that has changed, or in which a hand has.
+fn all_touched_games(before: State, after: State, rule: fn(Text, Game) -> Bool) -> Bool {
+  after.games.all_changes(before.games, (id, _, saved) => saved is some(game) and rule(id, game))
+    and after.hands.all_changes(before.hands, ((id, _), _, _) => {
+      after.games.get(id) is some(game) and rule(id, game)
+    })
 }
 
 fn is_dealer(db: State, id: Str, actor: Str) -> Bool {

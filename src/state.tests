@@ -1,13 +1,21 @@
 // These tests break each rule in `State.rules` on purpose. The mutations never do, so nothing else
 // would notice if a rule were weakened or removed.
-import ./game { Seat }
+import ./game { Proposal, Seat, Word }
 
 fn gathering() -> Game {
   seats = ["ann", "bo", "cy"].map(player_id => Seat { player_id })
   Game { name: "Creek", host_id: "ann", code: "BCD", seats }
 }
 
-fn building() -> Game { Game { ..gathering(), stage: :building } }
+// Ann has played PLANT, and it's Bo's turn.
+fn building() -> Game {
+  plant = Word { text: "PLANT", author_id: "ann", overlap: 0 }
+  Game { ..gathering(), stage: :building, bridge: [plant], turn: 1 }
+}
+
+fn put_forward(edit game: Game, author_id: Str, text: Str = "ANTHEM", overlap: Size = 3) {
+  game.proposal = Proposal { word: Word { text, author_id, overlap } }
+}
 
 fn give_hand(edit db: State, player_id: Str, dealt: Str) {
   db.hands.put(("1", player_id), Private(player_id, Hand { dealt: dealt.bytes }))
@@ -77,4 +85,25 @@ test "once a hand is dealt, only its owner changes it" {
   expect broken_rule(building(), "ann", db => give_hand(edit db, "bo", other)) == rule
   expect broken_rule(building(), "ann", db => db.hands.remove(("1", "bo"))) == rule
   expect broken_rule(gathering(), "bo", db => give_hand(edit db, "bo", other)) == rule
+}
+
+test "a word is proposed in turn, in its author's name" {
+  rule = "a word is proposed in turn, in its author's name"
+  expect broken_game_rule(building(), "bo", game => put_forward(edit game, "bo")) is none
+  expect broken_game_rule(building(), "cy", game => put_forward(edit game, each("bo", "cy")))
+    == rule
+  expect broken_game_rule(building(), "bo", game => put_forward(edit game, "cy")) == rule
+}
+
+test "a word begins with the end of the one before" {
+  overlap = each(0, 2, 4)
+  expect broken_game_rule(building(), "bo", game => put_forward(edit game, "bo", overlap: overlap))
+    == "a word begins with the end of the one before"
+}
+
+test "every ant that's played comes from its player's own hand" {
+  rule = "every ant that's played comes from its player's own hand"
+  expect broken_game_rule(building(), "bo", game => put_forward(edit game, "bo", "TOO", 1)) == rule
+  expect broken_rule(building(), "ann", db => give_hand(edit db, "ann", "ABCDEFGHIJKLMNO")) == rule
+  expect broken_rule(building(), "ann", db => give_hand(edit db, "ann", "PLANTHEMBERSOILS")) == rule
 }

@@ -1,0 +1,63 @@
+import server/scenarios
+import ../share/letters
+import ./friends { dealt, gathered }
+import ./main { play }
+
+with scenarios
+
+test "a word takes its ants from its author's hand, and returns them if it's taken back" {
+  play(() => {
+    friends = dealt(["ann", "bo"])
+    (anns, bos) = (friends.board(0).hand, friends.board(1).hand)
+    friends.propose(0, " {anns[..4].lower_ascii()} ")
+    expect friends.board(1).proposal?.word.text == anns[..4]
+    expect friends.board(0).hand == anns[4..] and friends.board(1).hand == bos
+    expect friends.board(1).players.map(player => player.ants) == [11, 15]
+
+    taking_back = Server.moves.withdraw(friends.id, friends.board().step)
+    expect friends.players[1].send(taking_back) fails e
+      and e.message == "Only its author can take a word back."
+    friends.players[0].send(taking_back)
+    expect friends.board(0).hand == anns and friends.board().turn == 0
+  })
+}
+
+test "nobody can spell with a letter that only a friend holds" {
+  play(() => {
+    friends = dealt(["ann", "bo"])
+    anns = friends.board(0).hand
+    bos_letter = letters.without(friends.board(1).hand, anns)[..1].utf8_lossy()
+    expect friends.propose(0, "{anns}{bos_letter}") fails e
+      and e.message == "You're short of ants: {bos_letter}."
+    expect friends.board(0).hand == anns
+  })
+}
+
+test "turns go round the table, and nobody moves out of turn or during a vote" {
+  play(() => {
+    friends = dealt(["ann", "bo", "cy"])
+    expect friends.propose(1, friends.board(1).hand) fails e and e.message == "It isn't your turn."
+    expect friends.pass(2) fails e and e.message == "It isn't your turn."
+    for seat in [0, 1, 2] { friends.pass(seat) }
+    friends.propose(0, friends.board().hand[..3])
+    expect friends.propose(0, friends.board().hand[..3]) fails e
+      and e.message.contains("still voting")
+    expect friends.pass(0) fails e and e.message.contains("still voting")
+  })
+}
+
+test "a pass from an earlier round doesn't give up this turn" {
+  play(() => {
+    friends = dealt(["ann", "bo"])
+    stale = Server.moves.pass(friends.id, friends.board().step)
+    for seat in [0, 1] { friends.pass(seat) }
+    expect friends.players[0].send(stale) fails e and e.message.contains("has moved on")
+  })
+}
+
+test "nobody moves before the deal" {
+  play(() => {
+    expect gathered(["ann", "bo"]).pass(0) fails e
+      and e.message == "The ants haven't been dealt yet."
+  })
+}

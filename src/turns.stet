@@ -1,0 +1,54 @@
+// What each move does to a game. A move that's refused says why, in words for the player.
+import calls
+import ../share/letters
+import ../share/words
+import ./game { Game, Proposal, Word }
+
+// `dealt` has all of the author's ants, including those that they've played.
+pub fn propose(edit game: Game, author_id: Str, text: Str, dealt: [u8]) {
+  // Nobody plays more of a letter than they were dealt.
+  claim if letters.can_pay(dealt, (old game).played_by(author_id)) {
+    letters.can_pay(dealt, game.played_by(author_id))
+  }
+
+  check_may_move(game, author_id)
+  bridge = game.bridge.map(word => word.text)
+  if words.flaw(text, bridge, game.setup.gap, game.hand_of(author_id, dealt)) is some(flaw) {
+    fail calls.invalid(flaw.message())
+  }
+
+  overlap = words.overlap_after(bridge, text)
+  game.proposal = Proposal { word: Word { text, author_id, overlap } }
+  game.step += 1
+}
+
+// The author keeps the turn.
+pub fn withdraw(edit game: Game, player_id: Str) {
+  if open_proposal(game).word.author_id != player_id {
+    fail calls.forbidden("Only its author can take a word back.")
+  }
+
+  game.proposal = none
+  game.step += 1
+}
+
+pub fn pass(edit game: Game, player_id: Str) {
+  check_may_move(game, player_id)
+  next_turn(edit game)
+}
+
+fn check_may_move(game: Game, player_id: Str) {
+  if not game.is_turn_of(player_id) { fail calls.forbidden("It isn't your turn.") }
+  if game.proposal is not none {
+    fail calls.invalid("The group is still voting on your word.")
+  }
+}
+
+fn open_proposal(game: Game) -> Proposal {
+  game.proposal else fail calls.invalid("No word is waiting for a vote.")
+}
+
+fn next_turn(edit game: Game) {
+  game.turn = (game.turn + 1) % game.seats.size
+  game.step += 1
+}
