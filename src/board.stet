@@ -3,12 +3,13 @@ import server/backend { User }
 import ../share/setup { Setup }
 import ./access
 import ./account
-import ./game { Game, Seat, Stage, Word }
+import ./game { Game, Seat, Stage, Vote, Word }
 import ./state { State }
 
 pub data Player { key id: Text, name: Text, is_host: Bool, ants: Int }
 pub data PlayedWord { key text: Text, overlap: Size, author: Int }
-pub data Ballot { word: PlayedWord }
+pub data Voter { key player: Int, vote: Vote? }
+pub data Ballot { word: PlayedWord, voters: List<Voter> }
 
 // A player is named by their position in `players`.
 pub data Board {
@@ -24,6 +25,7 @@ pub data Board {
   proposal: Ballot?,
   turn: Int,
   step: Int,
+  ants_across: Int?,
 }
 
 export query show(user: User, db: State, id: Text) -> Board {
@@ -41,6 +43,7 @@ export query show(user: User, db: State, id: Text) -> Board {
     proposal: shown_ballot(game),
     turn: game.turn,
     step: game.step,
+    ants_across: game.ants_across(),
   }
 }
 
@@ -60,7 +63,12 @@ fn shown_word(game: Game, word: Word) -> PlayedWord {
 
 fn shown_ballot(game: Game) -> Ballot? {
   proposal = try game.proposal
-  Ballot { word: shown_word(game, proposal.word) }
+  voters = game.voters(proposal).map(seat => Voter {
+    player: position_of(game, seat.player_id),
+    vote: game.votes.get(seat.player_id),
+  })
+
+  Ballot { word: shown_word(game, proposal), voters }
 }
 
 fn position_of(game: Game, player_id: Str) -> Int {

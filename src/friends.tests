@@ -1,8 +1,10 @@
 // Helpers for scenes in which several friends play one game.
 import calls { Seen }
 import server/scenarios { TestClient }
+import ../share/words
 import ./account { joined }
 import ./board { Board }
+import ./game { Vote }
 import ./home
 import ./invitations
 import ./dealing
@@ -42,3 +44,29 @@ pub fn Friends.propose(self, seat: Int, word: Str) {
 }
 
 pub fn Friends.pass(self, seat: Int) { @players[seat].send(Server.moves.pass(@id, @board().step)) }
+
+pub fn Friends.vote(self, seat: Int, vote: Vote) {
+  @players[seat].send(Server.moves.vote(@id, @board().step, vote))
+}
+
+// Hands are random, so this makes up a word that has the given shape for whoever's turn it is.
+pub fn Friends.word(self, overlap: Int, cost: Int) -> Text {
+  board = @board(@board().turn)
+  previous = board.bridge.last()?.text else ""
+  for start in 0..=board.hand.size - cost {
+    word = "{previous[previous.size - overlap..]}{board.hand[start..start + cost]}"
+    if words.overlap(previous, word) == overlap { return word }
+  }
+
+  panic("this hand has no such word")
+}
+
+// Plays a word, which the next players approve until it's on the bridge.
+pub fn Friends.build(self, overlap: Int, cost: Int) {
+  var seat = @board().turn
+  @propose(seat, @word(overlap, cost))
+  while @board().proposal is not none {
+    seat = (seat + 1) % @players.size
+    @vote(seat, :approve)
+  }
+}

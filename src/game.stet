@@ -1,4 +1,5 @@
 // A game, as it's saved. All of its players may know everything that's here.
+import ../share/crossing
 import ../share/letters
 import ../share/setup { GameName, Setup }
 
@@ -11,8 +12,7 @@ pub data Word { text: Text, author_id: Text, overlap: Size } where overlap < tex
 
 pub fn Word.cost(self) -> List<u8> { @text.bytes[@overlap..] }
 
-// A word that's waiting for the group's approval.
-pub data Proposal { word: Word }
+pub type Vote = approve | reject
 
 pub data Game {
   name: GameName,
@@ -22,8 +22,9 @@ pub data Game {
   seats: List<Seat>,  // in the order of play
   stage: Stage = :gathering,
   bridge: List<Word> = [],
-  proposal: Proposal? = none,
-  turn: Int = 0,  // a position in `seats`
+  proposal: Word? = none,          // This is waiting for the group's approval.
+  votes: Map<Text, Vote> = Map(),  // by player, on the latest word that was proposed
+  turn: Int = 0,                   // a position in `seats`
 
   // This goes up whenever the turn or the proposal changes, so that a late move can be refused.
   step: Int = 0,
@@ -38,7 +39,7 @@ pub fn Game.is_turn_of(self, id: Str) -> Bool { @seats.get(@turn)?.player_id == 
 // The player's ants that are in the bridge, or in the word that's being voted on.
 pub fn Game.played_by(self, id: Str) -> List<u8> {
   in_bridge = @bridge.filter(word => word.author_id == id).flat_map(word => word.cost())
-  if @proposal is some(open) and open.word.author_id == id { return in_bridge + open.word.cost() }
+  if @proposal is some(word) and word.author_id == id { return in_bridge + word.cost() }
   in_bridge
 }
 
@@ -48,3 +49,19 @@ pub fn Game.hand_of(self, id: Str, dealt: [u8]) -> List<u8> {
 }
 
 pub fn Game.ants_held_by(self, id: Str) -> Int { @setup.hand_size - @played_by(id).size }
+
+pub fn Game.voters(self, word: Word) -> List<Seat> {
+  @seats.filter(seat => seat.player_id != word.author_id)
+}
+
+// Shared letters count once, so this is also the number of ants in the bridge.
+pub fn Game.bridge_length(self) -> Int { @bridge.sum(word => word.text.size - word.overlap) }
+
+pub fn Game.is_across(self) -> Bool { @bridge_length() >= @setup.gap }
+
+// The game's result, once the gap is spanned. Each word after the first makes a joint.
+pub fn Game.ants_across(self) -> Int? {
+  if @stage is not :spanned { return none }
+  ants_left = @seats.sum(seat => @ants_held_by(seat.player_id))
+  crossing.ants_across(@bridge[1..].map(word => word.overlap), ants_left)
+}

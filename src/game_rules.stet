@@ -49,6 +49,28 @@ pub fn proposes_a_true_overlap(before: Game, after: Game) -> Bool {
 }
 
 fn newly_proposed(before: Game, after: Game) -> Word? {
-  word = (try after.proposal).word
-  if before.proposal?.word == word { none } else { word }
+  word = try after.proposal
+  if before.proposal == word { none } else { word }
+}
+
+pub fn casts_only_own_vote(before: Game, after: Game, actor: Str) -> Bool {
+  if newly_proposed(before, after) is not none { return after.votes.is_empty() }
+  after.seats.all(seat => {
+    voter = seat.player_id
+    after.votes.get(voter) == before.votes.get(voter)
+      or (voter == actor and before.proposal is some(word) and word.author_id != voter)
+  })
+}
+
+pub fn builds_by_approval(before: Game, after: Game) -> Bool {
+  if after.bridge == before.bridge { return true }
+  word = before.proposal else return false
+  others = after.seats.filter(seat => seat.player_id != word.author_id)
+  approvals = others.count(seat => after.votes.get(seat.player_id) == :approve)
+  after.bridge == before.bridge + [word] and 2 * approvals > others.size
+}
+
+pub fn ends_when_spanned(before: Game, after: Game) -> Bool {
+  if before.stage is :spanned | :called_off { return after == before }
+  (after.stage is :spanned) == (after.bridge != before.bridge and after.is_across())
 }

@@ -3,9 +3,10 @@ import calls
 import server/backend { User }
 import ../share/words
 import ./access
-import ./game { Game }
+import ./game { Game, Vote }
 import ./state { State }
 import ./turns
+import ./voting
 
 export mutation propose(user: User, edit db: State, id: Text, step: Int, word: Text) {
   var game = game_at_step(db, user, id, step)
@@ -16,6 +17,13 @@ export mutation propose(user: User, edit db: State, id: Text, step: Int, word: T
 export mutation withdraw(user: User, edit db: State, id: Text, step: Int) {
   var game = game_at_step(db, user, id, step)
   turns.withdraw(edit game, user.id)
+  db.games.put(id, game)
+}
+
+export mutation vote(user: User, edit db: State, id: Text, step: Int, choice: Vote) {
+  var game = game_at_step(db, user, id, step)
+  voting.cast(edit game, user.id, choice)
+  _ = voting.settle(edit game)
   db.games.put(id, game)
 }
 

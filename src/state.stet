@@ -95,6 +95,19 @@ pub State is saved_state.Stored {
     kept_overlaps = tx.keeps_rule("a word begins with the end of the one before", overlaps)
     proved require kept_overlaps
 
+    own_vote =
+      all_edits(before, after, (was, now) => game_rules.casts_only_own_vote(was, now, actor))
+    kept_votes = tx.keeps_rule("nobody votes for another player, or on their own word", own_vote)
+    proved require kept_votes
+
+    approved = all_edits(before, after, game_rules.builds_by_approval)
+    kept_bridge = tx.keeps_rule("the bridge only changes by gaining an approved word", approved)
+    proved require kept_bridge
+
+    ends = all_edits(before, after, game_rules.ends_when_spanned)
+    kept_end = tx.keeps_rule("a game ends for good when its gap is spanned", ends)
+    proved require kept_end
+
     own_hand = hands.all_changes(before.hands, ((id, player_id), old_hand, new_hand) => {
       may_write = if old_hand is none { is_dealer(before, id, actor) } else { player_id == actor }
       may_write and new_hand?.owner == player_id

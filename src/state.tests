@@ -1,6 +1,6 @@
 // These tests break each rule in `State.rules` on purpose. The mutations never do, so nothing else
 // would notice if a rule were weakened or removed.
-import ./game { Proposal, Seat, Word }
+import ./game { Seat, Word }
 
 fn gathering() -> Game {
   seats = ["ann", "bo", "cy"].map(player_id => Seat { player_id })
@@ -14,7 +14,7 @@ fn building() -> Game {
 }
 
 fn put_forward(edit game: Game, author_id: Str, text: Str = "ANTHEM", overlap: Size = 3) {
-  game.proposal = Proposal { word: Word { text, author_id, overlap } }
+  game.proposal = Word { text, author_id, overlap }
 }
 
 fn give_hand(edit db: State, player_id: Str, dealt: Str) {
@@ -106,4 +106,50 @@ test "every ant that's played comes from its player's own hand" {
   expect broken_game_rule(building(), "bo", game => put_forward(edit game, "bo", "TOO", 1)) == rule
   expect broken_rule(building(), "ann", db => give_hand(edit db, "ann", "ABCDEFGHIJKLMNO")) == rule
   expect broken_rule(building(), "ann", db => give_hand(edit db, "ann", "PLANTHEMBERSOILS")) == rule
+}
+
+// Bo has proposed ANTIHERO, which would bring the bridge to 10 ants, and Ann has approved it.
+fn voting(gap: Int = 18) -> Game {
+  var game = building()
+  game.setup.gap = gap
+  put_forward(edit game, "bo", "ANTIHERO")
+  game.votes["ann"] = :approve
+  game
+}
+
+fn add_proposal(edit game: Game) {
+  game.bridge.push(game.proposal.take() else panic("there's none"))
+}
+
+fn approve_as_cy(edit game: Game) {
+  game.votes["cy"] = :approve
+  add_proposal(edit game)
+}
+
+test "nobody votes for another player, or on their own word" {
+  rule = "nobody votes for another player, or on their own word"
+  expect broken_game_rule(voting(), "cy", game => { game.votes["cy"] = :approve }) is none
+  expect broken_game_rule(voting(), "bo", game => { game.votes[each("bo", "cy")] = :approve })
+    == rule
+  expect broken_game_rule(voting(), "cy", game => { game.votes = Map() }) == rule
+
+  left_over = Game { ..voting(), proposal: none }
+  expect broken_game_rule(left_over, "bo", game => put_forward(edit game, "bo")) == rule
+}
+
+test "the bridge only changes by gaining an approved word" {
+  rule = "the bridge only changes by gaining an approved word"
+  expect broken_game_rule(voting(), "cy", approve_as_cy) is none
+  expect broken_game_rule(voting(), "cy", add_proposal) == rule
+  expect broken_game_rule(building(), "ann", game => game.bridge.clear()) == rule
+}
+
+test "a game ends for good when its gap is spanned" {
+  rule = "a game ends for good when its gap is spanned"
+  expect broken_game_rule(voting(gap: 11), "cy", approve_as_cy) is none
+  expect broken_game_rule(voting(gap: 10), "cy", approve_as_cy) == rule
+  expect broken_game_rule(building(), "ann", game => { game.stage = :spanned }) == rule
+
+  over = Game { ..building(), stage: each(:spanned, :called_off) }
+  expect broken_game_rule(over, "ann", game => { game.stage = :building }) == rule
 }

@@ -2,7 +2,7 @@
 import calls
 import ../share/letters
 import ../share/words
-import ./game { Game, Proposal, Word }
+import ./game { Game, Word }
 
 // `dealt` has all of the author's ants, including those that they've played.
 pub fn propose(edit game: Game, author_id: Str, text: Str, dealt: [u8]) {
@@ -18,13 +18,14 @@ pub fn propose(edit game: Game, author_id: Str, text: Str, dealt: [u8]) {
   }
 
   overlap = words.overlap_after(bridge, text)
-  game.proposal = Proposal { word: Word { text, author_id, overlap } }
+  game.proposal = Word { text, author_id, overlap }
+  game.votes = Map()
   game.step += 1
 }
 
 // The author keeps the turn.
 pub fn withdraw(edit game: Game, player_id: Str) {
-  if open_proposal(game).word.author_id != player_id {
+  if open_proposal(game).author_id != player_id {
     fail calls.forbidden("Only its author can take a word back.")
   }
 
@@ -44,11 +45,11 @@ fn check_may_move(game: Game, player_id: Str) {
   }
 }
 
-fn open_proposal(game: Game) -> Proposal {
+pub fn open_proposal(game: Game) -> Word {
   game.proposal else fail calls.invalid("No word is waiting for a vote.")
 }
 
-fn next_turn(edit game: Game) {
+pub fn next_turn(edit game: Game) {
   game.turn = (game.turn + 1) % game.seats.size
   game.step += 1
 }

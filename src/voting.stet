@@ -1,0 +1,55 @@
+// How the group decides on a word.
+import calls
+import ./game { Game, Vote, Word }
+import ./turns
+
+pub type Verdict = undecided | approved | rejected
+
+// A word needs more than half of the voters. With no voters at all, it waits.
+pub fn verdict(approvals: Size, rejections: Size, silent: Size) -> Verdict {
+  claim (result is :approved) == (2 * approvals > approvals + rejections + silent)
+
+  // A word isn't thrown out while those who have yet to vote could save it.
+  claim if result is :rejected { approvals + silent <= rejections }
+
+  // Once everyone has voted, the game goes on.
+  claim if silent == 0 and approvals + rejections > 0 { result is not :undecided }
+
+  if approvals > rejections + silent { return :approved }
+  if rejections > 0 and rejections >= approvals + silent { return :rejected }
+  :undecided
+}
+
+pub fn cast(edit game: Game, voter_id: Str, vote: Vote) {
+  if turns.open_proposal(game).author_id == voter_id {
+    fail calls.forbidden("You can't vote on your own word.")
+  }
+
+  game.votes[voter_id] = vote
+}
+
+// Closes the vote on the proposed word, if its outcome is sure.
+pub fn settle(edit game: Game) -> Verdict {
+  // A rejected word returns its ants: all that's still played is the bridge, which hasn't changed.
+  claim if result is :rejected { game.proposal is none and game.bridge == old game.bridge }
+
+  word = game.proposal else return :undecided
+  decided = count_votes(game, word)
+  if decided is :undecided { return decided }
+
+  if decided is :approved {
+    game.bridge.push(word)
+    if game.is_across() { game.stage = :spanned }
+  }
+
+  game.proposal = none
+  turns.next_turn(edit game)
+  decided
+}
+
+fn count_votes(game: Game, word: Word) -> Verdict {
+  voters = game.voters(word)
+  approvals = voters.count(seat => game.votes.get(seat.player_id) == :approve)
+  rejections = voters.count(seat => game.votes.get(seat.player_id) == :reject)
+  verdict(approvals, rejections, silent: voters.size - approvals - rejections)
+}
