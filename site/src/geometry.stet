@@ -1,0 +1,61 @@
+// Where things go in the picture of the gap, which is 1,000 wide and 280 high.
+import ../../src/board { PlayedWord }
+
+pub const ground = 140.0
+pub const sag = 36.0
+const middle = 500.0
+
+// `pitch` is the width of one ant.
+pub data Span { gap: Int, pitch: F64 }
+
+// The ants shrink until both banks show, and so do any ants that overshoot the far one.
+pub fn Span.new(gap: Int, ant_count: Int) -> Span {
+  past_middle = F64(max(gap, ant_count)) - F64(gap) / 2.0
+  Span { gap, pitch: min(48.0, min(720.0 / F64(gap), 490.0 / past_middle)) }
+}
+
+// A place is counted in ants from the near bank.
+pub fn Span.x(self, place: F64) -> F64 { middle + (place - F64(@gap) / 2.0) * @pitch }
+
+// The height of an ant's belly. The chain hangs in a curve between the banks.
+pub fn Span.y(self, place: F64) -> F64 {
+  along = min(place / F64(@gap), 1.0)
+  ground - @pitch / 2.0 + sag * 4.0 * along * (1.0 - along)
+}
+
+pub fn Span.near_edge(self) -> F64 { @x(0.0) }
+pub fn Span.far_edge(self) -> F64 { @x(F64(@gap)) }
+
+// `is_shared` says that the ant is part of a joint.
+pub data Link { letter: u8, author: Int, is_shared: Bool = false }
+
+// A joint covers the `overlap` ants before the place `end`.
+pub data Joint { key end: Int, overlap: Int }
+
+pub data Chain { links: List<Link> = [], joints: List<Joint> = [] }
+
+pub fn Chain.new(words: [PlayedWord]) -> Chain {
+  var chain = Chain {}
+  for word in words {
+    end = chain.links.size
+    if word.overlap > 0 { chain.joints.push(Joint { end, overlap: word.overlap }) }
+    for place in end - word.overlap..end { chain.links[place].is_shared = true }
+    for letter in word.text.bytes[word.overlap..] {
+      chain.links.push(Link { letter, author: word.author })
+    }
+  }
+
+  chain
+}
+
+// Where an ant stands in a crowd, counted from the crowd's outer corner. They climb on each other.
+pub fn crowd_spot(index: Int) -> (F64, F64) {
+  (row, column) = (index / 3, index % 3)
+  (F64(28 + column * 34 + row % 2 * 14), ground - F64(row * 15))
+}
+
+test "every ant is inside the picture, however far the last word overshoots" {
+  (gap, overshoot) = (each(10, 18, 40), each(0, 1, 18))
+  span = Span(gap, gap + overshoot)
+  expect span.near_edge() >= 140.0 and span.x(F64(gap + overshoot)) < 1000.0
+}

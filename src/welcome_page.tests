@@ -1,0 +1,13 @@
+import test_tabs { css, open_tab }
+import server/scenarios
+import ./main { play }
+
+test "a visitor is shown the bridge that the rules describe" with scenarios, test_tabs {
+  play(() => {
+    tab = open_tab("/")
+    expect tab.texts(css(".bridge-ant")).join("") == "PLANTHEMBRACEWAY"
+    expect tab.texts(css(".bridge-ant.shared")).join("") == "ANTEMRACE"
+    expect tab.texts(css(".joint")) == ["3", "2", "4"] and tab.texts(css(".joint.weakest")) == ["2"]
+    expect tab.count(css(".vacancy")) == 0 and tab.count(css(".crossing-ant")) == 6
+  })
+}
