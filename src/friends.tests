@@ -1,5 +1,6 @@
 // Helpers for scenes in which several friends play one game.
 import calls { Seen }
+import test_tabs { BrowserTab }
 import server/scenarios { TestClient }
 import ../share/words
 import ./account { joined }
@@ -33,6 +34,8 @@ pub fn dealt(names: [Str], gap: Int = 18, hand_size: Int = 15) -> Friends {
 }
 
 pub fn Friends.board(self, seat: Int = 0) -> Board { @players[seat].send(Server.board.show(@id)) }
+
+pub fn Friends.tab(self, seat: Int) -> BrowserTab { @players[seat].open_tab("/games/{@id}") }
 
 pub fn Friends.deal(self, seat: Int = 0) {
   seen = Seen.of(@board().players.map(player => player.id))

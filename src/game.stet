@@ -54,6 +54,13 @@ pub fn Game.voters(self, word: Word) -> List<Seat> {
   @seats.filter(seat => seat.player_id != word.author_id)
 }
 
+// Whether this player owes the table a move or a vote.
+pub fn Game.is_waiting_for(self, id: Str) -> Bool {
+  if @stage is not :building { return false }
+  word = @proposal else return @is_turn_of(id)
+  @voters(word).any(seat => seat.player_id == id) and not @votes.has(id)
+}
+
 // Shared letters count once, so this is also the number of ants in the bridge.
 pub fn Game.bridge_length(self) -> Int { @bridge.sum(word => word.text.size - word.overlap) }
 

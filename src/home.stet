@@ -7,7 +7,16 @@ import ./account
 import ./game { Game, Seat, Stage }
 import ./state { State }
 
-pub data ListedGame { key id: Text, name: Text, players: List<Text>, stage: Stage, gap: Int }
+pub data ListedGame {
+  key id: Text,
+  name: Text,
+  players: List<Text>,
+  stage: Stage,
+  gap: Int,
+  words: List<Text>,
+  needs_me: Bool,
+  ants_across: Int?,
+}
 
 export query games(user: User, db: State) -> List<ListedGame> {
   access.own_games(db, user).map(((id, game)) => ListedGame {
@@ -16,6 +25,9 @@ export query games(user: User, db: State) -> List<ListedGame> {
     players: game.seats.map(seat => account.name_of(db, seat.player_id)),
     stage: game.stage,
     gap: game.setup.gap,
+    words: game.bridge.map(word => word.text),
+    needs_me: game.is_waiting_for(user.id),
+    ants_across: game.ants_across(),
   })
 }
 

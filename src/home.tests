@@ -1,6 +1,7 @@
 import test_tabs { css }
 import server/scenarios
 import ./account { joined }
+import ./friends { Friends, dealt }
 import ./main { play }
 
 with scenarios
@@ -11,5 +12,26 @@ test "someone's own games are listed, newest first" with test_tabs {
     for name in ["Creek", "Ditch"] { _ = ann.send(Server.home.host(name)) }
     _ = bo.send(Server.home.host("Puddle"))
     expect ann.open_tab("/").texts(css("li h3")) == ["Ditch", "Creek"]
+  })
+}
+
+test "the list says whose move it is, and how a game ended" with test_tabs {
+  play(() => {
+    friends = dealt(["ann", "bo"], gap: 10)
+    expect badges(friends) == ["Your move", "Building"]
+    friends.propose(0, friends.word(overlap: 0, cost: 6))
+    expect badges(friends) == ["Building", "Your move"]
+    friends.vote(1, :approve)
+    friends.build(overlap: 2, cost: 4)
+    expect badges(friends) == ["6 ants across", "6 ants across"]
+  })
+}
+
+fn badges(friends: Friends) -> List<Text> {
+  friends.players.flat_map(player => {
+    tab = player.open_tab("/")
+    shown = tab.texts(css(".games .badge"))
+    tab.close()
+    shown
   })
 }

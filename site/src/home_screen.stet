@@ -1,16 +1,110 @@
 // The first screen has someone's games, and the ways into a new one.
-import ../../src/home
-import ./layout { Field, Layout }
+import router
+import ../../share/codes
+import ../../src/home { ListedGame }
+import ../../src/invitations
+import ./frame { Frame }
+import ./how_to_play { ExampleScene, Rules }
+import ./layout { Field }
 
-view HomeScreen() at "/" in Layout {
+view HomeScreen() at "/" in Frame {
   live games = await Server.home.games()
 
-  <button on.click={Server.sign_out("/")}>"Sign out"</button>
-  <form on.submit={_ = await Server.home.host(form)}>
-    <Field label="Name your game" name="name" required/>
+  <h1>"Your games"</h1>
+  <div class="two-columns">
+    <div class="stack">
+      if @games.is_empty() {
+        <div class="card stack">
+          <ExampleScene/>
+          <h2>"You haven't built a bridge yet"</h2>
+          <Rules/>
+        </div>
+      }
+      <GameList
+        title="Under way"
+        games={@games.filter(game => game.stage is :gathering | :building)}
+      />
+      <GameList
+        title="Finished"
+        games={@games.filter(game => game.stage is :spanned | :called_off)}
+      />
+    </div>
+    <div class="stack"><HostForm/><CodeForm/></div>
+  </div>
+}
+
+view HostForm() {
+  <form
+    class="card"
+    key={1}
+    on.submit={
+      id = await Server.home.host(form)
+      router.push("/games/{id}")
+    }
+  >
+    <h2>"Start a bridge"</h2>
+    <Field
+      label="Name your game"
+      name="name"
+      placeholder="Picnic Creek"
+      required
+      autocomplete="off"
+    />
     <button class="primary">"Host a game"</button>
   </form>
-  <ul class="list">
-    for game in @games { <li><h3>{game.name}</h3></li> }
-  </ul>
+}
+
+view CodeForm() {
+  // The code is tried here, so that a slip can be mended without typing it all again.
+  action find(code: Text) {
+    skip if running
+
+    _ = await Server.invitations.read(code)
+    router.push("/join/{codes.tidy(code)}")
+  }
+
+  <form class="card" key={2} on.submit={find(form)}>
+    <h2>"Join your friends"</h2>
+    <Field
+      label="Invitation code"
+      name="code"
+      placeholder="KMB-TDR-WHC"
+      required
+      autocomplete="off"
+    />
+    <button>"Find the game"</button>
+  </form>
+}
+
+view GameList(title: Str, games: List<ListedGame>) {
+  if games.is_empty() { return }
+  <div class="card stack">
+    <h2>{title}</h2>
+    <ul class="games">
+      for game in games { <li><GameLink game={game}/></li> }
+    </ul>
+  </div>
+}
+
+view GameLink(game: ListedGame) {
+  <a href="/games/{game.id}">
+    <div>
+      <h3>{game.name}</h3>
+      <p class="muted">"{game.players.join(", ")} · a gap of {game.gap}"</p>
+      <p class="words">{game.words.join(" › ")}</p>
+    </div>
+    if game.needs_me {
+      <span class="badge warning">"Your move"</span>
+    } else if game.ants_across is some(across) {
+      <span class="badge success">"{across.with_noun("ant", "ants")} across"</span>
+    } else {
+      <span class="badge">
+        match game.stage {
+          :gathering => "Gathering"
+          :called_off => "Called off"
+          else => "Building"
+        }
+      </span>
+    }
+  </a>
 }

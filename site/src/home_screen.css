@@ -1,0 +1,18 @@
+.games { margin: 0 -.75rem; padding: 0; list-style: none }
+.games li + li { border-top: 1px solid var(--border) }
+
+.games a {
+  display: flex;
+  align-items: start;
+  justify-content: space-between;
+  gap: 1rem;
+  padding: .75rem;
+  border-radius: var(--radius);
+  color: inherit;
+  text-decoration: none;
+  overflow-wrap: anywhere;
+}
+
+.games a:hover { background: var(--muted) }
+.games .badge { flex: none }
+.words { color: var(--primary-text); font-size: .85rem; font-weight: 600; letter-spacing: .04em }
