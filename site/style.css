@@ -19,6 +19,7 @@ main.flow { max-width: 74rem }
 main.flow.narrow { max-width: 42rem }
 h1, h2, h3 { overflow-wrap: anywhere }
 .card { background: var(--card) }
+.card.my-turn { border-color: var(--primary); box-shadow: 0 0 0 3px color-mix(in srgb, var(--primary) 22%, transparent) }
 
 /* Each seat's ants have a color, on which a white letter can be read. */
 .seat-0 { --seat: #b4451f }

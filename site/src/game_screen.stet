@@ -1,21 +1,47 @@
 // One game, from gathering its players to watching the ants cross.
-import ../../src/board
+import ../../src/board { Board, PlayedWord }
+import ./composer { Composer }
+import ./forecast { Figures }
 import ./frame { Frame }
 import ./gathering { Gathering }
+import ./players { Players }
 import ./scene { Scene }
+import ./tiles { WordList }
 
 view GameScreen(id: Text) at "/games/{id}" in Frame {
   live board = await Server.board.show(id)
 
   <title>{@board.name}</title>
   <header><h1>{@board.name}</h1></header>
-  if @board.stage is :gathering {
-    <Gathering board={@board}/>
-  } else {
+  if @board.stage is :gathering { <Gathering board={@board}/> } else { <Table board={@board}/> }
+}
+
+view Table(board: Board) {
+  var typed = ""
+  live is_building = board.stage is :building
+  live across = board.ants_across else 0
+
+  <div class="card picture">
     <Scene
-      gap={@board.setup.gap}
-      words={@board.bridge}
-      waiting={@board.players.sum(it => it.ants)}
+      gap={board.setup.gap}
+      words={board.bridge}
+      draft={draft(board, @typed)}
+      waiting={board.players.sum(player => player.ants) - @across}
+      across={@across}
     />
-  }
+    <Figures board={board}/>
+  </div>
+  <div class="two-columns">
+    <div class="stack">
+      if @is_building { <Composer board={board} typed={edit @typed}/> }
+      <WordList board={board}/>
+    </div>
+    <div class="stack"><Players board={board}/></div>
+  </div>
+}
+
+// The picture shows the word that's being voted on, or else the one that this player is typing.
+fn draft(board: Board, typed: Str) -> PlayedWord? {
+  if board.stage is not :building { return none }
+  if board.proposal is some(ballot) { ballot.word } else { composer.playable(board, typed) }
 }

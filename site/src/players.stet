@@ -2,6 +2,7 @@
 import widgets/dialog
 import ../../src/board { Board, Player }
 import ../../src/lobby
+import ./forecast { ant_count }
 
 pub view Players(board: Board) {
   <div class="card stack">
@@ -31,7 +32,7 @@ fn notes_on(board: Board, position: Int) -> List<Text> {
   var notes = List<Text>()
   if position == board.me { notes.push("you") }
   if player.is_host { notes.push("host") }
-  if board.stage is :building | :spanned { notes.push(player.ants.with_noun("ant", "ants")) }
+  if board.stage is :building | :spanned { notes.push(ant_count(player.ants)) }
   notes
 }
 

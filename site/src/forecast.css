@@ -1,0 +1,14 @@
+.figures { display: grid; grid-template-columns: repeat(4, 1fr); margin: 0; padding: .5rem 0 }
+.figures div { display: flex; flex-wrap: wrap; align-items: baseline; justify-content: center; column-gap: .5rem }
+.figures div + div { border-inline-start: 1px solid var(--border) }
+.figures dt { color: var(--muted-foreground); font-size: .85rem }
+.figures dd { margin: 0; font-size: 1.1rem; font-weight: 700 }
+
+@media (max-width: 48rem) {
+  .figures div { flex-direction: column; align-items: center }
+  .figures dt { font-size: .72rem }
+  .figures dd { font-size: 1rem }
+}
+
+.effect { --gap: .4rem }
+.effect .badge { font-size: .85rem }

@@ -1,0 +1,61 @@
+// The figures that players plan by, for the bridge as it is or with one more word.
+import ../../share/crossing
+import ../../src/board { Board, PlayedWord }
+
+// `best_crossing` supposes that the rest of the gap is filled exactly, with no weaker joint.
+pub data Forecast { length: Int, to_go: Int, weakest: Int?, best_crossing: Int }
+
+pub fn Forecast.new(board: Board, words: [PlayedWord]) -> Forecast {
+  length = words.sum(word => word.text.size - word.overlap)
+  overlaps = words.map(word => word.overlap).filter(overlap => overlap > 0)
+  spare = board.players.size * board.setup.hand_size - max(length, board.setup.gap)
+  Forecast {
+    length,
+    to_go: max(0, board.setup.gap - length),
+    weakest: overlaps.min(),
+    best_crossing: crossing.ants_across(overlaps, spare) else spare,
+  }
+}
+
+pub fn ant_count(count: Int) -> Text { count.with_noun("ant", "ants") }
+
+pub view Figures(board: Board) {
+  live now = Forecast(board, board.bridge)
+
+  <dl class="figures">
+    <div><dt>"Bridged"</dt><dd>"{@now.length} of {board.setup.gap}"</dd></div>
+    <div><dt>"Ants in hand"</dt><dd>"{board.players.sum(player => player.ants)}"</dd></div>
+    <div>
+      <dt>"Weakest joint"</dt>
+      <dd>{@now.weakest?.with_noun("letter", "letters") else "None yet"}</dd>
+    </div>
+    if board.stage is :building {
+      <div><dt>"Can still cross"</dt><dd>"{@now.best_crossing}"</dd></div>
+    } else {
+      <div><dt>"Crossed"</dt><dd>"{board.ants_across else 0}"</dd></div>
+    }
+  </dl>
+}
+
+// Says what adding the word would cost and gain.
+pub view Effect(board: Board, word: PlayedWord) {
+  live next = Forecast(board, board.bridge + [word])
+  live is_weaker = Forecast(board, board.bridge).weakest is some(weakest) and word.overlap < weakest
+
+  <div class="row effect">
+    <span class="badge">"Costs {ant_count(word.text.size - word.overlap)}"</span>
+    if word.overlap > 0 {
+      load = word.overlap * crossing.ants_per_letter
+      if @is_weaker {
+        <span class="badge warning">"A new weakest joint, which carries {load}"</span>
+      } else {
+        <span class="badge">"Its joint carries {load}"</span>
+      }
+    }
+    if @next.to_go > 0 {
+      <span class="badge">"{@next.to_go} to go"</span>
+    } else {
+      <span class="badge success">"Spans the gap, and {@next.best_crossing} would cross"</span>
+    }
+  </div>
+}

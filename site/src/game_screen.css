@@ -1,0 +1,2 @@
+.picture { padding: 0; overflow: hidden }
+.picture :global(.scene) { border-radius: 0 }

@@ -1,0 +1,23 @@
+// A player's own ants, which they can tap to spell with.
+import ../../share/letters { count_of }
+import ./ants { LetterAnt }
+
+// `used` has the ants that the word being typed would cost.
+pub view Hand(ants: Text, seat: Int, used: List<u8>, on.pick: u8) {
+  <div class="hand seat-{seat}" role="group" aria-label="Your ants">
+    for position, letter in ants.bytes key position {
+      <button
+        type="button"
+        class="plain"
+        aria-label="Add {Char(letter)}"
+        disabled={count_of(ants.bytes[..position], letter) < count_of(used, letter)}
+        on.click={on.pick(letter)}
+      >
+        <svg viewBox="-22 -49 44 73" aria-hidden="true"><LetterAnt letter={letter}/></svg>
+      </button>
+    }
+    if ants.is_empty() {
+      <p class="muted">"All of your ants are on the bridge. You still have a vote."</p>
+    }
+  </div>
+}

@@ -1,0 +1,30 @@
+// Words spelled out in tiles, with the letters of each joint in gold.
+import ../../share/crossing
+import ../../src/board { Board, PlayedWord }
+import ./forecast { ant_count }
+
+pub view Tiles(word: PlayedWord, is_large: Bool = false) {
+  <span class="tiles seat-{word.author}" class.large={is_large} role="img" aria-label={word.text}>
+    for position, letter in word.text.bytes key position {
+      <span class.shared={position < word.overlap}>"{Char(letter)}"</span>
+    }
+  </span>
+}
+
+pub view WordList(board: Board) {
+  if board.bridge.is_empty() { return }
+  <div class="card stack">
+    <h2>"Words on the bridge"</h2>
+    <ol class="word-list">
+      for word in board.bridge {
+        <li>
+          <Tiles word={word}/>
+          <small class="muted">
+            "{board.players[word.author].name} paid {ant_count(word.text.size - word.overlap)}"
+            if word.overlap > 0 { " · carries {word.overlap * crossing.ants_per_letter}" }
+          </small>
+        </li>
+      }
+    </ol>
+  </div>
+}
