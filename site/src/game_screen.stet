@@ -1,6 +1,8 @@
 // One game, from gathering its players to watching the ants cross.
 import ../../src/board { Board, PlayedWord }
+import ./ballot { BallotCard }
 import ./composer { Composer }
+import ./ending { Ending }
 import ./forecast { Figures }
 import ./frame { Frame }
 import ./gathering { Gathering }
@@ -18,7 +20,6 @@ view GameScreen(id: Text) at "/games/{id}" in Frame {
 
 view Table(board: Board) {
   var typed = ""
-  live is_building = board.stage is :building
   live across = board.ants_across else 0
 
   <div class="card picture">
@@ -33,7 +34,14 @@ view Table(board: Board) {
   </div>
   <div class="two-columns">
     <div class="stack">
-      if @is_building { <Composer board={board} typed={edit @typed}/> }
+      if board.proposal is some(open) {
+        <BallotCard key={board.step} board={board} ballot={open}/>
+      }
+      if board.stage is :building {
+        <Composer board={board} typed={edit @typed}/>
+      } else {
+        <Ending board={board}/>
+      }
       <WordList board={board}/>
     </div>
     <div class="stack"><Players board={board}/></div>

@@ -1,0 +1,63 @@
+// The group's vote on a word.
+import icons { Icon }
+import ../../src/board { Ballot, Board }
+import ../../src/moves
+import ./forecast { Effect }
+import ./tiles { Tiles }
+
+pub view BallotCard(board: Board, ballot: Ballot) {
+  live is_mine = ballot.word.author == board.me
+  live me = ballot.voters.first_where(voter => voter.player == board.me)
+
+  <div class="card stack" class.my-turn={@me is some(voter) and voter.vote is none}>
+    <h2 role="status">
+      if @is_mine {
+        "Your friends are voting"
+      } else {
+        "{board.players[ballot.word.author].name} proposes {ballot.word.text}"
+      }
+    </h2>
+    <div class="row">
+      <Tiles word={ballot.word} is_large={true}/>
+      <div class="row end">
+        if @is_mine {
+          <button on.click={await Server.moves.withdraw(board.id, board.step)}>
+            "Take it back"
+          </button>
+        } else if @me is some(voter) {
+          <button
+            disabled={voter.vote == :reject}
+            on.click={await Server.moves.vote(board.id, board.step, :reject)}
+          >
+            <Icon name={icons.thumbs_down}/>"Reject"
+          </button>
+          <button
+            class="primary"
+            disabled={voter.vote == :approve}
+            on.click={await Server.moves.vote(board.id, board.step, :approve)}
+          >
+            <Icon name={icons.thumbs_up}/>"Approve"
+          </button>
+        }
+      </div>
+    </div>
+    <Effect board={board} word={ballot.word}/>
+    <Tally board={board} ballot={ballot}/>
+  </div>
+}
+
+view Tally(board: Board, ballot: Ballot) {
+  needed = ballot.voters.size / 2 + 1
+
+  <div class="row tally">
+    <span class="muted">"It needs {needed.with_noun("approval", "approvals")}."</span>
+    for voter in ballot.voters {
+      name = board.players[voter.player].name
+      match voter.vote {
+        some(:approve) => <span class="status success">"{name} approves"</span>
+        some(:reject) => <span class="status danger">"{name} rejects"</span>
+        none => <span class="status">"{name} is deciding"</span>
+      }
+    }
+  </div>
+}

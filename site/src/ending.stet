@@ -1,0 +1,51 @@
+// How a game turned out.
+import ../../share/crossing { ants_per_letter }
+import ../../src/board { Board }
+import ./forecast { Forecast, ant_count }
+
+pub view Ending(board: Board) {
+  <div class="card stack ending">
+    if board.ants_across is some(across)
+        and Forecast(board, board.bridge).weakest is some(weakest) {
+      <Crossing
+        across={across}
+        weakest={weakest}
+        ants_left={board.players.sum(player => player.ants)}
+      />
+    } else {
+      <h2 role="status">"The bridge was called off"</h2>
+      <p>"No ants crossed this time. The strawberry will keep."</p>
+    }
+  </div>
+}
+
+view Crossing(across: Int, weakest: Int, ants_left: Int) {
+  load = weakest * ants_per_letter
+
+  <h2 role="status">
+    if across == 0 {
+      "A fine bridge, and nobody left to cross it"
+    } else {
+      "{ant_count(across)} got across!"
+    }
+  </h2>
+  <dl class="limits">
+    <div class.deciding={load == across}>
+      <dt>"The weakest joint carries"</dt>
+      <dd>"{weakest} × {ants_per_letter} = {load}"</dd>
+    </div>
+    <div class.deciding={ants_left == across}>
+      <dt>"Ants left in your hands"</dt>
+      <dd>"{ants_left}"</dd>
+    </div>
+  </dl>
+  <p>
+    if ants_left > load {
+      "The smaller number crosses, so {ants_left - load} stayed behind. Longer overlaps would carry more."
+    } else if ants_left < load {
+      "The smaller number crosses. This bridge could have carried {load - ants_left} more."
+    } else {
+      "A perfect fit: the bridge was just strong enough for every ant that you had left."
+    }
+  </p>
+}

@@ -1,0 +1,69 @@
+import test_tabs { css }
+import server/scenarios { wait }
+import ./friends { dealt }
+import ./main { play }
+
+with scenarios, test_tabs
+
+test "two friends approve a word, and everyone watches the votes come in" {
+  play(() => {
+    friends = dealt(["ann", "bo", "cy"])
+    word = friends.word(overlap: 0, cost: 4)
+    friends.propose(0, word)
+    (ann, bo, cy) = (friends.tab(0), friends.tab(1), friends.tab(2))
+    expect bo.is_visible("ann proposes {word}") and not ann.is_visible("Approve")
+    bo.click("Approve")
+    wait(2s)
+    expect ann.texts(css(".tally span"))
+      == ["It needs 2 approvals.", "bo approves", "cy is deciding"]
+    cy.click("Approve")
+    wait(1s)
+    expect bo.is_visible("Your turn") and bo.texts(css(".word-list .tiles span")).join("") == word
+  })
+}
+
+test "the ants come home when a word is taken back or rejected" {
+  play(() => {
+    friends = dealt(["ann", "bo"])
+    word = friends.word(overlap: 0, cost: 4)
+    friends.propose(0, word)
+    ann = friends.tab(0)
+    expect ann.count(css(".hand button")) == 11
+    ann.click("Take it back")
+    expect ann.count(css(".hand button")) == 15 and ann.is_visible("Your turn")
+
+    friends.propose(0, word)
+    friends.tab(1).click("Reject")
+    wait(1s)
+    expect ann.count(css(".hand button")) == 15 and ann.count(css(".bridge-ant")) == 0
+    expect ann.is_visible("bo is thinking")
+  })
+}
+
+test "the ending shows when the weakest joint held ants back" {
+  play(() => {
+    friends = dealt(["ann", "bo"], gap: 11)
+    for (overlap, cost) in [(0, 5), (2, 3), (4, 3)] { friends.build(overlap, cost) }
+    tab = friends.tab(0)
+    expect tab.is_visible("6 ants got across!") and not tab.is_visible("Your word")
+    expect tab.texts(css(".limits dd")) == ["2 × 3 = 6", "19"]
+    expect tab.texts(css(".deciding dd")) == ["2 × 3 = 6"]
+      and tab.has_text(css(".ending"), "13 stayed behind")
+    expect tab.count(css(".crossing-ant")) == 6 and tab.count(css(".waiting-ant")) == 13
+  })
+}
+
+test "the ending shows when there were too few ants left, or none" {
+  (last_cost, title, figures) = each(
+    (7, "1 ant got across!", ["15 of 10", "1", "3 letters", "1"]),
+    (8, "A fine bridge, and nobody left to cross it", ["16 of 10", "0", "3 letters", "0"]),
+  )
+  play(() => {
+    friends = dealt(["ann", "bo"], gap: 10, hand_size: 8)
+    friends.build(overlap: 0, cost: 8)
+    friends.build(overlap: 3, cost: last_cost)
+    tab = friends.tab(1)
+    expect tab.is_visible(title)
+      and tab.texts(css(".figures dd")) == figures.map(figure => Text(figure))
+  })
+}
