@@ -5,6 +5,7 @@ import ../share/words
 import ./access
 import ./game { Game, Vote }
 import ./state { State }
+import ./talk
 import ./turns
 import ./voting
 
@@ -16,21 +17,33 @@ export mutation propose(user: User, edit db: State, id: Text, step: Int, word: T
 
 export mutation withdraw(user: User, edit db: State, id: Text, step: Int) {
   var game = game_at_step(db, user, id, step)
-  turns.withdraw(edit game, user.id)
+  word = turns.withdraw(edit game, user.id)
+  talk.record(edit db, id, user.id, :took_back(word.text))
   db.games.put(id, game)
 }
 
 export mutation vote(user: User, edit db: State, id: Text, step: Int, choice: Vote) {
   var game = game_at_step(db, user, id, step)
   voting.cast(edit game, user.id, choice)
-  _ = voting.settle(edit game)
+  settle_vote(edit db, id, edit game)
   db.games.put(id, game)
 }
 
 export mutation pass(user: User, edit db: State, id: Text, step: Int) {
   var game = game_at_step(db, user, id, step)
   turns.pass(edit game, user.id)
+  talk.record(edit db, id, user.id, :passed)
   db.games.put(id, game)
+}
+
+// Closes the vote if its outcome is sure, and tells the table.
+pub fn settle_vote(edit db: State, id: Str, edit game: Game) {
+  word = game.proposal else return
+  match voting.settle(edit game) {
+    :approved => talk.record(edit db, id, word.author_id, :got_approval(word.text))
+    :rejected => talk.record(edit db, id, word.author_id, :got_rejection(word.text))
+    :undecided => {}
+  }
 }
 
 fn game_at_step(db: State, user: User, id: Str, step: Int) -> Game {

@@ -8,6 +8,7 @@ import ../share/letters
 import ./game { Game }
 import ./game_rules
 import ./roles { Role }
+import ./talk { Event }
 
 // A form shows the message that follows each `where`.
 pub type UserName = Text
@@ -26,11 +27,14 @@ pub GameIndexes is store.Indexes<Text, Game> {
 // their words, so no vote has to touch a hand, and a word that's dropped gives its ants back.
 pub data Hand { dealt: List<u8> }
 
+pub data TalkEntry { player_id: Text, event: Event }
+
 pub type State {
   // By user id. Show these to others, and not email addresses.
   pub names: store.Table<Text, UserName> = store.Table(),
   pub games: store.Table<Text, Game, store.InMemory, GameIndexes> = store.Table(),  // by id
   pub hands: store.Table<(Text, Text), Private<Hand>> = store.Table(),  // by game and player
+  pub talk: store.Table<(Text, Int), TalkEntry> = store.Table(),  // by game and line number
 }
 
 pub State is store.Tables
@@ -57,7 +61,7 @@ pub State is saved_state.Stored {
   // nothing is saved. state.tests breaks each one on purpose.
   fn rules(before: State, after: State, edit tx: saved_state.Tx) {
     // A new table won't compile until it's listed here. Give it a rule, or write `name: _`.
-    State { names, games, hands } = after
+    State { names, games, hands, talk: entries } = after
 
     only_own_name = names.all_changes(before.names, (member_id, _, _) => member_id == tx.user_id)
     tx.guard_rule(
@@ -115,6 +119,14 @@ pub State is saved_state.Stored {
 
     kept_hands = tx.keeps_rule("once a hand is dealt, only its owner changes it", own_hand)
     proved require kept_hands
+
+    own_words = entries.all_changes(before.talk, ((id, _), _, new_entry) => {
+      is_forged = new_entry is some(entry) and entry.event is :said(_) and entry.player_id != actor
+      before.games.get(id) is some(game) and game.has_player(actor) and not is_forged
+    })
+
+    kept_talk = tx.keeps_rule("only players talk, each in their own name", own_words)
+    proved require kept_talk
 
     adds_up = all_touched_games(before, after, (id, game) => {
       game.seats.all(seat => {

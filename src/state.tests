@@ -153,3 +153,10 @@ test "a game ends for good when its gap is spanned" {
   over = Game { ..building(), stage: each(:spanned, :called_off) }
   expect broken_game_rule(over, "ann", game => { game.stage = :building }) == rule
 }
+
+test "only players talk, each in their own name" {
+  (actor, speaker) = (each("ann", "mal"), each("ann", "bo", "mal"))
+  entry = TalkEntry { player_id: speaker, event: :said("Hello") }
+  broken = broken_rule(building(), actor, db => db.talk.put(("1", 0), entry))
+  expect (broken is none) == (actor == "ann" and speaker == "ann")
+}

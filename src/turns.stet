@@ -23,14 +23,16 @@ pub fn propose(edit game: Game, author_id: Str, text: Str, dealt: [u8]) {
   game.step += 1
 }
 
-// The author keeps the turn.
-pub fn withdraw(edit game: Game, player_id: Str) {
-  if open_proposal(game).author_id != player_id {
+// Returns the word. Its author keeps the turn.
+pub fn withdraw(edit game: Game, player_id: Str) -> Word {
+  word = open_proposal(game)
+  if word.author_id != player_id {
     fail calls.forbidden("Only its author can take a word back.")
   }
 
   game.proposal = none
   game.step += 1
+  word
 }
 
 pub fn pass(edit game: Game, player_id: Str) {

@@ -1,5 +1,6 @@
 // One game, from gathering its players to watching the ants cross.
 import ../../src/board { Board, PlayedWord }
+import ../../src/talk { Line }
 import ./ballot { BallotCard }
 import ./composer { Composer }
 import ./ending { Ending }
@@ -8,17 +9,23 @@ import ./frame { Frame }
 import ./gathering { Gathering }
 import ./players { Players }
 import ./scene { Scene }
+import ./table_talk { TableTalk }
 import ./tiles { WordList }
 
 view GameScreen(id: Text) at "/games/{id}" in Frame {
   live board = await Server.board.show(id)
+  live lines = await Server.talk.lines(id)
 
   <title>{@board.name}</title>
   <header><h1>{@board.name}</h1></header>
-  if @board.stage is :gathering { <Gathering board={@board}/> } else { <Table board={@board}/> }
+  if @board.stage is :gathering {
+    <Gathering board={@board} lines={@lines}/>
+  } else {
+    <Table board={@board} lines={@lines}/>
+  }
 }
 
-view Table(board: Board) {
+view Table(board: Board, lines: List<Line>) {
   var typed = ""
   live across = board.ants_across else 0
 
@@ -44,7 +51,7 @@ view Table(board: Board) {
       }
       <WordList board={board}/>
     </div>
-    <div class="stack"><Players board={board}/></div>
+    <div class="stack"><Players board={board}/><TableTalk game_id={board.id} lines={lines}/></div>
   </div>
 }
 

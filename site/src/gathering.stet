@@ -8,10 +8,12 @@ import ../../share/setup { Setup, max_gap, max_hand_size, min_gap, min_hand_size
 import ../../src/board { Board }
 import ../../src/dealing
 import ../../src/lobby
+import ../../src/talk { Line }
 import ./players { Players }
 import ./scene { Scene }
+import ./table_talk { TableTalk }
 
-pub view Gathering(board: Board) {
+pub view Gathering(board: Board, lines: List<Line>) {
   // The host's own picture follows the sliders at once, and doesn't wait for the server.
   live chosen = Setup {
     gap: Server.lobby.set_gap.pending_for(board.id)?.gap else board.setup.gap,
@@ -31,7 +33,7 @@ pub view Gathering(board: Board) {
         }
       </div>
     </div>
-    <div class="stack"><Players board={board}/></div>
+    <div class="stack"><Players board={board}/><TableTalk game_id={board.id} lines={lines}/></div>
   </div>
 }
 

@@ -1,0 +1,51 @@
+// What a game's players have said and done.
+import icons { Icon }
+import ../../src/talk { Line }
+
+pub view TableTalk(game_id: Text, lines: List<Line>) {
+  var sent_count = 0
+
+  <div class="card stack">
+    <h2>"Table talk"</h2>
+    <div class="lines" role="log" aria-label="Messages and moves" tabindex="0" follow={@sent_count}>
+      if lines.is_empty() {
+        <span class="muted">"Plot together, or argue that it's a real word."</span>
+      }
+      for line in lines {
+        <p class="seat-{line.seat else -1}" class.said={line.event is :said(_)}>{describe(line)}</p>
+      }
+    </div>
+    <form
+      key={game_id}
+      on.submit={
+        await Server.talk.say(game_id, form)
+        form.reset()
+        @sent_count += 1
+      }
+    >
+      <div class="writing">
+        <div>
+          <input
+            name="message"
+            aria-label="Message"
+            placeholder="Say something"
+            required
+            autocomplete="off"
+          />
+        </div>
+        <button class="icon" aria-label="Send"><Icon name={icons.send}/></button>
+      </div>
+    </form>
+  </div>
+}
+
+fn describe(line: Line) -> Text {
+  name = line.name
+  match line.event {
+    :said(message) => "{name}: {message}"
+    :got_approval(word) => "{name} added {word} to the bridge."
+    :got_rejection(word) => "{word} was rejected, and its ants went back to {name}."
+    :took_back(word) => "{name} took back {word}."
+    :passed => "{name} passed."
+  }
+}

@@ -1,0 +1,43 @@
+// A game's running record of what its players have said and done.
+import server/backend { User }
+import ./access
+import ./account
+import ./state { State }
+
+pub type Message = Text
+  where not it.is_blank() and it.char_count() <= 200, "Write a message of up to 200 characters."
+
+pub type Event =
+  | said(Message)
+  | got_approval(word: Text)
+  | got_rejection(word: Text)
+  | took_back(word: Text)
+  | passed
+
+// `seat` is none for someone who left before the deal.
+pub data Line { key number: Int, name: Text, seat: Int?, event: Event }
+
+const max_lines = 200
+
+// Gives the oldest line first.
+export query lines(user: User, db: State, id: Text) -> List<Line> {
+  game = access.own_game(db, user, id)
+  db.talk.all().under(id).to_list().map((((_, number), entry)) => Line {
+    number,
+    name: account.name_of(db, entry.player_id),
+    seat: game.seat_of(entry.player_id),
+    event: entry.event,
+  })
+}
+
+export mutation say(user: User, edit db: State, id: Text, message: Message) {
+  _ = access.own_game(db, user, id)
+  record(edit db, id, user.id, :said(message))
+}
+
+pub fn record(edit db: State, id: Str, player_id: Str, take event: Event) {
+  newest = db.talk.all().under(id).reversed().limit(1).keys()
+  number = if newest.first() is some((_, last)) { last + 1 } else { 0 }
+  db.talk.insert((id, number), state.TalkEntry { player_id, event })
+  db.talk.remove((id, number - max_lines))
+}
