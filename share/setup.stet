@@ -1,4 +1,4 @@
-// What the host chooses before a game. A form shows the message that follows each `where`.
+// A game's limits, and what its host chooses. A form shows the message that follows each `where`.
 
 pub const min_players = 2
 pub const max_players = 6
@@ -8,6 +8,9 @@ pub const max_gap = 40
 
 pub const min_hand_size = 8
 pub const max_hand_size = 20
+
+pub const swaps_per_game = 2
+pub const max_swap_size = 3
 
 pub type GameName = Text
   where not it.is_blank() and it.char_count() <= 40, "Enter a name of up to 40 characters."

@@ -21,6 +21,7 @@ pub data Board {
   players: List<Player>,
   me: Int,
   hand: Text,  // in alphabetical order
+  swaps_left: Int,
   bridge: List<PlayedWord>,
   proposal: Ballot?,
   turn: Int,
@@ -30,6 +31,7 @@ pub data Board {
 
 export query show(user: User, db: State, id: Text) -> Board {
   game = access.own_game(db, user, id)
+  me = position_of(game, user.id)
   Board {
     id,
     name: game.name,
@@ -37,8 +39,9 @@ export query show(user: User, db: State, id: Text) -> Board {
     setup: game.setup,
     stage: game.stage,
     players: game.seats.map(seat => shown_player(db, game, seat)),
-    me: position_of(game, user.id),
+    me,
     hand: game.hand_of(user.id, access.own_ants(db, user, id)).sorted().utf8_lossy(),
+    swaps_left: game.seats[me].swaps_left,
     bridge: game.bridge.map(word => shown_word(game, word)),
     proposal: shown_ballot(game),
     turn: game.turn,

@@ -1,11 +1,11 @@
 // A game, as it's saved. All of its players may know everything that's here.
 import ../share/crossing
 import ../share/letters
-import ../share/setup { GameName, Setup }
+import ../share/setup { GameName, Setup, swaps_per_game }
 
 pub type Stage = gathering | building | spanned | called_off
 
-pub data Seat { player_id: Text }
+pub data Seat { player_id: Text, swaps_left: Size = swaps_per_game }
 
 // The first `overlap` letters are shared with the word before, and its author paid for the rest.
 pub data Word { text: Text, author_id: Text, overlap: Size } where overlap < text.size

@@ -46,7 +46,7 @@ pub fn settle_vote(edit db: State, id: Str, edit game: Game) {
   }
 }
 
-fn game_at_step(db: State, user: User, id: Str, step: Int) -> Game {
+pub fn game_at_step(db: State, user: User, id: Str, step: Int) -> Game {
   game = game_in_play(db, user, id)
   if game.step != step {
     fail calls.invalid("The game has moved on since you saw it. Have another look.")

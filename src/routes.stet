@@ -12,6 +12,7 @@ import ./moves
 import ./people
 import ./reset
 import ./state { database }
+import ./swapping
 import ./talk
 
 // To keep one user from filling the server, add `calls_per_tenant` (`stet doc OVERLOAD`).
@@ -32,6 +33,7 @@ pub fn add(edit router: backend.Router) {
   moves.add_routes(edit router)
   people.add_routes(edit router)
   reset.add_routes(edit router)
+  swapping.add_routes(edit router)
   talk.add_routes(edit router)
   backend.add_sign_out(edit router, database)
   router.background(() => account_mail.send_codes(database))

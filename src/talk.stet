@@ -13,6 +13,7 @@ pub type Event =
   | got_rejection(word: Text)
   | took_back(word: Text)
   | passed
+  | swapped(count: Int)
 
 // `seat` is none for someone who left before the deal.
 pub data Line { key number: Int, name: Text, seat: Int?, event: Event }

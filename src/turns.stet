@@ -40,6 +40,14 @@ pub fn pass(edit game: Game, player_id: Str) {
   next_turn(edit game)
 }
 
+pub fn spend_swap(edit game: Game, player_id: Str) {
+  check_may_move(game, player_id)
+  edit seat = game.seats[game.turn]
+  if seat.swaps_left == 0 { fail calls.invalid("You have no swaps left.") }
+  seat.swaps_left -= 1
+  next_turn(edit game)
+}
+
 fn check_may_move(game: Game, player_id: Str) {
   if not game.is_turn_of(player_id) { fail calls.forbidden("It isn't your turn.") }
   if game.proposal is not none {

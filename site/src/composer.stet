@@ -6,6 +6,7 @@ import ../../src/board { Board, PlayedWord }
 import ../../src/moves
 import ./forecast { Effect }
 import ./hand { Hand }
+import ./swap_dialog { SwapDialog }
 
 const max_starters = 4
 
@@ -25,6 +26,9 @@ pub fn playable(board: Board, typed: Str) -> PlayedWord? {
 }
 
 pub view Composer(board: Board, edit typed: Text) {
+  // The dialog belongs to the turn that it was opened in.
+  var swap_step: Int? = none
+
   live word = words.tidy(@typed)
   live previous = board.bridge.last()?.text else ""
   live may_move = board.turn == board.me and board.proposal is none
@@ -91,12 +95,18 @@ pub view Composer(board: Board, edit typed: Text) {
         }
       </div>
       if @may_move {
+        if board.swaps_left > 0 and not board.hand.is_empty() {
+          <button type="button" on.click={@swap_step = board.step}>
+            "Swap ants ({board.swaps_left} left)"
+          </button>
+        }
         <button type="button" on.click={await Server.moves.pass(board.id, board.step)}>
           "Pass"
         </button>
       }
     </div>
   </form>
+  if @swap_step == board.step { <SwapDialog board={board} on.close={@swap_step = none}/> }
 }
 
 fn heading(board: Board) -> Text {

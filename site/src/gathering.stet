@@ -92,7 +92,10 @@ view HostControls(board: Board, chosen: Setup) {
     <button
       class="primary"
       disabled={@obstacle is not none}
-      on.click={await Server.dealing.deal(board.id, Seen.of(@players))}
+      on.click={
+        // allow(unchecked-edit): The host is watching the players arrive.
+        await Server.dealing.deal(board.id, Seen.of(@players))
+      }
     >
       "Deal the ants"
     </button>

@@ -1,6 +1,7 @@
 // What a game's players have said and done.
 import icons { Icon }
 import ../../src/talk { Line }
+import ./forecast { ant_count }
 
 pub view TableTalk(game_id: Text, lines: List<Line>) {
   var sent_count = 0
@@ -47,5 +48,6 @@ fn describe(line: Line) -> Text {
     :got_rejection(word) => "{word} was rejected, and its ants went back to {name}."
     :took_back(word) => "{name} took back {word}."
     :passed => "{name} passed."
+    :swapped(count) => "{name} swapped {ant_count(count)}."
   }
 }

@@ -1,0 +1,38 @@
+// Spending a turn to swap awkward ants for new ones.
+import calls
+import server/backend { After, Tx, User }
+import server/private_rows { Private }
+import ../share/letters
+import ../share/setup { max_swap_size }
+import ../share/words
+import ./access
+import ./moves
+import ./nest { Nest }
+import ./state { Hand, State }
+import ./talk
+import ./turns
+
+export mutation swap(_: User, id: Text, step: Int, ants: Text) -> After<Swap, ()> {
+  After(Swap { id, step, leaving: words.tidy(ants).into_bytes(), nest: Nest() })
+}
+
+data Swap { id: Text, step: Int, leaving: List<u8>, nest: Nest }
+
+Swap is backend.Change {
+  fn save(self, user: User, edit db: State, edit _tx: Tx) {
+    var game = moves.game_at_step(db, user, @id, @step)
+    turns.spend_swap(edit game, user.id)
+
+    dealt = access.own_ants(db, user, @id)
+    hand = game.hand_of(user.id, dealt)
+    if not (1 <= @leaving.size <= max_swap_size and letters.can_pay(hand, @leaving)) {
+      fail calls.invalid("Choose up to {max_swap_size} ants from your own hand.")
+    }
+
+    recruits = @nest.recruits(letters.without(hand, @leaving), @leaving.size)
+    swapped = Hand { dealt: letters.without(dealt, @leaving) + recruits }
+    db.hands.put((@id, user.id), Private(user.id, swapped))
+    talk.record(edit db, @id, user.id, :swapped(@leaving.size))
+    db.games.put(@id, game)
+  }
+}

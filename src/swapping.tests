@@ -1,0 +1,52 @@
+import test_tabs { css }
+import server/scenarios
+import ./friends { Friends, dealt }
+import ./main { play }
+
+with scenarios
+
+fn swap_as(friends: Friends, seat: Int, ants: Str) {
+  friends.players[seat].send(Server.swapping.swap(friends.id, friends.board().step, ants))
+}
+
+test "a swap replaces just the chosen ants, and takes the turn" with test_tabs {
+  play(() => {
+    friends = dealt(["ann", "bo"])
+    for (overlap, cost) in [(0, 4), (1, 2)] { friends.build(overlap, cost) }
+    (tab, hand) = (friends.tab(0), friends.board().hand)
+    tab.click("Swap ants (2 left)")
+    for position in 9..=11 { tab.click(css("dialog .hand button:nth-child({position})")) }
+    tab.click(css("dialog .primary"))
+
+    new_hand = friends.board().hand
+    expect new_hand.size == 11 and new_hand != hand and letters.can_pay(new_hand, hand[..8])
+    expect tab.is_visible("ann swapped 3 ants.") and tab.is_visible("bo is thinking")
+    expect tab.count(css("dialog")) == 0
+  })
+}
+
+test "a swap is of one to three ants that the player holds, in their turn" {
+  play(() => {
+    friends = dealt(["ann", "bo"])
+    hand = friends.board().hand
+    expect swap_as(friends, 1, friends.board(1).hand[..1]) fails e
+      and e.message == "It isn't your turn."
+    for ants in ["", "?", hand[..4]] {
+      expect swap_as(friends, 0, ants) fails e and e.message.contains("from your own hand")
+    }
+
+    // An ant that's on the bridge can't be swapped.
+    friends.build(overlap: 0, cost: 15)
+    friends.pass(1)
+    expect swap_as(friends, 0, hand[..1]) fails e and e.message.contains("from your own hand")
+  })
+}
+
+test "each player has two swaps" {
+  play(() => {
+    friends = dealt(["ann", "bo"])
+    for seat in [0, 1, 0, 1] { swap_as(friends, seat, friends.board(seat).hand[..1]) }
+    expect swap_as(friends, 0, friends.board().hand[..1]) fails e
+      and e.message == "You have no swaps left."
+  })
+}
