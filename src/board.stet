@@ -1,12 +1,20 @@
 // A game as one of its players sees it.
-import server/backend { User }
+import server/backend { Now, User }
 import ../share/setup { Setup }
 import ./access
 import ./account
 import ./game { Game, Seat, Stage, Vote, Word }
 import ./state { State }
 
-pub data Player { key id: Text, name: Text, is_host: Bool, ants: Int }
+pub data Player {
+  key id: Text,
+  name: Text,
+  is_host: Bool,
+  is_away: Bool,
+  is_overdue: Bool,
+  ants: Int,
+}
+
 pub data PlayedWord { key text: Text, overlap: Size, author: Int }
 pub data Voter { key player: Int, vote: Vote? }
 pub data Ballot { word: PlayedWord, voters: List<Voter> }
@@ -29,7 +37,7 @@ pub data Board {
   ants_across: Int?,
 }
 
-export query show(user: User, db: State, id: Text) -> Board {
+export query show(user: User, now: Now, db: State, id: Text) -> Board {
   game = access.own_game(db, user, id)
   me = position_of(game, user.id)
   Board {
@@ -38,7 +46,7 @@ export query show(user: User, db: State, id: Text) -> Board {
     code: game.code,
     setup: game.setup,
     stage: game.stage,
-    players: game.seats.map(seat => shown_player(db, game, seat)),
+    players: game.seats.map(seat => shown_player(db, game, seat, now)),
     me,
     hand: game.hand_of(user.id, access.own_ants(db, user, id)).sorted().utf8_lossy(),
     swaps_left: game.seats[me].swaps_left,
@@ -50,12 +58,14 @@ export query show(user: User, db: State, id: Text) -> Board {
   }
 }
 
-fn shown_player(db: State, game: Game, seat: Seat) -> Player {
+fn shown_player(db: State, game: Game, seat: Seat, now: Moment) -> Player {
   id = seat.player_id
   Player {
     id,
     name: account.name_of(db, id),
     is_host: id == game.host_id,
+    is_away: game.away.has(id),
+    is_overdue: game.is_held_up_by(id, now),
     ants: game.ants_held_by(id),
   }
 }

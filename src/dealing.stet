@@ -5,6 +5,7 @@ import server/private_rows { Private }
 import ../share/setup { max_players }
 import ./access
 import ./lobby
+import ./moves
 import ./nest { Nest }
 import ./state { Hand, State }
 
@@ -17,7 +18,7 @@ export mutation deal(_: User, id: Text, players: Seen<List<Text>>) -> After<Deal
 data Deal { id: Text, players: Seen<List<Text>>, nests: List<Nest> }
 
 Deal is backend.Change {
-  fn save(self, user: User, edit db: State, edit _tx: Tx) {
+  fn save(self, user: User, edit db: State, edit tx: Tx) {
     var game = access.hosted_game(db, user, @id)
     lobby.check_is_gathering(game)
     @players.check_unchanged(
@@ -32,6 +33,6 @@ Deal is backend.Change {
     }
 
     game.stage = :building
-    db.games.put(@id, game)
+    moves.save(edit db, @id, game, tx.now)
   }
 }

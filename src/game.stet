@@ -3,6 +3,9 @@ import ../share/crossing
 import ../share/letters
 import ../share/setup { GameName, Setup, swaps_per_game }
 
+// How long a player may keep the others waiting before they can go on without them.
+const patience = 2m
+
 pub type Stage = gathering | building | spanned | called_off
 
 pub data Seat { player_id: Text, swaps_left: Size = swaps_per_game }
@@ -19,7 +22,8 @@ pub data Game {
   host_id: Text,
   code: Text,  // Whoever has this can take a seat.
   setup: Setup = Setup {},
-  seats: List<Seat>,  // in the order of play
+  seats: List<Seat>,        // in the order of play
+  away: Set<Text> = Set(),  // Turns and votes go on without these players.
   stage: Stage = :gathering,
   bridge: List<Word> = [],
   proposal: Word? = none,          // This is waiting for the group's approval.
@@ -28,6 +32,7 @@ pub data Game {
 
   // This goes up whenever the turn or the proposal changes, so that a late move can be refused.
   step: Int = 0,
+  last_move_at: Moment = Moment.epoch(),
 }
 
 pub fn Game.has_player(self, id: Str) -> Bool { @seats.any(seat => seat.player_id == id) }
@@ -50,15 +55,23 @@ pub fn Game.hand_of(self, id: Str, dealt: [u8]) -> List<u8> {
 
 pub fn Game.ants_held_by(self, id: Str) -> Int { @setup.hand_size - @played_by(id).size }
 
+// A vote still counts if its voter has gone away since.
 pub fn Game.voters(self, word: Word) -> List<Seat> {
-  @seats.filter(seat => seat.player_id != word.author_id)
+  @seats.filter(seat => {
+    id = seat.player_id
+    id != word.author_id and (@votes.has(id) or not @away.has(id))
+  })
 }
 
 // Whether this player owes the table a move or a vote.
 pub fn Game.is_waiting_for(self, id: Str) -> Bool {
-  if @stage is not :building { return false }
+  if @stage is not :building or @away.has(id) { return false }
   word = @proposal else return @is_turn_of(id)
   @voters(word).any(seat => seat.player_id == id) and not @votes.has(id)
+}
+
+pub fn Game.is_held_up_by(self, id: Str, now: Moment) -> Bool {
+  @is_waiting_for(id) and now - @last_move_at >= patience
 }
 
 // Shared letters count once, so this is also the number of ants in the bridge.

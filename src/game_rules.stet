@@ -65,9 +65,22 @@ pub fn casts_only_own_vote(before: Game, after: Game, actor: Str) -> Bool {
 pub fn builds_by_approval(before: Game, after: Game) -> Bool {
   if after.bridge == before.bridge { return true }
   word = before.proposal else return false
-  others = after.seats.filter(seat => seat.player_id != word.author_id)
+  others = after.seats.filter(seat => {
+    is_excused = after.away.has(seat.player_id) and not after.votes.has(seat.player_id)
+    seat.player_id != word.author_id and not is_excused
+  })
+
   approvals = others.count(seat => after.votes.get(seat.player_id) == :approve)
   after.bridge == before.bridge + [word] and 2 * approvals > others.size
+}
+
+// Without this, an author could win a vote by marking the doubters away.
+pub fn excuses_fairly(before: Game, after: Game, actor: Str, time: Moment) -> Bool {
+  after.seats.all(seat => {
+    id = seat.player_id
+    is_newly_away = after.away.has(id) and not before.away.has(id)
+    not is_newly_away or id == actor or before.is_held_up_by(id, time)
+  })
 }
 
 pub fn ends_when_spanned(before: Game, after: Game) -> Bool {

@@ -1,6 +1,6 @@
 // The moves that players make. Each takes the `step` that was on the player's screen.
 import calls
-import server/backend { User }
+import server/backend { Tx, User }
 import ../share/words
 import ./access
 import ./game { Game, Vote }
@@ -9,30 +9,35 @@ import ./talk
 import ./turns
 import ./voting
 
-export mutation propose(user: User, edit db: State, id: Text, step: Int, word: Text) {
+export mutation propose(user: User, edit db: State, edit tx: Tx, id: Text, step: Int, word: Text) {
   var game = game_at_step(db, user, id, step)
   turns.propose(edit game, user.id, words.tidy(word), access.own_ants(db, user, id))
-  db.games.put(id, game)
+  save(edit db, id, game, tx.now)
 }
 
-export mutation withdraw(user: User, edit db: State, id: Text, step: Int) {
+export mutation withdraw(user: User, edit db: State, edit tx: Tx, id: Text, step: Int) {
   var game = game_at_step(db, user, id, step)
   word = turns.withdraw(edit game, user.id)
   talk.record(edit db, id, user.id, :took_back(word.text))
-  db.games.put(id, game)
+  save(edit db, id, game, tx.now)
 }
 
-export mutation vote(user: User, edit db: State, id: Text, step: Int, choice: Vote) {
+export mutation vote(user: User, edit db: State, edit tx: Tx, id: Text, step: Int, choice: Vote) {
   var game = game_at_step(db, user, id, step)
   voting.cast(edit game, user.id, choice)
   settle_vote(edit db, id, edit game)
-  db.games.put(id, game)
+  save(edit db, id, game, tx.now)
 }
 
-export mutation pass(user: User, edit db: State, id: Text, step: Int) {
+export mutation pass(user: User, edit db: State, edit tx: Tx, id: Text, step: Int) {
   var game = game_at_step(db, user, id, step)
   turns.pass(edit game, user.id)
   talk.record(edit db, id, user.id, :passed)
+  save(edit db, id, game, tx.now)
+}
+
+pub fn save(edit db: State, id: Str, take game: Game, now: Moment) {
+  game.last_move_at = now
   db.games.put(id, game)
 }
 

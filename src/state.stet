@@ -108,6 +108,11 @@ pub State is saved_state.Stored {
     kept_bridge = tx.keeps_rule("the bridge only changes by gaining an approved word", approved)
     proved require kept_bridge
 
+    fairly =
+      all_edits(before, after, (was, now) => game_rules.excuses_fairly(was, now, actor, tx.now))
+    kept_presence = tx.keeps_rule("only someone who holds up the table is sent away", fairly)
+    proved require kept_presence
+
     ends = all_edits(before, after, game_rules.ends_when_spanned)
     kept_end = tx.keeps_rule("a game ends for good when its gap is spanned", ends)
     proved require kept_end

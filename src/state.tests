@@ -144,6 +144,12 @@ test "the bridge only changes by gaining an approved word" {
   expect broken_game_rule(building(), "ann", game => game.bridge.clear()) == rule
 }
 
+test "only someone who holds up the table is sent away" {
+  expect broken_game_rule(voting(), "cy", game => { game.away = Set.of(["cy"]) }) is none
+  expect broken_game_rule(voting(), "bo", game => { game.away = Set.of(["cy"]) })
+    == "only someone who holds up the table is sent away"
+}
+
 test "a game ends for good when its gap is spanned" {
   rule = "a game ends for good when its gap is spanned"
   expect broken_game_rule(voting(gap: 11), "cy", approve_as_cy) is none

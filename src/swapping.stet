@@ -19,7 +19,7 @@ export mutation swap(_: User, id: Text, step: Int, ants: Text) -> After<Swap, ()
 data Swap { id: Text, step: Int, leaving: List<u8>, nest: Nest }
 
 Swap is backend.Change {
-  fn save(self, user: User, edit db: State, edit _tx: Tx) {
+  fn save(self, user: User, edit db: State, edit tx: Tx) {
     var game = moves.game_at_step(db, user, @id, @step)
     turns.spend_swap(edit game, user.id)
 
@@ -33,6 +33,6 @@ Swap is backend.Change {
     swapped = Hand { dealt: letters.without(dealt, @leaving) + recruits }
     db.hands.put((@id, user.id), Private(user.id, swapped))
     talk.record(edit db, @id, user.id, :swapped(@leaving.size))
-    db.games.put(@id, game)
+    moves.save(edit db, @id, game, tx.now)
   }
 }

@@ -13,6 +13,8 @@ pub type Event =
   | got_rejection(word: Text)
   | took_back(word: Text)
   | passed
+  | went_away
+  | came_back
   | swapped(count: Int)
 
 // `seat` is none for someone who left before the deal.

@@ -25,6 +25,7 @@ pub fn propose(edit game: Game, author_id: Str, text: Str, dealt: [u8]) {
 
 // Returns the word. Its author keeps the turn.
 pub fn withdraw(edit game: Game, player_id: Str) -> Word {
+  check_is_present(game, player_id)
   word = open_proposal(game)
   if word.author_id != player_id {
     fail calls.forbidden("Only its author can take a word back.")
@@ -49,9 +50,16 @@ pub fn spend_swap(edit game: Game, player_id: Str) {
 }
 
 fn check_may_move(game: Game, player_id: Str) {
+  check_is_present(game, player_id)
   if not game.is_turn_of(player_id) { fail calls.forbidden("It isn't your turn.") }
   if game.proposal is not none {
     fail calls.invalid("The group is still voting on your word.")
+  }
+}
+
+pub fn check_is_present(game: Game, player_id: Str) {
+  if game.away.has(player_id) {
+    fail calls.forbidden("You're marked as away. Come back to play on.")
   }
 }
 
@@ -59,7 +67,23 @@ pub fn open_proposal(game: Game) -> Word {
   game.proposal else fail calls.invalid("No word is waiting for a vote.")
 }
 
+// If everyone else is away, the turn stays where it is.
 pub fn next_turn(edit game: Game) {
-  game.turn = (game.turn + 1) % game.seats.size
+  game.turn = next_present(game) else game.turn
   game.step += 1
+}
+
+fn next_present(game: Game) -> Int? {
+  for distance in 1..game.seats.size {
+    position = (game.turn + distance) % game.seats.size
+    if not game.away.has(game.seats[position].player_id) { return position }
+  }
+
+  none
+}
+
+pub fn skip_absent(edit game: Game) {
+  if game.proposal is none and game.away.has(game.seats[game.turn].player_id) {
+    next_turn(edit game)
+  }
 }

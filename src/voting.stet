@@ -21,6 +21,7 @@ pub fn verdict(approvals: Size, rejections: Size, silent: Size) -> Verdict {
 }
 
 pub fn cast(edit game: Game, voter_id: Str, vote: Vote) {
+  turns.check_is_present(game, voter_id)
   if turns.open_proposal(game).author_id == voter_id {
     fail calls.forbidden("You can't vote on your own word.")
   }

@@ -1,6 +1,7 @@
 // The group's vote on a word.
 import icons { Icon }
 import ../../src/board { Ballot, Board }
+import ../../src/game { Vote }
 import ../../src/moves
 import ./forecast { Effect }
 import ./tiles { Tiles }
@@ -19,31 +20,37 @@ pub view BallotCard(board: Board, ballot: Ballot) {
     </h2>
     <div class="row">
       <Tiles word={ballot.word} is_large={true}/>
-      <div class="row end">
-        if @is_mine {
-          <button on.click={await Server.moves.withdraw(board.id, board.step)}>
-            "Take it back"
-          </button>
-        } else if @me is some(voter) {
-          <button
-            disabled={voter.vote == :reject}
-            on.click={await Server.moves.vote(board.id, board.step, :reject)}
-          >
-            <Icon name={icons.thumbs_down}/>"Reject"
-          </button>
-          <button
-            class="primary"
-            disabled={voter.vote == :approve}
-            on.click={await Server.moves.vote(board.id, board.step, :approve)}
-          >
-            <Icon name={icons.thumbs_up}/>"Approve"
-          </button>
-        }
-      </div>
+      if not board.players[board.me].is_away {
+        <div class="row end">
+          if @me is some(voter) {
+            <VoteButtons board={board} cast={voter.vote}/>
+          } else {
+            <button on.click={await Server.moves.withdraw(board.id, board.step)}>
+              "Take it back"
+            </button>
+          }
+        </div>
+      }
     </div>
     <Effect board={board} word={ballot.word}/>
     <Tally board={board} ballot={ballot}/>
   </div>
+}
+
+view VoteButtons(board: Board, cast: Vote?) {
+  <button
+    disabled={cast == :reject}
+    on.click={await Server.moves.vote(board.id, board.step, :reject)}
+  >
+    <Icon name={icons.thumbs_down}/>"Reject"
+  </button>
+  <button
+    class="primary"
+    disabled={cast == :approve}
+    on.click={await Server.moves.vote(board.id, board.step, :approve)}
+  >
+    <Icon name={icons.thumbs_up}/>"Approve"
+  </button>
 }
 
 view Tally(board: Board, ballot: Ballot) {

@@ -31,7 +31,8 @@ pub view Composer(board: Board, edit typed: Text) {
 
   live word = words.tidy(@typed)
   live previous = board.bridge.last()?.text else ""
-  live may_move = board.turn == board.me and board.proposal is none
+  live may_move =
+    board.turn == board.me and board.proposal is none and not board.players[board.me].is_away
 
   // Someone who has only typed the end of the last word hasn't spent an ant, or made a mistake.
   live has_begun = not @previous.ends_with(@word)
@@ -110,7 +111,10 @@ pub view Composer(board: Board, edit typed: Text) {
 }
 
 fn heading(board: Board) -> Text {
-  if board.proposal is not none { return "Plan your next word" }
+  if board.proposal is not none or board.players[board.turn].is_away {
+    return "Plan your next word"
+  }
+
   if board.turn == board.me { "Your turn" } else { "{board.players[board.turn].name} is thinking" }
 }
 

@@ -7,7 +7,7 @@ import ./ending { Ending }
 import ./forecast { Figures }
 import ./frame { Frame }
 import ./gathering { Gathering }
-import ./players { Players }
+import ./players { AwayNotice, Players }
 import ./scene { Scene }
 import ./table_talk { TableTalk }
 import ./tiles { WordList }
@@ -41,6 +41,9 @@ view Table(board: Board, lines: List<Line>) {
   </div>
   <div class="two-columns">
     <div class="stack">
+      if board.stage is :building and board.players[board.me].is_away {
+        <AwayNotice game_id={board.id}/>
+      }
       if board.proposal is some(open) {
         <BallotCard key={board.step} board={board} ballot={open}/>
       }

@@ -1,5 +1,6 @@
 // Who is at the table, in the order of play.
 import widgets/dialog
+import ../../src/absence
 import ../../src/board { Board, Player }
 import ../../src/lobby
 import ./forecast { ant_count }
@@ -18,9 +19,7 @@ pub view Players(board: Board) {
             <strong>{player.name}</strong>
             <small class="muted">{notes_on(board, position).join(" · ")}</small>
           </div>
-          if board.stage is :gathering and board.players[board.me].is_host and not player.is_host {
-            <RemoveButton game_id={board.id} player={player}/>
-          }
+          <SeatButton board={board} player={player}/>
         </li>
       }
     </ul>
@@ -32,8 +31,38 @@ fn notes_on(board: Board, position: Int) -> List<Text> {
   var notes = List<Text>()
   if position == board.me { notes.push("you") }
   if player.is_host { notes.push("host") }
+  if player.is_away and board.stage is :building { notes.push("away") }
   if board.stage is :building | :spanned { notes.push(ant_count(player.ants)) }
   notes
+}
+
+view SeatButton(board: Board, player: Player) {
+  me = board.players[board.me]
+
+  if board.stage is :gathering and me.is_host and not player.is_host {
+    <RemoveButton game_id={board.id} player={player}/>
+  } else if board.stage is :building and player.id == me.id and not me.is_away {
+    <button class="ghost small" on.click={await Server.absence.set_away(board.id, true)}>
+      "Step away"
+    </button>
+  } else if player.is_overdue {
+    <button
+      class="small"
+      aria-label="Go on without {player.name}"
+      on.click={await Server.absence.go_on_without(board.id, player.id)}
+    >
+      "Go on without"
+    </button>
+  }
+}
+
+pub view AwayNotice(game_id: Text) {
+  <div class="card row my-turn">
+    <p>"You're marked as away, so turns and votes go on without you."</p>
+    <button class="primary end" on.click={await Server.absence.set_away(game_id, false)}>
+      "I'm back"
+    </button>
+  </div>
 }
 
 view RemoveButton(game_id: Text, player: Player) {

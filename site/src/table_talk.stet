@@ -48,6 +48,8 @@ fn describe(line: Line) -> Text {
     :got_rejection(word) => "{word} was rejected, and its ants went back to {name}."
     :took_back(word) => "{name} took back {word}."
     :passed => "{name} passed."
+    :went_away => "{name} is away."
+    :came_back => "{name} is back."
     :swapped(count) => "{name} swapped {ant_count(count)}."
   }
 }

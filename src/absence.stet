@@ -1,0 +1,42 @@
+// Keeping a game going when a player isn't there.
+import calls
+import server/backend { Tx, User }
+import ./game { Game }
+import ./moves
+import ./state { State }
+import ./talk
+import ./turns
+
+export mutation set_away(user: User, edit db: State, edit tx: Tx, id: Text, is_away: Bool) {
+  game = moves.game_in_play(db, user, id)
+  change_presence(edit db, id, game, user.id, is_away, tx.now)
+}
+
+// Marks someone else away.
+export mutation go_on_without(user: User, edit db: State, edit tx: Tx, id: Text, player_id: Text) {
+  game = moves.game_in_play(db, user, id)
+  if not game.is_held_up_by(player_id, tx.now) {
+    fail calls.invalid(
+      "You can only go on without someone who has kept you waiting for two minutes."
+    )
+  }
+
+  change_presence(edit db, id, game, player_id, true, tx.now)
+}
+
+fn change_presence(
+  edit db: State,
+  id: Str,
+  take game: Game,
+  player_id: Str,
+  is_away: Bool,
+  now: Moment,
+) {
+  if game.away.has(player_id) == is_away { return }
+  if is_away { _ = game.away.add(player_id) } else { _ = game.away.swap_remove(player_id) }
+  talk.record(edit db, id, player_id, if is_away { :went_away } else { :came_back })
+
+  moves.settle_vote(edit db, id, edit game)
+  turns.skip_absent(edit game)
+  moves.save(edit db, id, game, now)
+}

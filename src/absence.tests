@@ -1,0 +1,85 @@
+import test_tabs { css }
+import server/scenarios { wait }
+import ./friends { Friends, dealt }
+import ./main { play }
+
+with scenarios
+
+fn set_away_as(friends: Friends, seat: Int, is_away: Bool) {
+  friends.players[seat].send(Server.absence.set_away(friends.id, is_away))
+}
+
+fn mark_away(friends: Friends, seat: Int, absent: Int) {
+  absent_id = friends.board().players[absent].id
+  friends.players[seat].send(Server.absence.go_on_without(friends.id, absent_id))
+}
+
+test "the table goes on without a slow player, who can come back" with test_tabs {
+  play(() => {
+    friends = dealt(["ann", "bo", "cy"])
+    wait(110s)
+    bo = friends.tab(1)
+    expect not bo.is_visible("Go on without ann")
+    wait(15s)
+    bo.click("Go on without ann")
+    expect bo.is_visible("Your turn")
+      and bo.texts(css(".players small"))[0] == "host · away · 15 ants"
+
+    ann = friends.tab(0)
+    ann.click("I'm back")
+    expect ann.is_visible("Step away") and not friends.board().players[0].is_away
+  })
+}
+
+test "only someone who is holding up the table can be marked away" {
+  play(() => {
+    friends = dealt(["ann", "bo", "cy"])
+    expect mark_away(friends, 1, absent: 0) fails e and e.message.contains("two minutes")
+    wait(3h)
+    expect mark_away(friends, 1, absent: 2) fails e and e.message.contains("two minutes")
+
+    // A new word starts the wait again, so its author can't shrink the vote.
+    friends.propose(0, friends.word(overlap: 0, cost: 4))
+    expect mark_away(friends, 0, absent: 2) fails e and e.message.contains("two minutes")
+    friends.vote(1, :approve)
+    wait(2m)
+    expect mark_away(friends, 0, absent: 1) fails e and e.message.contains("two minutes")
+    mark_away(friends, 0, absent: 2)
+    expect friends.board().bridge.size == 1
+  })
+}
+
+test "turns and votes skip someone who is away, but their ants still cross" {
+  play(() => {
+    friends = dealt(["ann", "bo", "cy"], gap: 16, hand_size: 8)
+    set_away_as(friends, 1, true)
+    for (author, overlap, voter) in [(0, 0, 2), (2, 3, 0)] {
+      friends.propose(author, friends.word(overlap, cost: 8))
+      expect friends.vote(1, :reject) fails e and e.message.contains("You're marked as away")
+      friends.vote(voter, :approve)
+    }
+
+    expect friends.board().ants_across == 8
+  })
+}
+
+test "a word waits if there's nobody to approve it" {
+  play(() => {
+    friends = dealt(["ann", "bo"])
+    friends.propose(0, friends.word(overlap: 0, cost: 4))
+    set_away_as(friends, 1, true)
+    expect friends.board().proposal is not none
+    set_away_as(friends, 1, false)
+    friends.vote(1, :approve)
+    expect friends.board().bridge.size == 1
+  })
+}
+
+test "if everyone steps away, the first one back has the turn" {
+  play(() => {
+    (friends, first) = (dealt(["ann", "bo", "cy"]), each(0, 1, 2))
+    for seat in 0..3 { set_away_as(friends, seat, true) }
+    set_away_as(friends, first, false)
+    expect friends.board().turn == first
+  })
+}
