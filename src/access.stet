@@ -26,6 +26,14 @@ pub fn hosted_game(db: State, user: User, id: Str) -> Game {
   game
 }
 
+pub fn may_call_off(game: Game, user: User) -> Bool {
+  match game.stage {
+    :gathering => game.host_id == user.id
+    :building => game.host_id == user.id or game.away.has(game.host_id)
+    :spanned | :called_off => false
+  }
+}
+
 // Returns the game and its id, to anyone who has its code.
 pub fn game_by_code(db: State, code: Str) -> (Text, Game) {
   db.games.find(it => it.code, codes.tidy(code))

@@ -3,6 +3,7 @@ import server/backend { Now, User }
 import ../share/setup { Setup }
 import ./access
 import ./account
+import ./endings
 import ./game { Game, Seat, Stage, Vote, Word }
 import ./state { State }
 
@@ -34,7 +35,10 @@ pub data Board {
   proposal: Ballot?,
   turn: Int,
   step: Int,
+  needs_me: Bool,
+  may_call_off: Bool,
   ants_across: Int?,
+  rematch_host: Text?,
 }
 
 export query show(user: User, now: Now, db: State, id: Text) -> Board {
@@ -54,7 +58,10 @@ export query show(user: User, now: Now, db: State, id: Text) -> Board {
     proposal: shown_ballot(game),
     turn: game.turn,
     step: game.step,
+    needs_me: game.is_waiting_for(user.id),
+    may_call_off: access.may_call_off(game, user),
     ants_across: game.ants_across(),
+    rematch_host: endings.rematch_of(db, id).map(next => account.name_of(db, next.host_id)),
   }
 }
 

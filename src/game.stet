@@ -39,6 +39,8 @@ pub fn Game.has_player(self, id: Str) -> Bool { @seats.any(seat => seat.player_i
 
 pub fn Game.seat_of(self, id: Str) -> Int? { @seats.find_where(seat => seat.player_id == id) }
 
+pub fn Game.is_over(self) -> Bool { @stage is :spanned | :called_off }
+
 pub fn Game.is_turn_of(self, id: Str) -> Bool { @seats.get(@turn)?.player_id == id }
 
 // The player's ants that are in the bridge, or in the word that's being voted on.

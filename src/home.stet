@@ -1,7 +1,7 @@
 // The first screen's list of games, and hosting a new one.
 import server/backend { Tx, User }
 import ../share/codes
-import ../share/setup { GameName }
+import ../share/setup { GameName, Setup }
 import ./access
 import ./account
 import ./game { Game, Seat, Stage }
@@ -33,8 +33,19 @@ export query games(user: User, db: State) -> List<ListedGame> {
 
 // Returns the new game's id.
 export mutation host(user: User, edit db: State, edit tx: Tx, name: GameName) -> Text {
-  id = tx.new_id()
-  code = codes.from_id(tx.new_id())
-  db.games.insert(id, Game { name, host_id: user.id, code, seats: [Seat { player_id: user.id }] })
-  id
+  add_game(edit db, edit tx, user, name, Setup {}).0
+}
+
+// Returns the game's id and its code.
+pub fn add_game(
+  edit db: State,
+  edit tx: Tx,
+  user: User,
+  name: GameName,
+  chosen: Setup,
+) -> (Text, Text) {
+  (id, code) = (tx.new_id(), codes.from_id(tx.new_id()))
+  seats: List<Seat> = [Seat { player_id: user.id }]
+  db.games.insert(id, Game { name, host_id: user.id, code, setup: chosen, seats })
+  (id, code)
 }

@@ -32,6 +32,10 @@ export query read(user: User, db: State, code: Text) -> Invitation {
 
 // Returns the game's id.
 export mutation accept(user: User, edit db: State, code: Text) -> Text {
+  take_seat(edit db, user, code)
+}
+
+pub fn take_seat(edit db: State, user: User, code: Str) -> Text {
   (id, found) = access.game_by_code(db, code)
   if found.has_player(user.id) { return id }
   if why_closed(found) is some(reason) { fail calls.invalid(reason) }

@@ -6,6 +6,7 @@ import ./account
 import ./account_mail
 import ./board
 import ./dealing
+import ./endings
 import ./home
 import ./invitations
 import ./lobby
@@ -29,6 +30,7 @@ pub fn add(edit router: backend.Router) {
   account.add_routes(edit router)
   board.add_routes(edit router)
   dealing.add_routes(edit router)
+  endings.add_routes(edit router)
   home.add_routes(edit router)
   invitations.add_routes(edit router)
   lobby.add_routes(edit router)

@@ -35,6 +35,9 @@ pub type State {
   pub games: store.Table<Text, Game, store.InMemory, GameIndexes> = store.Table(),  // by id
   pub hands: store.Table<(Text, Text), Private<Hand>> = store.Table(),  // by game and player
   pub talk: store.Table<(Text, Int), TalkEntry> = store.Table(),  // by game and line number
+
+  // By game, the code of the one that its players went on to.
+  pub rematches: store.Table<Text, Text> = store.Table(),
 }
 
 pub State is store.Tables
@@ -61,7 +64,7 @@ pub State is saved_state.Stored {
   // nothing is saved. state.tests breaks each one on purpose.
   fn rules(before: State, after: State, edit tx: saved_state.Tx) {
     // A new table won't compile until it's listed here. Give it a rule, or write `name: _`.
-    State { names, games, hands, talk: entries } = after
+    State { names, games, hands, talk: entries, rematches } = after
 
     only_own_name = names.all_changes(before.names, (member_id, _, _) => member_id == tx.user_id)
     tx.guard_rule(
@@ -127,11 +130,16 @@ pub State is saved_state.Stored {
 
     own_words = entries.all_changes(before.talk, ((id, _), _, new_entry) => {
       is_forged = new_entry is some(entry) and entry.event is :said(_) and entry.player_id != actor
-      before.games.get(id) is some(game) and game.has_player(actor) and not is_forged
+      is_player(before, id, actor) and not is_forged
     })
 
     kept_talk = tx.keeps_rule("only players talk, each in their own name", own_words)
     proved require kept_talk
+
+    own_rematch =
+      rematches.all_changes(before.rematches, (id, _, _) => is_player(before, id, actor))
+    kept_rematches = tx.keeps_rule("only a player offers another game", own_rematch)
+    proved require kept_rematches
 
     adds_up = all_touched_games(before, after, (id, game) => {
       game.seats.all(seat => {
@@ -160,6 +168,10 @@ fn all_touched_games(before: State, after: State, rule: fn(Text, Game) -> Bool) 
     and after.hands.all_changes(before.hands, ((id, _), _, _) => {
       after.games.get(id) is some(game) and rule(id, game)
     })
+}
+
+fn is_player(db: State, id: Str, actor: Str) -> Bool {
+  db.games.get(id) is some(game) and game.has_player(actor)
 }
 
 fn is_dealer(db: State, id: Str, actor: Str) -> Bool {

@@ -166,3 +166,8 @@ test "only players talk, each in their own name" {
   broken = broken_rule(building(), actor, db => db.talk.put(("1", 0), entry))
   expect (broken is none) == (actor == "ann" and speaker == "ann")
 }
+
+test "only a player offers another game" {
+  expect broken_rule(building(), "bo", db => db.rematches.put("1", "FGH")) is none
+  expect broken_rule(building(), "mal", db => db.rematches.put("1", "FGH")) is not none
+}

@@ -1,6 +1,9 @@
 // How a game turned out.
+import router
+import widgets/dialog
 import ../../share/crossing { ants_per_letter }
 import ../../src/board { Board }
+import ../../src/endings
 import ./forecast { Forecast, ant_count }
 
 pub view Ending(board: Board) {
@@ -16,7 +19,24 @@ pub view Ending(board: Board) {
       <h2 role="status">"The bridge was called off"</h2>
       <p>"No ants crossed this time. The strawberry will keep."</p>
     }
+    <div class="row">
+      <button class="primary" on.click={play_again(board.id)}>
+        if board.rematch_host is some(host) {
+          "Join {host}'s next game"
+        } else {
+          "Build another bridge"
+        }
+      </button>
+      <a class="button ghost" href="/">"Back to your games"</a>
+    </div>
   </div>
+}
+
+action play_again(id: Text) {
+  skip if running
+
+  next_id = await Server.endings.play_again(id)
+  router.push("/games/{next_id}")
 }
 
 view Crossing(across: Int, weakest: Int, ants_left: Int) {
@@ -48,4 +68,23 @@ view Crossing(across: Int, weakest: Int, ants_left: Int) {
       "A perfect fit: the bridge was just strong enough for every ant that you had left."
     }
   </p>
+}
+
+pub view CallOffButton(game_id: Text) {
+  <button
+    class="ghost"
+    on.click={
+      detail = "It ends for everyone, and no ants cross."
+      if await dialog.confirm(
+        "Call off this bridge?",
+        detail,
+        accept: "End the game",
+        is_destructive: true,
+      ) {
+        await Server.endings.call_off(game_id)
+      }
+    }
+  >
+    "Call off"
+  </button>
 }

@@ -3,7 +3,7 @@ import ../../src/board { Board, PlayedWord }
 import ../../src/talk { Line }
 import ./ballot { BallotCard }
 import ./composer { Composer }
-import ./ending { Ending }
+import ./ending { CallOffButton, Ending }
 import ./forecast { Figures }
 import ./frame { Frame }
 import ./gathering { Gathering }
@@ -16,8 +16,13 @@ view GameScreen(id: Text) at "/games/{id}" in Frame {
   live board = await Server.board.show(id)
   live lines = await Server.talk.lines(id)
 
-  <title>{@board.name}</title>
-  <header><h1>{@board.name}</h1></header>
+  <title>
+    {if @board.needs_me { "Your move · {@board.name}" } else { @board.name }}
+  </title>
+  <header>
+    <h1>{@board.name}</h1>
+    if @board.may_call_off { <CallOffButton game_id={id}/> }
+  </header>
   if @board.stage is :gathering {
     <Gathering board={@board} lines={@lines}/>
   } else {

@@ -1,0 +1,34 @@
+// Calling a game off, and going on to another.
+import calls
+import server/backend { Tx, User }
+import ./access
+import ./game { Game }
+import ./home
+import ./invitations
+import ./state { State }
+
+export mutation call_off(user: User, edit db: State, id: Text) {
+  var game = access.own_game(db, user, id)
+  if game.is_over() { fail calls.invalid("This game is over.") }
+  if not access.may_call_off(game, user) { fail calls.forbidden("Only the host can do that.") }
+  game.stage = :called_off
+  game.proposal = none
+  db.games.put(id, game)
+}
+
+// The first player to ask hosts the next game, and the rest take seats in it. Returns its id.
+export mutation play_again(user: User, edit db: State, edit tx: Tx, id: Text) -> Text {
+  game = access.own_game(db, user, id)
+  if not game.is_over() { fail calls.invalid("This game isn't over yet.") }
+  if rematch_of(db, id) is some(next) { return invitations.take_seat(edit db, user, next.code) }
+
+  (next_id, code) = home.add_game(edit db, edit tx, user, game.name, game.setup)
+  db.rematches.put(id, code)
+  next_id
+}
+
+// The game that this one's players have gone on to, unless that's over too.
+pub fn rematch_of(db: State, id: Str) -> Game? {
+  (_, next) = try db.games.find(it => it.code, try db.rematches.get(id))
+  if next.is_over() { none } else { next }
+}

@@ -1,0 +1,53 @@
+import tasks
+import test_tabs { css }
+import server/scenarios { wait }
+import ./friends { dealt }
+import ./main { play }
+import ./absence
+
+with scenarios
+
+test "the host calls a game off, and a friend follows them into another" with test_tabs {
+  play(() => {
+    friends = dealt(["ann", "bo"], gap: 22)
+    friends.propose(0, friends.word(overlap: 0, cost: 4))
+    (ann, bo) = (friends.tab(0), friends.tab(1))
+    expect not bo.is_visible("Call off")
+    ann.click("Call off")
+    ann.click("End the game")
+    wait(1s)
+    expect bo.is_visible("The bridge was called off") and not bo.is_visible("Approve")
+
+    ann.click("Build another bridge")
+    wait(2s)
+    bo.click("Join ann's next game")
+    expect bo.address() == ann.address() and bo.texts(css(".players strong")) == ["ann", "bo"]
+    expect bo.count(css(".vacancy")) == 22
+  })
+}
+
+test "a guest can only call a game off while the host is away" {
+  play(() => {
+    friends = dealt(["ann", "bo"])
+    (ann, bo, calling_off) =
+      (friends.players[0], friends.players[1], Server.endings.call_off(friends.id))
+    expect bo.send(calling_off) fails e and e.message == "Only the host can do that."
+    ann.send(Server.absence.set_away(friends.id, true))
+    bo.send(calling_off)
+    expect friends.board().stage is :called_off and friends.board().ants_across is none
+  })
+}
+
+test "a result stands, and friends who ask for another game at once get the same one" {
+  play(() => {
+    friends = dealt(["ann", "bo", "cy"], gap: 10)
+    again = Server.endings.play_again(friends.id)
+    expect friends.players[0].send(again) fails e and e.message == "This game isn't over yet."
+    for overlap in [0, 2] { friends.build(overlap, cost: 5) }
+    expect friends.players[0].send(Server.endings.call_off(friends.id)) fails e
+      and e.message == "This game is over."
+
+    ids = tasks.map_index(3, seat => friends.players[seat].send(again))
+    expect ids[0] != friends.id and Set.of(ids).size == 1
+  })
+}
