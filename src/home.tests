@@ -3,6 +3,7 @@ import server/scenarios
 import ./account { joined }
 import ./friends { Friends, dealt }
 import ./main { play }
+import ./endings
 
 with scenarios
 
@@ -24,6 +25,23 @@ test "the list says whose move it is, and how a game ended" with test_tabs {
     friends.vote(1, :approve)
     friends.build(overlap: 2, cost: 4)
     expect badges(friends) == ["6 ants across", "6 ants across"]
+  })
+}
+
+test "a player's record adds up the games that were spanned" with test_tabs {
+  play(() => {
+    var friends = dealt(["ann", "bo"], gap: 10)
+    for overlap in [3, 1] {
+      friends.build(overlap: 0, cost: 5)
+      friends.build(overlap, cost: 5)
+      again = Server.endings.play_again(friends.id)
+      for seat in [0, 1] { friends.id = friends.players[seat].send(again) }
+      friends.deal()
+    }
+
+    tab = friends.players[1].open_tab("/")
+    expect tab.texts(css(".record dd")) == ["2", "12", "9"]
+    expect tab.texts(css(".games .badge")) == ["Building", "3 ants across", "9 ants across"]
   })
 }
 

@@ -80,3 +80,15 @@ test "a word can't be proposed with a flaw, or until it's the player's turn" {
     expect bo.is_visible("Your turn") and bo.is_enabled("Propose")
   })
 }
+
+test "a hidden tab's title says when it's the player's move" {
+  play(() => {
+    friends = dealt(["ann", "bo"])
+    tab = friends.tab(1)
+    tab.hide()
+    expect tab.title() == "Creek"
+    friends.pass(0)
+    wait(15s)
+    expect tab.title() == "Your move · Creek"
+  })
+}

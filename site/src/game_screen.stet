@@ -1,4 +1,5 @@
 // One game, from gathering its players to watching the ants cross.
+import tab
 import ../../src/board { Board, PlayedWord }
 import ../../src/talk { Line }
 import ./ballot { BallotCard }
@@ -15,6 +16,16 @@ import ./tiles { WordList }
 view GameScreen(id: Text) at "/games/{id}" in Frame {
   live board = await Server.board.show(id)
   live lines = await Server.talk.lines(id)
+
+  // A hidden tab doesn't follow changes, but its title should still call the player back.
+  task watch_while_hidden {
+    run while not tab.visible and @board.stage is :gathering | :building
+
+    loop {
+      await sleep(10s)
+      Server.refresh()
+    }
+  }
 
   <title>
     {if @board.needs_me { "Your move · {@board.name}" } else { @board.name }}

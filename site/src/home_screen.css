@@ -16,3 +16,7 @@
 .games a:hover { background: var(--muted) }
 .games .badge { flex: none }
 .words { color: var(--primary-text); font-size: .85rem; font-weight: 600; letter-spacing: .04em }
+
+.record { display: flex; justify-content: space-between; margin: 0 }
+.record div { display: block }
+.record dd { margin: 0; font-size: 1.75rem; font-weight: 700 }

@@ -29,7 +29,9 @@ view HomeScreen() at "/" in Frame {
         games={@games.filter(game => game.stage is :spanned | :called_off)}
       />
     </div>
-    <div class="stack"><HostForm/><CodeForm/></div>
+    <div class="stack">
+      <HostForm/><CodeForm/><Record crossings={@games.filter_map(game => game.ants_across)}/>
+    </div>
   </div>
 }
 
@@ -74,6 +76,19 @@ view CodeForm() {
     />
     <button>"Find the game"</button>
   </form>
+}
+
+view Record(crossings: List<Int>) {
+  best = crossings.max() else return
+
+  <div class="card stack">
+    <h2>"Your record"</h2>
+    <dl class="record">
+      <div><dt>"Bridges"</dt><dd>"{crossings.size}"</dd></div>
+      <div><dt>"Ants across"</dt><dd>"{crossings.sum()}"</dd></div>
+      <div><dt>"Best"</dt><dd>"{best}"</dd></div>
+    </dl>
+  </div>
 }
 
 view GameList(title: Str, games: List<ListedGame>) {
