@@ -77,7 +77,7 @@ fn shown_player(db: State, game: Game, seat: Seat, now: Moment) -> Player {
   }
 }
 
-fn shown_word(game: Game, word: Word) -> PlayedWord {
+pub fn shown_word(game: Game, word: Word) -> PlayedWord {
   PlayedWord { text: word.text, overlap: word.overlap, author: position_of(game, word.author_id) }
 }
 

@@ -4,6 +4,7 @@ import ../share/codes
 import ../share/setup { GameName, Setup }
 import ./access
 import ./account
+import ./board { PlayedWord }
 import ./game { Game, Seat, Stage }
 import ./state { State }
 
@@ -13,7 +14,7 @@ pub data ListedGame {
   players: List<Text>,
   stage: Stage,
   gap: Int,
-  words: List<Text>,
+  words: List<PlayedWord>,
   needs_me: Bool,
   ants_across: Int?,
 }
@@ -25,7 +26,7 @@ export query games(user: User, db: State) -> List<ListedGame> {
     players: game.seats.map(seat => account.name_of(db, seat.player_id)),
     stage: game.stage,
     gap: game.setup.gap,
-    words: game.bridge.map(word => word.text),
+    words: game.bridge.map(word => board.shown_word(game, word)),
     needs_me: game.is_waiting_for(user.id),
     ants_across: game.ants_across(),
   })

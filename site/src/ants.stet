@@ -19,8 +19,8 @@ pub view LetterAnt(letter: u8) {
 }
 
 // An ant that's walking to the right, with its feet at the origin.
-pub view WalkingAnt() {
-  <g>
+pub view WalkingAnt(scale: F64 = 1.0) {
+  <g transform="scale({scale})">
     <path class="limbs" d="M-9 0-5-6 0-9-1 0M0-9 5-6 8 0M9-14 11-21 16-22M10-13 15-17 19-16"/>
     <ellipse class="body" cx="-10" cy="-10" rx="7.5" ry="5.5"/>
     <ellipse class="body" cy="-9.5" rx="4.5" ry="3"/>

@@ -10,3 +10,8 @@
 .spelling input::placeholder { font-size: .85rem; font-weight: 400; letter-spacing: 0; text-transform: none }
 
 .advice { flex: 1 1 18rem; align-content: center; min-height: 2rem }
+
+@media (max-width: 36rem) {
+  .starters { flex: 1 0 100%; flex-wrap: nowrap }
+  .starters button { flex: 1; flex-direction: column; gap: 0; height: auto; padding: .25rem 0; line-height: 1.2 }
+}

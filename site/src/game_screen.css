@@ -1,2 +1,7 @@
 .picture { padding: 0; overflow: hidden }
 .picture :global(.scene) { border-radius: 0 }
+
+/* On a phone, the bridge needs all the width that there is. */
+@media (max-width: 36rem) {
+  .picture { margin-inline: -1rem; border-inline: 0; border-radius: 0 }
+}

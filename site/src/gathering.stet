@@ -89,8 +89,11 @@ view HostControls(board: Board, chosen: Setup) {
   </div>
   <Prospects chosen={chosen} player_count={board.players.size}/>
   <div class="row">
+    <small class="muted">
+      "Leave 20 or more for a gentle game, or about 10 to make every ant count."
+    </small>
     <button
-      class="primary"
+      class="primary end"
       disabled={@obstacle is not none}
       on.click={
         // allow(unchecked-edit): The host is watching the players arrive.

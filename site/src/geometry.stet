@@ -1,4 +1,4 @@
-// Where things go in the picture of the gap, which is 1,000 wide and 280 high.
+// Where things go in the picture of the gap, which is 1,000 wide.
 import ../../src/board { PlayedWord }
 
 pub const ground = 140.0
@@ -48,10 +48,21 @@ pub fn Chain.new(words: [PlayedWord]) -> Chain {
   chain
 }
 
-// Where an ant stands in a crowd, counted from the crowd's outer corner. They climb on each other.
+// A crowd is a pyramid with this many ants along the bottom.
+const crowd_base = 6
+pub const max_crowd = crowd_base * (crowd_base + 1) / 2
+
+// Where an ant stands in a crowd on the near bank.
 pub fn crowd_spot(index: Int) -> (F64, F64) {
-  (row, column) = (index / 3, index % 3)
-  (F64(28 + column * 34 + row % 2 * 14), ground - F64(row * 15))
+  require index < max_crowd
+
+  var row = 0, column = index
+  while column >= crowd_base - row {
+    column -= crowd_base - row
+    row += 1
+  }
+
+  (F64(15 + column * 22 + row * 11), ground - F64(row * 11))
 }
 
 test "every ant is inside the picture, however far the last word overshoots" {

@@ -13,6 +13,7 @@
   overflow-wrap: anywhere;
 }
 
+.games p { margin: .15rem 0 0 }
 .games a:hover { background: var(--muted) }
 .games .badge { flex: none }
 .words { color: var(--primary-text); font-size: .85rem; font-weight: 600; letter-spacing: .04em }
@@ -20,3 +21,6 @@
 .record { display: flex; justify-content: space-between; margin: 0 }
 .record div { display: block }
 .record dd { margin: 0; font-size: 1.75rem; font-weight: 700 }
+
+.best { margin: 0 }
+.best figcaption { margin-top: .25rem; text-align: center }

@@ -3,19 +3,21 @@ import router
 import ../../share/codes
 import ../../src/home { ListedGame }
 import ../../src/invitations
+import ./forecast { ant_count }
 import ./frame { Frame }
 import ./how_to_play { ExampleScene, Rules }
 import ./layout { Field }
+import ./scene { Scene }
 
 view HomeScreen() at "/" in Frame {
   live games = await Server.home.games()
 
   <h1>"Your games"</h1>
+  <BestBridge games={@games}/>
   <div class="two-columns">
     <div class="stack">
       if @games.is_empty() {
         <div class="card stack">
-          <ExampleScene/>
           <h2>"You haven't built a bridge yet"</h2>
           <Rules/>
         </div>
@@ -33,6 +35,18 @@ view HomeScreen() at "/" in Frame {
       <HostForm/><CodeForm/><Record crossings={@games.filter_map(game => game.ants_across)}/>
     </div>
   </div>
+}
+
+view BestBridge(games: List<ListedGame>) {
+  if games.max_by(game => game.ants_across else -1) is some(best)
+      and best.ants_across is some(across) {
+    <figure class="best">
+      <Scene gap={best.gap} words={best.words} waiting={0} across={across}/>
+      <figcaption class="muted">"Your best bridge, at {best.name}"</figcaption>
+    </figure>
+  } else {
+    <ExampleScene/>
+  }
 }
 
 view HostForm() {
@@ -106,12 +120,12 @@ view GameLink(game: ListedGame) {
     <div>
       <h3>{game.name}</h3>
       <p class="muted">"{game.players.join(", ")} · a gap of {game.gap}"</p>
-      <p class="words">{game.words.join(" › ")}</p>
+      <p class="words">{game.words.map(word => word.text).join(" › ")}</p>
     </div>
     if game.needs_me {
       <span class="badge warning">"Your move"</span>
     } else if game.ants_across is some(across) {
-      <span class="badge success">"{across.with_noun("ant", "ants")} across"</span>
+      <span class="badge success">"{ant_count(across)} across"</span>
     } else {
       <span class="badge">
         match game.stage {

@@ -8,8 +8,8 @@ pub view Landscape(near_edge: F64) {
       <stop class="sky-bottom" offset="0.8"/>
     </linearGradient>
     <rect class="sky" width="1000" height="280"/>
-    <circle class="sun" cx="690" cy="38" r="22"/>
-    <path class="cloud" d="M250 40h84M274 28h38M540 56h56M556 46h20"/>
+    <circle class="sun" cx="690" cy="58" r="18"/>
+    <path class="cloud" d="M290 60h84M314 49h38M540 68h56M556 58h20"/>
     <path class="far-hills" d="M0 200Q150 150 300 196T620 200T1000 180V280H0Z"/>
     <path class="near-hills" d="M0 220Q220 200 420 228T1000 214V280H0Z"/>
     <path class="water" d="M0 246Q250 238 500 246T1000 246V280H0Z"/>

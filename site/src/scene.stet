@@ -1,11 +1,8 @@
 // The picture of the gap, with the bridge so far and the ants on either bank.
 import ../../src/board { PlayedWord }
 import ./ants { LetterAnt, WalkingAnt }
-import ./geometry { Chain, Joint, Span, crowd_spot, ground, sag }
+import ./geometry { Chain, Joint, Span, crowd_spot, ground, max_crowd, sag }
 import ./landscape { Landscape }
-
-// A larger crowd would leave the top of the picture.
-const max_crowd = 21
 
 // `draft` is a word that's being typed or voted on, which is drawn faintly.
 pub view Scene(
@@ -22,7 +19,7 @@ pub view Scene(
 
   <svg
     class="scene"
-    viewBox="0 0 1000 280"
+    viewBox="0 30 1000 240"
     role="img"
     aria-label="A gap of {gap} ants, with {@built.links.size} in the bridge"
   >
@@ -48,7 +45,7 @@ pub view Scene(
     }
     for index in 0..min(waiting, max_crowd) {
       (x, y) = crowd_spot(index)
-      <g class="waiting-ant" transform="translate({x} {y})"><WalkingAnt/></g>
+      <g class="waiting-ant" transform="translate({x} {y})"><WalkingAnt scale={0.64}/></g>
     }
     <March span={@span} count={min(across, max_crowd)}/>
   </svg>
@@ -80,11 +77,11 @@ view March(span: Span, count: Int) {
       (x, y) = crowd_spot(index)
       <g
         class="crossing-ant"
-        style.--x="{990.0 - x}px"
+        style.--x="{996.0 - x}px"
         style.--y="{y}px"
         style.animation-delay="{index * 300}ms"
       >
-        <WalkingAnt/>
+        <WalkingAnt scale={0.64}/>
       </g>
     }
   </g>
