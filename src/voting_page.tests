@@ -67,3 +67,18 @@ test "the ending shows when there were too few ants left, or none" {
       and tab.texts(css(".figures dd")) == figures.map(figure => Text(figure))
   })
 }
+
+test "during a vote, the next word is planned from the end of the proposed one" {
+  play(() => {
+    friends = dealt(["ann", "bo"])
+    word = friends.word(overlap: 0, cost: 5)
+    friends.propose(0, word)
+    bo = friends.tab(1)
+    expect bo.is_visible("Begin with the end of {word}. Those letters are free.")
+    bo.type("Your word", "{word[2..]}{friends.board(1).hand[13..]}")
+    expect bo.texts(css(".composer .badge")) == ["Costs 2 ants", "Its joint carries 9", "11 to go"]
+    expect bo.is_disabled("Propose")
+    bo.click("Approve")
+    expect bo.is_enabled("Propose")
+  })
+}

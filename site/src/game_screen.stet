@@ -5,7 +5,7 @@ import ../../src/talk { Line }
 import ./ballot { BallotCard }
 import ./composer { Composer }
 import ./ending { CallOffButton, Ending }
-import ./forecast { Figures }
+import ./forecast { Figures, Forecast }
 import ./frame { Frame }
 import ./gathering { Gathering }
 import ./players { AwayNotice, Players }
@@ -45,6 +45,13 @@ view Table(board: Board, lines: List<Line>) {
   var typed = ""
   live across = board.ants_across else 0
 
+  // During a vote, players plan their next word as if this one will be approved.
+  live hoped_for = if board.proposal is some(open) {
+    Board { ..board, bridge: board.bridge + [open.word] }
+  } else {
+    board
+  }
+
   <div class="card picture">
     <Scene
       gap={board.setup.gap}
@@ -63,10 +70,10 @@ view Table(board: Board, lines: List<Line>) {
       if board.proposal is some(open) {
         <BallotCard key={board.step} board={board} ballot={open}/>
       }
-      if board.stage is :building {
-        <Composer board={board} typed={edit @typed}/>
-      } else {
+      if board.stage is not :building {
         <Ending board={board}/>
+      } else if Forecast(board, @hoped_for.bridge).to_go > 0 {
+        <Composer board={@hoped_for} typed={edit @typed}/>
       }
       <WordList board={board}/>
     </div>
