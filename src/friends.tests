@@ -18,9 +18,7 @@ pub data Friends { id: Text, players: List<TestClient> }
 pub fn gathered(names: [Str]) -> Friends {
   players = names.map(name => joined(name))
   friends = Friends { id: players[0].send(Server.home.host("Creek")), players }
-  for guest in friends.players[1..] {
-    _ = guest.send(Server.invitations.accept(friends.board().code))
-  }
+  for guest in friends.players[1..] { friends.seat(guest) }
 
   friends
 }
@@ -34,6 +32,10 @@ pub fn dealt(names: [Str], gap: Int = 18, hand_size: Int = 15) -> Friends {
 }
 
 pub fn Friends.board(self, seat: Int = 0) -> Board { @players[seat].send(Server.board.show(@id)) }
+
+pub fn Friends.seat(self, guest: TestClient) {
+  _ = guest.send(Server.invitations.accept(@board().code))
+}
 
 pub fn Friends.tab(self, seat: Int) -> BrowserTab { @players[seat].open_tab("/games/{@id}") }
 

@@ -15,6 +15,7 @@ import server/saved_state
 import ./access
 import ./people
 import ./routes
+import ./secrecy  // so that its claim is proved
 import ./state { database }
 
 // A query or a mutation can only look inside the hand of whoever called it.
