@@ -19,9 +19,9 @@ test "the table goes on without a slow player, who can come back" with test_tabs
     friends = dealt(["ann", "bo", "cy"])
     wait(110s)
     bo = friends.tab(1)
-    expect not bo.is_visible("Go on without ann")
+    expect not bo.is_visible("Skip ann")
     wait(15s)
-    bo.click("Go on without ann")
+    bo.click("Skip ann")
     expect bo.is_visible("Your turn")
       and bo.texts(css(".players small"))[0] == "host · away · 15 ants"
 

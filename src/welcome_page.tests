@@ -7,7 +7,8 @@ test "a visitor is shown the bridge that the rules describe" with scenarios, tes
     tab = open_tab("/")
     expect tab.texts(css(".bridge-ant")).join("") == "PLANTHEMBRACEWAY"
     expect tab.texts(css(".bridge-ant.shared")).join("") == "ANTEMRACE"
-    expect tab.texts(css(".joint")) == ["3", "2", "4"] and tab.texts(css(".joint.weakest")) == ["2"]
+    expect tab.texts(css(".joint")).reversed() == ["3", "2", "4"]
+      and tab.texts(css(".joint.weakest")) == ["2"]
     expect tab.count(css(".vacancy")) == 0 and tab.count(css(".crossing-ant")) == 6
   })
 }

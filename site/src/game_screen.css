@@ -1,3 +1,5 @@
+header { flex-wrap: nowrap; justify-content: space-between }
+
 .picture { padding: 0; overflow: hidden }
 .picture :global(.scene) { border-radius: 0 }
 

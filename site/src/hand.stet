@@ -2,14 +2,14 @@
 import ../../share/letters { count_of }
 import ./ants { LetterAnt }
 
-// `used` has the ants that the word being typed would cost.
+// `used` has the ants that have been picked already.
 pub view Hand(ants: Text, seat: Int, used: List<u8>, on.pick: u8) {
   <div class="hand seat-{seat}" role="group" aria-label="Your ants">
     for position, letter in ants.bytes key position {
       <button
         type="button"
         class="plain"
-        aria-label="Add {Char(letter)}"
+        aria-label="Pick {Char(letter)}"
         disabled={count_of(ants.bytes[..position], letter) < count_of(used, letter)}
         on.click={on.pick(letter)}
       >

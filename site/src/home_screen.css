@@ -22,5 +22,5 @@
 .record div { display: block }
 .record dd { margin: 0; font-size: 1.75rem; font-weight: 700 }
 
-.best { margin: 0 }
+.best { margin: 0 0 1rem }
 .best figcaption { margin-top: .25rem; text-align: center }

@@ -48,10 +48,10 @@ view SeatButton(board: Board, player: Player) {
   } else if player.is_overdue {
     <button
       class="small"
-      aria-label="Go on without {player.name}"
+      aria-label="Skip {player.name}"
       on.click={await Server.absence.go_on_without(board.id, player.id)}
     >
-      "Go on without"
+      "Skip them"
     </button>
   }
 }

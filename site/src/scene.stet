@@ -40,7 +40,8 @@ pub view Scene(
         </g>
       </g>
     }
-    for joint in @built.joints {
+    // Going backward keeps a joint's brace from covering the number of the one before it.
+    for joint in @built.joints.reversed() {
       <JointMark span={@span} joint={joint} is_weakest={joint.overlap == @weakest}/>
     }
     for index in 0..min(waiting, max_crowd) {

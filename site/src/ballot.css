@@ -1,0 +1,1 @@
+.tally .status { white-space: normal; overflow-wrap: anywhere }
