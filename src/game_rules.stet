@@ -19,6 +19,11 @@ pub fn seats_nobody_else(before: Game, after: Game, actor: Str) -> Bool {
   after.seats.all(seat => seat.player_id == actor or before.has_player(seat.player_id))
 }
 
+pub fn leaves_removals_to_host(before: Game, after: Game, actor: Str) -> Bool {
+  actor == before.host_id
+    or before.seats.all(seat => seat.player_id == actor or after.has_player(seat.player_id))
+}
+
 pub fn leaves_setup_to_host(before: Game, after: Game, actor: Str) -> Bool {
   if after.host_id != before.host_id { return false }
   if before.stage is :gathering {

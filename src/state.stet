@@ -49,8 +49,7 @@ pub const store_options: saved_state.Options = saved_state.Options {
   members: members.Options {
     token_transport: :cookie,
     names: :confirmed_emails,
-    // So that an admin who leaves can be removed by another. Any admin can then demote or disable
-    // the rest, so say that in your README.
+    // So that an admin who leaves can be removed by another.
     top_role: Role.admin.rank(),
   },
 }
@@ -88,6 +87,11 @@ pub State is saved_state.Stored {
     own_seat = all_edits(before, after, (was, now) => game_rules.seats_nobody_else(was, now, actor))
     kept_seats = tx.keeps_rule("nobody is seated by someone else", own_seat)
     proved require kept_seats
+
+    stay =
+      all_edits(before, after, (was, now) => game_rules.leaves_removals_to_host(was, now, actor))
+    kept_guests = tx.keeps_rule("only the host removes another player", stay)
+    proved require kept_guests
 
     by_host =
       all_edits(before, after, (was, now) => game_rules.leaves_setup_to_host(was, now, actor))
@@ -141,6 +145,7 @@ pub State is saved_state.Stored {
     kept_rematches = tx.keeps_rule("only a player offers another game", own_rematch)
     proved require kept_rematches
 
+    // This is the only rule that looks inside the hands.
     adds_up = all_touched_games(before, after, (id, game) => {
       game.seats.all(seat => {
         played = game.played_by(seat.player_id)

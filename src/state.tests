@@ -68,6 +68,12 @@ test "nobody is seated by someone else" {
     == "nobody is seated by someone else"
 }
 
+test "only the host removes another player" {
+  actor = each("ann", "bo", "cy")
+  broken = broken_game_rule(gathering(), actor, game => game.seats.truncate(2))
+  expect (broken == "only the host removes another player") == (actor == "bo")
+}
+
 test "only the host sets a game up, and the deal fixes that" {
   rule = "only the host sets a game up, and the deal fixes that"
   expect broken_game_rule(gathering(), "ann", game => { game.setup.gap = 10 }) is none

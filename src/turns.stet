@@ -11,6 +11,14 @@ pub fn propose(edit game: Game, author_id: Str, text: Str, dealt: [u8]) {
     letters.can_pay(dealt, game.played_by(author_id))
   }
 
+  // A word costs its author just its new letters, and costs nobody else anything.
+  claim if succeeds {
+    game.proposal is some(word) and word.text == text and every id: Text {
+      (old game).ants_held_by(id) - game.ants_held_by(id)
+        == if id == author_id { text.size - word.overlap } else { 0 }
+    }
+  }
+
   check_may_move(game, author_id)
   bridge = game.bridge.map(word => word.text)
   if words.flaw(text, bridge, game.setup.gap, game.hand_of(author_id, dealt)) is some(flaw) {

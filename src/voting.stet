@@ -31,8 +31,12 @@ pub fn cast(edit game: Game, voter_id: Str, vote: Vote) {
 
 // Closes the vote on the proposed word, if its outcome is sure.
 pub fn settle(edit game: Game) -> Verdict {
-  // A rejected word returns its ants: all that's still played is the bridge, which hasn't changed.
+  // A rejected word leaves the bridge alone, and all of its ants stop counting as played.
   claim if result is :rejected { game.proposal is none and game.bridge == old game.bridge }
+  claim if result is :rejected and (old game).proposal is some(dropped) {
+    game.ants_held_by(dropped.author_id)
+      == (old game).ants_held_by(dropped.author_id) + dropped.text.size - dropped.overlap
+  }
 
   word = game.proposal else return :undecided
   decided = count_votes(game, word)
