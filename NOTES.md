@@ -37,10 +37,12 @@ In every game:
 - If a word could overlap in several ways, the longest counts.
 - Ants that overshoot the far bank are spent too.
 - A vote closes as soon as its outcome is sure. Until then a voter can change their mind, and the author can take the word back and keep the turn.
-- Twice in a game, a player can spend their turn to swap up to three ants for new ones.
-- A player can step away, and anyone who has kept the table waiting for two minutes can be marked away by another. Turns and votes then go on without them until they come back. Their ants still count, and a word always needs at least one friend's approval.
+- Twice in a game, a player can spend their turn to swap up to three ants for new ones, which bring the hand as near as they can to two vowels in five.
+- A player can step away, and anyone who still owes a move or a vote two minutes after the last one was made can be marked away by another. Turns and votes then go on without them until they come back. Their ants still count, and a word always needs at least one friend's approval.
 - While the host is away, any player can call the game off. No ants cross then.
 - A move that was made on an out-of-date screen is refused.
-- Removing a player changes the invitation code.
+- Removing a player changes the invitation code, which also closes the way in from an earlier game.
+- A deal is refused if the players have changed since the host's screen showed them.
 - After a game, the first player to ask for another hosts it, and the rest can follow them in.
+- The picture draws at most 21 ants on each bank, and the figures under it are exact.
 - A game keeps the newest 200 lines of its talk and moves.
