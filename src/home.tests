@@ -41,6 +41,7 @@ test "a player's record adds up the games that were spanned" with test_tabs {
 
     tab = friends.players[1].open_tab("/")
     expect tab.texts(css(".record dd")) == ["2", "12", "9"]
+    expect tab.texts(css(".games .muted"))[0] == "ann, bo · a gap of 10"
     expect tab.texts(css(".best .joint")) == ["3"]
     expect tab.texts(css(".games .badge")) == ["Building", "3 ants across", "9 ants across"]
   })

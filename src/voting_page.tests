@@ -63,6 +63,7 @@ test "the ending shows when there were too few ants left, or none" {
     friends.build(overlap: 0, cost: 8)
     friends.build(overlap: 3, cost: last_cost)
     tab = friends.tab(1)
+    expect tab.has_text(css(".ending"), "could have carried {last_cost + 1} more")
     expect tab.is_visible(title)
       and tab.texts(css(".figures dd")) == figures.map(figure => Text(figure))
   })
@@ -80,5 +81,17 @@ test "during a vote, the next word is planned from the end of the proposed one" 
     expect bo.is_disabled("Propose")
     bo.click("Approve")
     expect bo.is_enabled("Propose")
+  })
+}
+
+test "a ballot marks the shared letters, and asks for a majority and not for everyone" {
+  play(() => {
+    friends = dealt(["ann", "bo", "cy", "di"])
+    friends.build(overlap: 0, cost: 5)
+    word = friends.word(overlap: 2, cost: 3)
+    friends.propose(1, word)
+    tab = friends.tab(3)
+    expect tab.texts(css(".tiles.large .shared")).join("") == word[..2]
+    expect tab.is_visible("It needs 2 approvals.")
   })
 }
