@@ -23,6 +23,7 @@ Swap is backend.Change {
     var game = moves.game_at_step(db, user, @id, @step)
     turns.spend_swap(edit game, user.id)
 
+    if not db.hands.has((@id, user.id)) { panic("every player is dealt a hand") }
     dealt = access.own_ants(db, user, @id)
     hand = game.hand_of(user.id, dealt)
     if not (1 <= @leaving.size <= max_swap_size and letters.can_pay(hand, @leaving)) {
