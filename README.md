@@ -4,7 +4,9 @@ A cooperative word game for 2 to 6 friends. Letters are ants, and each of you ho
 
     stet run --watch    # serves it at http://127.0.0.1:8081, and needs Node 22.15 or later
 
-It needs no settings. Create an account, with the code that the server prints in place of a mail. Then host a game, and open its link as a friend in a private window. [NOTES.md](NOTES.md) has the rules in full.
+That needs no settings. Create an account, with the code that the server prints in place of a mail. Then host a game, and open its link as a friend in a private window. A built server starts with no settings too, but nobody can join it until it has a mail relay (below), or SMTP=log to print its mail.
+
+[NOTES.md](NOTES.md) has the rules in full.
 
 ## How sure it is
 `stet prove --thorough` and `stet test --thorough --scripts` check all of this. The proofs trust Stet's store and sign-in.
