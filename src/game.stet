@@ -2,6 +2,7 @@
 import ../share/crossing
 import ../share/letters
 import ../share/setup { GameName, Setup, swaps_per_game }
+import ./rules/terms
 
 // How long a player may keep the others waiting before they can go on without them.
 const patience = 2m
@@ -35,13 +36,21 @@ pub data Game {
   last_move_at: Moment = Moment.epoch(),
 }
 
-pub fn Game.has_player(self, id: Str) -> Bool { @seats.any(seat => seat.player_id == id) }
+pub fn Game.has_player(self, id: Str) -> Bool {
+  claim result == terms.is_seated(self, id)
+
+  @seats.any(seat => seat.player_id == id)
+}
 
 pub fn Game.seat_of(self, id: Str) -> Int? { @seats.find_where(seat => seat.player_id == id) }
 
 pub fn Game.is_over(self) -> Bool { @stage is :spanned | :called_off }
 
-pub fn Game.is_turn_of(self, id: Str) -> Bool { @seats.get(@turn)?.player_id == id }
+pub fn Game.is_turn_of(self, id: Str) -> Bool {
+  claim result == terms.has_turn(self, id)
+
+  @seats.get(@turn)?.player_id == id
+}
 
 // The player's ants that are in the bridge, or in the word that's being voted on.
 pub fn Game.played_by(self, id: Str) -> List<u8> {
@@ -67,19 +76,27 @@ pub fn Game.voters(self, word: Word) -> List<Seat> {
 
 // Whether this player owes the table a move or a vote.
 pub fn Game.is_waiting_for(self, id: Str) -> Bool {
+  claim result == terms.is_awaited(self, id)
+
   if @stage is not :building or @away.has(id) { return false }
   word = @proposal else return @is_turn_of(id)
   @voters(word).any(seat => seat.player_id == id) and not @votes.has(id)
 }
 
 pub fn Game.is_held_up_by(self, id: Str, now: Moment) -> Bool {
+  claim result == terms.is_overdue(self, id, now)
+
   @is_waiting_for(id) and now - @last_move_at >= patience
 }
 
 // Shared letters count once, so this is also the number of ants in the bridge.
 pub fn Game.bridge_length(self) -> Int { @bridge.sum(word => word.text.size - word.overlap) }
 
-pub fn Game.is_across(self) -> Bool { @bridge_length() >= @setup.gap }
+pub fn Game.is_across(self) -> Bool {
+  claim result == terms.reaches_far_bank(self)
+
+  @bridge_length() >= @setup.gap
+}
 
 // The game's result, once the gap is spanned. Each word after the first makes a joint.
 pub fn Game.ants_across(self) -> Int? {

@@ -1,6 +1,7 @@
 // How one change may alter a game. `State.rules` holds every mutation to these, and `actor` is
 // whoever made the change.
 import ./game { Game, Word }
+import ./rules/terms { has_turn, is_overdue, is_seated, reaches_far_bank }
 
 pub fn is_fresh(game: Game, actor: Str) -> Bool {
   game.stage is :gathering
@@ -12,16 +13,16 @@ pub fn is_fresh(game: Game, actor: Str) -> Bool {
 
 // All that an outsider can do is take a seat.
 pub fn is_by_a_player(before: Game, after: Game, actor: Str) -> Bool {
-  before.has_player(actor) or (after.has_player(actor) and before.stage is :gathering)
+  is_seated(before, actor) or (is_seated(after, actor) and before.stage is :gathering)
 }
 
 pub fn seats_nobody_else(before: Game, after: Game, actor: Str) -> Bool {
-  after.seats.all(seat => seat.player_id == actor or before.has_player(seat.player_id))
+  after.seats.all(seat => seat.player_id == actor or is_seated(before, seat.player_id))
 }
 
 pub fn leaves_removals_to_host(before: Game, after: Game, actor: Str) -> Bool {
   actor == before.host_id
-    or before.seats.all(seat => seat.player_id == actor or after.has_player(seat.player_id))
+    or before.seats.all(seat => seat.player_id == actor or is_seated(after, seat.player_id))
 }
 
 pub fn leaves_setup_to_host(before: Game, after: Game, actor: Str) -> Bool {
@@ -43,7 +44,7 @@ pub fn proposes_in_turn(before: Game, after: Game, actor: Str) -> Bool {
   word = newly_proposed(before, after) else return true
   before.stage is :building
     and before.proposal is none
-    and before.is_turn_of(actor)
+    and has_turn(before, actor)
     and word.author_id == actor
 }
 
@@ -84,11 +85,11 @@ pub fn excuses_fairly(before: Game, after: Game, actor: Str, time: Moment) -> Bo
   after.seats.all(seat => {
     id = seat.player_id
     is_newly_away = after.away.has(id) and not before.away.has(id)
-    not is_newly_away or id == actor or before.is_held_up_by(id, time)
+    not is_newly_away or id == actor or is_overdue(before, id, time)
   })
 }
 
 pub fn ends_when_spanned(before: Game, after: Game) -> Bool {
   if before.stage is :spanned | :called_off { return after == before }
-  (after.stage is :spanned) == (after.bridge != before.bridge and after.is_across())
+  (after.stage is :spanned) == (after.bridge != before.bridge and reaches_far_bank(after))
 }

@@ -8,6 +8,7 @@ import ../share/letters
 import ./game { Game }
 import ./game_rules
 import ./roles { Role }
+import ./rules/terms
 import ./talk { Event }
 
 // A form shows the message that follows each `where`.
@@ -62,6 +63,12 @@ pub State is saved_state.Stored {
   // This runs after every change, whichever mutation, job or sign-up made it. If a rule is broken,
   // nothing is saved. state.tests breaks each one on purpose.
   fn rules(before: State, after: State, edit tx: saved_state.Tx) {
+    // The rules judge these helpers, so they use terms.stet instead.
+    claim never uses Game.has_player
+    claim never uses Game.is_turn_of
+    claim never uses Game.voters
+    claim never uses Game.bridge_length
+
     // A new table won't compile until it's listed here. Give it a rule, or write `name: _`.
     State { names, games, hands, talk: entries, rematches } = after
 
@@ -176,7 +183,7 @@ fn all_touched_games(before: State, after: State, rule: fn(Text, Game) -> Bool) 
 }
 
 fn is_player(db: State, id: Str, actor: Str) -> Bool {
-  db.games.get(id) is some(game) and game.has_player(actor)
+  db.games.get(id) is some(game) and terms.is_seated(game, actor)
 }
 
 fn is_dealer(db: State, id: Str, actor: Str) -> Bool {

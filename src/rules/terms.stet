@@ -1,0 +1,26 @@
+// The terms that the rules are written in, taken from NOTES.md. game.stet answers the same
+// questions for the moves. Keep the two apart, or one slip would change a move and its rule alike.
+import ../game { Game, Word }
+
+pub fn is_seated(game: Game, id: Str) -> Bool { game.seats.any(seat => seat.player_id == id) }
+
+pub fn has_turn(game: Game, id: Str) -> Bool {
+  0 <= game.turn < game.seats.size and game.seats[game.turn].player_id == id
+}
+
+// Whether the player owes the table a move or a vote.
+pub fn is_awaited(game: Game, id: Str) -> Bool {
+  if game.stage is not :building or game.away.has(id) { return false }
+  word = game.proposal else return has_turn(game, id)
+  is_seated(game, id) and id != word.author_id and not game.votes.has(id)
+}
+
+pub fn is_overdue(game: Game, id: Str, time: Moment) -> Bool {
+  is_awaited(game, id) and time - game.last_move_at >= 2m
+}
+
+pub fn new_letters(word: Word) -> [u8] { word.text.bytes[word.overlap..] }
+
+pub fn ants_in_bridge(game: Game) -> Int { game.bridge.sum(word => new_letters(word).size) }
+
+pub fn reaches_far_bank(game: Game) -> Bool { ants_in_bridge(game) >= game.setup.gap }
