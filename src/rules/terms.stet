@@ -1,6 +1,15 @@
 // The terms that the rules are written in, taken from NOTES.md. game.stet answers the same
 // questions for the moves. Keep the two apart, or one slip would change a move and its rule alike.
 import ../game { Game, Word }
+import ../state { State }
+
+// Tests each game that a change has edited, as it was and as it is now.
+pub fn all_edits(before: State, after: State, rule: fn(Game, Game) -> Bool) -> Bool {
+  after.games.all_changes(before.games, (_, old_game, new_game) => match (old_game, new_game) {
+    (some(was), some(now)) => rule(was, now)
+    else => true
+  })
+}
 
 pub fn is_seated(game: Game, id: Str) -> Bool { game.seats.any(seat => seat.player_id == id) }
 

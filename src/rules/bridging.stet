@@ -1,0 +1,73 @@
+// How a word is proposed, voted on and added to the bridge. `actor` is whoever made the change.
+import server/saved_state { Tx }
+import ../game { Game, Word }
+import ../state { State }
+import ./terms { all_edits, has_turn, reaches_far_bank }
+
+pub fn keep_rules(before: State, after: State, edit tx: Tx) {
+  actor = tx.user_id
+  in_turn = all_edits(before, after, (was, now) => proposes_in_turn(was, now, actor))
+  kept_turns = tx.keeps_rule("a word is proposed in turn, in its author's name", in_turn)
+  proved require kept_turns
+
+  overlaps = all_edits(before, after, proposes_a_true_overlap)
+  kept_overlaps = tx.keeps_rule("a word begins with the end of the one before", overlaps)
+  proved require kept_overlaps
+
+  own_vote = all_edits(before, after, (was, now) => casts_only_own_vote(was, now, actor))
+  kept_votes = tx.keeps_rule("nobody votes for another player, or on their own word", own_vote)
+  proved require kept_votes
+
+  approved = all_edits(before, after, builds_by_approval)
+  kept_bridge = tx.keeps_rule("the bridge only changes by gaining an approved word", approved)
+  proved require kept_bridge
+
+  ends = all_edits(before, after, ends_when_spanned)
+  kept_end = tx.keeps_rule("a game ends for good when its gap is spanned", ends)
+  proved require kept_end
+}
+
+fn proposes_in_turn(before: Game, after: Game, actor: Str) -> Bool {
+  word = newly_proposed(before, after) else return true
+  before.stage is :building
+    and before.proposal is none
+    and has_turn(before, actor)
+    and word.author_id == actor
+}
+
+fn proposes_a_true_overlap(before: Game, after: Game) -> Bool {
+  word = newly_proposed(before, after) else return true
+  previous = after.bridge.last() else return word.overlap == 0
+  word.overlap > 0 and previous.text.bytes.ends_with(word.text.bytes[..word.overlap])
+}
+
+fn newly_proposed(before: Game, after: Game) -> Word? {
+  word = try after.proposal
+  if before.proposal == word { none } else { word }
+}
+
+fn casts_only_own_vote(before: Game, after: Game, actor: Str) -> Bool {
+  if newly_proposed(before, after) is not none { return after.votes.is_empty() }
+  after.seats.all(seat => {
+    voter = seat.player_id
+    after.votes.get(voter) == before.votes.get(voter)
+      or (voter == actor and before.proposal is some(word) and word.author_id != voter)
+  })
+}
+
+fn builds_by_approval(before: Game, after: Game) -> Bool {
+  if after.bridge == before.bridge { return true }
+  word = before.proposal else return false
+  others = after.seats.filter(seat => {
+    is_excused = after.away.has(seat.player_id) and not after.votes.has(seat.player_id)
+    seat.player_id != word.author_id and not is_excused
+  })
+
+  approvals = others.count(seat => after.votes.get(seat.player_id) == :approve)
+  after.bridge == before.bridge + [word] and 2 * approvals > others.size
+}
+
+fn ends_when_spanned(before: Game, after: Game) -> Bool {
+  if before.stage is :spanned | :called_off { return after == before }
+  (after.stage is :spanned) == (after.bridge != before.bridge and reaches_far_bank(after))
+}

@@ -1,0 +1,61 @@
+// Helpers for the tests that break each rule on purpose. The mutations never do, so nothing else
+// would notice if a rule were weakened or removed.
+import server/private_rows { Private }
+import server/saved_state
+import ../game { Game, Seat, Word }
+import ../state { Hand, State }
+
+pub fn gathering() -> Game {
+  seats = ["ann", "bo", "cy"].map(player_id => Seat { player_id })
+  Game { name: "Creek", host_id: "ann", code: "BCD", seats }
+}
+
+// Ann has played PLANT, and it's Bo's turn.
+pub fn building() -> Game {
+  plant = Word { text: "PLANT", author_id: "ann", overlap: 0 }
+  Game { ..gathering(), stage: :building, bridge: [plant], turn: 1 }
+}
+
+pub fn put_forward(edit game: Game, author_id: Str, text: Str = "ANTHEM", overlap: Size = 3) {
+  game.proposal = Word { text, author_id, overlap }
+}
+
+pub fn give_hand(edit db: State, player_id: Str, dealt: Str) {
+  db.hands.put(("1", player_id), Private(player_id, Hand { dealt: dealt.bytes }))
+}
+
+// Returns the rule that `actor` would break by this edit, in a State whose one game has the id "1".
+pub fn broken_rule(start: Game, actor: Str, role: Int = 0, make_edit: fn(edit State)) -> Text? {
+  var before = State {}
+  before.games.insert("1", start)
+  if start.stage is not :gathering {
+    for seat in start.seats { give_hand(edit before, seat.player_id, "PLANTHEMBERSOIL") }
+  }
+
+  var after = copy before, tx = saved_state.fake_tx(actor, Moment.epoch(), role)
+  make_edit(edit after)
+  saved_state.run_rules(before, after, edit tx)
+  tx.broken_rule.map(rule => "{rule.text()}")
+}
+
+pub fn broken_game_rule(start: Game, actor: Str, make_edit: fn(edit Game)) -> Text? {
+  broken_rule(start, actor, db => { _ = db.games.update("1", make_edit) })
+}
+
+// Bo has proposed ANTIHERO, which would bring the bridge to 10 ants, and Ann has approved it.
+pub fn voting(gap: Int = 18) -> Game {
+  var game = building()
+  game.setup.gap = gap
+  put_forward(edit game, "bo", "ANTIHERO")
+  game.votes["ann"] = :approve
+  game
+}
+
+pub fn add_proposal(edit game: Game) {
+  game.bridge.push(game.proposal.take() else panic("there's none"))
+}
+
+pub fn approve_as_cy(edit game: Game) {
+  game.votes["cy"] = :approve
+  add_proposal(edit game)
+}
