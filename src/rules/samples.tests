@@ -5,6 +5,8 @@ import server/saved_state
 import ../game { Game, Seat, Word }
 import ../state { Hand, State }
 
+pub const sample_hand = "PLANTHEMBERSOIL"
+
 pub fn gathering() -> Game {
   seats = ["ann", "bo", "cy"].map(player_id => Seat { player_id })
   Game { name: "Creek", host_id: "ann", code: "BCD", seats }
@@ -24,12 +26,19 @@ pub fn give_hand(edit db: State, player_id: Str, dealt: Str) {
   db.hands.put(("1", player_id), Private(player_id, Hand { dealt: dealt.bytes }))
 }
 
+pub fn deal(edit db: State) {
+  var game = db.games.get("1") else panic("there's none")
+  for seat in game.seats { give_hand(edit db, seat.player_id, sample_hand) }
+  game.stage = :building
+  db.games.put("1", game)
+}
+
 // Returns the rule that `actor` would break by this edit, in a State whose one game has the id "1".
 pub fn broken_rule(start: Game, actor: Str, role: Int = 0, make_edit: fn(edit State)) -> Text? {
   var before = State {}
   before.games.insert("1", start)
   if start.stage is not :gathering {
-    for seat in start.seats { give_hand(edit before, seat.player_id, "PLANTHEMBERSOIL") }
+    for seat in start.seats { give_hand(edit before, seat.player_id, sample_hand) }
   }
 
   var after = copy before, tx = saved_state.fake_tx(actor, Moment.epoch(), role)

@@ -1,6 +1,6 @@
 // Who is in a game, and what only its host may do. `actor` is whoever made the change.
 import server/saved_state { Tx }
-import ../game { Game }
+import ../game { Game, Seat }
 import ../state { State }
 import ./terms { all_edits, is_seated }
 
@@ -25,22 +25,43 @@ pub fn keep_rules(before: State, after: State, edit tx: Tx) {
   kept_guests = tx.keeps_rule("only the host removes another player", stay)
   proved require kept_guests
 
+  in_order = all_edits(before, after, (was, now) => keeps_places(was, now, actor))
+  kept_places = tx.keeps_rule("the host stays, and the rest keep their order", in_order)
+  proved require kept_places
+
+  same_code = all_edits(before, after, (was, now) => keeps_name_and_code(was, now, actor))
+  kept_code = tx.keeps_rule("a game keeps its name, and only a removal changes its code", same_code)
+  proved require kept_code
+
   by_host = all_edits(before, after, (was, now) => leaves_setup_to_host(was, now, actor))
   kept_setup = tx.keeps_rule("only the host sets a game up, and the deal fixes that", by_host)
   proved require kept_setup
+
+  playable = all_edits(before, after, deals_enough_ants)
+  kept_deal = tx.keeps_rule("a deal takes two players, and more ants than the gap", playable)
+  proved require kept_deal
+
+  by_leader = all_edits(before, after, (was, now) => leaves_calling_off_to_host(was, now, actor))
+  kept_call_off = tx.keeps_rule("only the host calls a game off, unless they're away", by_leader)
+  proved require kept_call_off
 }
 
 fn is_fresh(game: Game, actor: Str) -> Bool {
   game.stage is :gathering
     and game.bridge.is_empty()
     and game.proposal is none
+    and game.votes.is_empty()
+    and game.away.is_empty()
+    and game.turn == 0
     and game.host_id == actor
-    and game.seats.all(seat => seat.player_id == actor)
+    and game.seats == [Seat { player_id: actor, swaps_left: 2 }]
 }
 
-// All that an outsider can do is take a seat.
+// All that an outsider can do is take the next of six seats.
 fn is_by_a_player(before: Game, after: Game, actor: Str) -> Bool {
-  is_seated(before, actor) or (is_seated(after, actor) and before.stage is :gathering)
+  if is_seated(before, actor) { return true }
+  seats = before.seats + [Seat { player_id: actor, swaps_left: 2 }]
+  before.stage is :gathering and seats.size <= 6 and after == Game { ..before, seats }
 }
 
 fn seats_nobody_else(before: Game, after: Game, actor: Str) -> Bool {
@@ -50,6 +71,20 @@ fn seats_nobody_else(before: Game, after: Game, actor: Str) -> Bool {
 fn leaves_removals_to_host(before: Game, after: Game, actor: Str) -> Bool {
   actor == before.host_id
     or before.seats.all(seat => seat.player_id == actor or is_seated(after, seat.player_id))
+}
+
+// The order of the seats is the order of play.
+fn keeps_places(before: Game, after: Game, actor: Str) -> Bool {
+  if before.stage is not :gathering or not is_seated(before, actor) { return true }
+  after.seats == before.seats or any gone in 0..before.seats.size {
+    before.seats[gone].player_id != before.host_id
+      and after.seats == before.seats[..gone] + before.seats[gone + 1..]
+  }
+}
+
+fn keeps_name_and_code(before: Game, after: Game, actor: Str) -> Bool {
+  is_removal = actor == before.host_id and after.seats.size < before.seats.size
+  after.name == before.name and (after.code == before.code or is_removal)
 }
 
 fn leaves_setup_to_host(before: Game, after: Game, actor: Str) -> Bool {
@@ -65,4 +100,14 @@ fn leaves_setup_to_host(before: Game, after: Game, actor: Str) -> Bool {
 
 fn has_same_players(before: Game, after: Game) -> Bool {
   after.seats.map(seat => seat.player_id) == before.seats.map(seat => seat.player_id)
+}
+
+fn deals_enough_ants(before: Game, after: Game) -> Bool {
+  if before.stage is not :gathering or after.stage is not :building { return true }
+  after.seats.size >= 2 and after.seats.size * after.setup.hand_size > after.setup.gap
+}
+
+fn leaves_calling_off_to_host(before: Game, after: Game, actor: Str) -> Bool {
+  if before.stage is :called_off or after.stage is not :called_off { return true }
+  actor == before.host_id or before.away.has(before.host_id)
 }

@@ -1,11 +1,11 @@
-import ../game { Seat }
-import ./samples { broken_game_rule, broken_rule, building, gathering }
+import ./samples { broken_game_rule, broken_rule, building, deal, gathering }
 
 test "a game begins with only its host, and is never deleted" {
   rule = "a game begins with only its host, and is never deleted"
   fresh = Game { ..gathering(), code: "FGH", seats: [Seat { player_id: "ann" }] }
   expect broken_rule(gathering(), "ann", db => db.games.put("2", fresh)) is none
   expect broken_rule(gathering(), "bo", db => db.games.put("2", fresh)) == rule
+  expect broken_rule(gathering(), "ann", db => db.games.put("2", Game { ..fresh, turn: 1 })) == rule
   expect broken_rule(fresh, "ann", db => db.games.put("2", gathering())) == rule
   expect broken_rule(gathering(), "ann", db => db.games.remove("1")) == rule
 }
@@ -14,6 +14,30 @@ test "only its players change a game" {
   rule = "only its players change a game"
   expect broken_game_rule(gathering(), "di", game => { game.name = "Mine" }) == rule
   expect broken_game_rule(building(), "di", game => game.seats.push(Seat { player_id: "di" }))
+    == rule
+}
+
+test "an outsider who sits down changes nothing else" {
+  seated = Game { ..gathering(), seats: gathering().seats + [Seat { player_id: "di" }] }
+  meddled = each(
+    Game { ..seated, name: "Mine" },
+    Game { ..seated, code: "FGH" },
+    Game { ..seated, turn: 3 },
+    Game { ..seated, step: 1 },
+    Game { ..seated, seats: seated.seats.reversed() },
+    Game { ..seated, seats: seated.seats + [Seat { player_id: "di" }] },
+    Game { ..seated, seats: gathering().seats + [Seat { player_id: "di", swaps_left: 9 }] },
+  )
+
+  expect broken_rule(gathering(), "di", db => db.games.put("1", meddled))
+    == "only its players change a game"
+}
+
+test "there's a sixth seat, and no seventh" {
+  (taken, rule) = each((5, none), (6, some("only its players change a game")))
+  seats = ["ann", "bo", "cy", "di", "ed", "flo"][..taken].map(player_id => Seat { player_id })
+  late = Seat { player_id: "gus" }
+  expect broken_game_rule(Game { ..gathering(), seats }, "gus", game => game.seats.push(late))
     == rule
 }
 
@@ -30,6 +54,25 @@ test "only the host removes another player" {
   expect (broken == "only the host removes another player") == (actor == "bo")
 }
 
+test "the host stays, and the rest keep their order" {
+  rule = "the host stays, and the rest keep their order"
+  expect broken_game_rule(gathering(), "bo", game => { _ = game.seats.remove(1) }) is none
+  expect broken_game_rule(gathering(), "ann", game => { _ = game.seats.remove(0) }) == rule
+  expect broken_game_rule(gathering(), "cy", game => game.seats.swap(1, 2)) == rule
+  expect broken_game_rule(gathering(), "cy", game => game.seats.push(Seat { player_id: "cy" }))
+    == rule
+}
+
+test "a game keeps its name, and only a removal changes its code" {
+  (rule, actor) = ("a game keeps its name, and only a removal changes its code", each("ann", "cy"))
+  expect broken_game_rule(gathering(), actor, game => { game.name = "Mine" }) == rule
+  expect broken_game_rule(gathering(), actor, game => { game.code = "FGH" }) == rule
+
+  without_cy = Game { ..gathering(), code: "FGH", seats: gathering().seats[..2] }
+  expect broken_rule(gathering(), "ann", db => db.games.put("1", without_cy)) is none
+  expect broken_rule(gathering(), "cy", db => db.games.put("1", without_cy)) == rule
+}
+
 test "only the host sets a game up, and the deal fixes that" {
   rule = "only the host sets a game up, and the deal fixes that"
   expect broken_game_rule(gathering(), "ann", game => { game.setup.gap = 10 }) is none
@@ -39,4 +82,25 @@ test "only the host sets a game up, and the deal fixes that" {
   expect broken_game_rule(building(), "ann", game => { game.setup.gap = 10 }) == rule
   expect broken_game_rule(building(), "ann", game => { game.stage = :gathering }) == rule
   expect broken_game_rule(building(), "ann", game => game.seats.truncate(2)) == rule
+}
+
+test "a deal takes two players, and more ants than the gap" {
+  (players, gap, is_fair) = each((2, 29, true), (2, 30, false), (1, 10, false))
+  var start = gathering()
+  start.seats.truncate(players)
+  start.setup.gap = gap
+  broken = broken_rule(start, "ann", deal)
+  expect if is_fair {
+    broken is none
+  } else {
+    broken == "a deal takes two players, and more ants than the gap"
+  }
+}
+
+test "only the host calls a game off, unless they're away" {
+  host_away = Game { ..building(), away: Set.of(["ann"]) }
+  expect broken_game_rule(building(), "ann", game => { game.stage = :called_off }) is none
+  expect broken_game_rule(host_away, "bo", game => { game.stage = :called_off }) is none
+  expect broken_game_rule(building(), "bo", game => { game.stage = :called_off })
+    == "only the host calls a game off, unless they're away"
 }
