@@ -10,9 +10,13 @@ pub fn keep_rules(before: State, after: State, edit tx: Tx) {
   kept_turns = tx.keeps_rule("a word is proposed in turn, in its author's name", in_turn)
   proved require kept_turns
 
-  overlaps = all_edits(before, after, proposes_a_true_overlap)
-  kept_overlaps = tx.keeps_rule("a word begins with the end of the one before", overlaps)
+  overlaps = all_edits(before, after, proposes_the_longest_overlap)
+  kept_overlaps = tx.keeps_rule("a word overlaps the one before as far as it can", overlaps)
   proved require kept_overlaps
+
+  playable = all_edits(before, after, proposes_a_playable_word)
+  kept_words = tx.keeps_rule("only a playable word is proposed", playable)
+  proved require kept_words
 
   own_vote = all_edits(before, after, (was, now) => casts_only_own_vote(was, now, actor))
   kept_votes = tx.keeps_rule("nobody votes for another player, or on their own word", own_vote)
@@ -35,10 +39,22 @@ fn proposes_in_turn(before: Game, after: Game, actor: Str) -> Bool {
     and word.author_id == actor
 }
 
-fn proposes_a_true_overlap(before: Game, after: Game) -> Bool {
+// The overlap sets both the word's cost and the game's result, so only the longest will do.
+fn proposes_the_longest_overlap(before: Game, after: Game) -> Bool {
   word = newly_proposed(before, after) else return true
   previous = after.bridge.last() else return word.overlap == 0
-  word.overlap > 0 and previous.text.bytes.ends_with(word.text.bytes[..word.overlap])
+  (ending, letters) = (previous.text.bytes, word.text.bytes)
+  word.overlap > 0
+    and ending.ends_with(letters[..word.overlap])
+    and every longer in word.overlap + 1..letters.size { not ending.ends_with(letters[..longer]) }
+}
+
+fn proposes_a_playable_word(before: Game, after: Game) -> Bool {
+  word = newly_proposed(before, after) else return true
+  2 <= word.text.size <= 20
+    and word.text.bytes.all(letter => 'A' <= letter <= 'Z')
+    and after.bridge.all(earlier => earlier.text != word.text)
+    and (word.text.size < after.setup.gap or not after.bridge.is_empty())
 }
 
 fn newly_proposed(before: Game, after: Game) -> Word? {

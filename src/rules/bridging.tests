@@ -8,10 +8,35 @@ test "a word is proposed in turn, in its author's name" {
   expect broken_game_rule(building(), "bo", game => put_forward(edit game, "cy")) == rule
 }
 
-test "a word begins with the end of the one before" {
-  overlap = each(0, 2, 4)
-  expect broken_game_rule(building(), "bo", game => put_forward(edit game, "bo", overlap: overlap))
-    == "a word begins with the end of the one before"
+// Returns the rule that Bo would break by this word.
+fn broken_by(start: Game, text: Str, overlap: Size) -> Text? {
+  broken_game_rule(start, "bo", game => put_forward(edit game, "bo", text, overlap))
+}
+
+fn after_first_word(text: Str) -> Game {
+  Game { ..building(), bridge: [Word { text, author_id: "ann", overlap: 0 }] }
+}
+
+test "a word overlaps the one before as far as it can" {
+  rule = "a word overlaps the one before as far as it can"
+  expect broken_by(building(), "ANTHEM", each(0, 2, 4)) == rule
+
+  // THERE ends with both E and ERE.
+  expect broken_by(after_first_word("THERE"), "EREMITE", 3) is none
+  expect broken_by(after_first_word("THERE"), "EREMITE", 1) == rule
+
+  expect broken_by(Game { ..building(), bridge: [] }, "ANTHEM", 1) == rule
+}
+
+test "only a playable word is proposed" {
+  rule = "only a playable word is proposed"
+  expect broken_by(building(), each("ANThem", "ANT HEM", "ANT" + "E".repeat(18)), 3) == rule
+  expect broken_by(after_first_word("ELSE"), "ELSE", 1) == rule
+
+  var opening = Game { ..building(), bridge: [] }
+  opening.setup.gap = 10
+  expect broken_by(opening, "PLATONISM", 0) is none
+  expect broken_by(opening, each("A", "METABOLISE"), 0) == rule
 }
 
 test "nobody votes for another player, or on their own word" {
