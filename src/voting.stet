@@ -1,6 +1,7 @@
 // How the group decides on a word.
 import calls
 import ./game { Game, Vote, Word }
+import ./rules/terms
 import ./turns
 
 pub type Verdict = undecided | approved | rejected
@@ -53,6 +54,9 @@ pub fn settle(edit game: Game) -> Verdict {
 }
 
 fn count_votes(game: Game, word: Word) -> Verdict {
+  claim (result is :approved) == terms.is_approved(game, word)
+  claim (result is :rejected) == terms.is_rejected(game, word)
+
   voters = game.voters(word)
   approvals = voters.count(seat => game.votes.get(seat.player_id) == :approve)
   rejections = voters.count(seat => game.votes.get(seat.player_id) == :reject)

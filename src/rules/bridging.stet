@@ -2,7 +2,7 @@
 import server/saved_state { Tx }
 import ../game { Game, Word }
 import ../state { State }
-import ./terms { all_edits, has_turn, reaches_far_bank }
+import ./terms { all_edits, is_approved, is_awaited, is_rejected, reaches_far_bank }
 
 pub fn keep_rules(before: State, after: State, edit tx: Tx) {
   actor = tx.user_id
@@ -26,6 +26,14 @@ pub fn keep_rules(before: State, after: State, edit tx: Tx) {
   kept_bridge = tx.keeps_rule("the bridge only changes by gaining an approved word", approved)
   proved require kept_bridge
 
+  dropped = all_edits(before, after, (was, now) => drops_fairly(was, now, actor))
+  kept_proposals = tx.keeps_rule("only its author or the group drops a word", dropped)
+  proved require kept_proposals
+
+  closes = all_edits(before, after, closes_a_sure_vote)
+  kept_closing = tx.keeps_rule("a vote closes as soon as its outcome is sure", closes)
+  proved require kept_closing
+
   ends = all_edits(before, after, ends_when_spanned)
   kept_end = tx.keeps_rule("a game ends for good when its gap is spanned", ends)
   proved require kept_end
@@ -33,10 +41,7 @@ pub fn keep_rules(before: State, after: State, edit tx: Tx) {
 
 fn proposes_in_turn(before: Game, after: Game, actor: Str) -> Bool {
   word = newly_proposed(before, after) else return true
-  before.stage is :building
-    and before.proposal is none
-    and has_turn(before, actor)
-    and word.author_id == actor
+  before.proposal is none and is_awaited(before, actor) and word.author_id == actor
 }
 
 // The overlap sets both the word's cost and the game's result, so only the longest will do.
@@ -64,23 +69,34 @@ fn newly_proposed(before: Game, after: Game) -> Word? {
 
 fn casts_only_own_vote(before: Game, after: Game, actor: Str) -> Bool {
   if newly_proposed(before, after) is not none { return after.votes.is_empty() }
+  may_vote =
+    before.proposal is some(word) and word.author_id != actor and not before.away.has(actor)
   after.seats.all(seat => {
     voter = seat.player_id
-    after.votes.get(voter) == before.votes.get(voter)
-      or (voter == actor and before.proposal is some(word) and word.author_id != voter)
+    after.votes.get(voter) == before.votes.get(voter) or (voter == actor and may_vote)
   })
 }
 
 fn builds_by_approval(before: Game, after: Game) -> Bool {
   if after.bridge == before.bridge { return true }
   word = before.proposal else return false
-  others = after.seats.filter(seat => {
-    is_excused = after.away.has(seat.player_id) and not after.votes.has(seat.player_id)
-    seat.player_id != word.author_id and not is_excused
+  after.bridge == before.bridge + [word] and after.proposal is none and is_approved(after, word)
+}
+
+fn drops_fairly(before: Game, after: Game, actor: Str) -> Bool {
+  word = before.proposal else return true
+  if after.proposal == word or after.bridge != before.bridge { return true }
+  is_rejected(after, word) or actor == word.author_id or after.stage is :called_off
+}
+
+fn closes_a_sure_vote(before: Game, after: Game) -> Bool {
+  word = after.proposal else return true
+  is_same_count = before.seats.all(seat => {
+    id = seat.player_id
+    after.votes.get(id) == before.votes.get(id) and after.away.has(id) == before.away.has(id)
   })
 
-  approvals = others.count(seat => after.votes.get(seat.player_id) == :approve)
-  after.bridge == before.bridge + [word] and 2 * approvals > others.size
+  is_same_count or not (is_approved(after, word) or is_rejected(after, word))
 }
 
 fn ends_when_spanned(before: Game, after: Game) -> Bool {

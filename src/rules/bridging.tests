@@ -1,4 +1,8 @@
-import ./samples { add_proposal, approve_as_cy, broken_game_rule, building, put_forward, voting }
+import ../game { Seat, Vote }
+import ./samples {
+  add_proposal, approve_as_cy, broken_game_rule, building, drop_proposal, put_forward, reject_as_cy,
+  voting,
+}
 
 test "a word is proposed in turn, in its author's name" {
   rule = "a word is proposed in turn, in its author's name"
@@ -41,10 +45,14 @@ test "only a playable word is proposed" {
 
 test "nobody votes for another player, or on their own word" {
   rule = "nobody votes for another player, or on their own word"
-  expect broken_game_rule(voting(), "cy", game => { game.votes["cy"] = :approve }) is none
+  unvoted = Game { ..voting(), votes: Map() }
+  expect broken_game_rule(unvoted, "cy", game => { game.votes["cy"] = :approve }) is none
   expect broken_game_rule(voting(), "bo", game => { game.votes[each("bo", "cy")] = :approve })
     == rule
   expect broken_game_rule(voting(), "cy", game => { game.votes = Map() }) == rule
+
+  cy_away = Game { ..unvoted, away: Set.of(["cy"]) }
+  expect broken_game_rule(cy_away, "cy", game => { game.votes["cy"] = :approve }) == rule
 
   left_over = Game { ..voting(), proposal: none }
   expect broken_game_rule(left_over, "bo", game => put_forward(edit game, "bo")) == rule
@@ -55,6 +63,32 @@ test "the bridge only changes by gaining an approved word" {
   expect broken_game_rule(voting(), "cy", approve_as_cy) is none
   expect broken_game_rule(voting(), "cy", add_proposal) == rule
   expect broken_game_rule(building(), "ann", game => game.bridge.clear()) == rule
+
+  // A word that stayed up for a vote would be paid for twice.
+  expect rule == broken_game_rule(voting(), "cy", game => {
+    approve_as_cy(edit game)
+    game.proposal = voting().proposal
+  })
+}
+
+test "only its author or the group drops a word" {
+  rule = "only its author or the group drops a word"
+  expect broken_game_rule(voting(), "bo", drop_proposal) is none
+  expect broken_game_rule(voting(), "cy", reject_as_cy) is none
+  expect broken_game_rule(voting(), each("ann", "cy"), drop_proposal) == rule
+
+  // One vote of three isn't enough, and nor is having nobody left to vote.
+  crowded = Game { ..voting(), seats: voting().seats + [Seat { player_id: "di" }] }
+  expect broken_game_rule(crowded, "cy", reject_as_cy) == rule
+  deserted = Game { ..voting(), votes: Map(), away: Set.of(["ann", "cy"]) }
+  expect broken_game_rule(deserted, "cy", drop_proposal) == rule
+}
+
+test "a vote closes as soon as its outcome is sure" {
+  rule = "a vote closes as soon as its outcome is sure"
+  vote = each(Vote.approve, :reject)
+  expect broken_game_rule(voting(), "cy", game => { game.votes["cy"] = vote }) == rule
+  expect broken_game_rule(voting(), "cy", game => { game.away = Set.of(["cy"]) }) == rule
 }
 
 test "a game ends for good when its gap is spanned" {

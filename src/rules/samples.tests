@@ -68,3 +68,10 @@ pub fn approve_as_cy(edit game: Game) {
   game.votes["cy"] = :approve
   add_proposal(edit game)
 }
+
+pub fn drop_proposal(edit game: Game) { game.proposal = none }
+
+pub fn reject_as_cy(edit game: Game) {
+  game.votes["cy"] = :reject
+  drop_proposal(edit game)
+}

@@ -1,6 +1,6 @@
 // The terms that the rules are written in, taken from NOTES.md. game.stet answers the same
 // questions for the moves. Keep the two apart, or one slip would change a move and its rule alike.
-import ../game { Game, Word }
+import ../game { Game, Vote, Word }
 import ../state { State }
 
 // Tests each game that a change has edited, as it was and as it is now.
@@ -26,6 +26,30 @@ pub fn is_awaited(game: Game, id: Str) -> Bool {
 
 pub fn is_overdue(game: Game, id: Str, time: Moment) -> Bool {
   is_awaited(game, id) and time - game.last_move_at >= 2m
+}
+
+// Someone who is away is only one of the voters if they voted before they went.
+fn count_voters(game: Game, word: Word) -> Int {
+  game.seats.count(seat => {
+    is_excused = game.away.has(seat.player_id) and not game.votes.has(seat.player_id)
+    seat.player_id != word.author_id and not is_excused
+  })
+}
+
+fn count_votes(game: Game, word: Word, vote: Vote) -> Int {
+  game.seats.count(
+    seat => seat.player_id != word.author_id and game.votes.get(seat.player_id) == vote
+  )
+}
+
+pub fn is_approved(game: Game, word: Word) -> Bool {
+  2 * count_votes(game, word, :approve) > count_voters(game, word)
+}
+
+// Someone is against the word, and it would fall even if all the rest approved.
+pub fn is_rejected(game: Game, word: Word) -> Bool {
+  rejections = count_votes(game, word, :reject)
+  rejections > 0 and 2 * rejections >= count_voters(game, word)
 }
 
 pub fn new_letters(word: Word) -> [u8] { word.text.bytes[word.overlap..] }
