@@ -3,6 +3,7 @@ import calls
 import ../share/letters
 import ../share/words
 import ./game { Game, Word }
+import ./rules/terms
 
 // `dealt` has all of the author's ants, including those that they've played.
 pub fn propose(edit game: Game, author_id: Str, text: Str, dealt: [u8]) {
@@ -82,7 +83,20 @@ pub fn next_turn(edit game: Game) {
 }
 
 fn next_present(game: Game) -> Int? {
+  require 0 <= game.turn < game.seats.size
+  claim if result is some(next) {
+    next != game.turn and terms.is_next_at_table(game, game.turn, next)
+  } else {
+    terms.are_others_away(game, game.turn)
+  }
+
   for distance in 1..game.seats.size {
+    invariant every i, seat in game.seats {
+      if game.turn < i < game.turn + distance or i + game.seats.size < game.turn + distance {
+        game.away.has(seat.player_id)
+      }
+    }
+
     position = (game.turn + distance) % game.seats.size
     if not game.away.has(game.seats[position].player_id) { return position }
   }

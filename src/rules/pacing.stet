@@ -2,20 +2,62 @@
 import server/saved_state { Tx }
 import ../game { Game }
 import ../state { State }
-import ./terms { all_edits, is_overdue }
+import ./terms { all_edits, are_others_away, is_awaited, is_next_at_table, is_overdue, is_rejected }
 
 pub fn keep_rules(before: State, after: State, edit tx: Tx) {
   actor = tx.user_id
   fairly = all_edits(before, after, (was, now) => excuses_fairly(was, now, actor, tx.now))
   kept_presence = tx.keeps_rule("only someone who holds up the table is sent away", fairly)
   proved require kept_presence
+
+  in_order = all_edits(before, after, (was, now) => passes_turn_fairly(was, now, actor))
+  kept_order = tx.keeps_rule("a turn that's over goes to the next player at the table", in_order)
+  proved require kept_order
+
+  stepped = all_edits(before, after, (was, now) => counts_moves(was, now, actor))
+  kept_step = tx.keeps_rule("the step goes up with each move", stepped)
+  proved require kept_step
 }
 
 // Without this, an author could win a vote by marking the doubters away.
 fn excuses_fairly(before: Game, after: Game, actor: Str, time: Moment) -> Bool {
   after.seats.all(seat => {
     id = seat.player_id
-    is_newly_away = after.away.has(id) and not before.away.has(id)
-    not is_newly_away or id == actor or is_overdue(before, id, time)
+    after.away.has(id) == before.away.has(id) or id == actor or is_overdue(before, id, time)
   })
+}
+
+fn passes_turn_fairly(before: Game, after: Game, actor: Str) -> Bool {
+  if after.turn != before.turn {
+    return may_end_turn(before, after, actor) and is_next_at_table(after, before.turn, after.turn)
+  }
+
+  are_others_away(after, after.turn) or not must_end_turn(before, after, actor)
+}
+
+// A turn ends when the group decides on its word, or its player gives it up or is away.
+fn may_end_turn(before: Game, after: Game, actor: Str) -> Bool {
+  if before.stage is not :building or after.proposal is not none { return false }
+  if before.proposal is some(word) {
+    return after.bridge != before.bridge or is_rejected(after, word)
+  }
+
+  is_awaited(before, actor)
+    or (before.seats.get(before.turn) is some(seat) and after.away.has(seat.player_id))
+}
+
+fn must_end_turn(before: Game, after: Game, actor: Str) -> Bool {
+  word = before.proposal else return false
+  is_taken_back = actor == word.author_id and after.bridge == before.bridge
+  after.stage is :building and after.proposal is none and not is_taken_back
+}
+
+// A move names the step that its player saw, so this is what gets a late one refused.
+fn counts_moves(before: Game, after: Game, actor: Str) -> Bool {
+  if after.stage is :called_off { return true }
+  if after.turn != before.turn or after.proposal != before.proposal {
+    return after.step > before.step
+  }
+
+  after.step == before.step or (after.step > before.step and may_end_turn(before, after, actor))
 }

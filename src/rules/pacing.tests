@@ -1,8 +1,56 @@
-import ./samples { broken_game_rule, voting }
+import ./samples {
+  approve_as_cy, broken_game_rule, building, drop_proposal, end_turn, gathering, give_turn,
+  reject_as_cy, voting,
+}
 
 test "only someone who holds up the table is sent away" {
   unvoted = Game { ..voting(), votes: Map() }
   expect broken_game_rule(unvoted, "cy", game => { game.away = Set.of(["cy"]) }) is none
   expect broken_game_rule(unvoted, "bo", game => { game.away = Set.of(["cy"]) })
     == "only someone who holds up the table is sent away"
+}
+
+test "nobody is brought back by someone else" {
+  cy_away = Game { ..building(), away: Set.of(["cy"]) }
+  expect broken_game_rule(cy_away, "cy", game => { game.away = Set() }) is none
+  expect broken_game_rule(cy_away, "ann", game => { game.away = Set() })
+    == "only someone who holds up the table is sent away"
+}
+
+const turn_rule = "a turn that's over goes to the next player at the table"
+
+test "only its own player gives up a turn, and not during a vote or before the deal" {
+  expect broken_game_rule(building(), "bo", end_turn) is none
+  expect broken_game_rule(building(), each("ann", "cy"), end_turn) == turn_rule
+  expect broken_game_rule(voting(), "bo", end_turn) == turn_rule
+  expect broken_game_rule(gathering(), "ann", end_turn) == turn_rule
+}
+
+test "a turn skips just those who are away" {
+  cy_away = Game { ..building(), away: Set.of(["cy"]) }
+  expect broken_game_rule(cy_away, "bo", game => give_turn(edit game, 0)) is none
+  expect broken_game_rule(cy_away, "bo", game => give_turn(edit game, 2)) == turn_rule
+  expect broken_game_rule(building(), "bo", game => give_turn(edit game, each(-1, 0, 3)))
+    == turn_rule
+}
+
+test "the group's decision ends a turn, and taking a word back doesn't" {
+  is_liked = each(true, false)
+  expect turn_rule == broken_game_rule(voting(), "cy", game => {
+    if is_liked { approve_as_cy(edit game) } else { reject_as_cy(edit game) }
+    game.turn = 1
+  })
+
+  expect turn_rule == broken_game_rule(voting(), "bo", game => {
+    drop_proposal(edit game)
+    end_turn(edit game)
+  })
+}
+
+test "the step goes up with each move" {
+  rule = "the step goes up with each move"
+  expect broken_game_rule(building(), "bo", game => { game.turn = 2 }) == rule
+  expect broken_game_rule(voting(), "bo", game => { game.proposal = none }) == rule
+  expect broken_game_rule(building(), "bo", game => { game.step -= 1 }) == rule
+  expect broken_game_rule(building(), "cy", game => { game.step += 1 }) == rule
 }

@@ -20,6 +20,14 @@ pub fn building() -> Game {
 
 pub fn put_forward(edit game: Game, author_id: Str, text: Str = "ANTHEM", overlap: Size = 3) {
   game.proposal = Word { text, author_id, overlap }
+  game.step += 1
+}
+
+pub fn end_turn(edit game: Game) { give_turn(edit game, (game.turn + 1) % game.seats.size) }
+
+pub fn give_turn(edit game: Game, seat: Int) {
+  game.turn = seat
+  game.step += 1
 }
 
 pub fn give_hand(edit db: State, player_id: Str, dealt: Str) {
@@ -62,6 +70,7 @@ pub fn voting(gap: Int = 18) -> Game {
 
 pub fn add_proposal(edit game: Game) {
   game.bridge.push(game.proposal.take() else panic("there's none"))
+  end_turn(edit game)
 }
 
 pub fn approve_as_cy(edit game: Game) {
@@ -69,9 +78,13 @@ pub fn approve_as_cy(edit game: Game) {
   add_proposal(edit game)
 }
 
-pub fn drop_proposal(edit game: Game) { game.proposal = none }
+pub fn drop_proposal(edit game: Game) {
+  game.proposal = none
+  game.step += 1
+}
 
 pub fn reject_as_cy(edit game: Game) {
   game.votes["cy"] = :reject
   drop_proposal(edit game)
+  end_turn(edit game)
 }

@@ -28,6 +28,19 @@ pub fn is_overdue(game: Game, id: Str, time: Moment) -> Bool {
   is_awaited(game, id) and time - game.last_move_at >= 2m
 }
 
+// `from` and `to` are positions in `seats`.
+pub fn is_next_at_table(game: Game, from: Int, to: Int) -> Bool {
+  next = game.seats.get(to) else return false
+  not game.away.has(next.player_id) and every i, seat in game.seats {
+    is_skipped = if from < to { from < i < to } else { from < i or i < to }
+    not is_skipped or game.away.has(seat.player_id)
+  }
+}
+
+pub fn are_others_away(game: Game, position: Int) -> Bool {
+  every i, seat in game.seats { i == position or game.away.has(seat.player_id) }
+}
+
 // Someone who is away is only one of the voters if they voted before they went.
 fn count_voters(game: Game, word: Word) -> Int {
   game.seats.count(seat => {
