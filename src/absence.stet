@@ -36,7 +36,11 @@ fn change_presence(
   if is_away { _ = game.away.add(player_id) } else { _ = game.away.swap_remove(player_id) }
   talk.record(edit db, id, player_id, if is_away { :went_away } else { :came_back })
 
+  step = game.step
   moves.settle_vote(edit db, id, edit game)
   turns.skip_absent(edit game)
-  moves.save(edit db, id, game, now)
+
+  // The wait only starts again if the table now waits for something new.
+  if game.step != step or game.is_waiting_for(player_id) { game.last_move_at = now }
+  db.games.put(id, game)
 }

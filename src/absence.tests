@@ -1,6 +1,7 @@
 import test_tabs { css }
 import server/scenarios { wait }
 import ./friends { Friends, dealt }
+import ./game { Vote }
 import ./main { play }
 
 with scenarios
@@ -46,6 +47,53 @@ test "only someone who is holding up the table can be marked away" {
     expect mark_away(friends, 0, absent: 1) fails e and e.message.contains("two minutes")
     mark_away(friends, 0, absent: 2)
     expect friends.board().bridge.size == 1
+  })
+}
+
+test "two slow voters are both skipped after the same two minutes" {
+  play(() => {
+    friends = dealt(["ann", "bo", "cy", "di"])
+    friends.propose(0, friends.word(overlap: 0, cost: 4))
+    friends.vote(1, :approve)
+    wait(2m)
+    for absent in [2, 3] { mark_away(friends, 0, absent) }
+    expect friends.board().bridge.size == 1
+  })
+}
+
+test "a bystander who comes and goes doesn't start the wait again" {
+  play(() => {
+    friends = dealt(["ann", "bo", "cy"])
+    wait(2m)
+    for is_away in [true, false] {
+      set_away_as(friends, 2, is_away)
+      expect friends.board().players[0].is_overdue
+    }
+  })
+}
+
+test "a change of mind starts the wait again, but the same vote doesn't" {
+  play(() => {
+    (friends, second) = (dealt(["ann", "bo", "cy", "di"]), each(Vote.approve, :reject))
+    friends.propose(0, friends.word(overlap: 0, cost: 4))
+    friends.vote(1, :approve)
+    wait(2m)
+    friends.vote(1, second)
+    expect friends.board().players[2].is_overdue == (second is :approve)
+  })
+}
+
+test "someone who comes back to a vote, or is left the turn, gets two minutes" {
+  play(() => {
+    friends = dealt(["ann", "bo", "cy"])
+    wait(2m)
+    set_away_as(friends, 0, true)
+    expect mark_away(friends, 2, absent: 1) fails e and e.message.contains("two minutes")
+
+    friends.propose(1, friends.word(overlap: 0, cost: 4))
+    wait(2m)
+    set_away_as(friends, 0, false)
+    expect mark_away(friends, 1, absent: 0) fails e and e.message.contains("two minutes")
   })
 }
 

@@ -24,7 +24,9 @@ export mutation withdraw(user: User, edit db: State, edit tx: Tx, id: Text, step
 
 export mutation vote(user: User, edit db: State, edit tx: Tx, id: Text, step: Int, choice: Vote) {
   var game = game_at_step(db, user, id, step)
+  is_repeat = game.votes.get(user.id) == choice
   voting.cast(edit game, user.id, choice)
+  if is_repeat { return }  // Saving it would start the wait again.
   settle_vote(edit db, id, edit game)
   save(edit db, id, game, tx.now)
 }

@@ -1,7 +1,7 @@
 import ../game { Seat, Vote }
 import ./samples {
-  add_proposal, approve_as_cy, broken_game_rule, building, drop_proposal, put_forward, reject_as_cy,
-  voting,
+  add_proposal, approve_as_cy, broken_game_rule, building, cast, drop_proposal, put_forward,
+  reject_as_cy, voting,
 }
 
 test "a word is proposed in turn, in its author's name" {
@@ -46,7 +46,7 @@ test "only a playable word is proposed" {
 test "nobody votes for another player, or on their own word" {
   rule = "nobody votes for another player, or on their own word"
   unvoted = Game { ..voting(), votes: Map() }
-  expect broken_game_rule(unvoted, "cy", game => { game.votes["cy"] = :approve }) is none
+  expect broken_game_rule(unvoted, "cy", game => cast(edit game, "cy", :approve)) is none
   expect broken_game_rule(voting(), "bo", game => { game.votes[each("bo", "cy")] = :approve })
     == rule
   expect broken_game_rule(voting(), "cy", game => { game.votes = Map() }) == rule

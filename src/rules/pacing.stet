@@ -17,6 +17,10 @@ pub fn keep_rules(before: State, after: State, edit tx: Tx) {
   stepped = all_edits(before, after, (was, now) => counts_moves(was, now, actor))
   kept_step = tx.keeps_rule("the step goes up with each move", stepped)
   proved require kept_step
+
+  timed = all_edits(before, after, (was, now) => times_the_wait(was, now, tx.now))
+  kept_clock = tx.keeps_rule("the wait starts again at each move or vote, and only then", timed)
+  proved require kept_clock
 }
 
 // Without this, an author could win a vote by marking the doubters away.
@@ -60,4 +64,16 @@ fn counts_moves(before: Game, after: Game, actor: Str) -> Bool {
   }
 
   after.step == before.step or (after.step > before.step and may_end_turn(before, after, actor))
+}
+
+// Whoever the table begins to wait for gets their full two minutes, however that came about.
+fn times_the_wait(before: Game, after: Game, time: Moment) -> Bool {
+  is_deal = before.stage is :gathering and after.stage is :building
+  starts_again = is_deal or after.step != before.step or after.seats.any(seat => {
+    id = seat.player_id
+    after.votes.get(id) != before.votes.get(id)
+      or (is_awaited(after, id) and not is_awaited(before, id))
+  })
+
+  after.last_move_at == if starts_again { time } else { before.last_move_at }
 }

@@ -1,6 +1,7 @@
+import ../game { Seat }
 import ./samples {
-  approve_as_cy, broken_game_rule, building, drop_proposal, end_turn, gathering, give_turn,
-  reject_as_cy, voting,
+  approve_as_cy, broken_game_rule, building, cast, change_time, drop_proposal, end_turn, gathering,
+  give_turn, reject_as_cy, voting,
 }
 
 test "only someone who holds up the table is sent away" {
@@ -8,6 +9,14 @@ test "only someone who holds up the table is sent away" {
   expect broken_game_rule(unvoted, "cy", game => { game.away = Set.of(["cy"]) }) is none
   expect broken_game_rule(unvoted, "bo", game => { game.away = Set.of(["cy"]) })
     == "only someone who holds up the table is sent away"
+}
+
+test "patience lasts two minutes, and only runs out for someone who owes a vote" {
+  (waited, absent) = (each(2m - 1ms, 2m), each("ann", "bo", "cy"))
+  seats = voting().seats + [Seat { player_id: "di" }]
+  start = Game { ..voting(), seats, last_move_at: change_time - waited }
+  broken = broken_game_rule(start, "di", game => { game.away = Set.of([absent]) })
+  expect (broken is none) == (waited == 2m and absent == "cy")
 }
 
 test "nobody is brought back by someone else" {
@@ -53,4 +62,21 @@ test "the step goes up with each move" {
   expect broken_game_rule(voting(), "bo", game => { game.proposal = none }) == rule
   expect broken_game_rule(building(), "bo", game => { game.step -= 1 }) == rule
   expect broken_game_rule(building(), "cy", game => { game.step += 1 }) == rule
+}
+
+test "the wait starts again at each move or vote, and only then" {
+  rule = "the wait starts again at each move or vote, and only then"
+  expect broken_game_rule(building(), "bo", game => { game.last_move_at = change_time }) == rule
+  expect broken_game_rule(building(), "cy", game => { game.last_move_at -= 5m }) == rule
+
+  wrong_time = each(Moment.epoch(), change_time + 24h)
+  expect rule == broken_game_rule(building(), "bo", game => {
+    end_turn(edit game)
+    game.last_move_at = wrong_time
+  })
+
+  expect rule == broken_game_rule(Game { ..voting(), votes: Map() }, "cy", game => {
+    cast(edit game, "cy", :approve)
+    game.last_move_at = wrong_time
+  })
 }

@@ -2,8 +2,11 @@
 // would notice if a rule were weakened or removed.
 import server/private_rows { Private }
 import server/saved_state
-import ../game { Game, Seat, Word }
+import ../game { Game, Seat, Vote, Word }
 import ../state { Hand, State }
+
+// In each sample, the last move was a minute before this.
+pub const change_time = Moment.epoch() + 1m
 
 pub const sample_hand = "PLANTHEMBERSOIL"
 
@@ -18,16 +21,26 @@ pub fn building() -> Game {
   Game { ..gathering(), stage: :building, bridge: [plant], turn: 1 }
 }
 
+fn count_move(edit game: Game) {
+  game.step += 1
+  game.last_move_at = change_time
+}
+
+pub fn cast(edit game: Game, voter_id: Str, vote: Vote) {
+  game.votes[voter_id] = vote
+  game.last_move_at = change_time
+}
+
 pub fn put_forward(edit game: Game, author_id: Str, text: Str = "ANTHEM", overlap: Size = 3) {
   game.proposal = Word { text, author_id, overlap }
-  game.step += 1
+  count_move(edit game)
 }
 
 pub fn end_turn(edit game: Game) { give_turn(edit game, (game.turn + 1) % game.seats.size) }
 
 pub fn give_turn(edit game: Game, seat: Int) {
   game.turn = seat
-  game.step += 1
+  count_move(edit game)
 }
 
 pub fn give_hand(edit db: State, player_id: Str, dealt: Str) {
@@ -38,6 +51,7 @@ pub fn deal(edit db: State) {
   var game = db.games.get("1") else panic("there's none")
   for seat in game.seats { give_hand(edit db, seat.player_id, sample_hand) }
   game.stage = :building
+  game.last_move_at = change_time
   db.games.put("1", game)
 }
 
@@ -49,7 +63,7 @@ pub fn broken_rule(start: Game, actor: Str, role: Int = 0, make_edit: fn(edit St
     for seat in start.seats { give_hand(edit before, seat.player_id, sample_hand) }
   }
 
-  var after = copy before, tx = saved_state.fake_tx(actor, Moment.epoch(), role)
+  var after = copy before, tx = saved_state.fake_tx(actor, change_time, role)
   make_edit(edit after)
   saved_state.run_rules(before, after, edit tx)
   tx.broken_rule.map(rule => "{rule.text()}")
@@ -65,7 +79,7 @@ pub fn voting(gap: Int = 18) -> Game {
   game.setup.gap = gap
   put_forward(edit game, "bo", "ANTIHERO")
   game.votes["ann"] = :approve
-  game
+  Game { ..game, last_move_at: Moment.epoch() }
 }
 
 pub fn add_proposal(edit game: Game) {
@@ -74,17 +88,17 @@ pub fn add_proposal(edit game: Game) {
 }
 
 pub fn approve_as_cy(edit game: Game) {
-  game.votes["cy"] = :approve
+  cast(edit game, "cy", :approve)
   add_proposal(edit game)
 }
 
 pub fn drop_proposal(edit game: Game) {
   game.proposal = none
-  game.step += 1
+  count_move(edit game)
 }
 
 pub fn reject_as_cy(edit game: Game) {
-  game.votes["cy"] = :reject
+  cast(edit game, "cy", :reject)
   drop_proposal(edit game)
   end_turn(edit game)
 }
