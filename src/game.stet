@@ -2,6 +2,7 @@
 import ../share/crossing
 import ../share/letters
 import ../share/setup { GameName, Setup, swaps_per_game }
+import ./counting
 import ./rules/terms
 
 // How long a player may keep the others waiting before they can go on without them.
@@ -54,13 +55,26 @@ pub fn Game.is_turn_of(self, id: Str) -> Bool {
 
 // The player's ants that are in the bridge, or in the word that's being voted on.
 pub fn Game.played_by(self, id: Str) -> List<u8> {
+  claim every letter: u8 { terms.tally(result, letter) == terms.spent(self, id, letter) }
+
   in_bridge = @bridge.filter(word => word.author_id == id).flat_map(word => word.cost())
+  prove every letter: u8 {
+    terms.tally(in_bridge, letter) == @bridge.sum(word => terms.charge(word, id, letter))
+  } by {
+    counting.costs_add_up(@bridge, id, letter)
+  }
+
   if @proposal is some(word) and word.author_id == id { return in_bridge + word.cost() }
   in_bridge
 }
 
 // What the player still holds of the ants that they were dealt.
 pub fn Game.hand_of(self, id: Str, dealt: [u8]) -> List<u8> {
+  claim every letter: u8 {
+    terms.tally(result, letter)
+      == max(0, terms.tally(dealt, letter) - terms.spent(self, id, letter))
+  }
+
   letters.without(dealt, @played_by(id))
 }
 

@@ -20,6 +20,15 @@ pub fn propose(edit game: Game, author_id: Str, text: Str, dealt: [u8]) {
     }
   }
 
+  // They're those very letters, and each was in its author's hand.
+  claim if succeeds and game.proposal is some(word) {
+    word.author_id == author_id
+      and terms.differ_by_cost(game, old game, word)
+      and every letter in terms.new_letters(word) {
+        terms.spent(game, author_id, letter) <= terms.tally(dealt, letter)
+      }
+  }
+
   check_may_move(game, author_id)
   bridge = game.bridge.map(word => word.text)
   if words.flaw(text, bridge, game.setup.gap, game.hand_of(author_id, dealt)) is some(flaw) {
@@ -34,6 +43,17 @@ pub fn propose(edit game: Game, author_id: Str, text: Str, dealt: [u8]) {
 
 // Returns the word. Its author keeps the turn.
 pub fn withdraw(edit game: Game, player_id: Str) -> Word {
+  // Its author gets back the very letters that it cost.
+  claim if succeeds {
+    (old game).proposal == result
+      and result.author_id == player_id
+      and terms.differ_by_cost(old game, game, result)
+  }
+
+  claim if succeeds {
+    identical(game, Game { ..old game, proposal: none, step: game.step })
+  }
+
   check_is_present(game, player_id)
   word = open_proposal(game)
   if word.author_id != player_id {

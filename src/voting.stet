@@ -32,11 +32,27 @@ pub fn cast(edit game: Game, voter_id: Str, vote: Vote) {
 
 // Closes the vote on the proposed word, if its outcome is sure.
 pub fn settle(edit game: Game) -> Verdict {
+  claim if (old game).proposal is some(open) {
+    (result is :approved) == terms.is_approved(old game, open)
+      and (result is :rejected) == terms.is_rejected(old game, open)
+  }
+
   // A rejected word leaves the bridge alone, and all of its ants stop counting as played.
   claim if result is :rejected { game.proposal is none and game.bridge == old game.bridge }
   claim if result is :rejected and (old game).proposal is some(dropped) {
     game.ants_held_by(dropped.author_id)
       == (old game).ants_held_by(dropped.author_id) + dropped.text.size - dropped.overlap
+  }
+
+  // Its author gets back the very letters that it cost. No other verdict changes a hand.
+  claim if result is :rejected {
+    (old game).proposal is some(dropped) and terms.differ_by_cost(old game, game, dropped)
+  } else {
+    every id: Text {
+      every letter: u8 {
+        terms.spent(game, id, letter) == terms.spent(old game, id, letter)
+      }
+    }
   }
 
   word = game.proposal else return :undecided

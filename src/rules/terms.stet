@@ -70,3 +70,25 @@ pub fn new_letters(word: Word) -> [u8] { word.text.bytes[word.overlap..] }
 pub fn ants_in_bridge(game: Game) -> Int { game.bridge.sum(word => new_letters(word).size) }
 
 pub fn reaches_far_bank(game: Game) -> Bool { ants_in_bridge(game) >= game.setup.gap }
+
+pub spec fn tally(ants: [u8], letter: u8) -> Int { ants.count(ant => ant == letter) }
+
+// How many ants with this letter the word costs this player.
+pub spec fn charge(word: Word, id: Str, letter: u8) -> Int {
+  if word.author_id == id { tally(new_letters(word), letter) } else { 0 }
+}
+
+pub spec fn spent(game: Game, id: Str, letter: u8) -> Int {
+  at_stake = if game.proposal is some(word) { charge(word, id, letter) } else { 0 }
+  game.bridge.sum(word => charge(word, id, letter)) + at_stake
+}
+
+// Its author has paid the word's new letters in one game and not in the other, and every other ant
+// is where it was.
+pub spec fn differ_by_cost(paid: Game, unpaid: Game, word: Word) -> Bool {
+  every id: Text {
+    every letter: u8 {
+      spent(paid, id, letter) == spent(unpaid, id, letter) + charge(word, id, letter)
+    }
+  }
+}
