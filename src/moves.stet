@@ -4,6 +4,7 @@ import server/backend { Tx, User }
 import ../share/words
 import ./access
 import ./game { Game, Vote }
+import ./rules/terms
 import ./state { State }
 import ./talk
 import ./turns
@@ -16,6 +17,9 @@ export mutation propose(user: User, edit db: State, edit tx: Tx, id: Text, step:
 }
 
 export mutation withdraw(user: User, edit db: State, edit tx: Tx, id: Text, step: Int) {
+  claim succeeds
+    == (open_to(old db, user, id, step) is some(seen) and seen.proposal?.author_id == user.id)
+
   var game = game_at_step(db, user, id, step)
   word = turns.withdraw(edit game, user.id)
   talk.record(edit db, id, user.id, :took_back(word.text))
@@ -23,6 +27,12 @@ export mutation withdraw(user: User, edit db: State, edit tx: Tx, id: Text, step
 }
 
 export mutation vote(user: User, edit db: State, edit tx: Tx, id: Text, step: Int, choice: Vote) {
+  claim succeeds
+    == (open_to(old db, user, id, step)?.proposal is some(word) and word.author_id != user.id)
+  claim if succeeds {
+    db.games.row(id) is some(saved) and saved.votes.get(user.id) == choice
+  }
+
   var game = game_at_step(db, user, id, step)
   is_repeat = game.votes.get(user.id) == choice
   voting.cast(edit game, user.id, choice)
@@ -32,10 +42,20 @@ export mutation vote(user: User, edit db: State, edit tx: Tx, id: Text, step: In
 }
 
 export mutation pass(user: User, edit db: State, edit tx: Tx, id: Text, step: Int) {
+  claim succeeds
+    == (open_to(old db, user, id, step) is some(seen) and terms.may_move(seen, user.id))
+
   var game = game_at_step(db, user, id, step)
   turns.pass(edit game, user.id)
   talk.record(edit db, id, user.id, :passed)
   save(edit db, id, game, tx.now)
+}
+
+// The game, if it's in play at that step, and the user is at its table.
+spec fn open_to(db: State, user: User, id: Str, step: Int) -> Game? {
+  game = try db.games.row(id)
+  is_present = terms.is_seated(game, user.id) and not game.away.has(user.id)
+  if game.stage is :building and game.step == step and is_present { game } else { none }
 }
 
 pub fn save(edit db: State, id: Str, take game: Game, now: Moment) {
@@ -54,6 +74,8 @@ pub fn settle_vote(edit db: State, id: Str, edit game: Game) {
 }
 
 pub fn game_at_step(db: State, user: User, id: Str, step: Int) -> Game {
+  claim if succeeds { db.games.row(id)?.step == step }
+
   game = game_in_play(db, user, id)
   if game.step != step {
     fail calls.invalid("The game has moved on since you saw it. Have another look.")

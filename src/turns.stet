@@ -24,9 +24,19 @@ pub fn propose(edit game: Game, author_id: Str, text: Str, dealt: [u8]) {
   claim if succeeds and game.proposal is some(word) {
     word.author_id == author_id
       and terms.differ_by_cost(game, old game, word)
-      and every letter in terms.new_letters(word) {
-        terms.spent(game, author_id, letter) <= terms.tally(dealt, letter)
-      }
+      and terms.can_afford(old game, word, dealt)
+  }
+
+  // A word that follows the rules is never refused.
+  claim every word: Word {
+    if word.text == text
+        and word.author_id == author_id
+        and terms.may_move(old game, author_id)
+        and terms.is_playable(old game, word)
+        and terms.has_longest_overlap(old game, word)
+        and terms.can_afford(old game, word, dealt) {
+      succeeds
+    }
   }
 
   check_may_move(game, author_id)

@@ -2,7 +2,7 @@
 import server/saved_state { Tx }
 import ../game { Game, Word }
 import ../state { State }
-import ./terms { all_edits, is_approved, is_awaited, is_rejected, reaches_far_bank }
+import ./terms { all_edits, is_approved, is_rejected, may_move, reaches_far_bank }
 
 pub fn keep_rules(before: State, after: State, edit tx: Tx) {
   actor = tx.user_id
@@ -41,25 +41,17 @@ pub fn keep_rules(before: State, after: State, edit tx: Tx) {
 
 fn proposes_in_turn(before: Game, after: Game, actor: Str) -> Bool {
   word = newly_proposed(before, after) else return true
-  before.proposal is none and is_awaited(before, actor) and word.author_id == actor
+  may_move(before, actor) and word.author_id == actor
 }
 
-// The overlap sets both the word's cost and the game's result, so only the longest will do.
 fn proposes_the_longest_overlap(before: Game, after: Game) -> Bool {
   word = newly_proposed(before, after) else return true
-  previous = after.bridge.last() else return word.overlap == 0
-  (ending, letters) = (previous.text.bytes, word.text.bytes)
-  word.overlap > 0
-    and ending.ends_with(letters[..word.overlap])
-    and every longer in word.overlap + 1..letters.size { not ending.ends_with(letters[..longer]) }
+  terms.has_longest_overlap(after, word)
 }
 
 fn proposes_a_playable_word(before: Game, after: Game) -> Bool {
   word = newly_proposed(before, after) else return true
-  2 <= word.text.size <= 20
-    and word.text.bytes.all(letter => 'A' <= letter <= 'Z')
-    and after.bridge.all(earlier => earlier.text != word.text)
-    and (word.text.size < after.setup.gap or not after.bridge.is_empty())
+  terms.is_playable(after, word)
 }
 
 fn newly_proposed(before: Game, after: Game) -> Word? {

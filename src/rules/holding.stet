@@ -4,6 +4,7 @@ import server/saved_state { Tx }
 import /share/letters
 import ../game { Game }
 import ../state { State }
+import ./terms { all_edits, is_seated, may_move }
 
 pub fn keep_rules(before: State, after: State, edit tx: Tx) {
   actor = tx.user_id
@@ -14,6 +15,19 @@ pub fn keep_rules(before: State, after: State, edit tx: Tx) {
 
   kept_hands = tx.keeps_rule("once a hand is dealt, only its owner changes it", own_hand)
   proved require kept_hands
+
+  is_drawn = after.hands.all_changes(before.hands, ((id, player_id), old_hand, _) => {
+    (some(was), some(now)) = (before.games.get(id), after.games.get(id)) else return false
+    if old_hand is not none { return spends_a_swap(was, now, actor) }
+    now.stage is :building and is_seated(now, player_id)
+  })
+
+  kept_draws = tx.keeps_rule("new ants only come by the deal, or by spending a swap", is_drawn)
+  proved require kept_draws
+
+  counted = all_edits(before, after, (was, now) => counts_swaps(was, now, actor))
+  kept_swaps = tx.keeps_rule("a swap is only spent in turn, and none is ever gained", counted)
+  proved require kept_swaps
 
   // This is the only rule that looks inside the hands.
   adds_up = all_touched_games(before, after, (id, game) => {
@@ -26,6 +40,19 @@ pub fn keep_rules(before: State, after: State, edit tx: Tx) {
   })
 
   tx.guard_rule("every ant that's played comes from its player's own hand", adds_up)
+}
+
+fn counts_swaps(before: Game, after: Game, actor: Str) -> Bool {
+  before.stage is :gathering or after.seats == before.seats or spends_a_swap(before, after, actor)
+}
+
+fn spends_a_swap(before: Game, after: Game, actor: Str) -> Bool {
+  may_move(before, actor)
+    and after.proposal is none
+    and after.seats.size == before.seats.size
+    and every i, seat in before.seats {
+      after.seats[i].swaps_left + Int(i == before.turn) == seat.swaps_left
+    }
 }
 
 // Tests each game that has changed, or in which a hand has.

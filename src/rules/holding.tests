@@ -1,16 +1,53 @@
-import ./samples { broken_game_rule, broken_rule, building, gathering, give_hand, put_forward }
+import ./samples {
+  broken_game_rule, broken_rule, building, deal, end_turn, gathering, give_hand, put_forward,
+  voting,
+}
+
+fn spend_swap(edit game: Game) {
+  game.seats[game.turn].swaps_left -= 1
+  end_turn(edit game)
+}
+
+fn swap_to(edit db: State, player_id: Str, dealt: Str) {
+  give_hand(edit db, player_id, dealt)
+  _ = db.games.update("1", spend_swap)
+}
 
 test "once a hand is dealt, only its owner changes it" {
-  (rule, other) = ("once a hand is dealt, only its owner changes it", "ABCDEFGHIJKLMNO")
-  expect broken_rule(building(), "bo", db => give_hand(edit db, "bo", other)) is none
+  (rule, other) = ("once a hand is dealt, only its owner changes it", "PLANTHEMBERSXYZ")
+  expect broken_rule(building(), "bo", db => swap_to(edit db, "bo", other)) is none
   expect broken_rule(building(), "ann", db => give_hand(edit db, "bo", other)) == rule
   expect broken_rule(building(), "ann", db => db.hands.remove(("1", "bo"))) == rule
   expect broken_rule(gathering(), "bo", db => give_hand(edit db, "bo", other)) == rule
 }
 
+test "new ants only come by the deal, or by spending a swap" {
+  (rule, other) = ("new ants only come by the deal, or by spending a swap", "PLANTHEMBERSXYZ")
+  expect broken_rule(building(), "bo", db => give_hand(edit db, "bo", other)) == rule
+  expect broken_rule(building(), "cy", db => swap_to(edit db, "cy", other)) is not none
+  expect broken_rule(gathering(), "ann", db => give_hand(edit db, "ann", other)) == rule
+  expect rule == broken_rule(gathering(), "ann", db => {
+    deal(edit db)
+    give_hand(edit db, "di", other)
+  })
+}
+
+test "a swap is only spent in turn, and none is ever gained" {
+  rule = "a swap is only spent in turn, and none is ever gained"
+  expect broken_game_rule(voting(), "bo", game => { game.seats[1].swaps_left = 1 }) == rule
+
+  (seat, swaps_left) = each((1, 3), (1, 0), (0, 1))
+  expect rule == broken_game_rule(building(), "bo", game => {
+    game.seats[seat].swaps_left = swaps_left
+    end_turn(edit game)
+  })
+}
+
 test "every ant that's played comes from its player's own hand" {
   rule = "every ant that's played comes from its player's own hand"
   expect broken_game_rule(building(), "bo", game => put_forward(edit game, "bo", "TOO", 1)) == rule
-  expect broken_rule(building(), "ann", db => give_hand(edit db, "ann", "ABCDEFGHIJKLMNO")) == rule
-  expect broken_rule(building(), "ann", db => give_hand(edit db, "ann", "PLANTHEMBERSOILS")) == rule
+
+  anns_turn = Game { ..building(), turn: 0 }
+  expect broken_rule(anns_turn, "ann", db => swap_to(edit db, "ann", "ABCDEFGHIJKLMNO")) == rule
+  expect broken_rule(anns_turn, "ann", db => swap_to(edit db, "ann", "PLANTHEMBERSOILS")) == rule
 }

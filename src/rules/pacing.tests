@@ -56,6 +56,10 @@ test "the group's decision ends a turn, and taking a word back doesn't" {
   })
 }
 
+test "a swap ends a turn" {
+  expect broken_game_rule(building(), "bo", game => { game.seats[1].swaps_left = 1 }) == turn_rule
+}
+
 test "the step goes up with each move" {
   rule = "the step goes up with each move"
   expect broken_game_rule(building(), "bo", game => { game.turn = 2 }) == rule

@@ -24,6 +24,8 @@ pub fn is_awaited(game: Game, id: Str) -> Bool {
   is_seated(game, id) and id != word.author_id and not game.votes.has(id)
 }
 
+pub fn may_move(game: Game, id: Str) -> Bool { is_awaited(game, id) and game.proposal is none }
+
 pub fn is_overdue(game: Game, id: Str, time: Moment) -> Bool {
   is_awaited(game, id) and time - game.last_move_at >= 2m
 }
@@ -65,6 +67,22 @@ pub fn is_rejected(game: Game, word: Word) -> Bool {
   rejections > 0 and 2 * rejections >= count_voters(game, word)
 }
 
+// The overlap sets both the word's cost and the game's result, so only the longest will do.
+pub fn has_longest_overlap(game: Game, word: Word) -> Bool {
+  previous = game.bridge.last() else return word.overlap == 0
+  (ending, letters) = (previous.text.bytes, word.text.bytes)
+  word.overlap > 0
+    and ending.ends_with(letters[..word.overlap])
+    and every longer in word.overlap + 1..letters.size { not ending.ends_with(letters[..longer]) }
+}
+
+pub fn is_playable(game: Game, word: Word) -> Bool {
+  2 <= word.text.size <= 20
+    and word.text.bytes.all(letter => 'A' <= letter <= 'Z')
+    and game.bridge.all(earlier => earlier.text != word.text)
+    and (word.text.size < game.setup.gap or not game.bridge.is_empty())
+}
+
 pub fn new_letters(word: Word) -> [u8] { word.text.bytes[word.overlap..] }
 
 pub fn ants_in_bridge(game: Game) -> Int { game.bridge.sum(word => new_letters(word).size) }
@@ -81,6 +99,12 @@ pub spec fn charge(word: Word, id: Str, letter: u8) -> Int {
 pub spec fn spent(game: Game, id: Str, letter: u8) -> Int {
   at_stake = if game.proposal is some(word) { charge(word, id, letter) } else { 0 }
   game.bridge.sum(word => charge(word, id, letter)) + at_stake
+}
+
+pub spec fn can_afford(game: Game, word: Word, dealt: [u8]) -> Bool {
+  every letter in new_letters(word) {
+    spent(game, word.author_id, letter) + tally(new_letters(word), letter) <= tally(dealt, letter)
+  }
 }
 
 // Its author has paid the word's new letters in one game and not in the other, and every other ant
