@@ -10,6 +10,7 @@ import ./rules/bridging
 import ./rules/holding
 import ./rules/pacing
 import ./rules/seating
+import ./rules/soundness { stays_true }
 import ./rules/terms
 import ./talk { Event }
 
@@ -99,6 +100,22 @@ pub State is saved_state.Stored {
       rematches.all_changes(before.rematches, (id, _, _) => is_player(before, id, actor))
     kept_rematches = tx.keeps_rule("only a player offers another game", own_rematch)
     proved require kept_rematches
+  }
+
+  // This also runs on all the rows when a new build starts.
+  fn invariants(before: State, after: State, edit checks: saved_state.Checks) {
+    seated = stays_true(before, after, soundness.seats_each_player_once)
+    kept_seats =
+      checks.keeps_rule("the host and each author have a seat, and nobody has two", seated)
+    proved require kept_seats
+
+    moving = stays_true(before, after, soundness.can_go_on)
+    kept_turn = checks.keeps_rule("the turn is with someone who can take it", moving)
+    proved require kept_turn
+
+    jointed = stays_true(before, after, soundness.spans_with_a_joint)
+    kept_joint = checks.keeps_rule("a gap is spanned by its bridge, and never by one word", jointed)
+    proved require kept_joint
   }
 }
 

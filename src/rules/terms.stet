@@ -102,6 +102,8 @@ pub spec fn spent(game: Game, id: Str, letter: u8) -> Int {
 }
 
 pub spec fn can_afford(game: Game, word: Word, dealt: [u8]) -> Bool {
+  opaque
+
   every letter in new_letters(word) {
     spent(game, word.author_id, letter) + tally(new_letters(word), letter) <= tally(dealt, letter)
   }
@@ -110,6 +112,8 @@ pub spec fn can_afford(game: Game, word: Word, dealt: [u8]) -> Bool {
 // Its author has paid the word's new letters in one game and not in the other, and every other ant
 // is where it was.
 pub spec fn differ_by_cost(paid: Game, unpaid: Game, word: Word) -> Bool {
+  opaque
+
   every id: Text {
     every letter: u8 {
       spent(paid, id, letter) == spent(unpaid, id, letter) + charge(word, id, letter)
