@@ -8,6 +8,8 @@ pub fn without(letters: [u8], taken: [u8]) -> List<u8> {
     count_of(result, letter) == max(0, count_of(letters, letter) - count_of(taken, letter))
   }
 
+  claim if can_pay(letters, taken) { result.size == letters.size - taken.size }
+
   var rest: List<u8> = copy letters
   for ant in taken {
     if rest.find(ant) is some(position) { _ = rest.remove(position) }

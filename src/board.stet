@@ -5,6 +5,7 @@ import ./access
 import ./account
 import ./endings
 import ./game { Game, Seat, Stage, Vote, Word }
+import ./rules/terms
 import ./state { State }
 
 pub data Player {
@@ -42,6 +43,15 @@ pub data Board {
 }
 
 export query show(user: User, now: Now, db: State, id: Text) -> Board {
+  claim succeeds == (db.games.row(id) is some(saved) and terms.is_seated(saved, user.id))
+  claim if succeeds and db.games.row(id) is some(saved) {
+    terms.reports_result(saved, result.ants_across)
+      and result.players.size == saved.seats.size
+      and every i, seat in saved.seats {
+        result.players[i].ants == terms.ants_held(saved, seat.player_id)
+      }
+  }
+
   game = access.own_game(db, user, id)
   me = position_of(game, user.id)
   Board {

@@ -56,8 +56,10 @@ pub fn Game.is_turn_of(self, id: Str) -> Bool {
 // The player's ants that are in the bridge, or in the word that's being voted on.
 pub fn Game.played_by(self, id: Str) -> List<u8> {
   claim every letter: u8 { terms.tally(result, letter) == terms.spent(self, id, letter) }
+  claim result.size == @setup.hand_size - terms.ants_held(self, id)
 
   in_bridge = @bridge.filter(word => word.author_id == id).flat_map(word => word.cost())
+  proof counting.sizes_add_up(@bridge, id)
   prove every letter: u8 {
     terms.tally(in_bridge, letter) == @bridge.sum(word => terms.charge(word, id, letter))
   } by {
@@ -75,10 +77,19 @@ pub fn Game.hand_of(self, id: Str, dealt: [u8]) -> List<u8> {
       == max(0, terms.tally(dealt, letter) - terms.spent(self, id, letter))
   }
 
+  // So the ants that the result counts are really in the hand.
+  claim if dealt.size == @setup.hand_size and letters.can_pay(dealt, @played_by(id)) {
+    result.size == terms.ants_held(self, id)
+  }
+
   letters.without(dealt, @played_by(id))
 }
 
-pub fn Game.ants_held_by(self, id: Str) -> Int { @setup.hand_size - @played_by(id).size }
+pub fn Game.ants_held_by(self, id: Str) -> Int {
+  claim result == terms.ants_held(self, id)
+
+  @setup.hand_size - @played_by(id).size
+}
 
 // A vote still counts if its voter has gone away since.
 pub fn Game.voters(self, word: Word) -> List<Seat> {
@@ -114,6 +125,8 @@ pub fn Game.is_across(self) -> Bool {
 
 // The game's result, once the gap is spanned. Each word after the first makes a joint.
 pub fn Game.ants_across(self) -> Int? {
+  claim terms.reports_result(self, result)
+
   if @stage is not :spanned { return none }
   ants_left = @seats.sum(seat => @ants_held_by(seat.player_id))
   crossing.ants_across(@bridge[1..].map(word => word.overlap), ants_left)

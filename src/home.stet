@@ -6,6 +6,7 @@ import ./access
 import ./account
 import ./board { PlayedWord }
 import ./game { Game, Seat, Stage }
+import ./rules/terms
 import ./state { State }
 
 pub data ListedGame {
@@ -20,6 +21,12 @@ pub data ListedGame {
 }
 
 export query games(user: User, db: State) -> List<ListedGame> {
+  claim succeeds and every listed in result {
+    db.games.row(listed.id) is some(saved)
+      and terms.is_seated(saved, user.id)
+      and terms.reports_result(saved, listed.ants_across)
+  }
+
   access.own_games(db, user).map(((id, game)) => ListedGame {
     id,
     name: game.name,

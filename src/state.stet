@@ -22,6 +22,10 @@ pub data GameIndexes { code: store.Index<Text>, player: store.Index<Text> }
 
 pub GameIndexes is store.Indexes<Text, Game> {
   fn add_keys(edit self, _id: Text, game: Game) {
+    claim every id: Text {
+      @player.has(id) == ((old @player).has(id) or terms.is_seated(game, id))
+    }
+
     @code.add_unique(game.code)
     for seat in game.seats { @player.add(seat.player_id) }
   }

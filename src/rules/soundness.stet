@@ -38,6 +38,8 @@ pub fn can_go_on(game: Game) -> Bool {
 }
 
 pub fn spans_with_a_joint(game: Game) -> Bool {
+  claim if result and game.stage is :spanned { game.bridge.size >= 2 }
+
   if (game.stage is :spanned) != reaches_far_bank(game) { return false }
   if game.stage is :gathering { return has_no_words(game) }
   if game.bridge.first() is some(first) { return first.text.size < game.setup.gap }

@@ -120,3 +120,31 @@ pub spec fn differ_by_cost(paid: Game, unpaid: Game, word: Word) -> Bool {
     }
   }
 }
+
+pub spec fn price(word: Word, id: Str) -> Int {
+  if word.author_id == id { word.text.size - word.overlap } else { 0 }
+}
+
+pub spec fn ants_held(game: Game, id: Str) -> Int {
+  at_stake = if game.proposal is some(word) { price(word, id) } else { 0 }
+  game.setup.hand_size - game.bridge.sum(word => price(word, id)) - at_stake
+}
+
+pub spec fn ants_left(game: Game) -> Int { game.seats.sum(seat => ants_held(game, seat.player_id)) }
+
+// No joint is overloaded, no ant crosses that isn't in a hand, and none stays that could cross.
+pub spec fn is_result(game: Game, across: Int) -> Bool {
+  words = game.bridge
+  (every i in 1..words.size { across <= 3 * words[i].overlap })
+    and across <= ants_left(game)
+    and (across == ants_left(game) or any i in 1..words.size { across == 3 * words[i].overlap })
+}
+
+// A figure is given just when the gap is spanned, and it's the right one. soundness.stet shows
+// that a spanned bridge never has fewer than two words.
+pub spec fn reports_result(game: Game, shown: Int?) -> Bool {
+  match shown {
+    some(across) => game.stage is :spanned and is_result(game, across)
+    none => game.stage is not :spanned or game.bridge.size < 2
+  }
+}
