@@ -21,8 +21,23 @@ pub fn without(letters: [u8], taken: [u8]) -> List<u8> {
 // Whether the hand has an ant of its own for each of the letters.
 pub fn can_pay(hand: [u8], cost: [u8]) -> Bool {
   claim result == every letter: u8 { count_of(cost, letter) <= count_of(hand, letter) }
+  claim if result { cost.size <= hand.size }
 
+  proof fewer_of_each_is_fewer(hand, cost)
   cost.all(ant => count_of(cost, ant) <= count_of(hand, ant))
+}
+
+proof fn fewer_of_each_is_fewer(more: [u8], fewer: [u8]) {
+  claim if every letter: u8 {
+    fewer.count(ant => ant == letter) <= more.count(ant => ant == letter)
+  } {
+    fewer.size <= more.size
+  }
+
+  last = fewer.last() else return
+  prove fewer.count(ant => ant == last) > 0
+  position = more.find(last) else return
+  fewer_of_each_is_fewer(more.without(position), fewer[..fewer.size - 1])
 }
 
 pub fn is_vowel(letter: u8) -> Bool { letter is 'A' | 'E' | 'I' | 'O' | 'U' }

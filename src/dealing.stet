@@ -2,11 +2,15 @@
 import calls { Seen }
 import server/backend { After, Tx, User }
 import server/private_rows { Private }
+import server/store
 import ../share/setup { max_players }
 import ./access
+import ./game { Game }
 import ./lobby
 import ./moves
 import ./nest { Nest }
+import ./rules/holding
+import ./rules/terms
 import ./state { Hand, State }
 
 // A transaction can't draw random numbers, so this shuffles a nest for every possible seat first.
@@ -27,12 +31,28 @@ Deal is backend.Change {
     )
     if game.setup.why_not_ready(game.seats.size) is some(reason) { fail calls.invalid(reason) }
 
-    for position, seat in game.seats {
-      dealt = @nests[position].recruits([], game.setup.hand_size)
-      db.hands.insert((@id, seat.player_id), Private(seat.player_id, Hand { dealt }))
-    }
-
+    @hand_out(edit db.hands, game)
     game.stage = :building
     moves.save(edit db, @id, game, tx.now)
   }
+}
+
+fn Deal.hand_out(self, edit hands: store.Table<(Text, Text), Private<Hand>>, game: Game) {
+  claim every key: (Text, Text) {
+    identical(hands.row(key), (old hands).row(key))
+      or ((old hands).row(key) is none and is_full_hand(@id, game, key, hands.row(key)))
+  }
+
+  for position, seat in game.seats {
+    dealt = @nests[position].recruits([], game.setup.hand_size)
+    hands.insert((@id, seat.player_id), Private(seat.player_id, Hand { dealt }))
+  }
+}
+
+spec fn is_full_hand(id: Str, game: Game, key: (Text, Text), row: Private<Hand>?) -> Bool {
+  stored = row else return false
+  key.0 == id
+    and key.1 == stored.owner
+    and terms.is_seated(game, stored.owner)
+    and holding.size_of(stored) == game.setup.hand_size
 }

@@ -8,6 +8,7 @@ import ../share/words
 import ./access
 import ./moves
 import ./nest { Nest }
+import ./rules/holding
 import ./state { Hand, State }
 import ./talk
 import ./turns
@@ -25,15 +26,24 @@ Swap is backend.Change {
 
     if not db.hands.has((@id, user.id)) { panic("every player is dealt a hand") }
     dealt = access.own_ants(db, user, @id)
-    hand = game.hand_of(user.id, dealt)
-    if not (1 <= @leaving.size <= max_swap_size and letters.can_pay(hand, @leaving)) {
-      fail calls.invalid("Choose up to {max_swap_size} ants from your own hand.")
-    }
-
-    recruits = @nest.recruits(letters.without(hand, @leaving), @leaving.size)
-    swapped = Hand { dealt: letters.without(dealt, @leaving) + recruits }
+    swapped = Hand { dealt: @trade(dealt, game.played_by(user.id)) }
     db.hands.put((@id, user.id), Private(user.id, swapped))
     talk.record(edit db, @id, user.id, :swapped(@leaving.size))
     moves.save(edit db, @id, game, tx.now)
   }
+}
+
+// Returns all of the player's ants after the swap, including those that they've played.
+fn Swap.trade(self, dealt: [u8], played: [u8]) -> List<u8> {
+  claim if succeeds { holding.is_fair_swap(dealt, result, played) }
+
+  hand = letters.without(dealt, played)
+  if not (1 <= @leaving.size <= max_swap_size and letters.can_pay(hand, @leaving)) {
+    fail calls.invalid("Choose up to {max_swap_size} ants from your own hand.")
+  }
+
+  recruits = @nest.recruits(letters.without(hand, @leaving), @leaving.size)
+  traded = letters.without(dealt, @leaving) + recruits
+  prove letters.can_pay(@leaving, letters.without(dealt, traded))
+  traded
 }

@@ -1,9 +1,9 @@
 // How a hand may change, and how it's tied to the words that its owner has played.
-import server/private_rows
+import server/private_rows { Private }
 import server/saved_state { Tx }
 import /share/letters
 import ../game { Game }
-import ../state { State }
+import ../state { Hand, State }
 import ./terms { all_edits, is_seated, may_move }
 
 pub fn keep_rules(before: State, after: State, edit tx: Tx) {
@@ -29,7 +29,36 @@ pub fn keep_rules(before: State, after: State, edit tx: Tx) {
   kept_swaps = tx.keeps_rule("a swap is only spent in turn, and none is ever gained", counted)
   proved require kept_swaps
 
-  // This is the only rule that looks inside the hands.
+  keep_letters(before, after, edit tx)
+}
+
+// These are the only rules that look inside the hands.
+fn keep_letters(before: State, after: State, edit tx: Tx) {
+  is_paid_for = after.games.all_changes(before.games, (id, old_game, new_game) => {
+    (some(was), some(now)) = (old_game, new_game) else return true
+    word = now.proposal else return true
+    if was.proposal == word { return true }
+    dealt = ants_in(before.hands.get((id, word.author_id)))
+    letters.can_pay(was.hand_of(word.author_id, dealt), terms.new_letters(word))
+  })
+
+  kept_payments = tx.keeps_rule("nobody spends an ant that they don't hold", is_paid_for)
+  proved require kept_payments
+
+  is_small = after.hands.all_changes(before.hands, ((id, player_id), old_hand, new_hand) => {
+    game = after.games.get(id) else return false
+    if old_hand is none {
+      return new_hand is some(stored) and size_of(stored) == game.setup.hand_size
+    }
+
+    is_fair_swap(ants_in(old_hand), ants_in(new_hand), game.played_by(player_id))
+  })
+
+  kept_sizes =
+    tx.keeps_rule("a deal fills a hand, and a swap trades up to three of its ants", is_small)
+  proved require kept_sizes
+
+  // Those rules are about one move each. This checks what all the moves add up to.
   adds_up = all_touched_games(before, after, (id, game) => {
     game.seats.all(seat => {
       played = game.played_by(seat.player_id)
@@ -40,6 +69,24 @@ pub fn keep_rules(before: State, after: State, edit tx: Tx) {
   })
 
   tx.guard_rule("every ant that's played comes from its player's own hand", adds_up)
+}
+
+// Only rules and proofs can call this, by the claim in main.stet.
+pub fn size_of(stored: Private<Hand>) -> Int {
+  hand = stored.read(private_rows.read_as(stored.owner)) else return 0
+  hand.dealt.size
+}
+
+fn ants_in(row: Private<Hand>?) -> List<u8> {
+  stored = row else return []
+  stored.read(private_rows.read_as(stored.owner))?.dealt else []
+}
+
+pub fn is_fair_swap(before: [u8], after: [u8], played: [u8]) -> Bool {
+  gone = letters.without(before, after)
+  after.size == before.size
+    and gone.size <= 3
+    and letters.can_pay(letters.without(before, played), gone)
 }
 
 fn counts_swaps(before: Game, after: Game, actor: Str) -> Bool {

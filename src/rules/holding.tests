@@ -1,3 +1,4 @@
+import ../game { Word }
 import ./samples {
   broken_game_rule, broken_rule, building, deal, end_turn, gathering, give_hand, put_forward,
   voting,
@@ -43,11 +44,31 @@ test "a swap is only spent in turn, and none is ever gained" {
   })
 }
 
-test "every ant that's played comes from its player's own hand" {
-  rule = "every ant that's played comes from its player's own hand"
+test "nobody spends an ant that they don't hold" {
+  rule = "nobody spends an ant that they don't hold"
   expect broken_game_rule(building(), "bo", game => put_forward(edit game, "bo", "TOO", 1)) == rule
 
+  // Ann's only P is in the bridge, but Bo still has his.
   anns_turn = Game { ..building(), turn: 0 }
-  expect broken_rule(anns_turn, "ann", db => swap_to(edit db, "ann", "ABCDEFGHIJKLMNO")) == rule
-  expect broken_rule(anns_turn, "ann", db => swap_to(edit db, "ann", "PLANTHEMBERSOILS")) == rule
+  expect broken_game_rule(building(), "bo", game => put_forward(edit game, "bo", "TOP", 1)) is none
+  expect broken_game_rule(anns_turn, "ann", game => put_forward(edit game, "ann", "TOP", 1)) == rule
+}
+
+test "a deal fills a hand, and a swap trades up to three of its ants" {
+  rule = "a deal fills a hand, and a swap trades up to three of its ants"
+  expect rule == broken_rule(gathering(), "ann", db => {
+    deal(edit db)
+    give_hand(edit db, "bo", "PLANT")
+  })
+
+  // These trade most of her ants, gain one, trade four, and trade one that's in the bridge.
+  traded = each("ABCDEFGHIJKLMNO", "PLANTHEMBERSOILS", "PLANTHEMBERWXYZ", "XLANTHEMBERSOIL")
+  anns_turn = Game { ..building(), turn: 0 }
+  expect broken_rule(anns_turn, "ann", db => swap_to(edit db, "ann", traded)) == rule
+}
+
+test "every ant that's played comes from its player's own hand" {
+  unpaid = Game { ..building(), bridge: [Word { text: "QUIZ", author_id: "ann", overlap: 0 }] }
+  expect broken_game_rule(unpaid, "bo", end_turn)
+    == "every ant that's played comes from its player's own hand"
 }
