@@ -33,7 +33,7 @@ fn change_presence(
   now: Moment,
 ) {
   if game.away.has(player_id) == is_away { return }
-  if is_away { _ = game.away.add(player_id) } else { _ = game.away.swap_remove(player_id) }
+  mark(edit game.away, player_id, is_away)
   talk.record(edit db, id, player_id, if is_away { :went_away } else { :came_back })
 
   step = game.step
@@ -43,4 +43,8 @@ fn change_presence(
   // The wait only starts again if the table now waits for something new.
   if game.step != step or game.is_waiting_for(player_id) { game.last_move_at = now }
   db.games.put(id, game)
+}
+
+fn mark(edit away: Set<Text>, player_id: Str, is_away: Bool) {
+  if is_away { _ = away.add(player_id) } else { _ = away.swap_remove(player_id) }
 }

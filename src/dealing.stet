@@ -10,7 +10,6 @@ import ./lobby
 import ./moves
 import ./nest { Nest }
 import ./rules/holding
-import ./rules/terms
 import ./state { Hand, State }
 
 // A transaction can't draw random numbers, so this shuffles a nest for every possible seat first.
@@ -19,9 +18,9 @@ export mutation deal(_: User, id: Text, players: Seen<List<Text>>) -> After<Deal
   After(Deal { id, players, nests: List.filled_by(max_players, _ => Nest()) })
 }
 
-data Deal { id: Text, players: Seen<List<Text>>, nests: List<Nest> }
+pub data Deal { id: Text, players: Seen<List<Text>>, nests: List<Nest> }
 
-Deal is backend.Change {
+pub Deal is backend.Change {
   fn save(self, user: User, edit db: State, edit tx: Tx) {
     var game = access.hosted_game(db, user, @id)
     lobby.check_is_gathering(game)
@@ -31,28 +30,50 @@ Deal is backend.Change {
     )
     if game.setup.why_not_ready(game.seats.size) is some(reason) { fail calls.invalid(reason) }
 
-    @hand_out(edit db.hands, game)
+    hand_out(edit db.hands, @id, @draw_hands(game))
     game.stage = :building
     moves.save(edit db, @id, game, tx.now)
   }
 }
 
-fn Deal.hand_out(self, edit hands: store.Table<(Text, Text), Private<Hand>>, game: Game) {
-  claim every key: (Text, Text) {
-    identical(hands.row(key), (old hands).row(key))
-      or ((old hands).row(key) is none and is_full_hand(@id, game, key, hands.row(key)))
+fn Deal.draw_hands(self, game: Game) -> Map<Text, Private<Hand>> {
+  claim every player_id, hand in result {
+    game.has_player(player_id)
+      and hand.owner == player_id
+      and holding.size_of(hand) == game.setup.hand_size
   }
 
+  var drawn = Map<Text, Private<Hand>>()
   for position, seat in game.seats {
     dealt = @nests[position].recruits([], game.setup.hand_size)
-    hands.insert((@id, seat.player_id), Private(seat.player_id, Hand { dealt }))
+    drawn[seat.player_id] = Private(seat.player_id, Hand { dealt })
   }
+
+  drawn
 }
 
-spec fn is_full_hand(id: Str, game: Game, key: (Text, Text), row: Private<Hand>?) -> Bool {
-  stored = row else return false
-  key.0 == id
-    and key.1 == stored.owner
-    and terms.is_seated(game, stored.owner)
-    and holding.size_of(stored) == game.setup.hand_size
+fn hand_out(
+  edit hands: store.Table<(Text, Text), Private<Hand>>,
+  id: Str,
+  drawn: Map<Text, Private<Hand>>,
+) {
+  claim every key: (Text, Text) {
+    if key.0 == id and drawn.has(key.1) {
+      (old hands).row(key) is none and identical(hands.row(key), drawn.get(key.1))
+    } else {
+      identical(hands.row(key), (old hands).row(key))
+    }
+  }
+
+  for player_id, hand in drawn {
+    invariant every key: (Text, Text) {
+      if key.0 == id and drawn.has(key.1) and not _rest.has(key.1) {
+        (old hands).row(key) is none and identical(hands.row(key), drawn.get(key.1))
+      } else {
+        identical(hands.row(key), (old hands).row(key))
+      }
+    }
+
+    hands.insert((id, player_id), hand)
+  }
 }

@@ -13,13 +13,19 @@ import server/http
 import server/private_rows
 import server/saved_state
 import ./access
+import ./board
+import ./moves
 import ./people
 import ./routes
 import ./secrecy  // so that its claim is proved
 import ./state { database }
+import ./swapping
 
 // A query or a mutation can only look inside the hand of whoever called it.
 claim never uses private_rows.read_as except [access.own_ants, state.State.rules]
+
+// Only these three do even that, so a route that's added later can't pass its caller's letters on.
+claim never uses access.own_ants except [board.show, moves.propose, swapping.Swap.save]
 
 fn main() {
   system.private_file_modes()  // so that this machine's other users can't read what it saves

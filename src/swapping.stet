@@ -17,9 +17,9 @@ export mutation swap(_: User, id: Text, step: Int, ants: Text) -> After<Swap, ()
   After(Swap { id, step, leaving: words.tidy(ants).into_bytes(), nest: Nest() })
 }
 
-data Swap { id: Text, step: Int, leaving: List<u8>, nest: Nest }
+pub data Swap { id: Text, step: Int, leaving: List<u8>, nest: Nest }
 
-Swap is backend.Change {
+pub Swap is backend.Change {
   fn save(self, user: User, edit db: State, edit tx: Tx) {
     var game = moves.game_at_step(db, user, @id, @step)
     turns.spend_swap(edit game, user.id)
