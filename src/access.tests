@@ -1,16 +1,10 @@
 import server/access_test { Customer }
-import server/scenarios { TestClient, anonymous, wait }
+import server/scenarios { anonymous }
 import server/two_worlds
 import ./account { joined, signed_in }
-import ./friends { Friends, dealt }
+import ./friends { make_every_move }
 import ./main { play }
 import ./people { invited }
-import ./swapping
-import ./home
-import ./lobby
-import ./moves
-import ./absence
-import ./endings
 
 // This fails if a stranger can see or change a game, or if a player can use what's only for staff.
 // It finds each export by itself.
@@ -26,27 +20,8 @@ test "each route keeps users apart" with scenarios {
   ])
 }
 
-// These play a scene twice, changing only a secret, and fail if any route then sends an outsider
-// something different.
-test "neither a friend nor an admin can tell what's in a player's hand" with scenarios {
-  set_time_limit(5m)
-  two_worlds.run(play, worlds => {
-    friends = dealt(["ann", "bo"])
-    (ann, seen) = (friends.players[0], friends.board())
-    _ = worlds.secretly_either(
-      owner: ann,
-      outsiders: [friends.players[1], signed_in("admin")],
-      () => ann.post_call(Server.swapping.swap(seen.id, seen.step, seen.hand[..3])),
-      () => ann.post_call(Server.swapping.swap(seen.id, seen.step, seen.hand[12..])),
-    )
-
-    // Bo fishes for her letters by trying to spell with them.
-    expect friends.propose(1, seen.hand) fails _
-    friends.propose(1, friends.board(1).hand[..3])
-    friends.players[1].send(Server.moves.withdraw(friends.id, friends.board(1).step))
-  })
-}
-
+// This plays a scene twice, changing only a secret, and fails if any route then sends an outsider
+// something different. secrecy.tests does the same for hands.
 test "only staff can tell what a member's email address is" with scenarios {
   set_time_limit(5m)
   two_worlds.run(play, worlds => {
@@ -57,6 +32,8 @@ test "only staff can tell what a member's email address is" with scenarios {
       () => admin.post_call(Server.people.invite("Ann", "ann@example.com", :member)),
       () => admin.post_call(Server.people.invite("Ann", "amy@example.com", :member)),
     )
+
+    make_every_move([copy bo, joined("cy")], "bo")
   })
 }
 
@@ -82,30 +59,4 @@ fn set_up_users(name: Str) -> Customer {
     refused: [(signed_out, "/_calls/account/my_name"), (clerk, only_for_admins)],
     leavers: [(leaver, admin.new_call(Server.people.set_disabled(leaver_id, true)))],
   }
-}
-
-// The test can't guess its way through a game, so this shows it a call that works for each route.
-fn make_every_move(players: List<TestClient>, name: Str) {
-  (host, guest) = (players[0], players[1])
-  id = host.send(Server.home.host("{name} creek"))
-  friends = Friends { id, players }
-
-  friends.seat(guest)
-  guest.send(Server.lobby.leave(id))
-  friends.seat(guest)
-  guest_id = friends.board().players[1].id
-  host.send(Server.lobby.remove_player(id, guest_id))
-  friends.seat(guest)
-  friends.deal()
-
-  friends.propose(0, friends.word(overlap: 0, cost: 3))
-  host.send(Server.moves.withdraw(id, friends.board().step))
-  friends.build(overlap: 0, cost: 3)
-  friends.pass(1)
-  host.send(Server.swapping.swap(id, friends.board().step, friends.board().hand[..1]))
-  wait(2m)
-  host.send(Server.absence.go_on_without(id, guest_id))
-  guest.send(Server.absence.set_away(id, false))
-  host.send(Server.endings.call_off(id))
-  _ = host.send(Server.endings.play_again(id))
 }

@@ -1,16 +1,19 @@
 // Helpers for scenes in which several friends play one game.
 import calls { Seen }
 import test_tabs { BrowserTab }
-import server/scenarios { TestClient }
+import server/scenarios { TestClient, wait }
 import ../share/words
+import ./absence
 import ./account { joined }
 import ./board { Board }
+import ./endings
 import ./game { Vote }
 import ./home
 import ./invitations
 import ./dealing
 import ./lobby
 import ./moves
+import ./swapping
 
 pub data Friends { id: Text, players: List<TestClient> }
 
@@ -74,4 +77,33 @@ pub fn Friends.build(self, overlap: Int, cost: Int) {
     seat = (seat + 1) % @players.size
     @vote(seat, :approve)
   }
+}
+
+// The tests that try every route can't guess their way through a game, so this shows them a call
+// that works for each.
+pub fn make_every_move(players: List<TestClient>, name: Str) {
+  (host, guest) = (players[0], players[1])
+  id = host.send(Server.home.host("{name} creek"))
+  friends = Friends { id, players }
+
+  friends.seat(guest)
+  guest.send(Server.lobby.leave(id))
+  friends.seat(guest)
+  guest_id = friends.board().players[1].id
+  host.send(Server.lobby.remove_player(id, guest_id))
+  friends.seat(guest)
+  host.send(Server.lobby.set_gap(id, 20))
+  host.send(Server.lobby.set_hand_size(id, 12))
+  friends.deal()
+
+  friends.propose(0, friends.word(overlap: 0, cost: 3))
+  host.send(Server.moves.withdraw(id, friends.board().step))
+  friends.build(overlap: 0, cost: 3)
+  friends.pass(1)
+  host.send(Server.swapping.swap(id, friends.board().step, friends.board().hand[..1]))
+  wait(2m)
+  host.send(Server.absence.go_on_without(id, guest_id))
+  guest.send(Server.absence.set_away(id, false))
+  host.send(Server.endings.call_off(id))
+  _ = host.send(Server.endings.play_again(id))
 }
