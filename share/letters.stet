@@ -1,6 +1,11 @@
 // Hands of letter ants, in which a letter can occur several times and the order doesn't matter.
 
-pub fn count_of(letters: [u8], letter: u8) -> Int { letters.count(other => other == letter) }
+pub fn count_of(letters: [u8], letter: u8) -> Int {
+  // The code and the claims below both call this, so it's held to the standard library's count.
+  claim result == letters.count_of(letter)
+
+  letters.count(other => other == letter)
+}
 
 // Removes one ant from `letters` for each that's in `taken`, as far as there are any.
 pub fn without(letters: [u8], taken: [u8]) -> List<u8> {

@@ -37,6 +37,7 @@ pub Deal is backend.Change {
 }
 
 fn Deal.draw_hands(self, game: Game) -> Map<Text, Private<Hand>> {
+  claim every seat in game.seats { result.has(seat.player_id) }
   claim every player_id, hand in result {
     game.has_player(player_id)
       and hand.owner == player_id

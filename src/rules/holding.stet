@@ -25,6 +25,15 @@ pub fn keep_rules(before: State, after: State, edit tx: Tx) {
   kept_draws = tx.keeps_rule("new ants only come by the deal, or by spending a swap", is_drawn)
   proved require kept_draws
 
+  deals_all_in = after.games.all_changes(before.games, (id, old_game, new_game) => {
+    (some(was), some(now)) = (old_game, new_game) else return true
+    is_deal = was.stage is :gathering and now.stage is :building
+    not is_deal or now.seats.all(seat => after.hands.has((id, seat.player_id)))
+  })
+
+  kept_deals = tx.keeps_rule("the deal leaves nobody out", deals_all_in)
+  proved require kept_deals
+
   counted = all_edits(before, after, (was, now) => counts_swaps(was, now, actor))
   kept_swaps = tx.keeps_rule("a swap is only spent in turn, and none is ever gained", counted)
   proved require kept_swaps

@@ -33,6 +33,13 @@ test "new ants only come by the deal, or by spending a swap" {
   })
 }
 
+test "the deal leaves nobody out" {
+  expect "the deal leaves nobody out" == broken_rule(gathering(), "ann", db => {
+    deal(edit db)
+    db.hands.remove(("1", "cy"))
+  })
+}
+
 test "a swap is only spent in turn, and none is ever gained" {
   rule = "a swap is only spent in turn, and none is ever gained"
   expect broken_game_rule(voting(), "bo", game => { game.seats[1].swaps_left = 1 }) == rule

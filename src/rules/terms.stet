@@ -89,6 +89,8 @@ pub fn ants_in_bridge(game: Game) -> Int { game.bridge.sum(word => new_letters(w
 
 pub fn reaches_far_bank(game: Game) -> Bool { ants_in_bridge(game) >= game.setup.gap }
 
+// ## Counting ants, for claims
+
 pub spec fn tally(ants: [u8], letter: u8) -> Int { ants.count(ant => ant == letter) }
 
 // How many ants with this letter the word costs this player.
