@@ -25,9 +25,11 @@ In every game:
 6. Each word after the first begins with the last letters of the one before, and costs just its new letters.
 7. No word joins the bridge until the group approves it, and none ever leaves it.
 8. Nobody votes for someone else, or on their own word.
-9. A rejected word returns its ants.
+9. Only its author or the group's vote drops a word from a game in play, and its ants then return.
 10. The game ends as soon as the gap is spanned, and its result never changes.
 11. The number that cross is three times the shortest overlap, or the ants left in all hands if that's smaller.
+12. Nobody takes away another player's turn or vote until they've owed it for two minutes.
+13. After the deal, new ants only come by spending a swap.
 
 ## Other rules
 - A game has 2 to 6 players, a gap of 10 to 40 ants, and hands of 8 to 20. It can't be dealt unless there are more ants than the gap takes.

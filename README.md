@@ -9,31 +9,45 @@ That needs no settings. Create an account, with the code that the server prints 
 [NOTES.md](NOTES.md) has the rules in full.
 
 ## How sure it is
-`stet prove --thorough` and `stet test --thorough --scripts` check all of this. The proofs trust Stet's store and sign-in.
+`stet prove --thorough` and `stet test --thorough --scripts` check all of this. The proofs trust Stet's store and sign-in, and say nothing of a request that panics, which saves nothing.
 
-**Proved for every mutation,** in `State.rules`:
-- Only its players change a game or talk in it. An outsider can only take a seat, and nobody is seated by someone else.
-- Only the host sets the gap, removes another player or deals. After the deal, the gap and the players are fixed.
-- A word is proposed only by the player whose turn it is, and after the first it begins with the end of the one before.
-- Nobody votes for another player, or on their own word.
-- The bridge only changes by gaining a word that more than half of its voters approved.
+**Proved for every mutation,** including any that's added later. These are in src/rules/ and `State.rules`, and are also checked on every save.
+- Only its players change a game or talk in it. An outsider can take the next of six seats before the deal, and change nothing else. Nobody is seated by someone else.
+- Only the host sets the gap, removes another player, changes the code or deals. A deal takes two players and more ants than the gap, and fixes the gap and the players. Nobody else calls a game off, unless the host is away.
+- A word is proposed only by the player whose turn it is. It has 2 to 20 letters, isn't on the bridge already, and overlaps the one before as far as it can, by at least a letter.
+- Nobody votes for another player, or on their own word. A vote closes as soon as its outcome is sure.
+- The bridge only changes by gaining a word that more than half of its voters approved. A word is only dropped by its author, by the group's vote, or when the game is called off.
+- A turn only ends when the group decides on its word, or its player gives it up or is away. It then goes to the next player who is there.
+- Nobody is marked away by another until they've owed a move or a vote for two minutes. That wait starts again just when NOTES.md says.
+- The deal gives each player a full hand. From then on only its owner can change it, by spending a swap and their turn to trade up to three ants that they haven't played. A word's new letters are all in its author's hand.
 - A game ends with the word that spans its gap, and a game that's over never changes.
-- Once a hand is dealt, only its owner can change it.
 
-Those rules say what can't happen. That fair moves are accepted is only tested, and so are the small helpers that the rules share with the game: who has a seat or the turn, and how long the bridge is.
+**Proved of every saved game,** and checked on older ones when a new build starts:
+- Nobody has two seats, and the host and each word's author have one.
+- Between votes, the turn is never left with someone who is away while another player is there.
+- A spanned bridge has at least two words, and so a joint and a result.
 
-**Proved of the functions that decide:**
-- The board that a player is sent is the same whatever is in another player's saved hand. That no other route or refusal gives a letter away is only tested.
-- An overlap is the longest that there is. Proposing a word takes as many ants from its author as it has new letters, and none from anyone else. A rejection gives that many back. That they're the right letters is only tested.
-- Given the overlaps and the ants that are left, the number that cross is the smaller of those ants and three times the shortest overlap. Collecting those figures is only tested.
+**Proved of particular functions:**
+- The board and the list of games give a result just when the gap is spanned. It's three times the shortest of all the overlaps, or the ants left in all hands if that's smaller. Those ants and the bridge's add up to the ants that were dealt. Only a game's players are sent either of the two.
+- Proposing a word takes exactly its new letters from its author, and none from anyone else. A rejection, or taking it back, returns those same letters. Turning a hand into the board's text is only tested.
+- A vote, a pass or a withdrawal is accepted just when the rules allow it and the player's screen is up to date. A word that follows the rules is accepted too, though tidying what was typed and saving the word are only tested.
+- No game's query or mutation replies or refuses differently for what's in another player's hand, and no mutation saves a trace of a hand in any other row. A word still shows the letters that it plays. The proofs in src/secrecy.stet name each of those routes, so a new one has to be added there. They leave out timing and the routes for accounts, but the compiler checks that no route at all opens another player's hand.
 
-**Checked on every save:** each ant that has been played comes from its own player's hand.
+The rules and these claims are written in their own terms, in src/rules/terms.stet. The only helpers that they share with the game are those that count a hand's letters, which have proofs of their own.
 
-**Only tested:** whole games against a plain model; dealing, swaps, the order of turns, absences and rematches; strangers on every route; races, stale screens, lost replies and crashes; and the page, about which nothing is proved.
+**Checked on every save, but not proved:** that all the ants a player has played, over the whole game, are among those in their saved hand, which keeps its size. The result's count of the ants that are left rests on that, and only each move's part in it is proved. That only staff set another person's name is also just checked.
+
+**Only tested:**
+- That hosting, joining, dealing, swapping, stepping away, calling off and rematches are accepted when they should be, and which letters are dealt.
+- That only players can read a game's talk, and strangers on every route.
+- The secrecy of hands through the whole server, on every route, during a game and after either ending.
+- Whole games against a plain model; races, lost replies and crashes.
+- The page, about which nothing is proved.
 
 ## Where things are
 - share/ has the rules for words and crossing, which the page and the server both use.
 - src/ is the server. Start at game.stet and state.stet. turns.stet and voting.stet have the moves, access.stet says who may do what, and board.stet is what a player sees.
+- src/rules/ has what every change has to obey, with tests that break each rule on purpose.
 - site/src/ is the page, which starts in app.stet. scene.stet draws the bridge.
 - Anyone can join, with a code that's mailed to them. Staff can invite and disable members, and admins give roles, and can demote or disable each other. Neither can look into a game.
 
