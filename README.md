@@ -24,7 +24,7 @@ That needs no settings. Create an account, with the code that the server prints 
 
 **Proved of every saved game,** and checked on older ones when a new build starts:
 - Nobody has two seats, and the host and each word's author have one.
-- Between votes, the turn is never left with someone who is away while another player is there.
+- While a game is in play and no vote is open, the turn is never left with someone who is away while another player is there.
 - A spanned bridge has at least two words, and so a joint and a result.
 
 **Proved of particular functions:**

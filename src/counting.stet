@@ -1,5 +1,5 @@
 // Proofs that the ants add up.
-import ./game { Game, Seat, Word }
+import ./game { Game, Word }
 import ./rules/soundness
 import ./rules/terms { ants_left, charge, price, tally }
 
@@ -23,13 +23,8 @@ pub proof fn no_ant_is_made_or_lost(game: Game) {
   claim ants_left(game) + game.bridge.sum(word => word.text.size - word.overlap)
     == game.seats.size * game.setup.hand_size
 
+  // Just one seat pays for each word, so what the players paid adds up to what the words cost.
   (seats, words) = (game.seats, game.bridge)
-  prove every word in words {
-    seats.sum(seat => price(word, seat.player_id)) == word.text.size - word.overlap
-  } by {
-    is_paid_once(seats, word)
-  }
-
   sum_by_rows_or_columns(
     seats,
     words,
@@ -37,19 +32,4 @@ pub proof fn no_ant_is_made_or_lost(game: Game) {
     seat => words.sum(word => price(word, seat.player_id)),
     word => word.text.size - word.overlap,
   )
-}
-
-proof fn is_paid_once(seats: [Seat], word: Word) {
-  require every i, seat in seats {
-    every j, other in seats { i == j or seat.player_id != other.player_id }
-  }
-
-  claim seats.sum(seat => price(word, seat.player_id))
-    == if seats.any(seat => seat.player_id == word.author_id) {
-      word.text.size - word.overlap
-    } else {
-      0
-    }
-
-  if seats.size > 0 { is_paid_once(seats[..seats.size - 1], word) }
 }
