@@ -72,14 +72,28 @@ test "a bystander who comes and goes doesn't start the wait again" {
   })
 }
 
-test "a change of mind starts the wait again, but the same vote doesn't" {
+test "a second vote doesn't start the wait again, even if it's a change of mind" {
   play(() => {
     (friends, second) = (dealt(["ann", "bo", "cy", "di"]), each(Vote.approve, :reject))
     friends.propose(0, friends.word(overlap: 0, cost: 4))
     friends.vote(1, :approve)
     wait(2m)
     friends.vote(1, second)
-    expect friends.board().players[2].is_overdue == (second is :approve)
+    expect friends.board().players[2].is_overdue
+  })
+}
+
+test "a voter who keeps leaving and coming back can't hold a vote open" {
+  play(() => {
+    friends = dealt(["ann", "bo", "cy", "di"])
+    friends.propose(0, friends.word(overlap: 0, cost: 4))
+    friends.vote(1, :approve)
+    wait(90s)
+    for is_away in [true, false] { set_away_as(friends, 2, is_away) }
+    wait(30s)
+    mark_away(friends, 0, absent: 3)
+    set_away_as(friends, 2, true)
+    expect friends.board().bridge.size == 1
   })
 }
 
