@@ -18,6 +18,10 @@ pub fn keep_rules(before: State, after: State, edit tx: Tx) {
   kept_step = tx.keeps_rule("the step goes up with each move", stepped)
   proved require kept_step
 
+  unshielded = all_edits(before, after, (was, now) => shields_nobody(was, now, tx.now))
+  kept_overdue = tx.keeps_rule("a slow player stays overdue until the game gets on", unshielded)
+  proved require kept_overdue
+
   timed = all_edits(before, after, (was, now) => times_the_wait(was, now, tx.now))
   kept_clock = tx.keeps_rule("the wait starts again at each move or vote, and only then", timed)
   proved require kept_clock
@@ -65,6 +69,23 @@ fn counts_moves(before: Game, after: Game, actor: Str) -> Bool {
   }
 
   after.step == before.step or (after.step > before.step and may_end_turn(before, after, actor))
+}
+
+// Without this, one player could keep the table waiting for another for ever.
+fn shields_nobody(before: Game, after: Game, time: Moment) -> Bool {
+  gets_on(before, after) or after.seats.all(seat => {
+    id = seat.player_id
+    not is_overdue(before, id, time) or not is_awaited(after, id) or is_overdue(after, id, time)
+  })
+}
+
+// A game gets on by the deal, a move, or someone's first vote on a word.
+fn gets_on(before: Game, after: Game) -> Bool {
+  (before.stage is :gathering and after.stage is :building)
+    or after.step != before.step
+    or after.seats.any(
+      seat => after.votes.has(seat.player_id) and not before.votes.has(seat.player_id)
+    )
 }
 
 // Whoever the table begins to wait for gets their full two minutes, however that came about.

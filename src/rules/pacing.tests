@@ -68,6 +68,12 @@ test "the step goes up with each move" {
   expect broken_game_rule(building(), "cy", game => { game.step += 1 }) == rule
 }
 
+test "a slow player stays overdue until the game gets on" {
+  stalled = Game { ..voting(), last_move_at: change_time - 2m }
+  expect broken_game_rule(stalled, "ann", game => cast(edit game, "ann", :approve))
+    == "a slow player stays overdue until the game gets on"
+}
+
 test "the wait starts again at each move or vote, and only then" {
   rule = "the wait starts again at each move or vote, and only then"
   expect broken_game_rule(building(), "bo", game => { game.last_move_at = change_time }) == rule
