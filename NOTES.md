@@ -28,7 +28,7 @@ In every game:
 9. Only its author or the group's vote drops a word from a game in play, and its ants then return.
 10. The game ends as soon as the gap is spanned, and its result never changes.
 11. The number that cross is three times the shortest overlap, or the ants left in all hands if that's smaller.
-12. Nobody takes away another player's turn or vote until they've owed it for two minutes.
+12. Nobody takes away another player's turn or vote until they've owed it for two minutes, and only a move or a new voter gives a slow player longer.
 13. After the deal, new ants only come by spending a swap.
 
 ## Other rules
@@ -41,7 +41,7 @@ In every game:
 - A vote closes as soon as its outcome is sure. Until then a voter can change their mind, and the author can take the word back and keep the turn.
 - Twice in a game, a player can spend their turn to swap up to three ants for new ones, which bring the hand as near as they can to two vowels in five.
 - A player can step away, and anyone who still owes a move or a vote two minutes after the last one was made can be marked away by another. Turns and votes then go on without them until they come back. Their ants still count, and a word always needs at least one friend's approval.
-- Those two minutes also start again when someone is left the turn, or comes back to a vote that they owe. Any other coming or going doesn't restart them, and nor does casting the same vote twice.
+- Those two minutes start again when a vote closes or someone is left the turn. Otherwise only a player's first vote on a word restarts them, and no coming or going does. Someone who comes back gets two minutes of their own.
 - While the host is away, any player can call the game off. No ants cross then.
 - A move that was made on an out-of-date screen is refused.
 - Removing a player changes the invitation code, which also closes the way in from an earlier game.

@@ -34,14 +34,15 @@ fn change_presence(
 ) {
   if game.away.has(player_id) == is_away { return }
   mark(edit game.away, player_id, is_away)
+  if not is_away { game.came_back_at[player_id] = now }
   talk.record(edit db, id, player_id, if is_away { :went_away } else { :came_back })
 
   step = game.step
   moves.settle_vote(edit db, id, edit game)
   turns.skip_absent(edit game)
 
-  // The wait only starts again if the table now waits for something new.
-  if game.step != step or game.is_waiting_for(player_id) { game.last_move_at = now }
+  // The others' wait only starts again if that has closed the vote or moved the turn.
+  if game.step != step { game.last_move_at = now }
   db.games.put(id, game)
 }
 

@@ -107,7 +107,10 @@ test "someone who comes back to a vote, or is left the turn, gets two minutes" {
     friends.propose(1, friends.word(overlap: 0, cost: 4))
     wait(2m)
     set_away_as(friends, 0, false)
+    wait(119s)
     expect mark_away(friends, 1, absent: 0) fails e and e.message.contains("two minutes")
+    wait(1s)
+    mark_away(friends, 1, absent: 0)
   })
 }
 

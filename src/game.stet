@@ -35,6 +35,7 @@ pub data Game {
   // This goes up whenever the turn or the proposal changes, so that a late move can be refused.
   step: Int = 0,
   last_move_at: Moment = Moment.epoch(),
+  came_back_at: Map<Text, Moment> = Map(),  // by player, for those who have been away
 }
 
 pub fn Game.has_player(self, id: Str) -> Bool {
@@ -111,7 +112,8 @@ pub fn Game.is_waiting_for(self, id: Str) -> Bool {
 pub fn Game.is_held_up_by(self, id: Str, now: Moment) -> Bool {
   claim result == terms.is_overdue(self, id, now)
 
-  @is_waiting_for(id) and now - @last_move_at >= patience
+  since = max(@last_move_at, @came_back_at.get(id) else @last_move_at)
+  @is_waiting_for(id) and now - since >= patience
 }
 
 // Shared letters count once, so this is also the number of ants in the bridge.

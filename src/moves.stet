@@ -34,11 +34,13 @@ export mutation vote(user: User, edit db: State, edit tx: Tx, id: Text, step: In
   }
 
   var game = game_at_step(db, user, id, step)
-  is_repeat = game.votes.get(user.id) == choice
+  is_first = not game.votes.has(user.id)
   voting.cast(edit game, user.id, choice)
-  if is_repeat { return }  // Saving it would start the wait again.
   settle_vote(edit db, id, edit game)
-  save(edit db, id, game, tx.now)
+
+  // A change of mind only starts the wait again if it closes the vote.
+  if is_first or game.step != step { game.last_move_at = tx.now }
+  db.games.put(id, game)
 }
 
 export mutation pass(user: User, edit db: State, edit tx: Tx, id: Text, step: Int) {

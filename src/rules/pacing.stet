@@ -23,8 +23,12 @@ pub fn keep_rules(before: State, after: State, edit tx: Tx) {
   proved require kept_overdue
 
   timed = all_edits(before, after, (was, now) => times_the_wait(was, now, tx.now))
-  kept_clock = tx.keeps_rule("the wait starts again at each move or vote, and only then", timed)
+  kept_clock = tx.keeps_rule("the wait starts again just when the game gets on", timed)
   proved require kept_clock
+
+  welcomed = all_edits(before, after, (was, now) => times_each_return(was, now, tx.now))
+  kept_returns = tx.keeps_rule("whoever comes back gets two minutes of their own", welcomed)
+  proved require kept_returns
 }
 
 // Without this, an author could win a vote by marking the doubters away.
@@ -88,14 +92,14 @@ fn gets_on(before: Game, after: Game) -> Bool {
     )
 }
 
-// Whoever the table begins to wait for gets their full two minutes, however that came about.
 fn times_the_wait(before: Game, after: Game, time: Moment) -> Bool {
-  is_deal = before.stage is :gathering and after.stage is :building
-  starts_again = is_deal or after.step != before.step or after.seats.any(seat => {
-    id = seat.player_id
-    after.votes.get(id) != before.votes.get(id)
-      or (is_awaited(after, id) and not is_awaited(before, id))
-  })
+  after.last_move_at == if gets_on(before, after) { time } else { before.last_move_at }
+}
 
-  after.last_move_at == if starts_again { time } else { before.last_move_at }
+fn times_each_return(before: Game, after: Game, time: Moment) -> Bool {
+  after.seats.all(seat => {
+    id = seat.player_id
+    is_back = before.away.has(id) and not after.away.has(id)
+    after.came_back_at.get(id) == if is_back { some(time) } else { before.came_back_at.get(id) }
+  })
 }

@@ -19,10 +19,15 @@ test "patience lasts two minutes, and only runs out for someone who owes a vote"
   expect (broken is none) == (waited == 2m and absent == "cy")
 }
 
+fn bring_back_cy(edit game: Game, time: Moment) {
+  game.away = Set()
+  game.came_back_at["cy"] = time
+}
+
 test "nobody is brought back by someone else" {
   cy_away = Game { ..building(), away: Set.of(["cy"]) }
-  expect broken_game_rule(cy_away, "cy", game => { game.away = Set() }) is none
-  expect broken_game_rule(cy_away, "ann", game => { game.away = Set() })
+  expect broken_game_rule(cy_away, "cy", game => bring_back_cy(edit game, change_time)) is none
+  expect broken_game_rule(cy_away, "ann", game => bring_back_cy(edit game, change_time))
     == "only someone who holds up the table is sent away"
 }
 
@@ -74,8 +79,8 @@ test "a slow player stays overdue until the game gets on" {
     == "a slow player stays overdue until the game gets on"
 }
 
-test "the wait starts again at each move or vote, and only then" {
-  rule = "the wait starts again at each move or vote, and only then"
+test "the wait starts again just when the game gets on" {
+  rule = "the wait starts again just when the game gets on"
   expect broken_game_rule(building(), "bo", game => { game.last_move_at = change_time }) == rule
   expect broken_game_rule(building(), "cy", game => { game.last_move_at -= 5m }) == rule
 
@@ -89,4 +94,13 @@ test "the wait starts again at each move or vote, and only then" {
     cast(edit game, "cy", :approve)
     game.last_move_at = wrong_time
   })
+}
+
+test "whoever comes back gets two minutes of their own" {
+  rule = "whoever comes back gets two minutes of their own"
+  (cy_away, delay) = (Game { ..building(), away: Set.of(["cy"]) }, each(0s, 24h))
+  expect broken_game_rule(cy_away, "cy", game => { game.away = Set() }) == rule
+  broken = broken_game_rule(cy_away, "cy", game => bring_back_cy(edit game, change_time + delay))
+  expect broken == if delay == 0s { none } else { some(rule) }
+  expect broken_game_rule(building(), "cy", game => bring_back_cy(edit game, change_time)) == rule
 }

@@ -27,7 +27,8 @@ pub fn is_awaited(game: Game, id: Str) -> Bool {
 pub fn may_move(game: Game, id: Str) -> Bool { is_awaited(game, id) and game.proposal is none }
 
 pub fn is_overdue(game: Game, id: Str, time: Moment) -> Bool {
-  is_awaited(game, id) and time - game.last_move_at >= 2m
+  is_just_back = game.came_back_at.get(id) is some(back) and time - back < 2m
+  is_awaited(game, id) and time - game.last_move_at >= 2m and not is_just_back
 }
 
 // `from` and `to` are positions in `seats`.
