@@ -43,6 +43,36 @@ test "everyone sees the gap that the host sets, and how many ants it leaves" {
   })
 }
 
+test "a game isn't dealt with its old gap, if an outage lost the host's new one" {
+  play(() => {
+    friends = gathered(["ann", "bo"])
+    ann = friends.tab(0)
+    ann.set_network(:offline)
+    ann.type("Width of the gap", "25")
+    wait(10s)
+    ann.click("Deal the ants")
+
+    // The page has now given up on the gap, but is still trying to deal.
+    wait(25s)
+    ann.set_network(:ok)
+    wait(1m)
+    expect friends.board().stage is :gathering
+    expect ann.screen().contains("Have another look, and deal again.")
+  })
+}
+
+test "a deal takes in the sliders' moves that are still on their way" {
+  play(() => {
+    friends = gathered(["ann", "bo"])
+    ann = friends.tab(0)
+    ann.set_network(:late_request(5s))
+    ann.type("Width of the gap", "25")
+    ann.click("Deal the ants")
+    wait(1m)
+    expect friends.board().stage is :building and friends.board().setup.gap == 25
+  })
+}
+
 test "one guest leaves, and the host removes another" {
   play(() => {
     friends = gathered(["ann", "bo", "cy"])
