@@ -3,7 +3,7 @@ import calls { Seen }
 import server/backend { After, Tx, User }
 import server/private_rows { Private }
 import server/store
-import ../share/setup { max_players }
+import ../share/setup { Setup, max_players }
 import ./access
 import ./game { Game }
 import ./lobby
@@ -12,19 +12,29 @@ import ./nest { Nest }
 import ./rules/holding
 import ./state { Hand, State }
 
+// All that a deal fixes for good.
+pub data Lineup { player_ids: List<Text>, setup: Setup }
+
 // A transaction can't draw random numbers, so this shuffles a nest for every possible seat first.
-// `players` has the ids that the host saw, so nobody is dealt in or left out by surprise.
-export mutation deal(_: User, id: Text, players: Seen<List<Text>>) -> After<Deal, ()> {
-  After(Deal { id, players, nests: List.filled_by(max_players, _ => Nest()) })
+export mutation deal(_: User, id: Text, seen: Seen<Lineup>) -> After<Deal, ()> {
+  After(Deal { id, seen, nests: List.filled_by(max_players, _ => Nest()) })
 }
 
-pub data Deal { id: Text, players: Seen<List<Text>>, nests: List<Nest> }
+pub data Deal { id: Text, seen: Seen<Lineup>, nests: List<Nest> }
 
 pub Deal is backend.Change {
   fn save(self, user: User, edit db: State, edit tx: Tx) {
+    // A game begins with just the players, gap and size of hand that its host saw.
+    claim if succeeds {
+      db.games.row(@id) is some(saved)
+        and saved.stage is :building
+        and saved.seats.map(seat => seat.player_id) == @seen.value.player_ids
+        and saved.setup == @seen.value.setup
+    }
+
     var game = access.hosted_game(db, user, @id)
     lobby.check_is_gathering(game)
-    @players.check_unchanged(
+    Seen.of(@seen.value.player_ids).check_unchanged(
       game.seats.map(seat => seat.player_id),
       message: "Someone has just come or gone. Check the players, and deal again.",
     )

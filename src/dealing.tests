@@ -32,9 +32,8 @@ test "a deal takes the host, a friend, and more ants than the gap" {
 test "a deal is refused if someone has sat down since the host looked" {
   play(() => {
     friends = gathered(["ann", "bo"])
-    seen = friends.board()
-    _ = joined("cy").send(Server.invitations.accept(seen.code))
-    stale = Server.dealing.deal(friends.id, Seen.of(seen.players.map(player => player.id)))
+    stale = Server.dealing.deal(friends.id, Seen.of(friends.lineup()))
+    friends.seat(joined("cy"))
     expect friends.players[0].send(stale) fails e and e.message.contains("just come or gone")
   })
 }

@@ -10,7 +10,7 @@ import ./endings
 import ./game { Vote }
 import ./home
 import ./invitations
-import ./dealing
+import ./dealing { Lineup }
 import ./lobby
 import ./moves
 import ./swapping
@@ -42,9 +42,13 @@ pub fn Friends.seat(self, guest: TestClient) {
 
 pub fn Friends.tab(self, seat: Int) -> BrowserTab { @players[seat].open_tab("/games/{@id}") }
 
+pub fn Friends.lineup(self) -> Lineup {
+  board = @board()
+  Lineup { player_ids: board.players.map(player => player.id), setup: board.setup }
+}
+
 pub fn Friends.deal(self, seat: Int = 0) {
-  seen = Seen.of(@board().players.map(player => player.id))
-  @players[seat].send(Server.dealing.deal(@id, seen))
+  @players[seat].send(Server.dealing.deal(@id, Seen.of(@lineup())))
 }
 
 pub fn Friends.propose(self, seat: Int, word: Str) {

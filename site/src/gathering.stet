@@ -6,7 +6,7 @@ import router
 import widgets/toasts
 import ../../share/setup { Setup, max_gap, max_hand_size, min_gap, min_hand_size }
 import ../../src/board { Board }
-import ../../src/dealing
+import ../../src/dealing { Lineup }
 import ../../src/lobby
 import ../../src/talk { Line }
 import ./players { Players }
@@ -59,7 +59,7 @@ view Invite(code: Text) {
 }
 
 view HostControls(board: Board, chosen: Setup) {
-  live players = board.players.map(player => player.id)
+  live lineup = Lineup { player_ids: board.players.map(player => player.id), setup: chosen }
   live obstacle = chosen.why_not_ready(board.players.size)
 
   <h2>"Set the challenge"</h2>
@@ -97,7 +97,7 @@ view HostControls(board: Board, chosen: Setup) {
       disabled={@obstacle is not none}
       on.click={
         // allow(unchecked-edit): The host is watching the players arrive.
-        await Server.dealing.deal(board.id, Seen.of(@players))
+        await Server.dealing.deal(board.id, Seen.of(@lineup))
       }
     >
       "Deal the ants"
