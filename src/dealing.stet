@@ -34,9 +34,9 @@ pub Deal is backend.Change {
 
     var game = access.hosted_game(db, user, @id)
     lobby.check_is_gathering(game)
-    Seen.of(@seen.value.player_ids).check_unchanged(
-      game.seats.map(seat => seat.player_id),
-      message: "Someone has just come or gone. Check the players, and deal again.",
+    @seen.check_unchanged(
+      Lineup { player_ids: game.seats.map(seat => seat.player_id), setup: game.setup },
+      message: "The players or the sliders aren't as you saw them. Have another look, and deal again.",
     )
     if game.setup.why_not_ready(game.seats.size) is some(reason) { fail calls.invalid(reason) }
 

@@ -34,7 +34,7 @@ test "a deal is refused if someone has sat down since the host looked" {
     friends = gathered(["ann", "bo"])
     stale = Server.dealing.deal(friends.id, Seen.of(friends.lineup()))
     friends.seat(joined("cy"))
-    expect friends.players[0].send(stale) fails e and e.message.contains("just come or gone")
+    expect friends.players[0].send(stale) fails e and e.message.contains("aren't as you saw them")
   })
 }
 
