@@ -1,7 +1,7 @@
 import tasks
 import test_tabs { css }
 import server/scenarios { wait }
-import ./friends { dealt }
+import ./friends { Friends, dealt }
 import ./main { play }
 import ./absence
 
@@ -49,5 +49,20 @@ test "a result stands, and friends who ask for another game at once get the same
 
     ids = tasks.map_index(3, seat => friends.players[seat].send(again))
     expect ids[0] != friends.id and Set.of(ids).size == 1
+  })
+}
+
+test "someone who missed the next game can start another" with test_tabs {
+  play(() => {
+    friends = dealt(["ann", "bo", "cy"])
+    friends.players[0].send(Server.endings.call_off(friends.id))
+    ids = friends.players[..2].map(player => player.send(Server.endings.play_again(friends.id)))
+    Friends { ..friends, id: ids[0] }.deal()
+    expect friends.board(1).rematch_host == "ann"
+
+    cy = friends.tab(2)
+    expect not cy.is_visible("Join ann's next game")
+    cy.click("Build another bridge")
+    expect cy.texts(css(".players strong")) == ["cy"]
   })
 }
