@@ -5,6 +5,7 @@ import ./access
 import ./game { Game }
 import ./home
 import ./invitations
+import ./rules/terms
 import ./state { State }
 
 export mutation call_off(user: User, edit db: State, id: Text) {
@@ -18,6 +19,17 @@ export mutation call_off(user: User, edit db: State, id: Text) {
 
 // The first player to ask hosts the next game, and the rest take seats in it. Returns its id.
 export mutation play_again(user: User, edit db: State, edit tx: Tx, id: Text) -> Text {
+  // Every player of a game that's over can go on, to a seat in one that isn't.
+  claim succeeds
+    == ((old db).games.row(id) is some(last)
+      and terms.is_seated(last, user.id)
+      and last.stage is :spanned | :called_off)
+  claim if succeeds {
+    db.games.row(result) is some(saved)
+      and terms.is_seated(saved, user.id)
+      and saved.stage is :gathering | :building
+  }
+
   game = access.own_game(db, user, id)
   if not game.is_over() { fail calls.invalid("This game isn't over yet.") }
   if rematch_of(db, id) is some(next) { return invitations.take_seat(edit db, user, next.code) }
