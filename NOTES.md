@@ -46,6 +46,6 @@ In every game:
 - A move that was made on an out-of-date screen is refused.
 - Removing a player changes the invitation code, which also closes the way in from an earlier game.
 - A deal is refused unless the players, the gap and the size of a hand are as the host's screen showed them.
-- After a game, the first player to ask for another hosts it, and the rest can follow them in.
+- After a game, the first player to ask for another hosts it, and the rest can follow them in. Someone who finds it full or already dealt hosts another, which the rest are then offered instead.
 - The picture draws at most 21 ants on each bank, and the figures under it are exact.
 - A game keeps the newest 200 lines of its talk and moves.

@@ -71,7 +71,8 @@ export query show(user: User, now: Now, db: State, id: Text) -> Board {
     needs_me: game.is_waiting_for(user.id),
     may_call_off: access.may_call_off(game, user),
     ants_across: game.ants_across(),
-    rematch_host: endings.rematch_of(db, id).map(next => account.name_of(db, next.host_id)),
+    rematch_host: endings.rematch_for(db, user, id)
+      .map(((_, next)) => account.name_of(db, next.host_id)),
   }
 }
 

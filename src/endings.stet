@@ -32,15 +32,18 @@ export mutation play_again(user: User, edit db: State, edit tx: Tx, id: Text) ->
 
   game = access.own_game(db, user, id)
   if not game.is_over() { fail calls.invalid("This game isn't over yet.") }
-  if rematch_of(db, id) is some(next) { return invitations.take_seat(edit db, user, next.code) }
+  if rematch_for(db, user, id) is some((rematch_id, rematch)) {
+    invitations.take_seat(edit db, user, rematch_id, rematch)
+    return rematch_id
+  }
 
   (next_id, code) = home.add_game(edit db, edit tx, user, game.name, game.setup)
   db.rematches.put(id, code)
   next_id
 }
 
-// The game that this one's players have gone on to, unless that's over too.
-pub fn rematch_of(db: State, id: Str) -> Game? {
-  (_, next) = try db.games.find(it => it.code, try db.rematches.get(id))
-  if next.is_over() { none } else { next }
+// The game that this one's players have gone on to, and its id, if the user can still play in it.
+pub fn rematch_for(db: State, user: User, id: Str) -> (Text, Game)? {
+  (next_id, next) = try db.games.find(it => it.code, try db.rematches.get(id))
+  if invitations.is_open_to(next, user) { (next_id, next) } else { none }
 }

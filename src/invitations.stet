@@ -32,18 +32,21 @@ export query read(user: User, db: State, code: Text) -> Invitation {
 
 // Returns the game's id.
 export mutation accept(user: User, edit db: State, code: Text) -> Text {
-  take_seat(edit db, user, code)
+  (id, game) = access.game_by_code(db, code)
+  take_seat(edit db, user, id, game)
+  id
 }
 
-pub fn take_seat(edit db: State, user: User, code: Str) -> Text {
-  (id, found) = access.game_by_code(db, code)
-  if found.has_player(user.id) { return id }
-  if why_closed(found) is some(reason) { fail calls.invalid(reason) }
+pub fn take_seat(edit db: State, user: User, id: Str, take game: Game) {
+  if game.has_player(user.id) { return }
+  if why_closed(game) is some(reason) { fail calls.invalid(reason) }
 
-  var game = copy found
   game.seats.push(Seat { player_id: user.id })
   db.games.put(id, game)
-  id
+}
+
+pub fn is_open_to(game: Game, user: User) -> Bool {
+  if game.has_player(user.id) { not game.is_over() } else { why_closed(game) is none }
 }
 
 fn why_closed(game: Game) -> Str? {
