@@ -1,5 +1,5 @@
 import test_tabs { css }
-import server/scenarios
+import server/scenarios { wait }
 import ./account { joined }
 import ./friends { Friends, dealt }
 import ./main { play }
@@ -44,6 +44,28 @@ test "a player's record adds up the games that were spanned" with test_tabs {
     expect tab.texts(css(".games .muted"))[0] == "ann, bo · a gap of 10"
     expect tab.texts(css(".best .joint")) == ["3"]
     expect tab.texts(css(".games .badge")) == ["Building", "3 ants across", "9 ants across"]
+  })
+}
+
+test "someone can host a game every five minutes, but only a hundred in a day" {
+  play(() => {
+    friends = dealt(["ann", "bo"])
+    (ann, bo) = (friends.players[0], friends.players[1])
+    ann.send(Server.endings.call_off(friends.id))
+    for _ in 1..100 {
+      wait(5m)
+      _ = ann.send(Server.home.host("Ditch"))
+    }
+
+    again = Server.endings.play_again(friends.id)
+    for call in [Server.home.host("Ditch"), copy again] {
+      expect ann.send(call) fails e and e.message.contains("100 games")
+    }
+
+    // She can still play in a friend's game, and host again the next day.
+    expect bo.send(again) == ann.send(again)
+    wait(7h)
+    _ = ann.send(Server.home.host("Ditch"))
   })
 }
 
