@@ -1,4 +1,5 @@
 // A game, as it's saved. All of its players may know everything that's here.
+import time
 import ../share/crossing
 import ../share/letters
 import ../share/setup { GameName, Setup, swaps_per_game }
@@ -22,6 +23,7 @@ pub type Vote = approve | reject
 pub data Game {
   name: GameName,
   host_id: Text,
+  hosted_on: time.Date? = none,  // in UTC. Games from older builds have none.
   code: Text,  // Whoever has this can take a seat.
   setup: Setup = Setup {},
   seats: List<Seat>,        // in the order of play

@@ -1,4 +1,5 @@
 // The first screen's list of games, and hosting a new one.
+import time
 import server/backend { Tx, User }
 import ../share/codes
 import ../share/setup { GameName, Setup }
@@ -52,8 +53,9 @@ pub fn add_game(
   name: GameName,
   chosen: Setup,
 ) -> (Text, Text) {
+  today = time.date(tx.now)
   (id, code) = (tx.new_id(), codes.from_id(tx.new_id()))
   seats: List<Seat> = [Seat { player_id: user.id }]
-  db.games.insert(id, Game { name, host_id: user.id, code, setup: chosen, seats })
+  db.games.insert(id, Game { name, host_id: user.id, hosted_on: today, code, setup: chosen, seats })
   (id, code)
 }

@@ -1,5 +1,6 @@
 // What the server saves, and the rules that it follows. Rows are held in memory, and each change is
 // synced to a log on disk before the reply is sent.
+import time
 import server/members
 import server/private_rows { Private }
 import server/saved_state
@@ -18,7 +19,7 @@ import ./talk { Event }
 pub type UserName = Text
   where not it.is_blank() and it.char_count() <= 100, "Enter a name of up to 100 characters."
 
-pub data GameIndexes { code: store.Index<Text>, player: store.Index<Text> }
+pub data GameIndexes { code: store.Index<Text>, player: store.Index<Text>, hosted: store.Index<(Text, time.Date)> }
 
 pub GameIndexes is store.Indexes<Text, Game> {
   fn add_keys(edit self, _id: Text, game: Game) {
@@ -27,6 +28,7 @@ pub GameIndexes is store.Indexes<Text, Game> {
     }
 
     @code.add_unique(game.code)
+    if game.hosted_on is some(day) { @hosted.add((game.host_id, day)) }
     for seat in game.seats { @player.add(seat.player_id) }
   }
 }

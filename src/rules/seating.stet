@@ -1,4 +1,5 @@
 // Who is in a game, and what only its host may do. `actor` is whoever made the change.
+import time
 import server/saved_state { Tx }
 import ../game { Game, Seat }
 import ../state { State }
@@ -12,6 +13,15 @@ pub fn keep_rules(before: State, after: State, edit tx: Tx) {
 
   kept_start = tx.keeps_rule("a game begins with only its host, and is never deleted", starts_empty)
   proved require kept_start
+
+  today = time.date(tx.now)
+  is_rationed = after.games.all_changes(before.games, (_, old_game, new_game) => {
+    (none, some(game)) = (old_game, new_game) else return true
+    game.hosted_on == today and after.games.count_by(it => it.hosted, (actor, today)) <= 100
+  })
+
+  kept_ration = tx.keeps_rule("nobody hosts more than a hundred games in a day", is_rationed)
+  proved require kept_ration
 
   by_player = all_edits(before, after, (was, now) => is_by_a_player(was, now, actor))
   kept_players = tx.keeps_rule("only its players change a game", by_player)
@@ -88,7 +98,7 @@ fn keeps_name_and_code(before: Game, after: Game, actor: Str) -> Bool {
 }
 
 fn leaves_setup_to_host(before: Game, after: Game, actor: Str) -> Bool {
-  if after.host_id != before.host_id { return false }
+  if after.host_id != before.host_id or after.hosted_on != before.hosted_on { return false }
   if before.stage is :gathering {
     actor == before.host_id or (after.setup == before.setup and after.stage is :gathering)
   } else {

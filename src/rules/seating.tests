@@ -1,13 +1,34 @@
-import ./samples { broken_game_rule, broken_rule, building, deal, gathering }
+import ./samples { broken_game_rule, broken_rule, building, change_time, deal, gathering }
+
+fn new_game(code: Str) -> Game {
+  Game {
+    ..gathering(),
+    code,
+    hosted_on: time.date(change_time),
+    seats: [Seat { player_id: "ann" }],
+  }
+}
 
 test "a game begins with only its host, and is never deleted" {
   rule = "a game begins with only its host, and is never deleted"
-  fresh = Game { ..gathering(), code: "FGH", seats: [Seat { player_id: "ann" }] }
+  fresh = new_game("FGH")
   expect broken_rule(gathering(), "ann", db => db.games.put("2", fresh)) is none
   expect broken_rule(gathering(), "bo", db => db.games.put("2", fresh)) == rule
   expect broken_rule(gathering(), "ann", db => db.games.put("2", Game { ..fresh, turn: 1 })) == rule
   expect broken_rule(fresh, "ann", db => db.games.put("2", gathering())) == rule
   expect broken_rule(gathering(), "ann", db => db.games.remove("1")) == rule
+}
+
+test "nobody hosts more than a hundred games in a day" {
+  (rule, count) = ("nobody hosts more than a hundred games in a day", each(100, 101))
+  broken = broken_rule(gathering(), "ann", db => {
+    for number in 0..count { db.games.put("new {number}", new_game("{number}")) }
+  })
+
+  expect broken == if count == 100 { none } else { some(rule) }
+  undated = Game { ..new_game("FGH"), hosted_on: none }
+  expect broken_rule(gathering(), "ann", db => db.games.put("2", undated)) == rule
+  expect broken_game_rule(new_game("FGH"), "ann", game => { game.hosted_on = none }) is not none
 }
 
 test "only its players change a game" {
