@@ -1,5 +1,6 @@
 // Calling a game off, and going on to another.
 import calls
+import time
 import server/backend { Tx, User }
 import ./access
 import ./game { Game }
@@ -19,11 +20,12 @@ export mutation call_off(user: User, edit db: State, id: Text) {
 
 // The first player to ask hosts the next game, and the rest take seats in it. Returns its id.
 export mutation play_again(user: User, edit db: State, edit tx: Tx, id: Text) -> Text {
-  // Every player of a game that's over can go on, to a seat in one that isn't.
-  claim succeeds
-    == ((old db).games.row(id) is some(last)
-      and terms.is_seated(last, user.id)
-      and last.stage is :spanned | :called_off)
+  // Every player of a finished game gets a seat in an unfinished one, if they may still host.
+  spec has_finished = (old db).games.row(id) is some(last)
+    and terms.is_seated(last, user.id)
+    and last.stage is :spanned | :called_off
+  spec hosted_today = (old db).games.count_by(it => it.hosted, (user.id, time.date((old tx).now)))
+  claim if has_finished { succeeds or hosted_today >= 100 } else { fails }
   claim if succeeds {
     db.games.row(result) is some(saved)
       and terms.is_seated(saved, user.id)

@@ -24,7 +24,7 @@ pub data Game {
   name: GameName,
   host_id: Text,
   hosted_on: time.Date? = none,  // in UTC. Games from older builds have none.
-  code: Text,  // Whoever has this can take a seat.
+  code: Text,                    // Whoever has this can take a seat.
   setup: Setup = Setup {},
   seats: List<Seat>,        // in the order of play
   away: Set<Text> = Set(),  // Turns and votes go on without these players.

@@ -1,4 +1,5 @@
 // The first screen's list of games, and hosting a new one.
+import calls
 import time
 import server/backend { Tx, User }
 import ../share/codes
@@ -9,6 +10,9 @@ import ./board { PlayedWord }
 import ./game { Game, Seat, Stage }
 import ./rules/terms
 import ./state { State }
+
+// Games are kept for good, so this stops one account from filling the server.
+const max_games_per_day = 100
 
 pub data ListedGame {
   key id: Text,
@@ -54,6 +58,12 @@ pub fn add_game(
   chosen: Setup,
 ) -> (Text, Text) {
   today = time.date(tx.now)
+  if db.games.count_by(it => it.hosted, (user.id, today)) >= max_games_per_day {
+    fail calls.invalid(
+      "You've hosted {max_games_per_day} games today. Ask a friend to host this one."
+    )
+  }
+
   (id, code) = (tx.new_id(), codes.from_id(tx.new_id()))
   seats: List<Seat> = [Seat { player_id: user.id }]
   db.games.insert(id, Game { name, host_id: user.id, hosted_on: today, code, setup: chosen, seats })

@@ -19,7 +19,11 @@ import ./talk { Event }
 pub type UserName = Text
   where not it.is_blank() and it.char_count() <= 100, "Enter a name of up to 100 characters."
 
-pub data GameIndexes { code: store.Index<Text>, player: store.Index<Text>, hosted: store.Index<(Text, time.Date)> }
+pub data GameIndexes {
+  code: store.Index<Text>,
+  player: store.Index<Text>,
+  hosted: store.Index<(Text, time.Date)>,
+}
 
 pub GameIndexes is store.Indexes<Text, Game> {
   fn add_keys(edit self, _id: Text, game: Game) {
