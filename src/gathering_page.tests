@@ -73,6 +73,21 @@ test "a deal takes in the sliders' moves that are still on their way" {
   })
 }
 
+test "a host can drag a slider to and fro for ten seconds without being refused" {
+  set_time_limit(5m)
+  play(() => {
+    friends = gathered(["ann", "bo"])
+    ann = friends.tab(0)
+    for frame in 0..600 {
+      ann.type("Width of the gap", "{10 + frame % 20}")
+      wait(16ms)
+    }
+
+    ann.click("Deal the ants")
+    expect friends.board(1).stage is :building and friends.board(1).setup.gap == 29
+  })
+}
+
 test "one guest leaves, and the host removes another" {
   play(() => {
     friends = gathered(["ann", "bo", "cy"])

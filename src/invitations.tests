@@ -31,6 +31,20 @@ test "a seat takes an account and the right code" {
   })
 }
 
+test "nobody can try codes by the thousand, or hold up a friend by trying" {
+  play(() => {
+    (friends, bo, mal) = (gathered(["ann"]), joined("bo"), joined("mal"))
+    (guess, began) = (Server.invitations.read("BBB-BBB-BBB"), Clock.now())
+    runs = tasks.map_index(30, _ => List.filled_by(50, _ => mal.post_call(guess).status()))
+    statuses = runs.flat_map(run => run)
+
+    // That's 200 a second, after a burst of five seconds' worth.
+    expect statuses.count(status => status == 404) <= 1000 + (Clock.now() - began).ms() / 5
+    expect statuses.has(429)
+    friends.seat(bo)
+  })
+}
+
 test "three people race for the last seat, and one gets it" {
   play(() => {
     friends = gathered(["ann", "bo", "cy", "di", "ed"])
