@@ -34,6 +34,7 @@ In every game:
 ## Other rules
 - A game has 2 to 6 players, a gap of 10 to 40 ants, and hands of 8 to 20. It can't be dealt unless there are more ants than the gap takes.
 - One account can host 100 games in a day, by UTC, including those that it starts after another. There's no limit on taking seats.
+- One account can make 200 calls a second, after a burst of 1,000.
 - Two in five of a hand's ants are vowels, rounded down. Hands are never refilled.
 - The host goes first, and the others follow in the order that they sat down.
 - A word has 2 to 20 letters from A to Z, adds at least one, and isn't on the bridge already. There's no dictionary: the group decides.

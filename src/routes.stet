@@ -17,10 +17,12 @@ import ./state { database }
 import ./swapping
 import ./talk
 
-// To keep one user from filling the server, add `calls_per_tenant` (`stet doc OVERLOAD`).
 pub fn config() -> http.Config {
   http.Config {
     logged_params: ["id"],  // The log shows each mutation's id, so it mustn't be a secret.
+
+    // This is enough to drag a slider, and makes guessing an invitation code slow.
+    calls_per_tenant_per_second: 200,
   }
 }
 
