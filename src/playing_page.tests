@@ -45,6 +45,14 @@ test "the figures, the picture and the list all follow the bridge" {
   })
 }
 
+test "a short first word limits how many can still cross" {
+  play(() => {
+    friends = dealt(["ann", "bo", "cy"])
+    friends.build(overlap: 0, cost: 3)
+    expect friends.tab(1).texts(css(".figures dd")) == ["3 of 18", "42", "None yet", "9"]
+  })
+}
+
 test "a word's cost and strength are shown as it's typed" {
   play(() => {
     friends = dealt(["ann", "bo"], gap: 13, hand_size: 11)
