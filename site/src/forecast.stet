@@ -1,20 +1,28 @@
 // The figures that players plan by, for the bridge as it is or with one more word.
 import ../../share/crossing
+import ../../share/words { max_word_size }
 import ../../src/board { Board, PlayedWord }
 
 // `best_crossing` supposes that the rest of the gap is filled exactly, with no weaker joint.
 pub data Forecast { length: Int, to_go: Int, weakest: Int?, best_crossing: Int }
 
-pub fn Forecast.new(board: Board, words: [PlayedWord]) -> Forecast {
-  length = words.sum(word => word.text.size - word.overlap)
-  overlaps = words.map(word => word.overlap).filter(overlap => overlap > 0)
+pub fn Forecast.new(board: Board, bridge: [PlayedWord]) -> Forecast {
+  length = bridge.sum(word => word.text.size - word.overlap)
+  overlaps = bridge.map(word => word.overlap).filter(overlap => overlap > 0)
   spare = board.players.size * board.setup.hand_size - max(length, board.setup.gap)
   Forecast {
     length,
     to_go: max(0, board.setup.gap - length),
     weakest: overlaps.min(),
-    best_crossing: crossing.ants_across(overlaps, spare) else spare,
+    best_crossing: crossing.ants_across(overlaps, spare)
+      else min(spare, crossing.ants_per_letter * best_first_joint(board, bridge)),
   }
+}
+
+// A joint can't be longer than the word before it, and leaves room for a new letter.
+fn best_first_joint(board: Board, bridge: [PlayedWord]) -> Int {
+  opening = bridge.first()?.text.size else min(board.setup.hand_size, board.setup.gap - 1)
+  min(opening, max_word_size - 1)
 }
 
 pub fn ant_count(count: Int) -> Text { count.with_noun("ant", "ants") }
