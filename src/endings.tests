@@ -1,7 +1,7 @@
 import tasks
 import test_tabs { css }
 import server/scenarios { wait }
-import ./friends { Friends, dealt }
+import ./friends { Friends, dealt, gathered }
 import ./main { play }
 import ./absence
 
@@ -64,5 +64,13 @@ test "someone who missed the next game can start another" with test_tabs {
     expect not cy.is_visible("Join ann's next game")
     cy.click("Build another bridge")
     expect cy.texts(css(".players strong")) == ["cy"]
+  })
+}
+
+test "a game that's called off before the deal has no ants in hand" with test_tabs {
+  play(() => {
+    friends = gathered(["ann", "bo"])
+    friends.players[0].send(Server.endings.call_off(friends.id))
+    expect not friends.tab(1).texts(css(".figures dd")).has("30")
   })
 }
