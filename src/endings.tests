@@ -67,10 +67,22 @@ test "someone who missed the next game can start another" with test_tabs {
   })
 }
 
-test "a game that's called off before the deal has no ants in hand" with test_tabs {
+test "however a game ends, any count of the ants in hand is the real one" with test_tabs {
   play(() => {
-    friends = gathered(["ann", "bo"])
-    friends.players[0].send(Server.endings.call_off(friends.id))
-    expect not friends.tab(1).texts(css(".figures dd")).has("30")
+    (friends, progress) = (gathered(["ann", "bo"]), each(0..4))
+    if progress >= 1 { friends.deal() }
+    if progress >= 2 { friends.build(overlap: 0, cost: 9) }
+    if progress == 3 {
+      friends.build(overlap: 2, cost: 9)
+    } else {
+      friends.players[0].send(Server.endings.call_off(friends.id))
+    }
+
+    (tab, held) = (friends.tab(1), friends.board(0).hand.size + friends.board(1).hand.size)
+    if tab.texts(css(".figures dt")).find("Ants in hand") is some(position) {
+      expect tab.texts(css(".figures dd"))[position] == "{held}"
+    } else {
+      expect friends.board().stage is :called_off
+    }
   })
 }
