@@ -32,7 +32,9 @@ pub view Figures(board: Board) {
 
   <dl class="figures">
     <div><dt>"Bridged"</dt><dd>"{@now.length} of {board.setup.gap}"</dd></div>
-    <div><dt>"Ants in hand"</dt><dd>"{board.players.sum(player => player.ants)}"</dd></div>
+    if board.stage is not :called_off {
+      <div><dt>"Ants in hand"</dt><dd>"{board.players.sum(player => player.ants)}"</dd></div>
+    }
     <div>
       <dt>"Weakest joint"</dt>
       <dd>{@now.weakest?.with_noun("letter", "letters") else "None yet"}</dd>
