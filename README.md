@@ -31,7 +31,7 @@ That needs no settings. Create an account, with the code that the server prints 
 - The board and the list of games give a result just when the gap is spanned. It's three times the shortest of all the overlaps, or the ants left in all hands if that's smaller. Those ants and the bridge's add up to the ants that were dealt. Only a game's players are sent either of the two.
 - Proposing a word takes exactly its new letters from its author, and none from anyone else. A rejection, or taking it back, returns those same letters. Turning a hand into the board's text is only tested.
 - A vote, a pass or a withdrawal is accepted just when the rules allow it and the player's screen is up to date. A word that follows the rules is accepted too, though tidying what was typed and saving the word are only tested.
-- No game's query or mutation replies or refuses differently for what's in another player's hand, and no mutation saves a trace of a hand in any other row. A word still shows the letters that it plays. The proofs in src/secrecy.stet name each of those routes, so a new one has to be added there. They leave out timing and the routes for accounts, but the compiler checks that no route at all opens another player's hand.
+- No game's query or mutation replies or refuses differently for what's in another player's hand, and no mutation saves a trace of a hand in any other row. A word still shows the letters that it plays. The proofs in src/secrecy.stet name each of those routes, and a script in test/ fails until a new one is added there. They leave out timing, the log and the routes for accounts. The compiler checks that no route at all opens another player's hand, though that alone wouldn't stop one from comparing a hand with a guess.
 
 The rules and these claims are written in their own terms, in src/rules/terms.stet. The only helpers that they share with the game are those that count a hand's letters, which have proofs of their own.
 

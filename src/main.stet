@@ -27,6 +27,9 @@ claim never uses private_rows.read_as except [access.own_ants, state.State.rules
 // Only these three do even that, so a route that's added later can't pass its caller's letters on.
 claim never uses access.own_ants except [board.show, moves.propose, swapping.Swap.save]
 
+// A board has those letters too, so only its own route gets one.
+claim never uses board.show except [board.add_routes]
+
 fn main() {
   system.private_file_modes()  // so that this machine's other users can't read what it saves
   host = settings.host("HOST") else "127.0.0.1"
