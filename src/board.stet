@@ -52,6 +52,15 @@ export query show(user: User, now: Now, db: State, id: Text) -> Board {
       }
   }
 
+  // Players build on the words that are saved, and vote on the one that would join them.
+  claim if succeeds and db.games.row(id) is some(saved) {
+    result.step == saved.step
+      and result.bridge.map(word => (word.text, word.overlap))
+        == saved.bridge.map(word => (word.text, word.overlap))
+      and result.proposal.map(open => (open.word.text, open.word.overlap))
+        == saved.proposal.map(word => (word.text, word.overlap))
+  }
+
   game = access.own_game(db, user, id)
   me = position_of(game, user.id)
   Board {

@@ -19,6 +19,7 @@ export mutation propose(user: User, edit db: State, edit tx: Tx, id: Text, step:
 export mutation withdraw(user: User, edit db: State, edit tx: Tx, id: Text, step: Int) {
   claim succeeds
     == (open_to(old db, user, id, step) is some(seen) and seen.proposal?.author_id == user.id)
+  claim if succeeds { db.games.row(id) is some(saved) and saved.proposal is none }
 
   var game = game_at_step(db, user, id, step)
   word = turns.withdraw(edit game, user.id)
@@ -46,6 +47,10 @@ export mutation vote(user: User, edit db: State, edit tx: Tx, id: Text, step: In
 export mutation pass(user: User, edit db: State, edit tx: Tx, id: Text, step: Int) {
   claim succeeds
     == (open_to(old db, user, id, step) is some(seen) and terms.may_move(seen, user.id))
+  claim if succeeds and (old db).games.row(id) is some(seen) {
+    db.games.row(id) is some(saved)
+      and (saved.turn != seen.turn or terms.are_others_away(seen, seen.turn))
+  }
 
   var game = game_at_step(db, user, id, step)
   turns.pass(edit game, user.id)

@@ -61,7 +61,8 @@ fn may_end_turn(before: Game, after: Game, actor: Str) -> Bool {
 fn must_end_turn(before: Game, after: Game, actor: Str) -> Bool {
   is_swap = before.stage is :building and after.seats != before.seats
   word = before.proposal else return is_swap
-  is_taken_back = actor == word.author_id and after.bridge == before.bridge
+  is_taken_back =
+    actor == word.author_id and after.bridge == before.bridge and after.away == before.away
   after.stage is :building and after.proposal is none and not is_taken_back
 }
 

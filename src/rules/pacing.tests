@@ -61,6 +61,16 @@ test "the group's decision ends a turn, and taking a word back doesn't" {
   })
 }
 
+test "an author who loses a vote by skipping a voter loses the turn too" {
+  seats = voting().seats + [Seat { player_id: "di" }]
+  var tied = Game { ..voting(), seats, last_move_at: change_time - 2m }
+  tied.votes["cy"] = :reject
+  expect turn_rule == broken_game_rule(tied, "bo", game => {
+    game.away = Set.of(["di"])
+    drop_proposal(edit game)
+  })
+}
+
 test "a swap ends a turn" {
   expect broken_game_rule(building(), "bo", game => { game.seats[1].swaps_left = 1 }) == turn_rule
 }
