@@ -19,7 +19,7 @@ That needs no settings. Create an account, with the code that the server prints 
 - The bridge only changes by gaining a word that more than half of its voters approved. A word is only dropped by its author, by the group's vote, or when the game is called off.
 - A turn only ends when the group decides on its word, or its player gives it up or is away. It then goes to the next player who is there.
 - Nobody is marked away by another until they've owed a move or a vote for two minutes. That wait starts again just when NOTES.md says.
-- The deal gives each player a full hand. From then on only its owner can change it, by spending a swap and their turn to trade up to three ants that they haven't played. A word's new letters are all in its author's hand.
+- The deal gives each player a full hand. From then on only its owner can change it, by spending a swap and their turn to trade up to three ants that they haven't played. A word's new letters are all in its author's hand, and a hand that covers all of its owner's words goes on doing so.
 - A game ends with the word that spans its gap, and a game that's over never changes.
 
 **Proved of every saved game,** and checked on older ones when a new build starts:
@@ -35,7 +35,7 @@ That needs no settings. Create an account, with the code that the server prints 
 
 The rules and these claims are written in their own terms, in src/rules/terms.stet. The only helpers that they share with the game are those that count a hand's letters, which have proofs of their own.
 
-**Checked on every save, but not proved:** that all the ants a player has played, over the whole game, are among those in their saved hand, which keeps its size. The result's count of the ants that are left rests on that, and only each move's part in it is proved. That only staff set another person's name is also just checked.
+**Checked on every save, but not proved:** that a hand which an older build saved has the right size and covers its owner's words, and that only staff set another person's name.
 
 **Only tested:**
 - That hosting, joining, dealing, swapping, stepping away, calling off and rematches are accepted when they should be, and which letters are dealt.

@@ -36,6 +36,7 @@ pub Swap is backend.Change {
 // Returns all of the player's ants after the swap, including those that they've played.
 fn Swap.trade(self, dealt: [u8], played: [u8]) -> List<u8> {
   claim if succeeds { holding.is_fair_swap(dealt, result, played) }
+  claim if succeeds and letters.can_pay(dealt, played) { letters.can_pay(result, played) }
 
   hand = letters.without(dealt, played)
   if not (1 <= @leaving.size <= max_swap_size and letters.can_pay(hand, @leaving)) {

@@ -1,5 +1,6 @@
 // How the group decides on a word.
 import calls
+import ../share/letters
 import ./game { Game, Vote, Word }
 import ./rules/terms
 import ./turns
@@ -51,6 +52,15 @@ pub fn settle(edit game: Game) -> Verdict {
     every id: Text {
       every letter: u8 {
         terms.spent(game, id, letter) == terms.spent(old game, id, letter)
+      }
+    }
+  }
+
+  // So a hand that paid for its owner's words still does.
+  claim every id: Text {
+    every dealt: List<u8> {
+      if letters.can_pay(dealt, (old game).played_by(id)) {
+        letters.can_pay(dealt, game.played_by(id))
       }
     }
   }

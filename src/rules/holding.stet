@@ -78,6 +78,31 @@ fn keep_letters(before: State, after: State, edit tx: Tx) {
   })
 
   tx.guard_rule("every ant that's played comes from its player's own hand", adds_up)
+
+  // A proof starts from any rows at all, so it shows that no change is the first to break that.
+  // No test can break this one, since a rule above would be broken first.
+  is_covered = old_hands_cover_new_words(before, after) and new_hands_cover_as_much(before, after)
+  kept_total = tx.keeps_rule("a hand goes on covering all of its owner's words", is_covered)
+  proved require kept_total
+}
+
+fn old_hands_cover_new_words(before: State, after: State) -> Bool {
+  after.games.all_changes(before.games, (id, old_game, new_game) => {
+    (some(was), some(now)) = (old_game, new_game) else return true
+    now.seats.all(seat => {
+      dealt = ants_in(before.hands.get((id, seat.player_id)))
+      not letters.can_pay(dealt, was.played_by(seat.player_id))
+        or letters.can_pay(dealt, now.played_by(seat.player_id))
+    })
+  })
+}
+
+fn new_hands_cover_as_much(before: State, after: State) -> Bool {
+  after.hands.all_changes(before.hands, ((id, player_id), old_hand, new_hand) => {
+    game = after.games.get(id) else return false
+    played = game.played_by(player_id)
+    not letters.can_pay(ants_in(old_hand), played) or letters.can_pay(ants_in(new_hand), played)
+  })
 }
 
 // Only rules and proofs can call this, by the claim in main.stet.
