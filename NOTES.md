@@ -7,6 +7,14 @@ The brief leaves these open. Each has the answer that the game uses today.
 - **What's the shortest overlap of a bridge of one word?** It has none, so the first word has to be shorter than the gap. That word is paid for in full.
 - **May a word overlap all of the previous one,** as ANTHEM does ANT? Yes, if the group approves.
 - **What if nobody can make a word?** Players may pass, or swap a few ants. Passing never ends a game, since friends pass to find out who has the strongest joint. The host can call it off.
+- **Should there be swaps at all?** The brief has none. There are, and one can bring back the letter that was sent away, as an E does about one time in three. It could leave those letters out.
+- **May one guest end everyone's game?** Yes: once the host has thought for two minutes, a guest can skip them and call it off, even while marked away. It could take a majority instead.
+- **May one approval pass a word in a big group?** Yes, if the other voters are away or were skipped. A word could need half of all the other seats, and wait for them.
+- **May an author take words back without end?** Yes, and each time they keep the turn and get two more minutes, so only a vote or calling off stops them. A second withdrawal could cost the turn.
+- **Does every return earn two minutes?** Yes, so two undecided voters who take turns to leave can hold a vote open. Only the first return on each word could count.
+- **Should removing someone from a rematch shut out the other old friends?** It does: they need the new code, and their old game offers a separate rematch, even if its button still said "Join". It could bar just the one who was removed.
+- **May two players have the same name?** Yes, so a host can't tell a friend from someone who has their name and the code. Names could be unique.
+- **Should old games be deleted?** None is, and the first screen lists them all. At 100 games a day, each full of talk, one account can still add about 20 MB a day, and anyone can make more accounts.
 
 ## Rules that always hold
 Who may see and do what:

@@ -18,9 +18,10 @@ That needs no settings. Create an account, with the code that the server prints 
 - Nobody votes for another player, or on their own word. A vote closes as soon as its outcome is sure.
 - The bridge only changes by gaining a word that more than half of its voters approved. A word is only dropped by its author, by the group's vote, or when the game is called off.
 - A turn only ends when the group decides on its word, or its player gives it up or is away. It then goes to the next player who is there.
-- Nobody is marked away by another until they've owed a move or a vote for two minutes. That wait starts again just when NOTES.md says.
+- Nobody is marked away by another until they've owed a move or a vote for two minutes. That wait starts again just when NOTES.md says, so only a move or a new voter gives a slow player longer.
 - The deal gives each player a full hand. From then on only its owner can change it, by spending a swap and their turn to trade up to three ants that they haven't played. A word's new letters are all in its author's hand, and a hand that covers all of its owner's words goes on doing so.
 - A game ends with the word that spans its gap, and a game that's over never changes.
+- Nobody hosts more than 100 games in a day.
 
 **Proved of every saved game,** and checked on older ones when a new build starts:
 - Nobody has two seats, and the host and each word's author have one.
@@ -28,7 +29,10 @@ That needs no settings. Create an account, with the code that the server prints 
 - A spanned bridge has at least two words, and so a joint and a result.
 
 **Proved of particular functions:**
-- The board and the list of games give a result just when the gap is spanned. It's three times the shortest of all the overlaps, or the ants left in all hands if that's smaller. Those ants and the bridge's add up to the ants that were dealt. Only a game's players are sent either of the two.
+- The board and the list of games give a result just when the gap is spanned. It's three times the shortest of all the overlaps, or the ants left in all hands if that's smaller. Those ants and the bridge's add up to the ants that were dealt. Only a game's players are sent either of the two. That the list leaves out none of someone's games is only tested.
+- The board has the saved bridge's words, and the very word that's being voted on.
+- A game is only dealt with the players, gap and size of hand that the host's page sent. That it sends what it shows is only tested.
+- A player of a finished game who asks for another gets a seat in one that isn't over, unless they've hosted 100 that day.
 - Proposing a word takes exactly its new letters from its author, and none from anyone else. A rejection, or taking it back, returns those same letters. Turning a hand into the board's text is only tested.
 - A vote, a pass or a withdrawal is accepted just when the rules allow it and the player's screen is up to date. A word that follows the rules is accepted too, though tidying what was typed and saving the word are only tested.
 - No game's query or mutation replies or refuses differently for what's in another player's hand, and no mutation saves a trace of a hand in any other row. A word still shows the letters that it plays. The proofs in src/secrecy.stet name each of those routes, and a script in test/ fails until a new one is added there. They leave out timing, the log and the routes for accounts. The compiler checks that no route at all opens another player's hand, though that alone wouldn't stop one from comparing a hand with a guess.
@@ -38,9 +42,11 @@ The rules and these claims are written in their own terms, in src/rules/terms.st
 **Checked on every save, but not proved:** that a hand which an older build saved has the right size and covers its owner's words, and that only staff set another person's name.
 
 **Only tested:**
-- That hosting, joining, dealing, swapping, stepping away, calling off and rematches are accepted when they should be, and which letters are dealt.
+- That hosting, joining, dealing, swapping, stepping away and calling off are accepted when they should be, that friends get the same rematch, and which letters are dealt.
+- That a removed player's code stops working, and the limit on calls a second.
 - That only players can read a game's talk, and strangers on every route.
 - The secrecy of hands through the whole server, on every route, during a game and after either ending.
+- What's recorded in the talk, and that its newest lines are kept.
 - Whole games against a plain model; races, lost replies and crashes.
 - The page, about which nothing is proved.
 
