@@ -1,4 +1,4 @@
-.figures { display: grid; grid-template-columns: repeat(4, 1fr); margin: 0; padding: .5rem 0 }
+.figures { display: grid; grid-auto-flow: column; grid-auto-columns: 1fr; margin: 0; padding: .5rem 0 }
 .figures div { display: flex; flex-wrap: wrap; align-items: baseline; justify-content: center; column-gap: .5rem }
 .figures div + div { border-inline-start: 1px solid var(--border) }
 .figures dt { color: var(--muted-foreground); font-size: .85rem }
