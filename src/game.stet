@@ -38,6 +38,7 @@ pub data Game {
   step: Int = 0,
   last_move_at: Moment = Moment.epoch(),
   came_back_at: Map<Text, Moment> = Map(),  // by player, for those who have been away
+  asking_to_end: Set<Text> = Set(),         // the guests who want the game called off
 }
 
 pub fn Game.has_player(self, id: Str) -> Bool {

@@ -8,6 +8,7 @@ import server/store
 import ./game { Game }
 import ./roles { Role }
 import ./rules/bridging
+import ./rules/calling_off
 import ./rules/holding
 import ./rules/pacing
 import ./rules/seating
@@ -93,6 +94,7 @@ pub State is saved_state.Stored {
 
     // These have the rules for games and hands.
     seating.keep_rules(before, after, edit tx)
+    calling_off.keep_rules(before, after, edit tx)
     bridging.keep_rules(before, after, edit tx)
     pacing.keep_rules(before, after, edit tx)
     holding.keep_rules(before, after, edit tx)

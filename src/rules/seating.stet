@@ -50,10 +50,6 @@ pub fn keep_rules(before: State, after: State, edit tx: Tx) {
   playable = all_edits(before, after, deals_enough_ants)
   kept_deal = tx.keeps_rule("a deal takes two players, and more ants than the gap", playable)
   proved require kept_deal
-
-  by_leader = all_edits(before, after, (was, now) => leaves_calling_off_to_host(was, now, actor))
-  kept_call_off = tx.keeps_rule("only the host calls a game off, unless they're away", by_leader)
-  proved require kept_call_off
 }
 
 fn is_fresh(game: Game, actor: Str) -> Bool {
@@ -62,6 +58,7 @@ fn is_fresh(game: Game, actor: Str) -> Bool {
     and game.proposal is none
     and game.votes.is_empty()
     and game.away.is_empty()
+    and game.asking_to_end.is_empty()
     and game.turn == 0
     and game.host_id == actor
     and game.seats == [Seat { player_id: actor, swaps_left: 2 }]
@@ -115,9 +112,4 @@ fn has_same_players(before: Game, after: Game) -> Bool {
 fn deals_enough_ants(before: Game, after: Game) -> Bool {
   if before.stage is not :gathering or after.stage is not :building { return true }
   after.seats.size >= 2 and after.seats.size * after.setup.hand_size > after.setup.gap
-}
-
-fn leaves_calling_off_to_host(before: Game, after: Game, actor: Str) -> Bool {
-  if before.stage is :called_off or after.stage is not :called_off { return true }
-  actor == before.host_id or before.away.has(before.host_id)
 }

@@ -15,6 +15,8 @@ test "a game begins with only its host, and is never deleted" {
   expect broken_rule(gathering(), "ann", db => db.games.put("2", fresh)) is none
   expect broken_rule(gathering(), "bo", db => db.games.put("2", fresh)) == rule
   expect broken_rule(gathering(), "ann", db => db.games.put("2", Game { ..fresh, turn: 1 })) == rule
+  asked = Game { ..fresh, asking_to_end: Set.of(["bo"]) }
+  expect broken_rule(gathering(), "ann", db => db.games.put("2", asked)) == rule
   expect broken_rule(fresh, "ann", db => db.games.put("2", gathering())) == rule
   expect broken_rule(gathering(), "ann", db => db.games.remove("1")) == rule
 }
@@ -116,12 +118,4 @@ test "a deal takes two players, and more ants than the gap" {
   } else {
     broken == "a deal takes two players, and more ants than the gap"
   }
-}
-
-test "only the host calls a game off, unless they're away" {
-  host_away = Game { ..building(), away: Set.of(["ann"]) }
-  expect broken_game_rule(building(), "ann", game => { game.stage = :called_off }) is none
-  expect broken_game_rule(host_away, "bo", game => { game.stage = :called_off }) is none
-  expect broken_game_rule(building(), "bo", game => { game.stage = :called_off })
-    == "only the host calls a game off, unless they're away"
 }

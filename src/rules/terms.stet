@@ -44,6 +44,24 @@ pub fn are_others_away(game: Game, position: Int) -> Bool {
   every i, seat in game.seats { i == position or game.away.has(seat.player_id) }
 }
 
+pub fn count_guests(game: Game) -> Int { game.seats.count(seat => seat.player_id != game.host_id) }
+
+// Every guest counts, whether they're away or not.
+pub fn most_guests_ask_to_end(game: Game) -> Bool {
+  asking = game.seats.count(
+    seat => seat.player_id != game.host_id and game.asking_to_end.has(seat.player_id)
+  )
+
+  2 * asking > count_guests(game)
+}
+
+pub fn may_ask_to_end(game: Game, id: Str) -> Bool {
+  game.stage is :building
+    and game.away.has(game.host_id)
+    and is_seated(game, id)
+    and not game.away.has(id)
+}
+
 // Someone who is away is only one of the voters if they voted before they went.
 fn count_voters(game: Game, word: Word) -> Int {
   game.seats.count(seat => {
