@@ -8,7 +8,6 @@ The brief leaves these open. Each has the answer that the game uses today.
 - **May a word overlap all of the previous one,** as ANTHEM does ANT? Yes, if the group approves.
 - **What if nobody can make a word?** Players may pass, or swap a few ants. Passing never ends a game, since friends pass to find out who has the strongest joint. The host can call it off.
 - **Should there be swaps at all?** The brief has none. There are, and one can bring back the letter that was sent away, as an E does about one time in three. It could leave those letters out.
-- **May one guest end everyone's game?** Yes: once the host has thought for two minutes, a guest can skip them and call it off, even while marked away. It could take a majority instead.
 - **May one approval pass a word in a big group?** Yes, if the other voters are away or were skipped. A word could need half of all the other seats, and wait for them.
 - **May an author take words back without end?** Yes, and each time they keep the turn and get two more minutes, so only a vote or calling off stops them. A second withdrawal could cost the turn.
 - **Does every return earn two minutes?** Yes, so two undecided voters who take turns to leave can hold a vote open. Only the first return on each word could count.
@@ -38,6 +37,7 @@ In every game:
 11. The number that cross is three times the shortest overlap, or the ants left in all hands if that's smaller.
 12. Nobody takes away another player's turn or vote until they've owed it for two minutes, and only a move or a new voter gives a slow player longer.
 13. After the deal, new ants only come by spending a swap.
+14. A game is only called off by its host, or by more than half of its guests while the host is away.
 
 ## Other rules
 - A game has 2 to 6 players, a gap of 10 to 40 ants, and hands of 8 to 20. It can't be dealt unless there are more ants than the gap takes.
@@ -52,7 +52,10 @@ In every game:
 - Twice in a game, a player can spend their turn to swap up to three ants for new ones, which bring the hand as near as they can to two vowels in five.
 - A player can step away, and anyone who still owes a move or a vote two minutes after the last one was made can be marked away by another. Turns and votes then go on without them until they come back. Their ants still count, and a word always needs at least one friend's approval.
 - Those two minutes start again when a vote closes or someone is left the turn. Otherwise only a player's first vote on a word restarts them, and no coming or going does. Someone who comes back gets two minutes of their own.
-- While the host is away, any player can call the game off. No ants cross then.
+- The host can call a game off alone, even while away. No ants cross then.
+- While the host is away from a dealt game, a guest can ask to call it off. It ends once more than half of all the guests, away or not, are asking, and if too few are left to agree, it waits. Every player sees who is asking and how many it takes.
+- A guest who is away can't ask, but an ask that they've made still counts. A guest can take theirs back, away or not, and all asks lapse when the host returns.
+- Play goes on while guests are asking. An ask doesn't restart the two minutes, or put anyone's screen out of date.
 - A move that was made on an out-of-date screen is refused.
 - Removing a player changes the invitation code, which also closes the way in from an earlier game.
 - A deal is refused unless the players, the gap and the size of a hand are as the host's screen showed them.

@@ -13,7 +13,8 @@ That needs no settings. Create an account, with the code that the server prints 
 
 **Proved for every mutation,** including any that's added later. These are in src/rules/ and `State.rules`, and are also checked on every save.
 - Only its players change a game or talk in it. An outsider can take the next of six seats before the deal, and change nothing else. Nobody is seated by someone else.
-- Only the host sets the gap, removes another player, changes the code or deals. A deal takes two players and more ants than the gap, and fixes the gap and the players. Nobody else calls a game off, unless the host is away.
+- Only the host sets the gap, removes another player, changes the code or deals. A deal takes two players and more ants than the gap, and fixes the gap and the players.
+- A game is only called off by its host, or by more than half of its guests while the host is away. Nobody asks for someone else, or while they're away themselves. An ask lasts until it's taken back or the host returns, and no longer.
 - A word is proposed only by the player whose turn it is. It has 2 to 20 letters, isn't on the bridge already, and overlaps the one before as far as it can, by at least a letter.
 - Nobody votes for another player, or on their own word. A vote closes as soon as its outcome is sure.
 - The bridge only changes by gaining a word that more than half of its voters approved. A word is only dropped by its author, by the group's vote, or when the game is called off.
@@ -32,6 +33,7 @@ That needs no settings. Create an account, with the code that the server prints 
 - The board and the list of games give a result just when the gap is spanned. It's three times the shortest of all the overlaps, or the ants left in all hands if that's smaller. Those ants and the bridge's add up to the ants that were dealt. Only a game's players are sent either of the two. That the list leaves out none of someone's games is only tested.
 - The board has the saved bridge's words, and the very word that's being voted on.
 - A game is only dealt with the players, gap and size of hand that the host's page sent. That it sends what it shows is only tested.
+- Calling off, asking to and taking an ask back are accepted just when the rules allow. The ask that makes a majority ends the game, and any other changes nothing in it but who is asking. Showing who that is, and how many it takes, is only tested.
 - A player of a finished game who asks for another gets a seat in one that isn't over, unless they've hosted 100 that day.
 - Proposing a word takes exactly its new letters from its author, and none from anyone else. A rejection, or taking it back, returns those same letters. Turning a hand into the board's text is only tested.
 - A vote, a pass or a withdrawal is accepted just when the rules allow it and the player's screen is up to date. A word that follows the rules is accepted too, though tidying what was typed and saving the word are only tested.
@@ -42,7 +44,7 @@ The rules and these claims are written in their own terms, in src/rules/terms.st
 **Checked on every save, but not proved:** that a hand which an older build saved has the right size and covers its owner's words, and that only staff set another person's name.
 
 **Only tested:**
-- That hosting, joining, dealing, swapping, stepping away and calling off are accepted when they should be, that friends get the same rematch, and which letters are dealt.
+- That hosting, joining, dealing, swapping and stepping away are accepted when they should be, that friends get the same rematch, and which letters are dealt.
 - That a removed player's code stops working, and the limit on calls a second.
 - That only players can read a game's talk, and strangers on every route.
 - The secrecy of hands through the whole server, on every route, during a game and after either ending.

@@ -35,6 +35,7 @@ fn change_presence(
   if game.away.has(player_id) == is_away { return }
   mark(edit game.away, player_id, is_away)
   if not is_away { game.came_back_at[player_id] = now }
+  if not is_away and player_id == game.host_id { game.asking_to_end.clear() }
   talk.record(edit db, id, player_id, if is_away { :went_away } else { :came_back })
 
   step = game.step

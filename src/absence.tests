@@ -6,10 +6,6 @@ import ./main { play }
 
 with scenarios
 
-fn set_away_as(friends: Friends, seat: Int, is_away: Bool) {
-  friends.players[seat].send(Server.absence.set_away(friends.id, is_away))
-}
-
 fn mark_away(friends: Friends, seat: Int, absent: Int) {
   absent_id = friends.board().players[absent].id
   friends.players[seat].send(Server.absence.go_on_without(friends.id, absent_id))
@@ -66,7 +62,7 @@ test "a bystander who comes and goes doesn't start the wait again" {
     friends = dealt(["ann", "bo", "cy"])
     wait(2m)
     for is_away in [true, false] {
-      set_away_as(friends, 2, is_away)
+      friends.set_away(2, is_away)
       expect friends.board().players[0].is_overdue
     }
   })
@@ -89,10 +85,10 @@ test "a voter who keeps leaving and coming back can't hold a vote open" {
     friends.propose(0, friends.word(overlap: 0, cost: 4))
     friends.vote(1, :approve)
     wait(90s)
-    for is_away in [true, false] { set_away_as(friends, 2, is_away) }
+    for is_away in [true, false] { friends.set_away(2, is_away) }
     wait(30s)
     mark_away(friends, 0, absent: 3)
-    set_away_as(friends, 2, true)
+    friends.set_away(2, true)
     expect friends.board().bridge.size == 1
   })
 }
@@ -101,12 +97,12 @@ test "someone who comes back to a vote, or is left the turn, gets two minutes" {
   play(() => {
     friends = dealt(["ann", "bo", "cy"])
     wait(2m)
-    set_away_as(friends, 0, true)
+    friends.set_away(0, true)
     expect mark_away(friends, 2, absent: 1) fails e and e.message.contains("two minutes")
 
     friends.propose(1, friends.word(overlap: 0, cost: 4))
     wait(2m)
-    set_away_as(friends, 0, false)
+    friends.set_away(0, false)
     wait(119s)
     expect mark_away(friends, 1, absent: 0) fails e and e.message.contains("two minutes")
     wait(1s)
@@ -117,7 +113,7 @@ test "someone who comes back to a vote, or is left the turn, gets two minutes" {
 test "turns and votes skip someone who is away, but their ants still cross" {
   play(() => {
     friends = dealt(["ann", "bo", "cy"], gap: 16, hand_size: 8)
-    set_away_as(friends, 1, true)
+    friends.set_away(1, true)
     for (author, overlap, voter) in [(0, 0, 2), (2, 3, 0)] {
       friends.propose(author, friends.word(overlap, cost: 8))
       expect friends.vote(1, :reject) fails e and e.message.contains("You're marked as away")
@@ -132,9 +128,9 @@ test "a word waits if there's nobody to approve it" {
   play(() => {
     friends = dealt(["ann", "bo"])
     friends.propose(0, friends.word(overlap: 0, cost: 4))
-    set_away_as(friends, 1, true)
+    friends.set_away(1, true)
     expect friends.board().proposal is not none
-    set_away_as(friends, 1, false)
+    friends.set_away(1, false)
     friends.vote(1, :approve)
     expect friends.board().bridge.size == 1
   })
@@ -143,8 +139,8 @@ test "a word waits if there's nobody to approve it" {
 test "if everyone steps away, the first one back has the turn" {
   play(() => {
     (friends, first) = (dealt(["ann", "bo", "cy"]), each(0, 1, 2))
-    for seat in 0..3 { set_away_as(friends, seat, true) }
-    set_away_as(friends, first, false)
+    for seat in 0..3 { friends.set_away(seat, true) }
+    friends.set_away(first, false)
     expect friends.board().turn == first
   })
 }

@@ -27,11 +27,11 @@ pub fn hosted_game(db: State, user: User, id: Str) -> Game {
 }
 
 pub fn may_call_off(game: Game, user: User) -> Bool {
-  match game.stage {
-    :gathering => game.host_id == user.id
-    :building => game.host_id == user.id or game.away.has(game.host_id)
-    :spanned | :called_off => false
-  }
+  game.host_id == user.id and not game.is_over()
+}
+
+pub fn may_ask_to_end(game: Game, user: User) -> Bool {
+  game.stage is :building and game.away.has(game.host_id) and not game.away.has(user.id)
 }
 
 // Returns the game and its id, to anyone who has its code.

@@ -14,6 +14,7 @@ pub data Player {
   is_host: Bool,
   is_away: Bool,
   is_overdue: Bool,
+  is_asking_to_end: Bool,
   ants: Int,
 }
 
@@ -38,6 +39,8 @@ pub data Board {
   step: Int,
   needs_me: Bool,
   may_call_off: Bool,
+  may_ask_to_end: Bool,
+  asks_needed: Int,
   ants_across: Int?,
   rematch_host: Text?,
 }
@@ -79,6 +82,8 @@ export query show(user: User, now: Now, db: State, id: Text) -> Board {
     step: game.step,
     needs_me: game.is_waiting_for(user.id),
     may_call_off: access.may_call_off(game, user),
+    may_ask_to_end: access.may_ask_to_end(game, user),
+    asks_needed: game.asks_needed(),
     ants_across: game.ants_across(),
     rematch_host: endings.rematch_for(db, user, id)
       .map(((_, next)) => account.name_of(db, next.host_id)),
@@ -93,6 +98,7 @@ fn shown_player(db: State, game: Game, seat: Seat, now: Moment) -> Player {
     is_host: id == game.host_id,
     is_away: game.away.has(id),
     is_overdue: game.is_held_up_by(id, now),
+    is_asking_to_end: game.asking_to_end.has(id),
     ants: game.ants_held_by(id),
   }
 }

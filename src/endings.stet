@@ -6,15 +6,65 @@ import ./access
 import ./game { Game }
 import ./home
 import ./invitations
+import ./moves
 import ./rules/terms
 import ./state { State }
+import ./turns
 
+// The host ends the game at once. A guest only asks, and it ends if enough of them are asking.
 export mutation call_off(user: User, edit db: State, id: Text) {
+  claim succeeds == ((old db).games.row(id) is some(was) and may_end_or_ask(was, user.id))
+
+  // An ask is counted, and unless it makes a majority, nothing else about the game changes.
+  claim if succeeds and (old db).games.row(id) is some(was) {
+    db.games.row(id) is some(saved)
+      and if user.id == was.host_id {
+        saved.stage is :called_off
+      } else {
+        saved.asking_to_end.has(user.id)
+          and if terms.most_guests_ask_to_end(saved) {
+            saved.stage is :called_off
+          } else {
+            identical(saved, Game { ..was, asking_to_end: saved.asking_to_end })
+          }
+      }
+  }
+
   var game = access.own_game(db, user, id)
   if game.is_over() { fail calls.invalid("This game is over.") }
-  if not access.may_call_off(game, user) { fail calls.forbidden("Only the host can do that.") }
-  game.stage = :called_off
-  game.proposal = none
+  is_host = access.may_call_off(game, user)
+  if not is_host {
+    turns.check_is_present(game, user.id)
+    if not access.may_ask_to_end(game, user) { fail calls.forbidden("Only the host can do that.") }
+    game.asking_to_end.add(user.id)
+  }
+
+  if is_host or game.has_enough_asks() {
+    game.stage = :called_off
+    game.proposal = none
+  }
+
+  db.games.put(id, game)
+}
+
+spec fn may_end_or_ask(game: Game, id: Str) -> Bool {
+  if id != game.host_id { return terms.may_ask_to_end(game, id) }
+  terms.is_seated(game, id) and game.stage is :gathering | :building
+}
+
+export mutation take_back_ask(user: User, edit db: State, id: Text) {
+  claim succeeds
+    == ((old db).games.row(id) is some(was)
+      and terms.is_seated(was, user.id)
+      and was.stage is :building)
+  claim if succeeds and (old db).games.row(id) is some(was) {
+    db.games.row(id) is some(saved)
+      and not saved.asking_to_end.has(user.id)
+      and identical(saved, Game { ..was, asking_to_end: saved.asking_to_end })
+  }
+
+  var game = moves.game_in_play(db, user, id)
+  game.asking_to_end.swap_remove(user.id)
   db.games.put(id, game)
 }
 

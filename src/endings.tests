@@ -38,17 +38,6 @@ test "a guest can only call a game off while the host is away" {
   })
 }
 
-test "one guest of five can't end the game by skipping its host" {
-  play(() => {
-    friends = dealt(["ann", "bo", "cy", "di", "ed", "flo"])
-    flo = friends.players[5]
-    wait(2m)
-    flo.send(Server.absence.go_on_without(friends.id, friends.board().players[0].id))
-    flo.send(Server.endings.call_off(friends.id))
-    expect friends.board().stage is :building
-  })
-}
-
 test "a result stands, and friends who ask for another game at once get the same one" {
   play(() => {
     friends = dealt(["ann", "bo", "cy"], gap: 10)

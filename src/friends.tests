@@ -61,6 +61,12 @@ pub fn Friends.vote(self, seat: Int, vote: Vote) {
   @players[seat].send(Server.moves.vote(@id, @board().step, vote))
 }
 
+pub fn Friends.set_away(self, seat: Int, is_away: Bool) {
+  @players[seat].send(Server.absence.set_away(@id, is_away))
+}
+
+pub fn Friends.call_off(self, seat: Int) { @players[seat].send(Server.endings.call_off(@id)) }
+
 // Hands are random, so this makes up a word that has the given shape for whoever's turn it is.
 pub fn Friends.word(self, overlap: Int, cost: Int) -> Text {
   board = @board(@board().turn)
@@ -108,6 +114,7 @@ pub fn make_every_move(players: List<TestClient>, name: Str) {
   wait(2m)
   host.send(Server.absence.go_on_without(id, guest_id))
   guest.send(Server.absence.set_away(id, false))
+  guest.send(Server.endings.take_back_ask(id))
   host.send(Server.endings.call_off(id))
   _ = host.send(Server.endings.play_again(id))
 }

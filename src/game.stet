@@ -119,6 +119,21 @@ pub fn Game.is_held_up_by(self, id: Str, now: Moment) -> Bool {
   @is_waiting_for(id) and now - since >= patience
 }
 
+// How many guests it takes to call the game off without its host.
+pub fn Game.asks_needed(self) -> Int {
+  claim result == terms.count_guests(self) / 2 + 1
+
+  @guests().size / 2 + 1
+}
+
+pub fn Game.has_enough_asks(self) -> Bool {
+  claim result == terms.most_guests_ask_to_end(self)
+
+  @guests().count(seat => @asking_to_end.has(seat.player_id)) >= @asks_needed()
+}
+
+fn Game.guests(self) -> List<Seat> { @seats.filter(seat => seat.player_id != @host_id) }
+
 // Shared letters count once, so this is also the number of ants in the bridge.
 pub fn Game.bridge_length(self) -> Int { @bridge.sum(word => word.text.size - word.overlap) }
 

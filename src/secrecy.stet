@@ -206,6 +206,12 @@ pub fn call_off(trial: Trial, id: Text) -> ProofOnly<Bool> {
   trial.agrees((user, db, _) => endings.call_off(user, edit db, id))
 }
 
+pub fn take_back_ask(trial: Trial, id: Text) -> ProofOnly<Bool> {
+  claim result
+
+  trial.agrees((user, db, _) => endings.take_back_ask(user, edit db, id))
+}
+
 pub fn play_again(trial: Trial, id: Text) -> ProofOnly<Bool> {
   claim result
 

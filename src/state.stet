@@ -82,6 +82,7 @@ pub State is saved_state.Stored {
     claim never uses Game.is_turn_of
     claim never uses Game.voters
     claim never uses Game.bridge_length
+    claim never uses Game.asks_needed
 
     // A new table won't compile until it's listed here. Give it a rule, or write `name: _`.
     State { names, games: _, hands: _, talk: entries, rematches } = after

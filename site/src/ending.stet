@@ -1,6 +1,5 @@
 // How a game turned out.
 import router
-import widgets/dialog
 import ../../share/crossing { ants_per_letter }
 import ../../src/board { Board }
 import ../../src/endings
@@ -68,23 +67,4 @@ view Crossing(across: Int, weakest: Int, ants_left: Int) {
       "A perfect fit: the bridge was just strong enough for every ant that you had left."
     }
   </p>
-}
-
-pub view CallOffButton(game_id: Text) {
-  <button
-    class="ghost"
-    on.click={
-      detail = "It ends for everyone, and no ants cross."
-      if await dialog.confirm(
-        "Call off this bridge?",
-        detail,
-        accept: "End the game",
-        is_destructive: true,
-      ) {
-        await Server.endings.call_off(game_id)
-      }
-    }
-  >
-    "Call off"
-  </button>
 }

@@ -6,7 +6,16 @@ type Opening = Int where 2 <= it <= 20
 type PlayerCount = Int where 2 <= it <= 6
 
 fn board_for(chosen: Setup, player_count: Int) -> Board {
-  player = Player { id: "", name: "", is_host: false, is_away: false, is_overdue: false, ants: 0 }
+  player = Player {
+    id: "",
+    name: "",
+    is_host: false,
+    is_away: false,
+    is_overdue: false,
+    is_asking_to_end: false,
+    ants: 0,
+  }
+
   Board {
     id: "",
     name: "",
@@ -23,6 +32,8 @@ fn board_for(chosen: Setup, player_count: Int) -> Board {
     step: 0,
     needs_me: false,
     may_call_off: false,
+    may_ask_to_end: false,
+    asks_needed: 1,
     ants_across: none,
     rematch_host: none,
   }

@@ -3,8 +3,9 @@ import tab
 import ../../src/board { Board, PlayedWord }
 import ../../src/talk { Line }
 import ./ballot { BallotCard }
+import ./calling_off { AskToEndButton, Asks, CallOffButton }
 import ./composer { Composer }
-import ./ending { CallOffButton, Ending }
+import ./ending { Ending }
 import ./forecast { Figures, Forecast }
 import ./frame { Frame }
 import ./gathering { Gathering }
@@ -32,7 +33,11 @@ view GameScreen(id: Text) at "/games/{id}" in Frame {
   </title>
   <header>
     <h1>{@board.name}</h1>
-    if @board.may_call_off { <CallOffButton game_id={id}/> }
+    if @board.may_call_off {
+      <CallOffButton game_id={id}/>
+    } else if @board.may_ask_to_end and not @board.players[@board.me].is_asking_to_end {
+      <AskToEndButton game_id={id} needed={@board.asks_needed}/>
+    }
   </header>
   if @board.stage is :gathering {
     <Gathering board={@board} lines={@lines}/>
@@ -67,6 +72,7 @@ view Table(board: Board, lines: List<Line>) {
       if board.stage is :building and board.players[board.me].is_away {
         <AwayNotice game_id={board.id}/>
       }
+      <Asks board={board}/>
       if board.proposal is some(open) {
         <BallotCard key={board.step} board={board} ballot={open}/>
       }

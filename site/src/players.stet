@@ -32,6 +32,7 @@ fn notes_on(board: Board, position: Int) -> List<Text> {
   if position == board.me { notes.push("you") }
   if player.is_host { notes.push("host") }
   if player.is_away and board.stage is :building { notes.push("away") }
+  if player.is_asking_to_end and board.stage is :building { notes.push("asking to call off") }
   if board.stage is :building | :spanned { notes.push(ant_count(player.ants)) }
   notes
 }

@@ -1,0 +1,1 @@
+.asks p { overflow-wrap: anywhere }
