@@ -39,6 +39,10 @@ pub data Game {
   last_move_at: Moment = Moment.epoch(),
   came_back_at: Map<Text, Moment> = Map(),  // by player, for those who have been away
   asking_to_end: Set<Text> = Set(),         // the guests who want the game called off
+  removed: Set<Text> = Set(),  // These players only get a seat again by the code.
+
+  // An earlier game goes on knowing its rematch by this, once a removal has changed the code.
+  first_code: Text? = none,
 }
 
 pub fn Game.has_player(self, id: Str) -> Bool {

@@ -1,13 +1,15 @@
 // Removing a player from the game that a group has gone on to.
 import test_tabs { css }
+import server/backend { fake_user }
+import server/saved_state { fake_tx }
 import server/scenarios
 import ./endings
 import ./friends { Friends, dealt }
+import ./game { Game, Seat }
 import ./invitations
 import ./lobby
 import ./main { play }
-
-with scenarios
+import ./state { State }
 
 // Four friends finish a game, and Ann hosts the next. Returns both.
 fn two_games() -> (Friends, Friends) {
@@ -25,7 +27,7 @@ fn remove(last: Friends, next: Friends, seat: Int) {
   next.players[0].send(Server.lobby.remove_player(next.id, last.board().players[seat].id))
 }
 
-test "removing Bo from a rematch shuts out only Bo" with test_tabs {
+test "removing Bo from a rematch shuts out only Bo" with scenarios, test_tabs {
   play(() => {
     (last, next) = two_games()
     first_code = next.board().code
@@ -48,4 +50,51 @@ test "removing Bo from a rematch shuts out only Bo" with test_tabs {
     next.seat(last.players[1])
     expect next.board().players.map(player => player.name) == ["ann", "cy", "di", "bo"]
   })
+}
+
+type Guest = bo | cy | di
+type Move = ask_for_another | use_code | leave | be_removed
+
+// Ann's first game has the id "1", and has been called off.
+fn after_first_game() -> State {
+  var db = State {}
+  seats = ["ann", "bo", "cy", "di"].map(player_id => Seat { player_id })
+  db.games.insert("1", Game { name: "Creek", host_id: "ann", code: "", seats, stage: :called_off })
+  for seat in seats { db.names.put(seat.player_id, seat.player_id) }
+  db
+}
+
+test "whoever comes and goes, only those who were removed need the code" (
+  steps: List<(Guest, Move)>,
+) {
+  var db = after_first_game(), tx = fake_tx("ann", Moment.epoch())
+  var seated = Set<Text>(), removed = Set<Text>()
+  ann = fake_user("ann")
+  next_id = endings.play_again(ann, edit db, edit tx, "1")
+  for (guest, move) in steps {
+    user = fake_user(guest.name)
+    match move {
+      :ask_for_another => {
+        if not removed.has(user.id) { seated.add(user.id) }
+        expect (endings.play_again(user, edit db, edit tx, "1") == next_id) == seated.has(user.id)
+      }
+      :use_code => {
+        code = db.games.get(next_id)?.code else panic("there's none")
+        expect invitations.accept(user, edit db, code) == next_id
+        seated.add(user.id)
+      }
+      :leave => if seated.swap_remove(user.id) { lobby.leave(user, edit db, next_id) }
+      :be_removed => if seated.swap_remove(user.id) {
+        lobby.remove_player(ann, edit db, edit tx, next_id, user.id)
+        removed.add(user.id)
+      }
+    }
+
+    for other in Guest.all {
+      expect db.games.get(next_id)?.has_player(other.name) == seated.has(other.name)
+      is_welcome = seated.has(other.name) or not removed.has(other.name)
+      expect endings.rematch_for(db, fake_user(other.name), "1")?.0
+        == if is_welcome { some(next_id) } else { none }
+    }
+  }
 }

@@ -50,6 +50,18 @@ pub fn keep_rules(before: State, after: State, edit tx: Tx) {
   playable = all_edits(before, after, deals_enough_ants)
   kept_deal = tx.keeps_rule("a deal takes two players, and more ants than the gap", playable)
   proved require kept_deal
+
+  remembered = all_edits(before, after, (was, now) => remembers_removals(was, now, actor))
+  kept_removals = tx.keeps_rule("a game remembers just whom its host has removed", remembered)
+  proved require kept_removals
+
+  reachable = all_edits(before, after, keeps_first_code)
+  kept_way_in = tx.keeps_rule("a new code doesn't close the way in from an earlier game", reachable)
+  proved require kept_way_in
+
+  // Codes are random, so no proof can show that the new one is different.
+  recoded = all_edits(before, after, (was, now) => recodes_on_removal(was, now, actor))
+  tx.guard_rule("a removal changes the code", recoded)
 }
 
 fn is_fresh(game: Game, actor: Str) -> Bool {
@@ -59,6 +71,8 @@ fn is_fresh(game: Game, actor: Str) -> Bool {
     and game.votes.is_empty()
     and game.away.is_empty()
     and game.asking_to_end.is_empty()
+    and game.removed.is_empty()
+    and game.first_code is none
     and game.turn == 0
     and game.host_id == actor
     and game.seats == [Seat { player_id: actor, swaps_left: 2 }]
@@ -112,4 +126,25 @@ fn has_same_players(before: Game, after: Game) -> Bool {
 fn deals_enough_ants(before: Game, after: Game) -> Bool {
   if before.stage is not :gathering or after.stage is not :building { return true }
   after.seats.size >= 2 and after.seats.size * after.setup.hand_size > after.setup.gap
+}
+
+fn remembers_removals(before: Game, after: Game, actor: Str) -> Bool {
+  before.removed.all(id => after.removed.has(id))
+    and after.removed.all(id => before.removed.has(id) or removes(before, after, actor, id))
+    and before.seats.all(seat => {
+      after.removed.has(seat.player_id) or not removes(before, after, actor, seat.player_id)
+    })
+}
+
+fn removes(before: Game, after: Game, actor: Str, id: Str) -> Bool {
+  id != actor and is_seated(before, id) and not is_seated(after, id)
+}
+
+fn keeps_first_code(before: Game, after: Game) -> Bool {
+  (after.first_code else after.code) == (before.first_code else before.code)
+}
+
+fn recodes_on_removal(before: Game, after: Game, actor: Str) -> Bool {
+  after.code != before.code
+    or not before.seats.any(seat => removes(before, after, actor, seat.player_id))
 }

@@ -15,8 +15,13 @@ test "a game begins with only its host, and is never deleted" {
   expect broken_rule(gathering(), "ann", db => db.games.put("2", fresh)) is none
   expect broken_rule(gathering(), "bo", db => db.games.put("2", fresh)) == rule
   expect broken_rule(gathering(), "ann", db => db.games.put("2", Game { ..fresh, turn: 1 })) == rule
-  asked = Game { ..fresh, asking_to_end: Set.of(["bo"]) }
-  expect broken_rule(gathering(), "ann", db => db.games.put("2", asked)) == rule
+  used = each(
+    Game { ..fresh, asking_to_end: Set.of(["bo"]) },
+    Game { ..fresh, removed: Set.of(["bo"]) },
+    Game { ..fresh, first_code: "JKM" },
+  )
+
+  expect broken_rule(gathering(), "ann", db => db.games.put("2", used)) == rule
   expect broken_rule(fresh, "ann", db => db.games.put("2", gathering())) == rule
   expect broken_rule(gathering(), "ann", db => db.games.remove("1")) == rule
 }
@@ -86,14 +91,40 @@ test "the host stays, and the rest keep their order" {
     == rule
 }
 
+fn without_cy() -> Game {
+  seats = gathering().seats[..2]
+  Game { ..gathering(), code: "FGH", first_code: "BCD", removed: Set.of(["cy"]), seats }
+}
+
+fn broken_by_saving(game: Game, actor: Str) -> Text? {
+  broken_rule(gathering(), actor, db => db.games.put("1", game))
+}
+
 test "a game keeps its name, and only a removal changes its code" {
   (rule, actor) = ("a game keeps its name, and only a removal changes its code", each("ann", "cy"))
   expect broken_game_rule(gathering(), actor, game => { game.name = "Mine" }) == rule
   expect broken_game_rule(gathering(), actor, game => { game.code = "FGH" }) == rule
 
-  without_cy = Game { ..gathering(), code: "FGH", seats: gathering().seats[..2] }
-  expect broken_rule(gathering(), "ann", db => db.games.put("1", without_cy)) is none
-  expect broken_rule(gathering(), "cy", db => db.games.put("1", without_cy)) == rule
+  expect broken_by_saving(without_cy(), "ann") is none
+  expect broken_by_saving(without_cy(), "cy") == rule
+}
+
+test "a game remembers just whom its host has removed" {
+  rule = "a game remembers just whom its host has removed"
+  expect broken_by_saving(Game { ..without_cy(), removed: Set() }, "ann") == rule
+  too_many = Game { ..without_cy(), removed: Set.of(["cy", each("bo", "di")]) }
+  expect broken_by_saving(too_many, "ann") == rule
+  expect broken_game_rule(without_cy(), each("ann", "bo"), game => game.removed.clear()) == rule
+}
+
+test "a new code doesn't close the way in from an earlier game" {
+  expect broken_by_saving(Game { ..without_cy(), first_code: each(none, some("FGH")) }, "ann")
+    == "a new code doesn't close the way in from an earlier game"
+}
+
+test "a removal changes the code" {
+  expect broken_by_saving(Game { ..without_cy(), code: "BCD" }, "ann")
+    == "a removal changes the code"
 }
 
 test "only the host sets a game up, and the deal fixes that" {

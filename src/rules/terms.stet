@@ -13,6 +13,9 @@ pub fn all_edits(before: State, after: State, rule: fn(Game, Game) -> Bool) -> B
 
 pub fn is_seated(game: Game, id: Str) -> Bool { game.seats.any(seat => seat.player_id == id) }
 
+// Whether the player was removed, and hasn't been let back in.
+pub fn is_shut_out(game: Game, id: Str) -> Bool { game.removed.has(id) and not is_seated(game, id) }
+
 pub fn has_turn(game: Game, id: Str) -> Bool {
   0 <= game.turn < game.seats.size and game.seats[game.turn].player_id == id
 }
