@@ -11,7 +11,6 @@ The brief leaves these open. Each has the answer that the game uses today.
 - **May one approval pass a word in a big group?** Yes, if the other voters are away or were skipped. A word could need half of all the other seats, and wait for them.
 - **May an author take words back without end?** Yes, and each time they keep the turn and get two more minutes, so only a vote or calling off stops them. A second withdrawal could cost the turn.
 - **Does every return earn two minutes?** Yes, so two undecided voters who take turns to leave can hold a vote open. Only the first return on each word could count.
-- **Should removing someone from a rematch shut out the other old friends?** It does: they need the new code, and their old game offers a separate rematch, even if its button still said "Join". It could bar just the one who was removed.
 - **May two players have the same name?** Yes, so a host can't tell a friend from someone who has their name and the code. Names could be unique.
 - **Should old games be deleted?** None is, and the first screen lists them all. At 100 games a day, each full of talk, one account can still add about 20 MB a day, and anyone can make more accounts.
 
@@ -38,6 +37,7 @@ In every game:
 12. Nobody takes away another player's turn or vote until they've owed it for two minutes, and only a move or a new voter gives a slow player longer.
 13. After the deal, new ants only come by spending a swap.
 14. A game is only called off by its host, or by more than half of its guests while the host is away.
+15. Someone who was removed from a game only gets back in with its new code.
 
 ## Other rules
 - A game has 2 to 6 players, a gap of 10 to 40 ants, and hands of 8 to 20. It can't be dealt unless there are more ants than the gap takes.
@@ -57,8 +57,9 @@ In every game:
 - A guest who is away can't ask, but an ask that they've made still counts. A guest can take theirs back, away or not, and all asks lapse when the host returns.
 - Play goes on while guests are asking. An ask doesn't restart the two minutes, or put anyone's screen out of date.
 - A move that was made on an out-of-date screen is refused.
-- Removing a player changes the invitation code, which also closes the way in from an earlier game.
+- Removing a player changes the invitation code. They aren't shown the new one, and need it for any later seat in that game, even if they've been back and left again.
 - A deal is refused unless the players, the gap and the size of a hand are as the host's screen showed them.
 - After a game, the first player to ask for another hosts it, and the rest can follow them in. Someone who finds it full or already dealt hosts another, which the rest are then offered instead.
+- A removal from a rematch shuts out only that player. Their old game offers "Build another bridge", which hosts a separate game and never replaces what the others are offered. A rematch that an older build closed by a removal stays closed.
 - The picture draws at most 21 ants on each bank, and the figures under it are exact.
 - A game keeps the newest 200 lines of its talk and moves.

@@ -14,6 +14,7 @@ That needs no settings. Create an account, with the code that the server prints 
 **Proved for every mutation,** including any that's added later. These are in src/rules/ and `State.rules`, and are also checked on every save.
 - Only its players change a game or talk in it. An outsider can take the next of six seats before the deal, and change nothing else. Nobody is seated by someone else.
 - Only the host sets the gap, removes another player, changes the code or deals. A deal takes two players and more ants than the gap, and fixes the gap and the players.
+- A game never forgets whom its host has removed, and a new code doesn't change how an earlier game finds it.
 - A game is only called off by its host, or by more than half of its guests while the host is away. Nobody asks for someone else, or while they're away themselves. An ask lasts until it's taken back or the host returns, and no longer.
 - A word is proposed only by the player whose turn it is. It has 2 to 20 letters, isn't on the bridge already, and overlaps the one before as far as it can, by at least a letter.
 - Nobody votes for another player, or on their own word. A vote closes as soon as its outcome is sure.
@@ -35,17 +36,19 @@ That needs no settings. Create an account, with the code that the server prints 
 - A game is only dealt with the players, gap and size of hand that the host's page sent. That it sends what it shows is only tested.
 - Calling off, asking to and taking an ask back are accepted just when the rules allow. The ask that makes a majority ends the game, and any other changes nothing in it but who is asking. Showing who that is, and how many it takes, is only tested.
 - A player of a finished game who asks for another gets a seat in one that isn't over, unless they've hosted 100 that day.
+- Asking for another game never seats someone in one that they were removed from, and a code only seats them in the game that has it now. The compiler checks that no other route calls the function that gives out seats.
 - Proposing a word takes exactly its new letters from its author, and none from anyone else. A rejection, or taking it back, returns those same letters. Turning a hand into the board's text is only tested.
 - A vote, a pass or a withdrawal is accepted just when the rules allow it and the player's screen is up to date. A word that follows the rules is accepted too, though tidying what was typed and saving the word are only tested.
 - No game's query or mutation replies or refuses differently for what's in another player's hand, and no mutation saves a trace of a hand in any other row. A word still shows the letters that it plays. The proofs in src/secrecy.stet name each of those routes, and a script in test/ fails until a new one is added there. They leave out timing, the log and the routes for accounts. The compiler checks that no route at all opens another player's hand, though that alone wouldn't stop one from comparing a hand with a guess.
 
 The rules and these claims are written in their own terms, in src/rules/terms.stet. The only helpers that they share with the game are those that count a hand's letters, which have proofs of their own.
 
-**Checked on every save, but not proved:** that a hand which an older build saved has the right size and covers its owner's words, and that only staff set another person's name.
+**Checked on every save, but not proved:** that a removal changes the code, that a hand which an older build saved has the right size and covers its owner's words, and that only staff set another person's name.
 
 **Only tested:**
 - That hosting, joining, dealing, swapping and stepping away are accepted when they should be, that friends get the same rematch, and which letters are dealt.
-- That a removed player's code stops working, and the limit on calls a second.
+- That the other old friends are still offered a rematch after a removal, and the removed player isn't shown its new code.
+- The limit on calls a second.
 - That only players can read a game's talk, and strangers on every route.
 - The secrecy of hands through the whole server, on every route, during a game and after either ending.
 - What's recorded in the talk, and that its newest lines are kept.

@@ -82,6 +82,13 @@ export mutation play_again(user: User, edit db: State, edit tx: Tx, id: Text) ->
       and saved.stage is :gathering | :building
   }
 
+  // This is no way back into a game for someone who was removed from it.
+  claim every other: Text {
+    if (old db).games.row(other) is some(was) and terms.is_shut_out(was, user.id) {
+      identical(db.games.row(other), (old db).games.row(other))
+    }
+  }
+
   game = access.own_game(db, user, id)
   if not game.is_over() { fail calls.invalid("This game isn't over yet.") }
   if rematch_for(db, user, id) is some((rematch_id, rematch)) {
@@ -89,13 +96,20 @@ export mutation play_again(user: User, edit db: State, edit tx: Tx, id: Text) ->
     return rematch_id
   }
 
+  // Someone who was removed from the rematch doesn't lead the others away from it.
+  was_removed = offered_rematch(db, id) is some((_, offered)) and offered.shuts_out(user.id)
   (next_id, code) = home.add_game(edit db, edit tx, user, game.name, game.setup)
-  db.rematches.put(id, code)
+  if not was_removed { db.rematches.put(id, code) }
   next_id
 }
 
 // The game that this one's players have gone on to, and its id, if the user can still play in it.
 pub fn rematch_for(db: State, user: User, id: Str) -> (Text, Game)? {
-  (next_id, next) = try db.games.find(it => it.code, try db.rematches.get(id))
-  if invitations.is_open_to(next, user) { (next_id, next) } else { none }
+  (next_id, next) = try offered_rematch(db, id)
+  if next.shuts_out(user.id) or not invitations.is_open_to(next, user) { return none }
+  (next_id, next)
+}
+
+fn offered_rematch(db: State, id: Str) -> (Text, Game)? {
+  db.games.find(it => it.first_code, try db.rematches.get(id))
 }

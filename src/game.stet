@@ -39,7 +39,7 @@ pub data Game {
   last_move_at: Moment = Moment.epoch(),
   came_back_at: Map<Text, Moment> = Map(),  // by player, for those who have been away
   asking_to_end: Set<Text> = Set(),         // the guests who want the game called off
-  removed: Set<Text> = Set(),  // These players only get a seat again by the code.
+  removed: Set<Text> = Set(),               // These players only get a seat again by the code.
 
   // An earlier game goes on knowing its rematch by this, once a removal has changed the code.
   first_code: Text? = none,
@@ -49,6 +49,12 @@ pub fn Game.has_player(self, id: Str) -> Bool {
   claim result == terms.is_seated(self, id)
 
   @seats.any(seat => seat.player_id == id)
+}
+
+pub fn Game.shuts_out(self, id: Str) -> Bool {
+  claim result == terms.is_shut_out(self, id)
+
+  @removed.has(id) and not @has_player(id)
 }
 
 pub fn Game.seat_of(self, id: Str) -> Int? { @seats.find_where(seat => seat.player_id == id) }

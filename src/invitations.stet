@@ -1,6 +1,7 @@
 // Taking a seat in a friend's game, by its code.
 import calls
 import server/backend { User }
+import ../share/codes
 import ../share/setup { max_players }
 import ./access
 import ./account
@@ -32,6 +33,12 @@ export query read(user: User, db: State, code: Text) -> Invitation {
 
 // Returns the game's id.
 export mutation accept(user: User, edit db: State, code: Text) -> Text {
+  // A code only opens the game that has it now.
+  claim every other: Text {
+    identical(db.games.row(other), (old db).games.row(other))
+      or (old db).games.row(other)?.code == codes.tidy(code)
+  }
+
   (id, game) = access.game_by_code(db, code)
   take_seat(edit db, user, id, game)
   id

@@ -31,6 +31,8 @@ export mutation leave(user: User, edit db: State, id: Text) {
 export mutation remove_player(user: User, edit db: State, edit tx: Tx, id: Text, player_id: Text) {
   var game = access.hosted_game(db, user, id)
   unseat(edit game, player_id)
+  game.removed.add(player_id)
+  if game.first_code is none { game.first_code = game.code }
   game.code = codes.from_id(tx.new_id())
   db.games.put(id, game)
 }

@@ -14,6 +14,8 @@ import server/private_rows
 import server/saved_state
 import ./access
 import ./board
+import ./endings
+import ./invitations
 import ./moves
 import ./people
 import ./routes
@@ -29,6 +31,9 @@ claim never uses access.own_ants except [board.show, moves.propose, swapping.Swa
 
 // A board has those letters too, so only its own route gets one.
 claim never uses board.show except [board.add_routes]
+
+// Each of these two has a claim that keeps out a removed player who hasn't the new code.
+claim never uses invitations.take_seat except [invitations.accept, endings.play_again]
 
 fn main() {
   system.private_file_modes()  // so that this machine's other users can't read what it saves

@@ -52,6 +52,22 @@ test "removing Bo from a rematch shuts out only Bo" with scenarios, test_tabs {
   })
 }
 
+test "a removed player's own game isn't offered, even once the rematch is dealt or over"
+    with scenarios {
+  play(() => {
+    (last, next) = two_games()
+    for seat in [1, 2] { _ = play_again(last, seat) }
+    remove(last, next, 1)
+    next.deal()
+    is_over = each(false, true)
+    if is_over { next.call_off(0) }
+
+    _ = play_again(last, 1)
+    expect last.board(2).rematch_host == if is_over { none } else { some("ann") }
+    expect last.board(3).rematch_host is none
+  })
+}
+
 type Guest = bo | cy | di
 type Move = ask_for_another | use_code | leave | be_removed
 
@@ -60,7 +76,6 @@ fn after_first_game() -> State {
   var db = State {}
   seats = ["ann", "bo", "cy", "di"].map(player_id => Seat { player_id })
   db.games.insert("1", Game { name: "Creek", host_id: "ann", code: "", seats, stage: :called_off })
-  for seat in seats { db.names.put(seat.player_id, seat.player_id) }
   db
 }
 
@@ -97,4 +112,17 @@ test "whoever comes and goes, only those who were removed need the code" (
         == if is_welcome { some(next_id) } else { none }
     }
   }
+}
+
+test "a rematch from an older build is as open or as closed as that left it, after a removal too" {
+  // That build saved the first code here, and changed only the game's at a removal.
+  var db = after_first_game(), tx = fake_tx("ann", Moment.epoch())
+  db.rematches.put("1", "BCD")
+  (code, is_open) = each(("BCD", true), ("FGH", false))
+  seats = ["ann", "bo"].map(player_id => Seat { player_id })
+  db.games.insert("2", Game { name: "Creek", host_id: "ann", code, seats })
+
+  expect (endings.rematch_for(db, fake_user("cy"), "1") is not none) == is_open
+  lobby.remove_player(fake_user("ann"), edit db, edit tx, "2", "bo")
+  expect (endings.rematch_for(db, fake_user("cy"), "1") is not none) == is_open
 }

@@ -22,6 +22,7 @@ pub type UserName = Text
 
 pub data GameIndexes {
   code: store.Index<Text>,
+  first_code: store.Index<Text>,
   player: store.Index<Text>,
   hosted: store.Index<(Text, time.Date)>,
 }
@@ -32,7 +33,12 @@ pub GameIndexes is store.Indexes<Text, Game> {
       @player.has(id) == ((old @player).has(id) or terms.is_seated(game, id))
     }
 
+    claim every code: Text {
+      @code.has(code) == ((old @code).has(code) or code == game.code)
+    }
+
     @code.add_unique(game.code)
+    @first_code.add_unique(game.first_code else game.code)
     if game.hosted_on is some(day) { @hosted.add((game.host_id, day)) }
     for seat in game.seats { @player.add(seat.player_id) }
   }
@@ -51,7 +57,8 @@ pub type State {
   pub hands: store.Table<(Text, Text), Private<Hand>> = store.Table(),  // by game and player
   pub talk: store.Table<(Text, Int), TalkEntry> = store.Table(),  // by game and line number
 
-  // By game, the code of the one that its players went on to.
+  // By game, the first code of the one that its players went on to. Older builds didn't keep a
+  // first code, so a rematch that had a removal then isn't found.
   pub rematches: store.Table<Text, Text> = store.Table(),
 }
 

@@ -3,6 +3,7 @@ import time
 import server/saved_state { Tx }
 import ../game { Game, Seat }
 import ../state { State }
+import ./soundness
 import ./terms { all_edits, is_seated }
 
 pub fn keep_rules(before: State, after: State, edit tx: Tx) {
@@ -129,8 +130,11 @@ fn deals_enough_ants(before: Game, after: Game) -> Bool {
 }
 
 fn remembers_removals(before: Game, after: Game, actor: Str) -> Bool {
-  before.removed.all(id => after.removed.has(id))
-    and after.removed.all(id => before.removed.has(id) or removes(before, after, actor, id))
+  // No saved game gives a player two seats, but a proof starts from any rows at all.
+  adds_nobody_else = not soundness.seats_each_player_once(before)
+    or after.removed.all(id => before.removed.has(id) or removes(before, after, actor, id))
+  adds_nobody_else
+    and before.removed.all(id => after.removed.has(id))
     and before.seats.all(seat => {
       after.removed.has(seat.player_id) or not removes(before, after, actor, seat.player_id)
     })
