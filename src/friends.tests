@@ -57,6 +57,10 @@ pub fn Friends.propose(self, seat: Int, word: Str) {
 
 pub fn Friends.pass(self, seat: Int) { @players[seat].send(Server.moves.pass(@id, @board().step)) }
 
+pub fn Friends.take_back(self, seat: Int) {
+  @players[seat].send(Server.moves.withdraw(@id, @board().step))
+}
+
 pub fn Friends.vote(self, seat: Int, vote: Vote) {
   @players[seat].send(Server.moves.vote(@id, @board().step, vote))
 }

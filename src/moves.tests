@@ -22,6 +22,25 @@ test "a word takes its ants from its author's hand, and returns them if it's tak
   })
 }
 
+test "a second take-back ends the turn, and the count starts afresh with the next" {
+  play(() => {
+    friends = dealt(["ann", "bo", "cy"])
+    hand = friends.board().hand
+    for (size, turn) in [(4, 0), (5, 1)] {
+      friends.propose(0, hand[..size])
+      friends.take_back(0)
+      expect friends.board().turn == turn and friends.board().hand == hand
+    }
+
+    friends.propose(1, friends.word(overlap: 0, cost: 4))
+    friends.take_back(1)
+    for seat in [1, 2] { friends.pass(seat) }
+    friends.propose(0, hand[..4])
+    friends.take_back(0)
+    expect friends.board().turn == 0
+  })
+}
+
 test "nobody can spell with a letter that only a friend holds" {
   play(() => {
     friends = dealt(["ann", "bo"])
