@@ -33,6 +33,7 @@ pub data Game {
   proposal: Word? = none,          // This is waiting for the group's approval.
   votes: Map<Text, Vote> = Map(),  // by player, on the latest word that was proposed
   turn: Int = 0,                   // a position in `seats`
+  has_taken_back: Bool = false,    // whether a word has been taken back in this turn
 
   // This goes up whenever the turn or the proposal changes, so that a late move can be refused.
   step: Int = 0,

@@ -4,13 +4,21 @@ import ./voting
 
 type Few = Int where 1 <= it <= 4
 
+type Fate = approved | rejected | taken_back
+
 // A player keeps some of the last word's letters, and adds some of their own.
-data Attempt { kept: Few, added: Few, first_ant: u8, is_liked: Bool }
+data Attempt { kept: Few, added: Few, first_ant: u8, fate: Fate }
 
 // These have so few letters that words often overlap by more than was meant, or repeat.
 const hands: List<Text> = ["ABABABAB", "AABBAACC", "CABCABBA"]
 
-data Model { hands: List<Text>, words: List<Text> = [], joints: List<Int> = [], turn: Int = 0 }
+data Model {
+  hands: List<Text>,
+  words: List<Text> = [],
+  joints: List<Int> = [],
+  turn: Int = 0,
+  take_backs: Int = 0,
+}
 
 fn Model.ants_left(self) -> Int { @hands.sum(hand => hand.size) }
 
@@ -46,9 +54,17 @@ fn play_attempt(edit game: Game, edit model: Model, attempt: Attempt) {
   if model.hand_after(word) is some(rest) {
     turns.propose(edit game, "{author}", word, hands[author])
     voting.cast(edit game, "{(author + 1) % 3}", :approve)
-    voting.cast(edit game, "{(author + 2) % 3}", if attempt.is_liked { :approve } else { :reject })
-    _ = voting.settle(edit game)
-    if attempt.is_liked {
+    is_liked = attempt.fate is :approved
+    if attempt.fate is :taken_back {
+      _ = turns.withdraw(edit game, "{author}")
+      model.take_backs += 1
+      if model.take_backs < 2 { return }
+    } else {
+      voting.cast(edit game, "{(author + 2) % 3}", if is_liked { :approve } else { :reject })
+      _ = voting.settle(edit game)
+    }
+
+    if is_liked {
       if model.words.size > 0 { model.joints.push(model.joint(word)) }
       model.words.push(word)
       model.hands[author] = rest
@@ -59,6 +75,7 @@ fn play_attempt(edit game: Game, edit model: Model, attempt: Attempt) {
   }
 
   model.turn = (author + 1) % 3
+  model.take_backs = 0
 }
 
 test "hands and results match the model" (attempts: List<Attempt>, width: Few) {

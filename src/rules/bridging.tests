@@ -1,7 +1,7 @@
 import ../game { Seat, Vote }
 import ./samples {
   add_proposal, approve_as_cy, broken_game_rule, building, cast, drop_proposal, put_forward,
-  reject_as_cy, voting,
+  reject_as_cy, take_back, voting,
 }
 
 test "a word is proposed in turn, in its author's name" {
@@ -73,7 +73,7 @@ test "the bridge only changes by gaining an approved word" {
 
 test "only its author or the group drops a word" {
   rule = "only its author or the group drops a word"
-  expect broken_game_rule(voting(), "bo", drop_proposal) is none
+  expect broken_game_rule(voting(), "bo", take_back) is none
   expect broken_game_rule(voting(), "cy", reject_as_cy) is none
   expect broken_game_rule(voting(), each("ann", "cy"), drop_proposal) == rule
 

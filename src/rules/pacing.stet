@@ -29,6 +29,10 @@ pub fn keep_rules(before: State, after: State, edit tx: Tx) {
   welcomed = all_edits(before, after, (was, now) => times_each_return(was, now, tx.now))
   kept_returns = tx.keeps_rule("whoever comes back gets two minutes of their own", welcomed)
   proved require kept_returns
+
+  counted = all_edits(before, after, (was, now) => counts_take_backs(was, now, actor))
+  kept_count = tx.keeps_rule("a take-back is remembered for just the rest of its turn", counted)
+  proved require kept_count
 }
 
 // Without this, an author could win a vote by marking the doubters away.
@@ -47,9 +51,11 @@ fn passes_turn_fairly(before: Game, after: Game, actor: Str) -> Bool {
   are_others_away(after, after.turn) or not must_end_turn(before, after, actor)
 }
 
-// A turn ends when the group decides on its word, or its player gives it up or is away.
+// A turn ends when the group decides on its word, or its player gives it up, is away or takes back
+// a second word.
 fn may_end_turn(before: Game, after: Game, actor: Str) -> Bool {
   if before.stage is not :building or after.proposal is not none { return false }
+  if takes_back(before, after, actor) { return before.has_taken_back }
   if before.proposal is some(word) {
     return after.bridge != before.bridge or is_rejected(after, word)
   }
@@ -60,10 +66,26 @@ fn may_end_turn(before: Game, after: Game, actor: Str) -> Bool {
 
 fn must_end_turn(before: Game, after: Game, actor: Str) -> Bool {
   is_swap = before.stage is :building and after.seats != before.seats
-  word = before.proposal else return is_swap
-  is_taken_back =
-    actor == word.author_id and after.bridge == before.bridge and after.away == before.away
-  after.stage is :building and after.proposal is none and not is_taken_back
+  if before.proposal is none { return is_swap }
+  if takes_back(before, after, actor) { return before.has_taken_back }
+  after.stage is :building and after.proposal is none
+}
+
+// An author can also lose their word by skipping a voter, which isn't taking it back.
+fn takes_back(before: Game, after: Game, actor: Str) -> Bool {
+  before.proposal?.author_id == actor
+    and after.stage is :building
+    and after.proposal is none
+    and after.bridge == before.bridge
+    and after.away == before.away
+}
+
+// With everyone else away, the next turn is the same player's.
+fn counts_take_backs(before: Game, after: Game, actor: Str) -> Bool {
+  if takes_back(before, after, actor) { return after.has_taken_back != before.has_taken_back }
+  is_next_turn = after.turn != before.turn
+    or (after.step != before.step and after.proposal is none and are_others_away(after, after.turn))
+  after.has_taken_back == (before.has_taken_back and not is_next_turn)
 }
 
 // A move names the step that its player saw, so this is what gets a late one refused.

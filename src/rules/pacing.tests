@@ -1,7 +1,7 @@
 import ../game { Seat }
 import ./samples {
   approve_as_cy, broken_game_rule, building, cast, change_time, drop_proposal, end_turn, gathering,
-  give_turn, reject_as_cy, voting,
+  give_turn, reject_as_cy, take_back, voting,
 }
 
 test "only someone who holds up the table is sent away" {
@@ -48,7 +48,7 @@ test "a turn skips just those who are away" {
     == turn_rule
 }
 
-test "the group's decision ends a turn, and taking a word back doesn't" {
+test "the group's decision ends a turn, and a first take-back doesn't" {
   is_liked = each(true, false)
   expect turn_rule == broken_game_rule(voting(), "cy", game => {
     if is_liked { approve_as_cy(edit game) } else { reject_as_cy(edit game) }
@@ -58,6 +58,29 @@ test "the group's decision ends a turn, and taking a word back doesn't" {
   expect turn_rule == broken_game_rule(voting(), "bo", game => {
     drop_proposal(edit game)
     end_turn(edit game)
+  })
+}
+
+test "a second take-back ends a turn" {
+  once = Game { ..voting(), has_taken_back: true }
+  expect broken_game_rule(once, "bo", take_back) == turn_rule
+  expect none == broken_game_rule(once, "bo", game => {
+    drop_proposal(edit game)
+    end_turn(edit game)
+  })
+}
+
+test "a take-back is remembered for just the rest of its turn" {
+  rule = "a take-back is remembered for just the rest of its turn"
+  expect broken_game_rule(voting(), "bo", drop_proposal) == rule
+  expect broken_game_rule(building(), "cy", game => { game.has_taken_back = true }) == rule
+
+  once = Game { ..building(), has_taken_back: true }
+  expect broken_game_rule(once, "bo", game => { game.has_taken_back = false }) == rule
+  expect broken_game_rule(once, "bo", game => give_turn(edit game, 1)) == rule
+  expect rule == broken_game_rule(once, "bo", game => {
+    end_turn(edit game)
+    game.has_taken_back = true
   })
 }
 

@@ -40,6 +40,7 @@ pub fn end_turn(edit game: Game) { give_turn(edit game, (game.turn + 1) % game.s
 
 pub fn give_turn(edit game: Game, seat: Int) {
   game.turn = seat
+  game.has_taken_back = false
   count_move(edit game)
 }
 
@@ -95,6 +96,11 @@ pub fn approve_as_cy(edit game: Game) {
 pub fn drop_proposal(edit game: Game) {
   game.proposal = none
   count_move(edit game)
+}
+
+pub fn take_back(edit game: Game) {
+  drop_proposal(edit game)
+  game.has_taken_back = true
 }
 
 pub fn reject_as_cy(edit game: Game) {

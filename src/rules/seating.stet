@@ -75,6 +75,7 @@ fn is_fresh(game: Game, actor: Str) -> Bool {
     and game.removed.is_empty()
     and game.first_code is none
     and game.turn == 0
+    and not game.has_taken_back
     and game.host_id == actor
     and game.seats == [Seat { player_id: actor, swaps_left: 2 }]
 }

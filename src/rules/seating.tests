@@ -19,6 +19,7 @@ test "a game begins with only its host, and is never deleted" {
     Game { ..fresh, asking_to_end: Set.of(["bo"]) },
     Game { ..fresh, removed: Set.of(["bo"]) },
     Game { ..fresh, first_code: "JKM" },
+    Game { ..fresh, has_taken_back: true },
   )
 
   expect broken_rule(gathering(), "ann", db => db.games.put("2", used)) == rule
