@@ -9,7 +9,6 @@ The brief leaves these open. Each has the answer that the game uses today.
 - **What if nobody can make a word?** Players may pass, or swap a few ants. Passing never ends a game, since friends pass to find out who has the strongest joint. The host can call it off.
 - **Should there be swaps at all?** The brief has none. There are, and one can bring back the letter that was sent away, as an E does about one time in three. It could leave those letters out.
 - **May one approval pass a word in a big group?** Yes, if the other voters are away or were skipped. A word could need half of all the other seats, and wait for them.
-- **May an author take words back without end?** Yes, and each time they keep the turn and get two more minutes, so only a vote or calling off stops them. A second withdrawal could cost the turn.
 - **Does every return earn two minutes?** Yes, so two undecided voters who take turns to leave can hold a vote open. Only the first return on each word could count.
 - **May two players have the same name?** Yes, so a host can't tell a friend from someone who has their name and the code. Names could be unique.
 - **Should old games be deleted?** None is, and the first screen lists them all. At 100 games a day, each full of talk, one account can still add about 20 MB a day, and anyone can make more accounts.
@@ -38,6 +37,7 @@ In every game:
 13. After the deal, new ants only come by spending a swap.
 14. A game is only called off by its host, or by more than half of its guests while the host is away.
 15. Someone who was removed from a game only gets back in with its new code.
+16. Nobody takes back more than two words in one turn, and a word that's taken back returns all of its ants.
 
 ## Other rules
 - A game has 2 to 6 players, a gap of 10 to 40 ants, and hands of 8 to 20. It can't be dealt unless there are more ants than the gap takes.
@@ -48,7 +48,8 @@ In every game:
 - A word has 2 to 20 letters from A to Z, adds at least one, and isn't on the bridge already. There's no dictionary: the group decides.
 - If a word could overlap in several ways, the longest counts.
 - Ants that overshoot the far bank are spent too.
-- A vote closes as soon as its outcome is sure. Until then a voter can change their mind, and the author can take the word back and keep the turn.
+- A vote closes as soon as its outcome is sure. Until then a voter can change their mind, and the author can take the word back.
+- The first take-back in a turn is free. The second ends the turn as a pass does, and the page warns of that beforehand. The count starts afresh with each turn, even if that's the same player's because the rest are away. In a game from an older build, it starts at none.
 - Twice in a game, a player can spend their turn to swap up to three ants for new ones, which bring the hand as near as they can to two vowels in five.
 - A player can step away, and anyone who still owes a move or a vote two minutes after the last one was made can be marked away by another. Turns and votes then go on without them until they come back. Their ants still count, and a word always needs at least one friend's approval.
 - Those two minutes start again when a vote closes or someone is left the turn. Otherwise only a player's first vote on a word restarts them, and no coming or going does. Someone who comes back gets two minutes of their own.

@@ -19,7 +19,7 @@ That needs no settings. Create an account, with the code that the server prints 
 - A word is proposed only by the player whose turn it is. It has 2 to 20 letters, isn't on the bridge already, and overlaps the one before as far as it can, by at least a letter.
 - Nobody votes for another player, or on their own word. A vote closes as soon as its outcome is sure.
 - The bridge only changes by gaining a word that more than half of its voters approved. A word is only dropped by its author, by the group's vote, or when the game is called off.
-- A turn only ends when the group decides on its word, or its player gives it up or is away. It then goes to the next player who is there.
+- A turn only ends when the group decides on its word, or its player gives it up, is away or takes back a second word. It then goes to the next player who is there. A second take-back always ends it, so there's never a third.
 - Nobody is marked away by another until they've owed a move or a vote for two minutes. That wait starts again just when NOTES.md says, so only a move or a new voter gives a slow player longer.
 - The deal gives each player a full hand. From then on only its owner can change it, by spending a swap and their turn to trade up to three ants that they haven't played. A word's new letters are all in its author's hand, and a hand that covers all of its owner's words goes on doing so.
 - A game ends with the word that spans its gap, and a game that's over never changes.

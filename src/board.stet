@@ -20,7 +20,7 @@ pub data Player {
 
 pub data PlayedWord { key text: Text, overlap: Size, author: Int }
 pub data Voter { key player: Int, vote: Vote? }
-pub data Ballot { word: PlayedWord, voters: List<Voter> }
+pub data Ballot { word: PlayedWord, voters: List<Voter>, taking_back_ends_turn: Bool }
 
 // A player is named by their position in `players`.
 pub data Board {
@@ -114,7 +114,7 @@ fn shown_ballot(game: Game) -> Ballot? {
     vote: game.votes.get(seat.player_id),
   })
 
-  Ballot { word: shown_word(game, proposal), voters }
+  Ballot { word: shown_word(game, proposal), voters, taking_back_ends_turn: game.has_taken_back }
 }
 
 fn position_of(game: Game, player_id: Str) -> Int {

@@ -1,4 +1,4 @@
-import server/scenarios
+import server/scenarios { kill, start }
 import ../share/letters
 import ./friends { dealt, gathered }
 import ./main { play }
@@ -38,6 +38,21 @@ test "a second take-back ends the turn, and the count starts afresh with the nex
     friends.propose(0, hand[..4])
     friends.take_back(0)
     expect friends.board().turn == 0
+  })
+}
+
+test "neither stepping away during the vote nor a restart earns another free take-back" {
+  play(() => {
+    friends = dealt(["ann", "bo"])
+    word = friends.word(overlap: 0, cost: 4)
+    friends.propose(0, word)
+    friends.take_back(0)
+    friends.propose(0, word)
+    for is_away in [true, false] { friends.set_away(0, is_away) }
+    kill()
+    start([])
+    friends.take_back(0)
+    expect friends.board().turn == 1
   })
 }
 

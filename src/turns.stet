@@ -51,7 +51,7 @@ pub fn propose(edit game: Game, author_id: Str, text: Str, dealt: [u8]) {
   game.step += 1
 }
 
-// Returns the word. Its author keeps the turn.
+// Returns the word. Its author keeps the turn the first time, and the second time it ends.
 pub fn withdraw(edit game: Game, player_id: Str) -> Word {
   // Its author gets back the very letters that it cost.
   claim if succeeds {
@@ -61,7 +61,12 @@ pub fn withdraw(edit game: Game, player_id: Str) -> Word {
   }
 
   claim if succeeds {
-    identical(game, Game { ..old game, proposal: none, step: game.step })
+    spec unproposed = Game { ..old game, proposal: none, step: game.step }
+    if (old game).has_taken_back {
+      identical(game, Game { ..unproposed, has_taken_back: false, turn: game.turn })
+    } else {
+      identical(game, Game { ..unproposed, has_taken_back: true })
+    }
   }
 
   check_is_present(game, player_id)
@@ -71,7 +76,13 @@ pub fn withdraw(edit game: Game, player_id: Str) -> Word {
   }
 
   game.proposal = none
-  game.step += 1
+  if game.has_taken_back {
+    next_turn(edit game)
+  } else {
+    game.has_taken_back = true
+    game.step += 1
+  }
+
   word
 }
 
@@ -109,6 +120,7 @@ pub fn open_proposal(game: Game) -> Word {
 // If everyone else is away, the turn stays where it is.
 pub fn next_turn(edit game: Game) {
   game.turn = next_present(game) else game.turn
+  game.has_taken_back = false
   game.step += 1
 }
 

@@ -40,6 +40,26 @@ test "the ants come home when a word is taken back or rejected" {
   })
 }
 
+test "an author is warned before the take-back that ends their turn" {
+  play(() => {
+    friends = dealt(["ann", "bo", "cy"])
+    (ann, bo, hand) = (friends.tab(0), friends.tab(1), friends.board().hand)
+    warning = "If you take this word back too, your turn ends."
+    for is_second in [false, true] {
+      ann.type("Your word", hand[..4])
+      ann.click("Propose")
+      wait(2s)
+      expect ann.is_visible(warning) == is_second and not bo.is_visible(warning)
+      ann.click("Take it back")
+    }
+
+    expect ann.is_visible("bo is thinking") and ann.texts(css(".hand button")).join("") == hand
+    friends.propose(1, friends.word(overlap: 0, cost: 4))
+    wait(2s)
+    expect bo.is_visible("Take it back") and not bo.is_visible(warning)
+  })
+}
+
 test "the ending shows when the weakest joint held ants back" {
   play(() => {
     friends = dealt(["ann", "bo"], gap: 11)

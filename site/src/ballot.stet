@@ -32,6 +32,9 @@ pub view BallotCard(board: Board, ballot: Ballot) {
         </div>
       }
     </div>
+    if @is_mine and ballot.taking_back_ends_turn {
+      <p class="alert warning">"If you take this word back too, your turn ends."</p>
+    }
     <Effect board={board} word={ballot.word}/>
     <Tally board={board} ballot={ballot}/>
   </div>
