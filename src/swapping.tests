@@ -50,3 +50,12 @@ test "each player has two swaps" {
       and e.message == "You have no swaps left."
   })
 }
+
+test "swapping vowels from a fresh hand brings only other vowels" {
+  (hand, (leaving, others)) = ("AEEIOUBCDLNRSTT", each(("AEO", "IU"), ("E", "AIOU")))
+  for _ in 0..120 {
+    traded = Swap { id: "", step: 0, leaving: leaving.bytes, nest: Nest() }.trade(hand, played: [])
+    recruits = letters.without(traded, letters.without(hand, leaving))
+    expect recruits.size == leaving.size and recruits.all(ant => others.has(ant))
+  }
+}
