@@ -9,6 +9,7 @@ import ./access
 import ./moves
 import ./nest { Nest }
 import ./rules/holding
+import ./rules/terms { tally }
 import ./state { Hand, State }
 import ./talk
 import ./turns
@@ -21,6 +22,15 @@ pub data Swap { id: Text, step: Int, leaving: List<u8>, nest: Nest }
 
 pub Swap is backend.Change {
   fn save(self, user: User, edit db: State, edit tx: Tx) {
+    // Every ant that's given up leaves the saved hand, and none with its letter comes in.
+    spec was = holding.ants_in((old db).hands.row((@id, user.id)))
+    claim if succeeds {
+      every letter in @leaving {
+        tally(holding.ants_in(db.hands.row((@id, user.id))), letter)
+          == tally(was, letter) - tally(@leaving, letter)
+      }
+    }
+
     var game = moves.game_at_step(db, user, @id, @step)
     turns.spend_swap(edit game, user.id)
 

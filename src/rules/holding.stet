@@ -105,13 +105,13 @@ fn new_hands_cover_as_much(before: State, after: State) -> Bool {
   })
 }
 
-// Only rules and proofs can call this, by the claim in main.stet.
+// Only rules and proofs can call these two, by the claim in main.stet.
 pub fn size_of(stored: Private<Hand>) -> Int {
   hand = stored.read(private_rows.read_as(stored.owner)) else return 0
   hand.dealt.size
 }
 
-fn ants_in(row: Private<Hand>?) -> List<u8> {
+pub fn ants_in(row: Private<Hand>?) -> List<u8> {
   stored = row else return []
   stored.read(private_rows.read_as(stored.owner))?.dealt else []
 }
