@@ -7,7 +7,6 @@ The brief leaves these open. Each has the answer that the game uses today.
 - **What's the shortest overlap of a bridge of one word?** It has none, so the first word has to be shorter than the gap. That word is paid for in full.
 - **May a word overlap all of the previous one,** as ANTHEM does ANT? Yes, if the group approves.
 - **What if nobody can make a word?** Players may pass, or swap a few ants. Passing never ends a game, since friends pass to find out who has the strongest joint. The host can call it off.
-- **Should there be swaps at all?** The brief has none. There are, and one can bring back the letter that was sent away, as an E does about one time in three. It could leave those letters out.
 - **May one approval pass a word in a big group?** Yes, if the other voters are away or were skipped. A word could need half of all the other seats, and wait for them.
 - **Does every return earn two minutes?** Yes, so two undecided voters who take turns to leave can hold a vote open. Only the first return on each word could count.
 - **May two players have the same name?** Yes, so a host can't tell a friend from someone who has their name and the code. Names could be unique.
@@ -50,7 +49,7 @@ In every game:
 - Ants that overshoot the far bank are spent too.
 - A vote closes as soon as its outcome is sure. Until then a voter can change their mind, and the author can take the word back.
 - The first take-back in a turn is free. The second ends the turn as a pass does, and the page warns of that beforehand. The count starts afresh with each turn, even if that's the same player's because the rest are away. In a game from an older build, it starts at none.
-- Twice in a game, a player can spend their turn to swap up to three ants for new ones, which bring the hand as near as they can to two vowels in five.
+- Twice in a game, a player can spend their turn to swap up to three ants for new ones, which bring the hand as near as they can to two vowels in five. None of them has a letter that was given up in that swap.
 - A player can step away, and anyone who still owes a move or a vote two minutes after the last one was made can be marked away by another. Turns and votes then go on without them until they come back. Their ants still count, and a word always needs at least one friend's approval.
 - Those two minutes start again when a vote closes or someone is left the turn. Otherwise only a player's first vote on a word restarts them, and no coming or going does. Someone who comes back gets two minutes of their own.
 - The host can call a game off alone, even while away. No ants cross then.

@@ -38,6 +38,7 @@ That needs no settings. Create an account, with the code that the server prints 
 - A player of a finished game who asks for another gets a seat in one that isn't over, unless they've hosted 100 that day.
 - Asking for another game never seats someone in one that they were removed from, and a code only seats them in the game that has it now. The compiler checks that no other route calls the function that gives out seats.
 - Proposing a word takes exactly its new letters from its author, and none from anyone else. A rejection, or taking it back, returns those same letters. Turning a hand into the board's text is only tested.
+- A swap takes the chosen ants out of the hand, and brings none with any of their letters.
 - A vote, a pass or a withdrawal is accepted just when the rules allow it and the player's screen is up to date. A word that follows the rules is accepted too, though tidying what was typed and saving the word are only tested.
 - No game's query or mutation replies or refuses differently for what's in another player's hand, and no mutation saves a trace of a hand in any other row. A word still shows the letters that it plays. The proofs in src/secrecy.stet name each of those routes, and a script in test/ fails until a new one is added there. They leave out timing, the log and the routes for accounts. The compiler checks that no route at all opens another player's hand, though that alone wouldn't stop one from comparing a hand with a guess.
 

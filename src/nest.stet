@@ -17,9 +17,18 @@ fn shuffled(ants: [u8]) -> List<u8> {
   mixed
 }
 
+// A swap gives up three letters at most, which leaves at least five of each kind to draw from.
+pub fn Nest.without(self, unwanted: [u8]) -> Nest {
+  Nest {
+    vowels: @vowels.filter(ant => not unwanted.has(ant)),
+    consonants: @consonants.filter(ant => not unwanted.has(ant)),
+  }
+}
+
 // Picks ants to join `hand`, aiming for two vowels in every five so that it can spell something.
 pub fn Nest.recruits(self, hand: [u8], count: Size) -> List<u8> {
   claim result.size == count
+  claim every ant in result { @vowels.has(ant) or @consonants.has(ant) }
 
   vowels_wanted = (hand.size + count) * 2 / 5 - hand.count(is_vowel)
   vowel_count = vowels_wanted.clamp(0, count)
@@ -34,4 +43,8 @@ test "two in five of a new hand are vowels" {
 test "recruits make up for what a hand lacks" {
   expect Nest().recruits("BCDFGH", 3).all(is_vowel)
   expect not Nest().recruits("AEIOU", 3).any(is_vowel)
+}
+
+test "there are three vowels to draw, even without the commonest three" {
+  expect Nest().without("AEI").recruits("BCDFGH", 3).all(ant => ant is 'O' | 'U')
 }

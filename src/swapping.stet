@@ -22,13 +22,10 @@ pub data Swap { id: Text, step: Int, leaving: List<u8>, nest: Nest }
 
 pub Swap is backend.Change {
   fn save(self, user: User, edit db: State, edit tx: Tx) {
-    // Every ant that's given up leaves the saved hand, and none with its letter comes in.
     spec was = holding.ants_in((old db).hands.row((@id, user.id)))
-    claim if succeeds {
-      every letter in @leaving {
-        tally(holding.ants_in(db.hands.row((@id, user.id))), letter)
-          == tally(was, letter) - tally(@leaving, letter)
-      }
+    claim if succeeds and db.games.row(@id) is some(saved) {
+      spec now = holding.ants_in(db.hands.row((@id, user.id)))
+      holding.is_fair_swap(was, now, saved.played_by(user.id)) and gives_up(was, now, @leaving)
     }
 
     var game = moves.game_at_step(db, user, @id, @step)
@@ -47,14 +44,23 @@ pub Swap is backend.Change {
 fn Swap.trade(self, dealt: [u8], played: [u8]) -> List<u8> {
   claim if succeeds { holding.is_fair_swap(dealt, result, played) }
   claim if succeeds and letters.can_pay(dealt, played) { letters.can_pay(result, played) }
+  claim if succeeds { gives_up(dealt, result, @leaving) }
 
   hand = letters.without(dealt, played)
   if not (1 <= @leaving.size <= max_swap_size and letters.can_pay(hand, @leaving)) {
     fail calls.invalid("Choose up to {max_swap_size} ants from your own hand.")
   }
 
-  recruits = @nest.recruits(letters.without(hand, @leaving), @leaving.size)
+  recruits = @nest.without(@leaving).recruits(letters.without(hand, @leaving), @leaving.size)
+  prove every letter in @leaving { tally(recruits, letter) == 0 }
   traded = letters.without(dealt, @leaving) + recruits
   prove letters.can_pay(@leaving, letters.without(dealt, traded))
   traded
+}
+
+// Every ant that's given up leaves the hand, and none with its letter comes in.
+spec fn gives_up(before: [u8], after: [u8], leaving: [u8]) -> Bool {
+  every letter in leaving {
+    tally(after, letter) == tally(before, letter) - tally(leaving, letter)
+  }
 }

@@ -1,5 +1,6 @@
 import test_tabs { css }
 import server/scenarios
+import ../share/letters { is_vowel }
 import ./friends { Friends, dealt }
 import ./main { play }
 
@@ -58,4 +59,17 @@ test "swapping vowels from a fresh hand brings only other vowels" {
     recruits = letters.without(traded, letters.without(hand, leaving))
     expect recruits.size == leaving.size and recruits.all(ant => others.has(ant))
   }
+}
+
+type Place = Int where 0 <= it < 20
+
+test "any swap comes as near as it can to two vowels in five" (places: List<Place>, spent: Place) {
+  dealt_ants = Nest().recruits([], 20)
+  (played, hand) = (dealt_ants.reversed()[..spent], dealt_ants[..20 - spent])
+  leaving = Set.of(places).filter_map(place => hand.get(place)).chunks(3).first() else return
+  traded = Swap { id: "", step: 0, leaving, nest: Nest() }.trade(dealt_ants, played)
+
+  kept_vowels = hand.count(is_vowel) - leaving.count(is_vowel)
+  expect letters.without(traded, played).count(is_vowel)
+    == (hand.size * 2 / 5).clamp(kept_vowels, kept_vowels + leaving.size)
 }

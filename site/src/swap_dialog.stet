@@ -13,7 +13,7 @@ pub view SwapDialog(board: Board, on.close) {
     <div class="stack">
       <h2>"Swap up to {max_swap_size} ants"</h2>
       <p class="muted">
-        "Tap the ones to send back to the nest, and you'll get as many new ones. This takes your turn, and you have {board.swaps_left.with_noun("swap", "swaps")} left."
+        "Tap the ones to send back to the nest, and you'll get as many new ones, with other letters. This takes your turn, and you have {board.swaps_left.with_noun("swap", "swaps")} left."
       </p>
       <Hand
         ants={board.hand}
