@@ -89,6 +89,29 @@ test "the ending shows when there were too few ants left, or none" {
   })
 }
 
+test "the ants that crossed hide none of the letters beyond the gap" {
+  play(() => {
+    friends = dealt(["ann", "bo", "cy"], gap: 40, hand_size: 20)
+    friends.build(overlap: 0, cost: 8)
+    for cost in [8, 8, 7, 6, 8] { friends.build(overlap: 3, cost) }
+    tab = friends.tab(0)
+    tab.resize(1200, 900)
+    tab.set_reduced_motion(true)  // so that they're at rest
+    expect tab.is_visible("9 ants got across!")
+
+    (bridge, crowd) =
+      (tab.bounding_boxes(css(".bridge-ant")), tab.bounding_boxes(css(".crossing-ant")))
+    expect bridge.size == 45 and crowd.size == 9
+    expect bridge.count(letter => crowd.any(ant => ant.overlaps(letter))) == 0
+
+    // Making room by shrinking the letters would leave them too small to read.
+    picture = tab.bounding_box(css(".picture .scene"))
+    expect bridge[40..].all(letter => {
+      letter.width >= 20.0 and letter.x + letter.width <= picture.x + picture.width
+    })
+  })
+}
+
 test "during a vote, the next word is planned from the end of the proposed one" {
   play(() => {
     friends = dealt(["ann", "bo"])
