@@ -65,8 +65,29 @@ pub fn crowd_spot(index: Int) -> (F64, F64) {
   (F64(15 + column * 22 + row * 11), ground - F64(row * 11))
 }
 
+// Where an ant that has crossed comes to rest.
+pub fn Span.resting_spot(self, index: Int) -> (F64, F64) {
+  (x, y) = crowd_spot(index)
+  (996.0 - x, y)
+}
+
 test "every ant is inside the picture, however far the last word overshoots" {
   (gap, overshoot) = (each(10, 18, 40), each(0, 1, 18))
   span = Span(gap, gap + overshoot)
   expect span.near_edge() >= 140.0 and span.x(F64(gap + overshoot)) < 1000.0
+}
+
+test "no ant comes to rest on a letter, or outside the picture, whatever the gap and overshoot" {
+  (gap, overshoot) = (each(10..=40), each(0..=18))
+  span = Span(gap, gap + overshoot)
+  for index in 0..max_crowd {
+    // A walking ant reaches 12 to each side of its feet, and 15 above them.
+    (x, y) = span.resting_spot(index)
+    expect span.far_edge() < x < 988.0 and 45.0 < y < 270.0
+    for place in 0..gap + overshoot {
+      (center, belly) = (F64(place) + 0.5, span.pitch * 0.4)
+      is_beside = (x - span.x(center)).abs() > belly + 12.0
+      expect is_beside or y - 15.0 > span.y(center) + belly or y < span.y(center) - belly
+    }
+  }
 }

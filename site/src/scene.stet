@@ -75,10 +75,10 @@ view March(span: Span, count: Int) {
     style.--sag="{sag}px"
   >
     for index in 0..count {
-      (x, y) = crowd_spot(index)
+      (x, y) = span.resting_spot(index)
       <g
         class="crossing-ant"
-        style.--x="{996.0 - x}px"
+        style.--x="{x}px"
         style.--y="{y}px"
         style.animation-delay="{index * 300}ms"
       >
