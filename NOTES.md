@@ -61,5 +61,5 @@ In every game:
 - A deal is refused unless the players, the gap and the size of a hand are as the host's screen showed them.
 - After a game, the first player to ask for another hosts it, and the rest can follow them in. Someone who finds it full or already dealt hosts another, which the rest are then offered instead.
 - A removal from a rematch shuts out only that player. Their old game offers "Build another bridge", which hosts a separate game and never replaces what the others are offered. A rematch that an older build closed by a removal stays closed.
-- The picture draws at most 21 ants on each bank, and the figures under it are exact.
+- The picture draws at most 21 ants on each bank, and the figures under it are exact. If the bridge overshoots into their place, the ants that crossed rest on the shore below it, so that they hide no letter.
 - A game keeps the newest 200 lines of its talk and moves.

@@ -2,16 +2,17 @@
 import ../../src/board { PlayedWord }
 
 pub const ground = 140.0
+pub const shore = 252.0
 pub const sag = 36.0
 const middle = 500.0
 
 // `pitch` is the width of one ant.
-pub data Span { gap: Int, pitch: F64 }
+pub data Span { gap: Int, ant_count: Int, pitch: F64 }
 
 // The ants shrink until both banks show, and so do any ants that overshoot the far one.
 pub fn Span.new(gap: Int, ant_count: Int) -> Span {
   past_middle = F64(max(gap, ant_count)) - F64(gap) / 2.0
-  Span { gap, pitch: min(48.0, min(720.0 / F64(gap), 490.0 / past_middle)) }
+  Span { gap, ant_count, pitch: min(48.0, min(720.0 / F64(gap), 490.0 / past_middle)) }
 }
 
 // A place is counted in ants from the near bank.
@@ -65,10 +66,18 @@ pub fn crowd_spot(index: Int) -> (F64, F64) {
   (F64(15 + column * 22 + row * 11), ground - F64(row * 11))
 }
 
-// Where an ant that has crossed comes to rest.
+// The crowd on the far bank takes up everything to the right of this.
+const far_crowd_edge = 860.0
+
+pub fn Span.leaves_room_on_bank(self) -> Bool {
+  @ant_count <= @gap or @x(F64(@ant_count)) <= far_crowd_edge
+}
+
+// The ants that have crossed rest on the far bank, or on the shore below if the bridge is in the
+// way.
 pub fn Span.resting_spot(self, index: Int) -> (F64, F64) {
   (x, y) = crowd_spot(index)
-  (996.0 - x, y)
+  (996.0 - x, if @leaves_room_on_bank() { y } else { y + shore - ground })
 }
 
 test "every ant is inside the picture, however far the last word overshoots" {

@@ -1,5 +1,5 @@
 // The scenery behind the bridge: a stream between two banks, by day or by night.
-import ./geometry { ground }
+import ./geometry { ground, shore }
 
 pub view Landscape(near_edge: F64) {
   <g>
@@ -35,6 +35,11 @@ view Bank() {
       d="M-300-1H0Q9 6 0 15Q-14 24-28 14Q-48 26-70 14Q-96 26-120 14Q-150 26-180 14Q-230 26-300 14Z"
     />
   </g>
+}
+
+// A strip of grass at the foot of the far bank.
+pub view Shore() {
+  <path class="turf" transform="translate(0 {shore})" d="M812 20Q822-1 856-1H1000V20Z"/>
 }
 
 // This is why the ants want to cross.

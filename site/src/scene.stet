@@ -2,7 +2,7 @@
 import ../../src/board { PlayedWord }
 import ./ants { LetterAnt, WalkingAnt }
 import ./geometry { Chain, Joint, Span, crowd_spot, ground, max_crowd, sag }
-import ./landscape { Landscape }
+import ./landscape { Landscape, Shore }
 
 // `draft` is a word that's being typed or voted on, which is drawn faintly.
 pub view Scene(
@@ -24,6 +24,7 @@ pub view Scene(
     aria-label="A gap of {gap} ants, with {@built.links.size} in the bridge"
   >
     <Landscape near_edge={@span.near_edge()}/>
+    if across > 0 and not @span.leaves_room_on_bank() { <Shore/> }
     for place in @chain.links.size..gap {
       center = F64(place) + 0.5
       <circle class="vacancy" cx={@span.x(center)} cy={@span.y(center)} r={@span.pitch * 0.3}/>
