@@ -112,6 +112,16 @@ test "the ants that crossed hide none of the letters beyond the gap" {
   })
 }
 
+test "both banks reach the picture's edges, even after the longest overshoot" {
+  play(() => {
+    friends = dealt(["ann", "bo"], gap: 10, hand_size: 20)
+    for (overlap, cost) in [(0, 9), (1, 19)] { friends.build(overlap, cost) }
+    tab = friends.tab(0)
+    (picture, banks) = (tab.bounding_box(css(".picture .scene")), tab.bounding_boxes(css(".earth")))
+    expect banks[0].x <= picture.x and banks[1].x + banks[1].width >= picture.x + picture.width
+  })
+}
+
 test "during a vote, the next word is planned from the end of the proposed one" {
   play(() => {
     friends = dealt(["ann", "bo"])
