@@ -27,12 +27,12 @@ view Bank() {
       class="blades"
       d="M-132 2Q-136-70-166-112Q-124-76-122 2M-118 2Q-116-80-88-124Q-106-66-108 2M-30 2Q-32-30-48-52Q-24-34-23 2"
     />
-    <path class="earth" d="M-300 0H0L-4 34-16 52-8 82-18 106 4 140H-300Z"/>
-    <path class="deep-earth" d="M-300 84Q-200 66-130 84T-8 82L-18 106 4 140H-300Z"/>
+    <path class="earth" d="M-400 0H0L-4 34-16 52-8 82-18 106 4 140H-400Z"/>
+    <path class="deep-earth" d="M-400 84Q-350 93-300 84Q-200 66-130 84T-8 82L-18 106 4 140H-400Z"/>
     <path class="pebbles" d="M-50 46h8M-110 58h4M-190 44h9M-70 116h6M-160 110h10M-240 120h4"/>
     <path
       class="turf"
-      d="M-300-1H0Q9 6 0 15Q-14 24-28 14Q-48 26-70 14Q-96 26-120 14Q-150 26-180 14Q-230 26-300 14Z"
+      d="M-400-1H0Q9 6 0 15Q-14 24-28 14Q-48 26-70 14Q-96 26-120 14Q-150 26-180 14Q-230 26-300 14Q-350 26-400 14Z"
     />
   </g>
 }
