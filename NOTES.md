@@ -1,17 +1,5 @@
 # Notes
 
-## Open questions
-The brief leaves these open. Each has the answer that the game uses today.
-- **How many make "the group"?** More than half of the other players who are at the table, so a tie rejects a word. Asking everyone would let one slow friend hold up five.
-- **Does a rejected word cost the turn?** Yes. Its ants return, and the next player goes.
-- **What's the shortest overlap of a bridge of one word?** It has none, so the first word has to be shorter than the gap. That word is paid for in full.
-- **May a word overlap all of the previous one,** as ANTHEM does ANT? Yes, if the group approves.
-- **What if nobody can make a word?** Players may pass, or swap a few ants. Passing never ends a game, since friends pass to find out who has the strongest joint. The host can call it off.
-- **May one approval pass a word in a big group?** Yes, if the other voters are away or were skipped. A word could need half of all the other seats, and wait for them.
-- **Does every return earn two minutes?** Yes, so two undecided voters who take turns to leave can hold a vote open. Only the first return on each word could count.
-- **May two players have the same name?** Yes, so a host can't tell a friend from someone who has their name and the code. Names could be unique.
-- **Should old games be deleted?** None is, and the first screen lists them all. At 100 games a day, each full of talk, one account can still add about 20 MB a day, and anyone can make more accounts.
-
 ## Rules that always hold
 Who may see and do what:
 - A **visitor** can only sign in or make an account.
@@ -41,17 +29,23 @@ In every game:
 ## Other rules
 - A game has 2 to 6 players, a gap of 10 to 40 ants, and hands of 8 to 20. It can't be dealt unless there are more ants than the gap takes.
 - One account can host 100 games in a day, by UTC, including those that it starts after another. There's no limit on taking seats.
+- Games are kept for good, and the first screen lists all of a player's.
+- Two players may have the same name.
 - One account can make 200 calls a second, after a burst of 1,000.
 - Two in five of a hand's ants are vowels, rounded down. Hands are never refilled.
 - The host goes first, and the others follow in the order that they sat down.
 - A word has 2 to 20 letters from A to Z, adds at least one, and isn't on the bridge already. There's no dictionary: the group decides.
-- If a word could overlap in several ways, the longest counts.
+- The first word is paid for in full, and has to be shorter than the gap, so that a bridge always has a joint.
+- If a word could overlap in several ways, the longest counts. It may overlap all of the previous one, as ANTHEM does ANT.
 - Ants that overshoot the far bank are spent too.
+- A word needs more than half of the other players who are at the table, so a tie rejects it. One approval is enough if the other voters are away or were skipped.
+- A rejected word costs the turn. Its ants return, and the next player goes.
 - A vote closes as soon as its outcome is sure. Until then a voter can change their mind, and the author can take the word back.
 - The first take-back in a turn is free. The second ends the turn as a pass does, and the page warns of that beforehand. The count starts afresh with each turn, even if that's the same player's because the rest are away. In a game from an older build, it starts at none.
+- A player may pass, and passing never ends a game.
 - Twice in a game, a player can spend their turn to swap up to three ants for new ones, which bring the hand as near as they can to two vowels in five. None of them has a letter that was given up in that swap.
 - A player can step away, and anyone who still owes a move or a vote two minutes after the last one was made can be marked away by another. Turns and votes then go on without them until they come back. Their ants still count, and a word always needs at least one friend's approval.
-- Those two minutes start again when a vote closes or someone is left the turn. Otherwise only a player's first vote on a word restarts them, and no coming or going does. Someone who comes back gets two minutes of their own.
+- Those two minutes start again when a vote closes or someone is left the turn. Otherwise only a player's first vote on a word restarts them, and no coming or going does. Someone who comes back gets two minutes of their own, every time.
 - The host can call a game off alone, even while away. No ants cross then.
 - While the host is away from a dealt game, a guest can ask to call it off. It ends once more than half of all the guests, away or not, are asking, and if too few are left to agree, it waits. Every player sees who is asking and how many it takes.
 - A guest who is away can't ask, but an ask that they've made still counts. A guest can take theirs back, away or not, and all asks lapse when the host returns.
