@@ -28,6 +28,13 @@ pub Swap is backend.Change {
       holding.is_fair_swap(was, now, saved.played_by(user.id)) and gives_up(was, now, @leaving)
     }
 
+    // Spending a swap edits a seat, but not who is in it.
+    claim if succeeds and (old db).games.row(@id) is some(seen) {
+      db.games.row(@id) is some(saved)
+        and saved.seats.size == seen.seats.size
+        and every i, seat in seen.seats { saved.seats[i].player_id == seat.player_id }
+    }
+
     var game = moves.game_at_step(db, user, @id, @step)
     turns.spend_swap(edit game, user.id)
 

@@ -21,6 +21,7 @@ test "a swap replaces just the chosen ants, and takes the turn" with test_tabs {
 
     new_hand = friends.board().hand
     expect new_hand.size == 11 and new_hand != hand and letters.can_pay(new_hand, hand[..8])
+    expect not letters.without(new_hand, hand[..8]).any(ant => hand[8..].has(ant))
     expect tab.is_visible("ann swapped 3 ants.") and tab.is_visible("bo is thinking")
     expect tab.count(css("dialog")) == 0
   })
