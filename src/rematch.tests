@@ -1,4 +1,5 @@
 // Removing a player from the game that a group has gone on to.
+import calls
 import test_tabs { css }
 import server/backend { fake_user }
 import server/saved_state { fake_tx }
@@ -82,8 +83,18 @@ fn after_first_game() -> State {
 test "whoever comes and goes, only those who were removed need the code" (
   steps: List<(Guest, Move)>,
 ) {
+  play_beside_model(steps)
+}
+
+test "a removed player's own games count toward their hundred a day" {
+  var steps: List<(Guest, Move)> = [(:di, :use_code), (:di, :be_removed)]
+  steps.grow_by(101, (:di, :ask_for_another))
+  play_beside_model(steps)
+}
+
+fn play_beside_model(steps: [(Guest, Move)]) {
   var db = after_first_game(), tx = fake_tx("ann", Moment.epoch())
-  var seated = Set<Text>(), removed = Set<Text>()
+  var seated = Set<Text>(), removed = Set<Text>(), hosted = Map<Text, Int>()
   ann = fake_user("ann")
   next_id = endings.play_again(ann, edit db, edit tx, "1")
   for (guest, move) in steps {
@@ -91,7 +102,15 @@ test "whoever comes and goes, only those who were removed need the code" (
     match move {
       :ask_for_another => {
         if not removed.has(user.id) { seated.add(user.id) }
-        expect (endings.play_again(user, edit db, edit tx, "1") == next_id) == seated.has(user.id)
+        if seated.has(user.id) {
+          expect endings.play_again(user, edit db, edit tx, "1") == next_id
+        } else if hosted.get(user.id) == 100 {
+          expect endings.play_again(user, edit db, edit tx, "1") fails calls.CallError(e)
+            and e.message.contains("You've hosted 100 games today")
+        } else {
+          expect endings.play_again(user, edit db, edit tx, "1") != next_id
+          hosted.get_or_insert(user.id, 0) += 1
+        }
       }
       :use_code => {
         code = db.games.get(next_id)?.code else panic("there's none")
