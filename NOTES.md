@@ -4,7 +4,7 @@
 Who may see and do what:
 - A **visitor** can only sign in or make an account.
 - **Anyone who is signed in** can host a game. With its invitation code, they can see its name, host and gap, and take a seat before the deal.
-- A **player** sees their game's bridge, votes and talk, their own letters, and how many ants each friend holds.
+- A **player** sees their game's bridge, fallen words, votes and talk, their own letters, and how many ants each friend holds.
 - The **host** is a player who also sets the gap and the size of a hand, removes players before the deal, deals, and can call the game off.
 - **Staff and admins** look after accounts. In games they're like anyone else.
 
@@ -13,18 +13,21 @@ In every game:
 2. Nobody spends or changes another player's ants, and nobody spends an ant that they don't hold.
 3. Only its players can see or change a game, and nobody is seated by someone else.
 4. Only the host sets the gap and deals. The gap and the players are fixed from then on.
-5. A word is only proposed in turn, and in its author's own name.
+5. A word or a take-down is only proposed in turn, and in the proposer's own name.
 6. Each word after the first begins with the last letters of the one before, and costs just its new letters.
-7. No word joins the bridge until the group approves it, and none ever leaves it.
-8. Nobody votes for someone else, or on their own word.
-9. Only its author or the group's vote drops a word from a game in play, and its ants then return.
+7. No word joins the bridge until the group approves it. A word only leaves the bridge from its end, by the group's vote, and that changes nobody's hand.
+8. Nobody votes for someone else, or on their own proposal.
+9. Only its proposer or the group's vote drops a proposal from a game in play, and any ants in it then return.
 10. The game ends as soon as the gap is spanned, and its result never changes.
-11. The number that cross is three times the shortest overlap, or the ants left in all hands if that's smaller.
+11. The number that cross is three times the shortest overlap of the standing words, or the ants left in all hands if that's smaller.
 12. Nobody takes away another player's turn or vote until they've owed it for two minutes, and only a move or a new voter gives a slow player longer.
 13. After the deal, new ants only come by spending a swap.
 14. A game is only called off by its host, or by more than half of its guests while the host is away.
 15. Someone who was removed from a game only gets back in with its new code.
-16. Nobody takes back more than two words in one turn, and a word that's taken back returns all of its ants.
+16. Nobody takes back more than two proposals in one turn, and a word that's taken back returns all of its ants.
+17. Every ant is in just one place: a hand, a word being voted on, the bridge or the water. None ever leaves the water.
+18. Taking a word down always leaves more ants in hand than the rest of the gap takes.
+19. Only one word comes down in a turn.
 
 ## Other rules
 - A game has 2 to 6 players, a gap of 10 to 40 ants, and hands of 8 to 20. It can't be dealt unless there are more ants than the gap takes.
@@ -41,11 +44,17 @@ In every game:
 - A word needs more than half of the other players who are at the table, so a tie rejects it. One approval is enough if the other voters are away or were skipped.
 - A rejected word costs the turn. Its ants return, and the next player goes.
 - A vote closes as soon as its outcome is sure. Until then a voter can change their mind, and the author can take the word back.
-- The first take-back in a turn is free. The second ends the turn as a pass does, and the page warns of that beforehand. The count starts afresh with each turn, even if that's the same player's because the rest are away. In a game from an older build, it starts at none.
+- On their turn, a player can propose taking down the bridge's last word, whoever laid it. That's refused if the bridge is empty, a vote is open, the game is over, or it would break rule 18 or 19, and the page says which.
+- A take-down is voted on and taken back as a word is. The word's author has a vote, unless they proposed it. The word stands until the vote passes, and a rejection costs the turn and no ants.
+- The proposer, beforehand, and the voters see the word, how many ants would fall, and the weakest joint and how many could still cross, now and afterwards. During the vote, players plan their next word on the bridge as it stands.
+- The ants that were paid for a word that's taken down fall into the water, and its joint no longer counts. The letters that it shared stay. If it was the only word, the rules for a first word apply again. A fallen word may be laid again, and is paid for afresh.
+- After a take-down, its proposer keeps the turn with two fresh minutes, unless they're away.
+- Once a word has fallen, the game's page shows how many ants have, and lists the fallen words apart, with who laid each and what it cost. The talk records how each proposed take-down ended, even if that's by the game being called off.
+- The first take-back in a turn is free, whether it's of a word or a take-down, and they count together. The second ends the turn as a pass does, and the page warns of that beforehand. The count starts afresh with each turn, even if that's the same player's because the rest are away. In a game from an older build, it starts at none.
 - A player may pass, and passing never ends a game.
 - Twice in a game, a player can spend their turn to swap up to three ants for new ones, which bring the hand as near as they can to two vowels in five. None of them has a letter that was given up in that swap.
 - A player can step away, and anyone who still owes a move or a vote two minutes after the last one was made can be marked away by another. Turns and votes then go on without them until they come back. Their ants still count, and a word always needs at least one friend's approval.
-- Those two minutes start again when a vote closes or someone is left the turn. Otherwise only a player's first vote on a word restarts them, and no coming or going does. Someone who comes back gets two minutes of their own, every time.
+- Those two minutes start again when a vote closes or someone is left the turn. Otherwise only a player's first vote on a proposal restarts them, and no coming or going does. Someone who comes back gets two minutes of their own, every time.
 - The host can call a game off alone, even while away. No ants cross then.
 - While the host is away from a dealt game, a guest can ask to call it off. It ends once more than half of all the guests, away or not, are asking, and if too few are left to agree, it waits. Every player sees who is asking and how many it takes.
 - A guest who is away can't ask, but an ask that they've made still counts. A guest can take theirs back, away or not, and all asks lapse when the host returns.
@@ -56,4 +65,5 @@ In every game:
 - After a game, the first player to ask for another hosts it, and the rest can follow them in. Someone who finds it full or already dealt hosts another, which the rest are then offered instead.
 - A removal from a rematch shuts out only that player. Their old game offers "Build another bridge", which hosts a separate game and never replaces what the others are offered. A rematch that an older build closed by a removal stays closed.
 - The picture draws at most 21 ants on each bank, and the figures under it are exact. If the bridge overshoots into their place, the ants that crossed rest on the shore below it, so that they hide no letter.
+- On a narrow screen, a bridge's letters are in type of at least 11 pixels. Its picture scrolls sideways if it has to, and goes back to the bridge's end after each move. The page never scrolls sideways. Before the deal, the picture has no letters, and shows the whole gap.
 - A game keeps the newest 200 lines of its talk and moves.
