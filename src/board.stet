@@ -61,7 +61,11 @@ export query show(user: User, now: Now, db: State, id: Text) -> Board {
       and result.bridge.map(word => (word.text, word.overlap))
         == saved.bridge.map(word => (word.text, word.overlap))
       and result.proposal.map(open => (open.word.text, open.word.overlap))
-        == saved.proposal.map(word => (word.text, word.overlap))
+        == if saved.proposal?.motion is some(:lay(word)) {
+          some((word.text, word.overlap))
+        } else {
+          none
+        }
   }
 
   game = access.own_game(db, user, id)
@@ -114,7 +118,8 @@ fn shown_ballot(game: Game) -> Ballot? {
     vote: game.votes.get(seat.player_id),
   })
 
-  Ballot { word: shown_word(game, proposal), voters, taking_back_ends_turn: game.has_taken_back }
+  :lay(word) = proposal.motion
+  Ballot { word: shown_word(game, word), voters, taking_back_ends_turn: game.has_taken_back }
 }
 
 fn position_of(game: Game, player_id: Str) -> Int {

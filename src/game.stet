@@ -1,5 +1,6 @@
 // A game, as it's saved. All of its players may know everything that's here.
 import time
+import server/store
 import ../share/crossing
 import ../share/letters
 import ../share/setup { GameName, Setup, swaps_per_game }
@@ -18,6 +19,23 @@ pub data Word { text: Text, author_id: Text, overlap: Size } where overlap < tex
 
 pub fn Word.cost(self) -> List<u8> { @text.bytes[@overlap..] }
 
+pub type Motion = lay(Word)
+
+// What a player has put to the group's vote. Nobody lays a word for someone else.
+pub data Proposal { proposer_id: Text, motion: Motion }
+  where if motion is :lay(word) { word.author_id == proposer_id } else { true }
+
+pub Proposal is store.Row {
+  version = 2
+
+  // Older builds saved just the word.
+  fn upgrade(take old: Word) -> Proposal { Proposal.to_lay(old) }
+}
+
+pub fn Proposal.to_lay(take word: Word) -> Proposal {
+  Proposal { proposer_id: word.author_id, motion: :lay(word) }
+}
+
 pub type Vote = approve | reject
 
 pub data Game {
@@ -30,8 +48,8 @@ pub data Game {
   away: Set<Text> = Set(),  // Turns and votes go on without these players.
   stage: Stage = :gathering,
   bridge: List<Word> = [],
-  proposal: Word? = none,          // This is waiting for the group's approval.
-  votes: Map<Text, Vote> = Map(),  // by player, on the latest word that was proposed
+  proposal: Proposal? = none,      // This is waiting for the group's approval.
+  votes: Map<Text, Vote> = Map(),  // by player, on the latest proposal
   turn: Int = 0,                   // a position in `seats`
   has_taken_back: Bool = false,    // whether a word has been taken back in this turn
 
@@ -81,7 +99,10 @@ pub fn Game.played_by(self, id: Str) -> List<u8> {
     counting.costs_add_up(@bridge, id, letter)
   }
 
-  if @proposal is some(word) and word.author_id == id { return in_bridge + word.cost() }
+  if @proposal?.motion is some(:lay(word)) and word.author_id == id {
+    return in_bridge + word.cost()
+  }
+
   in_bridge
 }
 
@@ -107,10 +128,10 @@ pub fn Game.ants_held_by(self, id: Str) -> Int {
 }
 
 // A vote still counts if its voter has gone away since.
-pub fn Game.voters(self, word: Word) -> List<Seat> {
+pub fn Game.voters(self, proposal: Proposal) -> List<Seat> {
   @seats.filter(seat => {
     id = seat.player_id
-    id != word.author_id and (@votes.has(id) or not @away.has(id))
+    id != proposal.proposer_id and (@votes.has(id) or not @away.has(id))
   })
 }
 
@@ -119,8 +140,8 @@ pub fn Game.is_waiting_for(self, id: Str) -> Bool {
   claim result == terms.is_awaited(self, id)
 
   if @stage is not :building or @away.has(id) { return false }
-  word = @proposal else return @is_turn_of(id)
-  @voters(word).any(seat => seat.player_id == id) and not @votes.has(id)
+  open = @proposal else return @is_turn_of(id)
+  @voters(open).any(seat => seat.player_id == id) and not @votes.has(id)
 }
 
 pub fn Game.is_held_up_by(self, id: Str, now: Moment) -> Bool {

@@ -18,18 +18,20 @@ export mutation propose(user: User, edit db: State, edit tx: Tx, id: Text, step:
 
 export mutation withdraw(user: User, edit db: State, edit tx: Tx, id: Text, step: Int) {
   claim succeeds
-    == (open_to(old db, user, id, step) is some(seen) and seen.proposal?.author_id == user.id)
+    == (open_to(old db, user, id, step)?.proposal is some(open) and open.proposer_id == user.id)
   claim if succeeds { db.games.row(id) is some(saved) and saved.proposal is none }
 
   var game = game_at_step(db, user, id, step)
-  word = turns.withdraw(edit game, user.id)
-  talk.record(edit db, id, user.id, :took_back(word.text))
+  match turns.withdraw(edit game, user.id).motion {
+    :lay(word) => talk.record(edit db, id, user.id, :took_back(word.text))
+  }
+
   save(edit db, id, game, tx.now)
 }
 
 export mutation vote(user: User, edit db: State, edit tx: Tx, id: Text, step: Int, choice: Vote) {
   claim succeeds
-    == (open_to(old db, user, id, step)?.proposal is some(word) and word.author_id != user.id)
+    == (open_to(old db, user, id, step)?.proposal is some(open) and open.proposer_id != user.id)
   claim if succeeds {
     db.games.row(id) is some(saved) and saved.votes.get(user.id) == choice
   }
@@ -72,7 +74,7 @@ pub fn save(edit db: State, id: Str, take game: Game, now: Moment) {
 
 // Closes the vote if its outcome is sure, and tells the table.
 pub fn settle_vote(edit db: State, id: Str, edit game: Game) {
-  word = game.proposal else return
+  some(:lay(word)) = copy game.proposal?.motion else return
   match voting.settle(edit game) {
     :approved => talk.record(edit db, id, word.author_id, :got_approval(word.text))
     :rejected => talk.record(edit db, id, word.author_id, :got_rejection(word.text))

@@ -2,7 +2,7 @@
 import calls
 import ../share/letters
 import ../share/words
-import ./game { Game, Word }
+import ./game { Game, Proposal, Word }
 import ./rules/terms
 
 // `dealt` has all of the author's ants, including those that they've played.
@@ -14,14 +14,14 @@ pub fn propose(edit game: Game, author_id: Str, text: Str, dealt: [u8]) {
 
   // A word costs its author just its new letters, and costs nobody else anything.
   claim if succeeds {
-    game.proposal is some(word) and word.text == text and every id: Text {
+    game.proposal?.motion is some(:lay(word)) and word.text == text and every id: Text {
       (old game).ants_held_by(id) - game.ants_held_by(id)
         == if id == author_id { text.size - word.overlap } else { 0 }
     }
   }
 
   // They're those very letters, and each was in its author's hand.
-  claim if succeeds and game.proposal is some(word) {
+  claim if succeeds and game.proposal?.motion is some(:lay(word)) {
     word.author_id == author_id
       and terms.differ_by_cost(game, old game, word)
       and terms.can_afford(old game, word, dealt)
@@ -46,19 +46,19 @@ pub fn propose(edit game: Game, author_id: Str, text: Str, dealt: [u8]) {
   }
 
   overlap = words.overlap_after(bridge, text)
-  game.proposal = Word { text, author_id, overlap }
+  game.proposal = Proposal.to_lay(Word { text, author_id, overlap })
   game.votes = Map()
   game.step += 1
 }
 
-// Returns the word. Its author keeps the turn the first time, and the second time it ends.
-pub fn withdraw(edit game: Game, player_id: Str) -> Word {
-  // Its author gets back the very letters that it cost.
+// Returns the proposal. Its proposer keeps the turn the first time, and the second time it ends.
+pub fn withdraw(edit game: Game, player_id: Str) -> Proposal {
   claim if succeeds {
-    (old game).proposal == result
-      and result.author_id == player_id
-      and terms.differ_by_cost(old game, game, result)
+    (old game).proposal == result and result.proposer_id == player_id
   }
+
+  // A word's author gets back the very letters that it cost.
+  claim if succeeds and result.motion is :lay(word) { terms.differ_by_cost(old game, game, word) }
 
   claim if succeeds {
     spec unproposed = Game { ..old game, proposal: none, step: game.step }
@@ -70,8 +70,8 @@ pub fn withdraw(edit game: Game, player_id: Str) -> Word {
   }
 
   check_is_present(game, player_id)
-  word = open_proposal(game)
-  if word.author_id != player_id {
+  proposal = open_proposal(game)
+  if proposal.proposer_id != player_id {
     fail calls.forbidden("Only its author can take a word back.")
   }
 
@@ -83,7 +83,7 @@ pub fn withdraw(edit game: Game, player_id: Str) -> Word {
     game.step += 1
   }
 
-  word
+  proposal
 }
 
 pub fn pass(edit game: Game, player_id: Str) {
@@ -113,7 +113,7 @@ pub fn check_is_present(game: Game, player_id: Str) {
   }
 }
 
-pub fn open_proposal(game: Game) -> Word {
+pub fn open_proposal(game: Game) -> Proposal {
   game.proposal else fail calls.invalid("No word is waiting for a vote.")
 }
 

@@ -1,17 +1,17 @@
-// How the group decides on a word.
+// How the group decides on a proposal.
 import calls
 import ../share/letters
-import ./game { Game, Vote, Word }
+import ./game { Game, Proposal, Vote }
 import ./rules/terms
 import ./turns
 
 pub type Verdict = undecided | approved | rejected
 
-// A word needs more than half of the voters. With no voters at all, it waits.
+// A proposal needs more than half of the voters. With no voters at all, it waits.
 pub fn verdict(approvals: Size, rejections: Size, silent: Size) -> Verdict {
   claim (result is :approved) == (2 * approvals > approvals + rejections + silent)
 
-  // A word isn't thrown out while those who have yet to vote could save it.
+  // It isn't thrown out while those who have yet to vote could save it.
   claim if result is :rejected { approvals + silent <= rejections }
 
   // Once everyone has voted, the game goes on.
@@ -24,14 +24,14 @@ pub fn verdict(approvals: Size, rejections: Size, silent: Size) -> Verdict {
 
 pub fn cast(edit game: Game, voter_id: Str, vote: Vote) {
   turns.check_is_present(game, voter_id)
-  if turns.open_proposal(game).author_id == voter_id {
+  if turns.open_proposal(game).proposer_id == voter_id {
     fail calls.forbidden("You can't vote on your own word.")
   }
 
   game.votes[voter_id] = vote
 }
 
-// Closes the vote on the proposed word, if its outcome is sure.
+// Closes the vote on the proposal, if its outcome is sure.
 pub fn settle(edit game: Game) -> Verdict {
   claim if (old game).proposal is some(open) {
     (result is :approved) == terms.is_approved(old game, open)
@@ -40,14 +40,14 @@ pub fn settle(edit game: Game) -> Verdict {
 
   // A rejected word leaves the bridge alone, and all of its ants stop counting as played.
   claim if result is :rejected { game.proposal is none and game.bridge == old game.bridge }
-  claim if result is :rejected and (old game).proposal is some(dropped) {
+  claim if result is :rejected and (old game).proposal?.motion is some(:lay(dropped)) {
     game.ants_held_by(dropped.author_id)
       == (old game).ants_held_by(dropped.author_id) + dropped.text.size - dropped.overlap
   }
 
   // Its author gets back the very letters that it cost. No other verdict changes a hand.
-  claim if result is :rejected {
-    (old game).proposal is some(dropped) and terms.differ_by_cost(old game, game, dropped)
+  claim if result is :rejected and (old game).proposal?.motion is some(:lay(dropped)) {
+    terms.differ_by_cost(old game, game, dropped)
   } else {
     every id: Text {
       every letter: u8 {
@@ -65,11 +65,11 @@ pub fn settle(edit game: Game) -> Verdict {
     }
   }
 
-  word = game.proposal else return :undecided
-  decided = count_votes(game, word)
+  proposal = game.proposal else return :undecided
+  decided = count_votes(game, proposal)
   if decided is :undecided { return decided }
 
-  if decided is :approved {
+  if decided is :approved and proposal.motion is :lay(word) {
     game.bridge.push(word)
     if game.is_across() { game.stage = :spanned }
   }
@@ -79,11 +79,11 @@ pub fn settle(edit game: Game) -> Verdict {
   decided
 }
 
-fn count_votes(game: Game, word: Word) -> Verdict {
-  claim (result is :approved) == terms.is_approved(game, word)
-  claim (result is :rejected) == terms.is_rejected(game, word)
+fn count_votes(game: Game, proposal: Proposal) -> Verdict {
+  claim (result is :approved) == terms.is_approved(game, proposal)
+  claim (result is :rejected) == terms.is_rejected(game, proposal)
 
-  voters = game.voters(word)
+  voters = game.voters(proposal)
   approvals = voters.count(seat => game.votes.get(seat.player_id) == :approve)
   rejections = voters.count(seat => game.votes.get(seat.player_id) == :reject)
   verdict(approvals, rejections, silent: voters.size - approvals - rejections)

@@ -1,6 +1,6 @@
 // How a word is proposed, voted on and added to the bridge. `actor` is whoever made the change.
 import server/saved_state { Tx }
-import ../game { Game, Word }
+import ../game { Game, Proposal }
 import ../state { State }
 import ./terms { all_edits, is_approved, is_rejected, may_move, reaches_far_bank }
 
@@ -40,29 +40,29 @@ pub fn keep_rules(before: State, after: State, edit tx: Tx) {
 }
 
 fn proposes_in_turn(before: Game, after: Game, actor: Str) -> Bool {
-  word = newly_proposed(before, after) else return true
-  may_move(before, actor) and word.author_id == actor
+  proposal = newly_proposed(before, after) else return true
+  may_move(before, actor) and proposal.proposer_id == actor
 }
 
 fn proposes_the_longest_overlap(before: Game, after: Game) -> Bool {
-  word = newly_proposed(before, after) else return true
+  some(:lay(word)) = newly_proposed(before, after)?.motion else return true
   terms.has_longest_overlap(after, word)
 }
 
 fn proposes_a_playable_word(before: Game, after: Game) -> Bool {
-  word = newly_proposed(before, after) else return true
+  some(:lay(word)) = newly_proposed(before, after)?.motion else return true
   terms.is_playable(after, word)
 }
 
-fn newly_proposed(before: Game, after: Game) -> Word? {
-  word = try after.proposal
-  if before.proposal == word { none } else { word }
+fn newly_proposed(before: Game, after: Game) -> Proposal? {
+  proposal = try after.proposal
+  if before.proposal == proposal { none } else { proposal }
 }
 
 fn casts_only_own_vote(before: Game, after: Game, actor: Str) -> Bool {
   if newly_proposed(before, after) is not none { return after.votes.is_empty() }
   may_vote =
-    before.proposal is some(word) and word.author_id != actor and not before.away.has(actor)
+    before.proposal is some(open) and open.proposer_id != actor and not before.away.has(actor)
   after.seats.all(seat => {
     voter = seat.player_id
     after.votes.get(voter) == before.votes.get(voter) or (voter == actor and may_vote)
@@ -71,24 +71,26 @@ fn casts_only_own_vote(before: Game, after: Game, actor: Str) -> Bool {
 
 fn builds_by_approval(before: Game, after: Game) -> Bool {
   if after.bridge == before.bridge { return true }
-  word = before.proposal else return false
-  after.bridge == before.bridge + [word] and after.proposal is none and is_approved(after, word)
+  open = before.proposal else return false
+  after.proposal is none and is_approved(after, open) and match open.motion {
+    :lay(word) => after.bridge == before.bridge + [word]
+  }
 }
 
 fn drops_fairly(before: Game, after: Game, actor: Str) -> Bool {
-  word = before.proposal else return true
-  if after.proposal == word or after.bridge != before.bridge { return true }
-  is_rejected(after, word) or actor == word.author_id or after.stage is :called_off
+  open = before.proposal else return true
+  if after.proposal == open or after.bridge != before.bridge { return true }
+  is_rejected(after, open) or actor == open.proposer_id or after.stage is :called_off
 }
 
 fn closes_a_sure_vote(before: Game, after: Game) -> Bool {
-  word = after.proposal else return true
+  open = after.proposal else return true
   is_same_count = before.seats.all(seat => {
     id = seat.player_id
     after.votes.get(id) == before.votes.get(id) and after.away.has(id) == before.away.has(id)
   })
 
-  is_same_count or not (is_approved(after, word) or is_rejected(after, word))
+  is_same_count or not (is_approved(after, open) or is_rejected(after, open))
 }
 
 fn ends_when_spanned(before: Game, after: Game) -> Bool {

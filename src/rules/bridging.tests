@@ -1,4 +1,4 @@
-import ../game { Seat, Vote }
+import ../game { Seat, Vote, Word }
 import ./samples {
   add_proposal, approve_as_cy, broken_game_rule, building, cast, drop_proposal, put_forward,
   reject_as_cy, take_back, voting,

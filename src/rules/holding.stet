@@ -45,8 +45,8 @@ pub fn keep_rules(before: State, after: State, edit tx: Tx) {
 fn keep_letters(before: State, after: State, edit tx: Tx) {
   is_paid_for = after.games.all_changes(before.games, (id, old_game, new_game) => {
     (some(was), some(now)) = (old_game, new_game) else return true
-    word = now.proposal else return true
-    if was.proposal == word { return true }
+    some(:lay(word)) = now.proposal?.motion else return true
+    if was.proposal == now.proposal { return true }
     dealt = ants_in(before.hands.get((id, word.author_id)))
     letters.can_pay(was.hand_of(word.author_id, dealt), terms.new_letters(word))
   })

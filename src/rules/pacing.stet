@@ -56,8 +56,8 @@ fn passes_turn_fairly(before: Game, after: Game, actor: Str) -> Bool {
 fn may_end_turn(before: Game, after: Game, actor: Str) -> Bool {
   if before.stage is not :building or after.proposal is not none { return false }
   if takes_back(before, after, actor) { return before.has_taken_back }
-  if before.proposal is some(word) {
-    return after.bridge != before.bridge or is_rejected(after, word)
+  if before.proposal is some(open) {
+    return after.bridge != before.bridge or is_rejected(after, open)
   }
 
   is_awaited(before, actor)
@@ -73,7 +73,8 @@ fn must_end_turn(before: Game, after: Game, actor: Str) -> Bool {
 
 // An author can also lose their word by skipping a voter, which isn't taking it back.
 fn takes_back(before: Game, after: Game, actor: Str) -> Bool {
-  before.proposal?.author_id == actor
+  before.proposal is some(open)
+    and open.proposer_id == actor
     and after.stage is :building
     and after.proposal is none
     and after.bridge == before.bridge

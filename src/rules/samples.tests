@@ -2,7 +2,7 @@
 // would notice if a rule were weakened or removed.
 import server/private_rows { Private }
 import server/saved_state
-import ../game { Game, Seat, Vote, Word }
+import ../game { Game, Proposal, Seat, Vote, Word }
 import ../state { Hand, State }
 
 // In each sample, the last move was a minute before this.
@@ -32,7 +32,7 @@ pub fn cast(edit game: Game, voter_id: Str, vote: Vote) {
 }
 
 pub fn put_forward(edit game: Game, author_id: Str, text: Str = "ANTHEM", overlap: Size = 3) {
-  game.proposal = Word { text, author_id, overlap }
+  game.proposal = Proposal.to_lay(Word { text, author_id, overlap })
   count_move(edit game)
 }
 
@@ -84,7 +84,8 @@ pub fn voting(gap: Int = 18) -> Game {
 }
 
 pub fn add_proposal(edit game: Game) {
-  game.bridge.push(game.proposal.take() else panic("there's none"))
+  some(:lay(word)) = game.proposal.take()?.motion else panic("there's none")
+  game.bridge.push(word)
   end_turn(edit game)
 }
 

@@ -15,7 +15,7 @@ pub fn stays_true(before: State, after: State, fact: fn(Game) -> Bool) -> Bool {
 pub fn seats_each_player_once(game: Game) -> Bool {
   game.seats.first()?.player_id == game.host_id
     and game.bridge.all(word => is_seated(game, word.author_id))
-    and (game.proposal.map(word => is_seated(game, word.author_id)) else true)
+    and (game.proposal.map(open => is_seated(game, open.proposer_id)) else true)
     and (game.stage is not :gathering or has_no_words(game))
     and every i, seat in game.seats {
       every j, other in game.seats { i == j or seat.player_id != other.player_id }
@@ -23,8 +23,8 @@ pub fn seats_each_player_once(game: Game) -> Bool {
 }
 
 pub fn can_go_on(game: Game) -> Bool {
-  if game.proposal is some(word) {
-    return game.stage is :building and has_turn(game, word.author_id)
+  if game.proposal is some(open) {
+    return game.stage is :building and has_turn(game, open.proposer_id)
   }
 
   match game.stage {
@@ -43,7 +43,7 @@ pub fn spans_with_a_joint(game: Game) -> Bool {
   if (game.stage is :spanned) != reaches_far_bank(game) { return false }
   if game.stage is :gathering { return has_no_words(game) }
   if game.bridge.first() is some(first) { return first.text.size < game.setup.gap }
-  opening = game.proposal else return true
+  some(:lay(opening)) = game.proposal?.motion else return true
   opening.text.size < game.setup.gap
 }
 

@@ -1,4 +1,4 @@
-import ../game { Seat, Word }
+import ../game { Proposal, Seat, Word }
 import ./samples { broken_game_rule, building, gathering, voting }
 
 test "the host and each author have a seat, and nobody has two" {
@@ -10,7 +10,7 @@ test "the host and each author have a seat, and nobody has two" {
       Game { ..gathering(), host_id: "di" },
       Game { ..gathering(), seats: gathering().seats + [Seat { player_id: "bo" }] },
       Game { ..building(), bridge: [strangers_word] },
-      Game { ..building(), proposal: strangers_word },
+      Game { ..building(), proposal: Proposal.to_lay(strangers_word) },
       Game { ..building(), stage: :gathering },
     )
   )
@@ -38,7 +38,7 @@ test "a change that leaves the turn with someone who is away isn't saved" {
 
 test "a gap is spanned by its bridge, and never by one word" {
   var start = voting(gap: 10)
-  second = start.proposal.take() else panic("there's none")
+  some(:lay(second)) = start.proposal.take()?.motion else panic("there's none")
   spanned = Game { ..start, stage: :spanned, bridge: start.bridge + [second] }
   expect spans_with_a_joint(each(gathering(), building(), voting(), spanned))
 
@@ -49,7 +49,7 @@ test "a gap is spanned by its bridge, and never by one word" {
       Game { ..spanned, bridge: start.bridge },
       Game { ..spanned, bridge: [] },
       Game { ..spanned, bridge: [long] },
-      Game { ..start, bridge: [], proposal: long },
+      Game { ..start, bridge: [], proposal: Proposal.to_lay(long) },
     )
   )
 }

@@ -1,6 +1,6 @@
 // The terms that the rules are written in, taken from NOTES.md. game.stet answers the same
 // questions for the moves. Keep the two apart, or one slip would change a move and its rule alike.
-import ../game { Game, Vote, Word }
+import ../game { Game, Proposal, Vote, Word }
 import ../state { State }
 
 // Tests each game that a change has edited, as it was and as it is now.
@@ -23,8 +23,8 @@ pub fn has_turn(game: Game, id: Str) -> Bool {
 // Whether the player owes the table a move or a vote.
 pub fn is_awaited(game: Game, id: Str) -> Bool {
   if game.stage is not :building or game.away.has(id) { return false }
-  word = game.proposal else return has_turn(game, id)
-  is_seated(game, id) and id != word.author_id and not game.votes.has(id)
+  open = game.proposal else return has_turn(game, id)
+  is_seated(game, id) and id != open.proposer_id and not game.votes.has(id)
 }
 
 pub fn may_move(game: Game, id: Str) -> Bool { is_awaited(game, id) and game.proposal is none }
@@ -66,27 +66,27 @@ pub fn may_ask_to_end(game: Game, id: Str) -> Bool {
 }
 
 // Someone who is away is only one of the voters if they voted before they went.
-fn count_voters(game: Game, word: Word) -> Int {
+fn count_voters(game: Game, proposal: Proposal) -> Int {
   game.seats.count(seat => {
     is_excused = game.away.has(seat.player_id) and not game.votes.has(seat.player_id)
-    seat.player_id != word.author_id and not is_excused
+    seat.player_id != proposal.proposer_id and not is_excused
   })
 }
 
-fn count_votes(game: Game, word: Word, vote: Vote) -> Int {
+fn count_votes(game: Game, proposal: Proposal, vote: Vote) -> Int {
   game.seats.count(
-    seat => seat.player_id != word.author_id and game.votes.get(seat.player_id) == vote
+    seat => seat.player_id != proposal.proposer_id and game.votes.get(seat.player_id) == vote
   )
 }
 
-pub fn is_approved(game: Game, word: Word) -> Bool {
-  2 * count_votes(game, word, :approve) > count_voters(game, word)
+pub fn is_approved(game: Game, proposal: Proposal) -> Bool {
+  2 * count_votes(game, proposal, :approve) > count_voters(game, proposal)
 }
 
-// Someone is against the word, and it would fall even if all the rest approved.
-pub fn is_rejected(game: Game, word: Word) -> Bool {
-  rejections = count_votes(game, word, :reject)
-  rejections > 0 and 2 * rejections >= count_voters(game, word)
+// Someone is against the proposal, and it would fail even if all the rest approved.
+pub fn is_rejected(game: Game, proposal: Proposal) -> Bool {
+  rejections = count_votes(game, proposal, :reject)
+  rejections > 0 and 2 * rejections >= count_voters(game, proposal)
 }
 
 // The overlap sets both the word's cost and the game's result, so only the longest will do.
@@ -121,7 +121,7 @@ pub spec fn charge(word: Word, id: Str, letter: u8) -> Int {
 }
 
 pub spec fn spent(game: Game, id: Str, letter: u8) -> Int {
-  at_stake = if game.proposal is some(word) { charge(word, id, letter) } else { 0 }
+  at_stake = if game.proposal?.motion is some(:lay(word)) { charge(word, id, letter) } else { 0 }
   game.bridge.sum(word => charge(word, id, letter)) + at_stake
 }
 
@@ -150,7 +150,7 @@ pub spec fn price(word: Word, id: Str) -> Int {
 }
 
 pub spec fn ants_held(game: Game, id: Str) -> Int {
-  at_stake = if game.proposal is some(word) { price(word, id) } else { 0 }
+  at_stake = if game.proposal?.motion is some(:lay(word)) { price(word, id) } else { 0 }
   game.setup.hand_size - game.bridge.sum(word => price(word, id)) - at_stake
 }
 
