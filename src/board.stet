@@ -7,6 +7,7 @@ import ./endings
 import ./game { Game, Seat, Stage, Vote, Word }
 import ./rules/terms
 import ./state { State }
+import ./turns
 
 pub data Player {
   key id: Text,
@@ -20,7 +21,14 @@ pub data Player {
 
 pub data PlayedWord { key text: Text, overlap: Size, author: Int }
 pub data Voter { key player: Int, vote: Vote? }
-pub data Ballot { word: PlayedWord, voters: List<Voter>, taking_back_ends_turn: Bool }
+pub type Question = lay(PlayedWord) | take_down(PlayedWord)
+
+pub data Ballot {
+  question: Question,
+  proposer: Int,
+  voters: List<Voter>,
+  taking_back_ends_turn: Bool,
+}
 
 // A player is named by their position in `players`.
 pub data Board {
@@ -34,7 +42,9 @@ pub data Board {
   hand: Text,  // in alphabetical order
   swaps_left: Int,
   bridge: List<PlayedWord>,
+  fallen: List<PlayedWord>,
   proposal: Ballot?,
+  why_no_take_down: Text?,
   turn: Int,
   step: Int,
   needs_me: Bool,
@@ -55,17 +65,14 @@ export query show(user: User, now: Now, db: State, id: Text) -> Board {
       }
   }
 
-  // Players build on the words that are saved, and vote on the one that would join them.
+  // Players build on the words that are saved, and vote on the one that would join or leave them.
   claim if succeeds and db.games.row(id) is some(saved) {
     result.step == saved.step
       and result.bridge.map(word => (word.text, word.overlap))
         == saved.bridge.map(word => (word.text, word.overlap))
-      and result.proposal.map(open => (open.word.text, open.word.overlap))
-        == if saved.proposal?.motion is some(:lay(word)) {
-          some((word.text, word.overlap))
-        } else {
-          none
-        }
+      and result.fallen.map(word => (word.text, word.overlap))
+        == saved.fallen.map(word => (word.text, word.overlap))
+      and asks_about(saved, result.proposal?.question)
   }
 
   game = access.own_game(db, user, id)
@@ -81,7 +88,9 @@ export query show(user: User, now: Now, db: State, id: Text) -> Board {
     hand: game.hand_of(user.id, access.own_ants(db, user, id)).sorted().utf8_lossy(),
     swaps_left: game.seats[me].swaps_left,
     bridge: game.bridge.map(word => shown_word(game, word)),
+    fallen: game.fallen.map(word => shown_word(game, word)),
     proposal: shown_ballot(game),
+    why_no_take_down: turns.why_no_take_down(game, user.id),
     turn: game.turn,
     step: game.step,
     needs_me: game.is_waiting_for(user.id),
@@ -91,6 +100,18 @@ export query show(user: User, now: Now, db: State, id: Text) -> Board {
     ants_across: game.ants_across(),
     rematch_host: endings.rematch_for(db, user, id)
       .map(((_, next)) => account.name_of(db, next.host_id)),
+  }
+}
+
+spec fn asks_about(game: Game, question: Question?) -> Bool {
+  match (game.proposal?.motion, question) {
+    (none, none) => true
+    (some(:lay(word)), some(:lay(shown))) =>
+      (shown.text, shown.overlap) == (word.text, word.overlap)
+    (some(:take_down), some(:take_down(shown))) => {
+      game.bridge.last() is some(word) and (shown.text, shown.overlap) == (word.text, word.overlap)
+    }
+    else => false
   }
 }
 
@@ -118,8 +139,13 @@ fn shown_ballot(game: Game) -> Ballot? {
     vote: game.votes.get(seat.player_id),
   })
 
-  :lay(word) = proposal.motion
-  Ballot { word: shown_word(game, word), voters, taking_back_ends_turn: game.has_taken_back }
+  word = shown_word(game, game.subject_of(proposal.motion))
+  Ballot {
+    question: if proposal.motion is :take_down { :take_down(word) } else { :lay(word) },
+    proposer: position_of(game, proposal.proposer_id),
+    voters,
+    taking_back_ends_turn: game.has_taken_back,
+  }
 }
 
 fn position_of(game: Game, player_id: Str) -> Int {

@@ -9,6 +9,7 @@ import ./invitations
 import ./moves
 import ./rules/terms
 import ./state { State }
+import ./talk
 import ./turns
 
 // The host ends the game at once. A guest only asks, and it ends if enough of them are asking.
@@ -41,7 +42,9 @@ export mutation call_off(user: User, edit db: State, id: Text) {
 
   if is_host or game.has_enough_asks() {
     game.stage = :called_off
-    game.proposal = none
+    if game.proposal.take() is some(proposal) {
+      talk.record_outcome(edit db, id, proposal, game.subject_of(proposal.motion).text, :called_off)
+    }
   }
 
   db.games.put(id, game)

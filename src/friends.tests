@@ -34,6 +34,13 @@ pub fn dealt(names: [Str], gap: Int = 18, hand_size: Int = 15) -> Friends {
   friends
 }
 
+// The second word has made a joint of one letter, and it's the next player's turn.
+pub fn weak_start(names: [Str]) -> Friends {
+  friends = dealt(names)
+  for (overlap, cost) in [(0, 5), (1, 4)] { friends.build(overlap, cost) }
+  friends
+}
+
 pub fn Friends.board(self, seat: Int = 0) -> Board { @players[seat].send(Server.board.show(@id)) }
 
 pub fn Friends.seat(self, guest: TestClient) {
@@ -53,6 +60,10 @@ pub fn Friends.deal(self, seat: Int = 0) {
 
 pub fn Friends.propose(self, seat: Int, word: Str) {
   @players[seat].send(Server.moves.propose(@id, @board().step, word))
+}
+
+pub fn Friends.propose_take_down(self, seat: Int) {
+  @players[seat].send(Server.moves.propose_take_down(@id, @board().step))
 }
 
 pub fn Friends.pass(self, seat: Int) { @players[seat].send(Server.moves.pass(@id, @board().step)) }
@@ -83,10 +94,21 @@ pub fn Friends.word(self, overlap: Int, cost: Int) -> Text {
   panic("this hand has no such word")
 }
 
-// Plays a word, which the next players approve until it's on the bridge.
+// Plays a word, and has it approved.
 pub fn Friends.build(self, overlap: Int, cost: Int) {
+  @propose(@board().turn, @word(overlap, cost))
+  @approve()
+}
+
+// Whoever's turn it is has the last word taken down.
+pub fn Friends.take_down(self) {
+  @propose_take_down(@board().turn)
+  @approve()
+}
+
+// The next players approve the proposal until it passes.
+pub fn Friends.approve(self) {
   var seat = @board().turn
-  @propose(seat, @word(overlap, cost))
   while @board().proposal is not none {
     seat = (seat + 1) % @players.size
     @vote(seat, :approve)
@@ -113,6 +135,7 @@ pub fn make_every_move(players: List<TestClient>, name: Str) {
   friends.propose(0, friends.word(overlap: 0, cost: 3))
   host.send(Server.moves.withdraw(id, friends.board().step))
   friends.build(overlap: 0, cost: 3)
+  friends.take_down()
   friends.pass(1)
   host.send(Server.swapping.swap(id, friends.board().step, friends.board().hand[..1]))
   wait(2m)

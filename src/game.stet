@@ -19,7 +19,12 @@ pub data Word { text: Text, author_id: Text, overlap: Size } where overlap < tex
 
 pub fn Word.cost(self) -> List<u8> { @text.bytes[@overlap..] }
 
-pub type Motion = lay(Word)
+// A take-down is always of the bridge's last word.
+pub type Motion = lay(Word) | take_down
+
+pub fn Motion.noun(self) -> Str {
+  if self is :take_down { "proposal" } else { "word" }
+}
 
 // What a player has put to the group's vote. Nobody lays a word for someone else.
 pub data Proposal { proposer_id: Text, motion: Motion }
@@ -48,10 +53,12 @@ pub data Game {
   away: Set<Text> = Set(),  // Turns and votes go on without these players.
   stage: Stage = :gathering,
   bridge: List<Word> = [],
+  fallen: List<Word> = [],         // These were taken down, and their ants are in the water.
   proposal: Proposal? = none,      // This is waiting for the group's approval.
   votes: Map<Text, Vote> = Map(),  // by player, on the latest proposal
   turn: Int = 0,                   // a position in `seats`
-  has_taken_back: Bool = false,    // whether a word has been taken back in this turn
+  has_taken_back: Bool = false,    // whether a proposal has been taken back in this turn
+  has_taken_down: Bool = false,    // whether a word has come down in this turn
 
   // This goes up whenever the turn or the proposal changes, so that a late move can be refused.
   step: Int = 0,
@@ -86,24 +93,33 @@ pub fn Game.is_turn_of(self, id: Str) -> Bool {
   @seats.get(@turn)?.player_id == id
 }
 
-// The player's ants that are in the bridge, or in the word that's being voted on.
+// The player's ants that are in the bridge, in the water or in the word that's being voted on.
 pub fn Game.played_by(self, id: Str) -> List<u8> {
   claim every letter: u8 { terms.tally(result, letter) == terms.spent(self, id, letter) }
   claim result.size == @setup.hand_size - terms.ants_held(self, id)
 
-  in_bridge = @bridge.filter(word => word.author_id == id).flat_map(word => word.cost())
-  proof counting.sizes_add_up(@bridge, id)
+  gone = paid_for(@bridge, id) + paid_for(@fallen, id)
+  if @proposal?.motion is some(:lay(word)) and word.author_id == id { return gone + word.cost() }
+  gone
+}
+
+// The ants that the player paid for any of these words.
+fn paid_for(words: [Word], id: Str) -> List<u8> {
+  claim every letter: u8 {
+    terms.tally(result, letter) == words.sum(word => terms.charge(word, id, letter))
+  }
+
+  claim result.size == words.sum(word => terms.price(word, id))
+
+  ants = words.filter(word => word.author_id == id).flat_map(word => word.cost())
+  proof counting.sizes_add_up(words, id)
   prove every letter: u8 {
-    terms.tally(in_bridge, letter) == @bridge.sum(word => terms.charge(word, id, letter))
+    terms.tally(ants, letter) == words.sum(word => terms.charge(word, id, letter))
   } by {
-    counting.costs_add_up(@bridge, id, letter)
+    counting.costs_add_up(words, id, letter)
   }
 
-  if @proposal?.motion is some(:lay(word)) and word.author_id == id {
-    return in_bridge + word.cost()
-  }
-
-  in_bridge
+  ants
 }
 
 // What the player still holds of the ants that they were dealt.
@@ -125,6 +141,20 @@ pub fn Game.ants_held_by(self, id: Str) -> Int {
   claim result == terms.ants_held(self, id)
 
   @setup.hand_size - @played_by(id).size
+}
+
+pub fn Game.ants_in_hands(self) -> Int {
+  claim result == terms.ants_left(self)
+
+  @seats.sum(seat => @ants_held_by(seat.player_id))
+}
+
+// The word that the motion would lay or take down.
+pub fn Game.subject_of(self, motion: Motion) -> Word {
+  match motion {
+    :lay(word) => word
+    :take_down => @bridge.last() else panic("a take-down is only proposed of a standing word")
+  }
 }
 
 // A vote still counts if its voter has gone away since.
@@ -180,6 +210,5 @@ pub fn Game.ants_across(self) -> Int? {
   claim terms.reports_result(self, result)
 
   if @stage is not :spanned { return none }
-  ants_left = @seats.sum(seat => @ants_held_by(seat.player_id))
-  crossing.ants_across(@bridge[1..].map(word => word.overlap), ants_left)
+  crossing.ants_across(@bridge[1..].map(word => word.overlap), @ants_in_hands())
 }

@@ -16,16 +16,20 @@ export mutation propose(user: User, edit db: State, edit tx: Tx, id: Text, step:
   save(edit db, id, game, tx.now)
 }
 
+export mutation propose_take_down(user: User, edit db: State, edit tx: Tx, id: Text, step: Int) {
+  var game = game_at_step(db, user, id, step)
+  turns.propose_take_down(edit game, user.id)
+  save(edit db, id, game, tx.now)
+}
+
 export mutation withdraw(user: User, edit db: State, edit tx: Tx, id: Text, step: Int) {
   claim succeeds
     == (open_to(old db, user, id, step)?.proposal is some(open) and open.proposer_id == user.id)
   claim if succeeds { db.games.row(id) is some(saved) and saved.proposal is none }
 
   var game = game_at_step(db, user, id, step)
-  match turns.withdraw(edit game, user.id).motion {
-    :lay(word) => talk.record(edit db, id, user.id, :took_back(word.text))
-  }
-
+  proposal = turns.withdraw(edit game, user.id)
+  talk.record_outcome(edit db, id, proposal, game.subject_of(proposal.motion).text, :taken_back)
   save(edit db, id, game, tx.now)
 }
 
@@ -74,10 +78,11 @@ pub fn save(edit db: State, id: Str, take game: Game, now: Moment) {
 
 // Closes the vote if its outcome is sure, and tells the table.
 pub fn settle_vote(edit db: State, id: Str, edit game: Game) {
-  some(:lay(word)) = copy game.proposal?.motion else return
+  proposal = game.proposal else return
+  word = game.subject_of(proposal.motion)
   match voting.settle(edit game) {
-    :approved => talk.record(edit db, id, word.author_id, :got_approval(word.text))
-    :rejected => talk.record(edit db, id, word.author_id, :got_rejection(word.text))
+    :approved => talk.record_outcome(edit db, id, proposal, word.text, :approved)
+    :rejected => talk.record_outcome(edit db, id, proposal, word.text, :rejected)
     :undecided => {}
   }
 }

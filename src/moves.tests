@@ -10,7 +10,7 @@ test "a word takes its ants from its author's hand, and returns them if it's tak
     friends = dealt(["ann", "bo"])
     (anns, bos) = (friends.board(0).hand, friends.board(1).hand)
     friends.propose(0, " {anns[..4].lower_ascii()} ")
-    expect friends.board(1).proposal?.word.text == anns[..4]
+    expect friends.board(1).proposal?.question is some(:lay(word)) and word.text == anns[..4]
     expect friends.board(0).hand == anns[4..] and friends.board(1).hand == bos
     expect friends.board(1).players.map(player => player.ants) == [11, 15]
 

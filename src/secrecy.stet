@@ -158,6 +158,12 @@ pub fn propose(trial: Trial, id: Text, step: Int, word: Text) -> ProofOnly<Bool>
   )
 }
 
+pub fn propose_take_down(trial: Trial, id: Text, step: Int) -> ProofOnly<Bool> {
+  claim result
+
+  trial.agrees((user, db, tx) => moves.propose_take_down(user, edit db, edit tx, id, step))
+}
+
 pub fn withdraw(trial: Trial, id: Text, step: Int) -> ProofOnly<Bool> {
   claim result
 

@@ -2,6 +2,7 @@
 import server/backend { User }
 import ./access
 import ./account
+import ./game { Proposal }
 import ./state { State }
 
 pub type Message = Text
@@ -16,6 +17,9 @@ pub type Event =
   | went_away
   | came_back
   | swapped(count: Int)
+  | proposed_take_down(word: Text, outcome: Outcome)
+
+pub type Outcome = approved | rejected | taken_back | called_off
 
 // `seat` is none for someone who left before the deal.
 pub data Line { key number: Int, name: Text, seat: Int?, event: Event }
@@ -36,6 +40,19 @@ export query lines(user: User, db: State, id: Text) -> List<Line> {
 export mutation say(user: User, edit db: State, id: Text, message: Message) {
   _ = access.own_game(db, user, id)
   record(edit db, id, user.id, :said(message))
+}
+
+// Tells the table how a proposal to lay or take down `word` ended.
+pub fn record_outcome(edit db: State, id: Str, proposal: Proposal, word: Str, outcome: Outcome) {
+  event: Event = match (proposal.motion, outcome) {
+    (:take_down, _) => :proposed_take_down(word, outcome)
+    (:lay(_), :approved) => :got_approval(word)
+    (:lay(_), :rejected) => :got_rejection(word)
+    (:lay(_), :taken_back) => :took_back(word)
+    (:lay(_), :called_off) => return
+  }
+
+  record(edit db, id, proposal.proposer_id, event)
 }
 
 pub fn record(edit db: State, id: Str, player_id: Str, take event: Event) {

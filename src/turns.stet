@@ -46,7 +46,35 @@ pub fn propose(edit game: Game, author_id: Str, text: Str, dealt: [u8]) {
   }
 
   overlap = words.overlap_after(bridge, text)
-  game.proposal = Proposal.to_lay(Word { text, author_id, overlap })
+  open_vote(edit game, Proposal.to_lay(Word { text, author_id, overlap }))
+}
+
+pub fn propose_take_down(edit game: Game, proposer_id: Str) {
+  check_may_move(game, proposer_id)
+  if why_no_take_down(game, proposer_id) is some(reason) { fail calls.invalid(reason) }
+  open_vote(edit game, Proposal { proposer_id, motion: :take_down })
+}
+
+// Says why the player can't propose taking the last word down, or returns none if they can.
+pub fn why_no_take_down(game: Game, player_id: Str) -> Text? {
+  if game.is_over() { return "The game is over, so no word can be taken down." }
+  word = game.bridge.last() else return "The bridge is empty, so there's no word to take down."
+  if game.proposal is not none { return "You can't propose a take-down while a vote is open." }
+  if game.away.has(player_id) { return "You can't propose a take-down while you're away." }
+  if not game.is_turn_of(player_id) { return "You can only propose a take-down on your turn." }
+  if game.has_taken_down { return "Only one word can come down in a turn." }
+
+  held = game.ants_in_hands()
+  needed = game.setup.gap - game.bridge_length() + word.cost().size
+  if held <= needed {
+    return "Without {word.text}, the gap would take {needed} more ants. You hold {held} between you, so none would be left to cross."
+  }
+
+  none
+}
+
+fn open_vote(edit game: Game, take proposal: Proposal) {
+  game.proposal = proposal
   game.votes = Map()
   game.step += 1
 }
@@ -63,7 +91,12 @@ pub fn withdraw(edit game: Game, player_id: Str) -> Proposal {
   claim if succeeds {
     spec unproposed = Game { ..old game, proposal: none, step: game.step }
     if (old game).has_taken_back {
-      identical(game, Game { ..unproposed, has_taken_back: false, turn: game.turn })
+      identical(game, Game {
+        ..unproposed,
+        has_taken_back: false,
+        has_taken_down: false,
+        turn: game.turn,
+      })
     } else {
       identical(game, Game { ..unproposed, has_taken_back: true })
     }
@@ -72,7 +105,10 @@ pub fn withdraw(edit game: Game, player_id: Str) -> Proposal {
   check_is_present(game, player_id)
   proposal = open_proposal(game)
   if proposal.proposer_id != player_id {
-    fail calls.forbidden("Only its author can take a word back.")
+    fail calls.forbidden(match proposal.motion {
+      :lay(_) => "Only its author can take a word back."
+      :take_down => "Only its proposer can take a proposal back."
+    })
   }
 
   game.proposal = none
@@ -102,8 +138,8 @@ pub fn spend_swap(edit game: Game, player_id: Str) {
 fn check_may_move(game: Game, player_id: Str) {
   check_is_present(game, player_id)
   if not game.is_turn_of(player_id) { fail calls.forbidden("It isn't your turn.") }
-  if game.proposal is not none {
-    fail calls.invalid("The group is still voting on your word.")
+  if game.proposal is some(open) {
+    fail calls.invalid("The group is still voting on your {open.motion.noun()}.")
   }
 }
 
@@ -121,6 +157,7 @@ pub fn open_proposal(game: Game) -> Proposal {
 pub fn next_turn(edit game: Game) {
   game.turn = next_present(game) else game.turn
   game.has_taken_back = false
+  game.has_taken_down = false
   game.step += 1
 }
 

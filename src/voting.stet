@@ -1,7 +1,7 @@
 // How the group decides on a proposal.
 import calls
 import ../share/letters
-import ./game { Game, Proposal, Vote }
+import ./game { Game, Proposal, Vote, Word }
 import ./rules/terms
 import ./turns
 
@@ -24,8 +24,9 @@ pub fn verdict(approvals: Size, rejections: Size, silent: Size) -> Verdict {
 
 pub fn cast(edit game: Game, voter_id: Str, vote: Vote) {
   turns.check_is_present(game, voter_id)
-  if turns.open_proposal(game).proposer_id == voter_id {
-    fail calls.forbidden("You can't vote on your own word.")
+  proposal = turns.open_proposal(game)
+  if proposal.proposer_id == voter_id {
+    fail calls.forbidden("You can't vote on your own {proposal.motion.noun()}.")
   }
 
   game.votes[voter_id] = vote
@@ -38,14 +39,14 @@ pub fn settle(edit game: Game) -> Verdict {
       and (result is :rejected) == terms.is_rejected(old game, open)
   }
 
-  // A rejected word leaves the bridge alone, and all of its ants stop counting as played.
+  // A rejection leaves the bridge alone, and all of a rejected word's ants stop counting as played.
   claim if result is :rejected { game.proposal is none and game.bridge == old game.bridge }
   claim if result is :rejected and (old game).proposal?.motion is some(:lay(dropped)) {
     game.ants_held_by(dropped.author_id)
       == (old game).ants_held_by(dropped.author_id) + dropped.text.size - dropped.overlap
   }
 
-  // Its author gets back the very letters that it cost. No other verdict changes a hand.
+  // Its author gets back the very letters that it cost. Nothing else changes a hand.
   claim if result is :rejected and (old game).proposal?.motion is some(:lay(dropped)) {
     terms.differ_by_cost(old game, game, dropped)
   } else {
@@ -69,14 +70,29 @@ pub fn settle(edit game: Game) -> Verdict {
   decided = count_votes(game, proposal)
   if decided is :undecided { return decided }
 
-  if decided is :approved and proposal.motion is :lay(word) {
-    game.bridge.push(word)
-    if game.is_across() { game.stage = :spanned }
+  game.proposal = none
+  match (decided, proposal.motion) {
+    (:approved, :lay(word)) => lay(edit game, word)
+    (:approved, :take_down) => take_down(edit game)
+    else => turns.next_turn(edit game)
   }
 
-  game.proposal = none
-  turns.next_turn(edit game)
   decided
+}
+
+fn lay(edit game: Game, take word: Word) {
+  game.bridge.push(word)
+  if game.is_across() { game.stage = :spanned }
+  turns.next_turn(edit game)
+}
+
+// The proposer keeps the turn, unless they're away.
+fn take_down(edit game: Game) {
+  word = game.bridge.pop() else panic("a take-down is only proposed of a standing word")
+  game.fallen.push(word)
+  game.has_taken_down = true
+  game.step += 1
+  turns.skip_absent(edit game)
 }
 
 fn count_votes(game: Game, proposal: Proposal) -> Verdict {

@@ -7,19 +7,21 @@ import ./forecast { Effect }
 import ./tiles { Tiles }
 
 pub view BallotCard(board: Board, ballot: Ballot) {
-  live is_mine = ballot.word.author == board.me
+  live is_mine = ballot.proposer == board.me
   live me = ballot.voters.first_where(voter => voter.player == board.me)
+
+  :lay(word) = ballot.question else return
 
   <div class="card stack" class.my-turn={@me is some(voter) and voter.vote is none}>
     <h2 role="status">
       if @is_mine {
         "Your friends are voting"
       } else {
-        "{board.players[ballot.word.author].name} proposes {ballot.word.text}"
+        "{board.players[ballot.proposer].name} proposes {word.text}"
       }
     </h2>
     <div class="row">
-      <Tiles word={ballot.word} is_large={true}/>
+      <Tiles word={word} is_large={true}/>
       if not board.players[board.me].is_away {
         <div class="row end">
           if @me is some(voter) {
@@ -35,7 +37,7 @@ pub view BallotCard(board: Board, ballot: Ballot) {
     if @is_mine and ballot.taking_back_ends_turn {
       <p class="alert warning">"If you take this word back too, your turn ends."</p>
     }
-    <Effect board={board} word={ballot.word}/>
+    <Effect board={board} word={word}/>
     <Tally board={board} ballot={ballot}/>
   </div>
 }

@@ -27,7 +27,9 @@ fn board_for(chosen: Setup, player_count: Int) -> Board {
     hand: "",
     swaps_left: 0,
     bridge: [],
+    fallen: [],
     proposal: none,
+    why_no_take_down: none,
     turn: 0,
     step: 0,
     needs_me: false,

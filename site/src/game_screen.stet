@@ -50,9 +50,9 @@ view Table(board: Board, lines: List<Line>) {
   var typed = ""
   live across = board.ants_across else 0
 
-  // During a vote, players plan their next word as if this one will be approved.
-  live hoped_for = if board.proposal is some(open) {
-    Board { ..board, bridge: board.bridge + [open.word] }
+  // During a vote on a word, players plan their next as if it will be approved.
+  live hoped_for = if board.proposal?.question is some(:lay(word)) {
+    Board { ..board, bridge: board.bridge + [word] }
   } else {
     board
   }
@@ -90,5 +90,9 @@ view Table(board: Board, lines: List<Line>) {
 // The picture shows the word that's being voted on, or else the one that this player is typing.
 fn draft(board: Board, typed: Str) -> PlayedWord? {
   if board.stage is not :building { return none }
-  if board.proposal is some(ballot) { ballot.word } else { composer.playable(board, typed) }
+  match board.proposal?.question {
+    some(:lay(word)) => word
+    some(:take_down(_)) => none
+    none => composer.playable(board, typed)
+  }
 }

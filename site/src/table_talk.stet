@@ -51,5 +51,11 @@ fn describe(line: Line) -> Text {
     :went_away => "{name} is away."
     :came_back => "{name} is back."
     :swapped(count) => "{name} swapped {ant_count(count)}."
+    :proposed_take_down(word, outcome) => match outcome {
+      :approved => "{name} had {word} taken down, and its ants fell into the water."
+      :rejected => "{name} proposed taking down {word}, but the group kept it."
+      :taken_back => "{name} took back the proposal to take down {word}."
+      :called_off => "{name} proposed taking down {word}, but the game was called off."
+    }
   }
 }

@@ -1,4 +1,5 @@
-// How a word is proposed, voted on and added to the bridge. `actor` is whoever made the change.
+// How a word is proposed, voted on and added to the bridge or taken down. `actor` is whoever made
+// the change.
 import server/saved_state { Tx }
 import ../game { Game, Proposal }
 import ../state { State }
@@ -23,7 +24,8 @@ pub fn keep_rules(before: State, after: State, edit tx: Tx) {
   proved require kept_votes
 
   approved = all_edits(before, after, builds_by_approval)
-  kept_bridge = tx.keeps_rule("the bridge only changes by gaining an approved word", approved)
+  kept_bridge =
+    tx.keeps_rule("the bridge only changes at its end, as the group has approved", approved)
   proved require kept_bridge
 
   dropped = all_edits(before, after, (was, now) => drops_fairly(was, now, actor))
@@ -74,6 +76,7 @@ fn builds_by_approval(before: Game, after: Game) -> Bool {
   open = before.proposal else return false
   after.proposal is none and is_approved(after, open) and match open.motion {
     :lay(word) => after.bridge == before.bridge + [word]
+    :take_down => before.bridge.last() is some(word) and after.bridge + [word] == before.bridge
   }
 }
 
@@ -95,5 +98,5 @@ fn closes_a_sure_vote(before: Game, after: Game) -> Bool {
 
 fn ends_when_spanned(before: Game, after: Game) -> Bool {
   if before.stage is :spanned | :called_off { return after == before }
-  (after.stage is :spanned) == (after.bridge != before.bridge and reaches_far_bank(after))
+  (after.stage is :spanned) == (after.bridge.size > before.bridge.size and reaches_far_bank(after))
 }

@@ -58,8 +58,8 @@ test "nobody votes for another player, or on their own word" {
   expect broken_game_rule(left_over, "bo", game => put_forward(edit game, "bo")) == rule
 }
 
-test "the bridge only changes by gaining an approved word" {
-  rule = "the bridge only changes by gaining an approved word"
+test "the bridge only changes at its end, as the group has approved" {
+  rule = "the bridge only changes at its end, as the group has approved"
   expect broken_game_rule(voting(), "cy", approve_as_cy) is none
   expect broken_game_rule(voting(), "cy", add_proposal) == rule
   expect broken_game_rule(building(), "ann", game => game.bridge.clear()) == rule

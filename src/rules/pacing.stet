@@ -2,7 +2,9 @@
 import server/saved_state { Tx }
 import ../game { Game }
 import ../state { State }
-import ./terms { all_edits, are_others_away, is_awaited, is_next_at_table, is_overdue, is_rejected }
+import ./terms {
+  all_edits, are_others_away, is_awaited, is_next_at_table, is_overdue, is_rejected, takes_down,
+}
 
 pub fn keep_rules(before: State, after: State, edit tx: Tx) {
   actor = tx.user_id
@@ -51,27 +53,32 @@ fn passes_turn_fairly(before: Game, after: Game, actor: Str) -> Bool {
   are_others_away(after, after.turn) or not must_end_turn(before, after, actor)
 }
 
-// A turn ends when the group decides on its word, or its player gives it up, is away or takes back
-// a second word.
+// A turn ends when the group lays its word or rejects its proposal, or its player gives it up, is
+// away or takes back a second proposal.
 fn may_end_turn(before: Game, after: Game, actor: Str) -> Bool {
   if before.stage is not :building or after.proposal is not none { return false }
   if takes_back(before, after, actor) { return before.has_taken_back }
+  if takes_down(before, after) { return is_mover_away(before, after) }
   if before.proposal is some(open) {
     return after.bridge != before.bridge or is_rejected(after, open)
   }
 
-  is_awaited(before, actor)
-    or (before.seats.get(before.turn) is some(seat) and after.away.has(seat.player_id))
+  is_awaited(before, actor) or is_mover_away(before, after)
+}
+
+fn is_mover_away(before: Game, after: Game) -> Bool {
+  before.seats.get(before.turn) is some(seat) and after.away.has(seat.player_id)
 }
 
 fn must_end_turn(before: Game, after: Game, actor: Str) -> Bool {
   is_swap = before.stage is :building and after.seats != before.seats
   if before.proposal is none { return is_swap }
   if takes_back(before, after, actor) { return before.has_taken_back }
+  if takes_down(before, after) { return is_mover_away(before, after) }
   after.stage is :building and after.proposal is none
 }
 
-// An author can also lose their word by skipping a voter, which isn't taking it back.
+// A proposer can also lose their vote by skipping a voter, which isn't taking it back.
 fn takes_back(before: Game, after: Game, actor: Str) -> Bool {
   before.proposal is some(open)
     and open.proposer_id == actor
@@ -81,12 +88,16 @@ fn takes_back(before: Game, after: Game, actor: Str) -> Bool {
     and after.away == before.away
 }
 
-// With everyone else away, the next turn is the same player's.
 fn counts_take_backs(before: Game, after: Game, actor: Str) -> Bool {
   if takes_back(before, after, actor) { return after.has_taken_back != before.has_taken_back }
-  is_next_turn = after.turn != before.turn
-    or (after.step != before.step and after.proposal is none and are_others_away(after, after.turn))
-  after.has_taken_back == (before.has_taken_back and not is_next_turn)
+  after.has_taken_back == (before.has_taken_back and not is_next_turn(before, after))
+}
+
+// With everyone else away, the next turn is the same player's.
+fn is_next_turn(before: Game, after: Game) -> Bool {
+  if after.turn != before.turn { return true }
+  if takes_down(before, after) { return is_mover_away(before, after) }
+  after.step != before.step and after.proposal is none and are_others_away(after, after.turn)
 }
 
 // A move names the step that its player saw, so this is what gets a late one refused.
@@ -107,7 +118,7 @@ fn shields_nobody(before: Game, after: Game, time: Moment) -> Bool {
   })
 }
 
-// A game gets on by the deal, a move, or someone's first vote on a word.
+// A game gets on by the deal, a move, or someone's first vote on a proposal.
 fn gets_on(before: Game, after: Game) -> Bool {
   (before.stage is :gathering and after.stage is :building)
     or after.step != before.step

@@ -111,6 +111,8 @@ pub fn ants_in_bridge(game: Game) -> Int { game.bridge.sum(word => new_letters(w
 
 pub fn reaches_far_bank(game: Game) -> Bool { ants_in_bridge(game) >= game.setup.gap }
 
+pub fn takes_down(before: Game, after: Game) -> Bool { after.bridge.size < before.bridge.size }
+
 // ## Counting ants, for claims
 
 pub spec fn tally(ants: [u8], letter: u8) -> Int { ants.count(ant => ant == letter) }
@@ -122,7 +124,8 @@ pub spec fn charge(word: Word, id: Str, letter: u8) -> Int {
 
 pub spec fn spent(game: Game, id: Str, letter: u8) -> Int {
   at_stake = if game.proposal?.motion is some(:lay(word)) { charge(word, id, letter) } else { 0 }
-  game.bridge.sum(word => charge(word, id, letter)) + at_stake
+  in_water = game.fallen.sum(word => charge(word, id, letter))
+  game.bridge.sum(word => charge(word, id, letter)) + in_water + at_stake
 }
 
 pub spec fn can_afford(game: Game, word: Word, dealt: [u8]) -> Bool {
@@ -151,7 +154,8 @@ pub spec fn price(word: Word, id: Str) -> Int {
 
 pub spec fn ants_held(game: Game, id: Str) -> Int {
   at_stake = if game.proposal?.motion is some(:lay(word)) { price(word, id) } else { 0 }
-  game.setup.hand_size - game.bridge.sum(word => price(word, id)) - at_stake
+  in_water = game.fallen.sum(word => price(word, id))
+  game.setup.hand_size - game.bridge.sum(word => price(word, id)) - in_water - at_stake
 }
 
 pub spec fn ants_left(game: Game) -> Int { game.seats.sum(seat => ants_held(game, seat.player_id)) }
