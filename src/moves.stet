@@ -3,7 +3,7 @@ import calls
 import server/backend { Tx, User }
 import ../share/words
 import ./access
-import ./game { Game, Vote }
+import ./game { Game, Proposal, Vote }
 import ./rules/terms
 import ./state { State }
 import ./talk
@@ -17,6 +17,11 @@ export mutation propose(user: User, edit db: State, edit tx: Tx, id: Text, step:
 }
 
 export mutation propose_take_down(user: User, edit db: State, edit tx: Tx, id: Text, step: Int) {
+  claim succeeds == (open_to(old db, user, id, step) is some(seen) and terms.may_move(seen, user.id) and terms.may_take_down(seen))
+  claim if succeeds {
+    db.games.row(id)?.proposal == Proposal { proposer_id: user.id, motion: :take_down }
+  }
+
   var game = game_at_step(db, user, id, step)
   turns.propose_take_down(edit game, user.id)
   save(edit db, id, game, tx.now)

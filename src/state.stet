@@ -13,6 +13,7 @@ import ./rules/holding
 import ./rules/pacing
 import ./rules/seating
 import ./rules/soundness { stays_true }
+import ./rules/taking_down
 import ./rules/terms
 import ./talk { Event }
 
@@ -90,6 +91,7 @@ pub State is saved_state.Stored {
     claim never uses Game.voters
     claim never uses Game.bridge_length
     claim never uses Game.asks_needed
+    claim never uses Game.ants_in_hands
 
     // A new table won't compile until it's listed here. Give it a rule, or write `name: _`.
     State { names, games: _, hands: _, talk: entries, rematches } = after
@@ -106,6 +108,7 @@ pub State is saved_state.Stored {
     bridging.keep_rules(before, after, edit tx)
     pacing.keep_rules(before, after, edit tx)
     holding.keep_rules(before, after, edit tx)
+    taking_down.keep_rules(before, after, edit tx)
 
     actor = tx.user_id
     own_words = entries.all_changes(before.talk, ((id, _), _, new_entry) => {
@@ -136,6 +139,10 @@ pub State is saved_state.Stored {
     jointed = stays_true(before, after, soundness.spans_with_a_joint)
     kept_joint = checks.keeps_rule("a gap is spanned by its bridge, and never by one word", jointed)
     proved require kept_joint
+
+    allowed = stays_true(before, after, soundness.could_take_down)
+    kept_vote = checks.keeps_rule("a take-down is only voted on if it could be made", allowed)
+    proved require kept_vote
   }
 }
 

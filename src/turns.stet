@@ -50,6 +50,12 @@ pub fn propose(edit game: Game, author_id: Str, text: Str, dealt: [u8]) {
 }
 
 pub fn propose_take_down(edit game: Game, proposer_id: Str) {
+  // It's only a proposal, so the word stands and no ant moves.
+  claim if succeeds {
+    game.proposal == Proposal { proposer_id, motion: :take_down }
+      and identical(game, Game { ..old game, proposal: game.proposal, votes: game.votes, step: game.step })
+  }
+
   check_may_move(game, proposer_id)
   if why_no_take_down(game, proposer_id) is some(reason) { fail calls.invalid(reason) }
   open_vote(edit game, Proposal { proposer_id, motion: :take_down })
@@ -57,6 +63,10 @@ pub fn propose_take_down(edit game: Game, proposer_id: Str) {
 
 // Says why the player can't propose taking the last word down, or returns none if they can.
 pub fn why_no_take_down(game: Game, player_id: Str) -> Text? {
+  claim if game.stage is not :gathering {
+    (result is none) == (terms.may_move(game, player_id) and terms.may_take_down(game))
+  }
+
   if game.is_over() { return "The game is over, so no word can be taken down." }
   word = game.bridge.last() else return "The bridge is empty, so there's no word to take down."
   if game.proposal is not none { return "You can't propose a take-down while a vote is open." }

@@ -3,7 +3,8 @@ import server/saved_state { Tx }
 import ../game { Game }
 import ../state { State }
 import ./terms {
-  all_edits, are_others_away, is_awaited, is_next_at_table, is_overdue, is_rejected, takes_down,
+  all_edits, are_others_away, is_awaited, is_mover_away, is_next_at_table, is_next_turn, is_overdue,
+  is_rejected, takes_down,
 }
 
 pub fn keep_rules(before: State, after: State, edit tx: Tx) {
@@ -66,10 +67,6 @@ fn may_end_turn(before: Game, after: Game, actor: Str) -> Bool {
   is_awaited(before, actor) or is_mover_away(before, after)
 }
 
-fn is_mover_away(before: Game, after: Game) -> Bool {
-  before.seats.get(before.turn) is some(seat) and after.away.has(seat.player_id)
-}
-
 fn must_end_turn(before: Game, after: Game, actor: Str) -> Bool {
   is_swap = before.stage is :building and after.seats != before.seats
   if before.proposal is none { return is_swap }
@@ -91,13 +88,6 @@ fn takes_back(before: Game, after: Game, actor: Str) -> Bool {
 fn counts_take_backs(before: Game, after: Game, actor: Str) -> Bool {
   if takes_back(before, after, actor) { return after.has_taken_back != before.has_taken_back }
   after.has_taken_back == (before.has_taken_back and not is_next_turn(before, after))
-}
-
-// With everyone else away, the next turn is the same player's.
-fn is_next_turn(before: Game, after: Game) -> Bool {
-  if after.turn != before.turn { return true }
-  if takes_down(before, after) { return is_mover_away(before, after) }
-  after.step != before.step and after.proposal is none and are_others_away(after, after.turn)
 }
 
 // A move names the step that its player saw, so this is what gets a late one refused.

@@ -41,6 +41,7 @@ pub fn end_turn(edit game: Game) { give_turn(edit game, (game.turn + 1) % game.s
 pub fn give_turn(edit game: Game, seat: Int) {
   game.turn = seat
   game.has_taken_back = false
+  game.has_taken_down = false
   count_move(edit game)
 }
 

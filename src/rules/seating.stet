@@ -68,6 +68,7 @@ pub fn keep_rules(before: State, after: State, edit tx: Tx) {
 fn is_fresh(game: Game, actor: Str) -> Bool {
   game.stage is :gathering
     and game.bridge.is_empty()
+    and game.fallen.is_empty()
     and game.proposal is none
     and game.votes.is_empty()
     and game.away.is_empty()
@@ -76,6 +77,7 @@ fn is_fresh(game: Game, actor: Str) -> Bool {
     and game.first_code is none
     and game.turn == 0
     and not game.has_taken_back
+    and not game.has_taken_down
     and game.host_id == actor
     and game.seats == [Seat { player_id: actor, swaps_left: 2 }]
 }

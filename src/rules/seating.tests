@@ -20,6 +20,8 @@ test "a game begins with only its host, and is never deleted" {
     Game { ..fresh, removed: Set.of(["bo"]) },
     Game { ..fresh, first_code: "JKM" },
     Game { ..fresh, has_taken_back: true },
+    Game { ..fresh, has_taken_down: true },
+    Game { ..fresh, fallen: building().bridge },
   )
 
   expect broken_rule(gathering(), "ann", db => db.games.put("2", used)) == rule

@@ -1,7 +1,7 @@
 // What's true of every saved game, however it came about. The board and the result rely on this.
 import ../game { Game }
 import ../state { State }
-import ./terms { are_others_away, has_turn, is_seated, reaches_far_bank }
+import ./terms { are_others_away, has_turn, is_seated, may_take_down, reaches_far_bank }
 
 // A proof starts from any rows at all, so this lets off a game that was already wrong. There never
 // is one, since a new game has to pass, and to a build that's starting, every game is new.
@@ -15,6 +15,7 @@ pub fn stays_true(before: State, after: State, fact: fn(Game) -> Bool) -> Bool {
 pub fn seats_each_player_once(game: Game) -> Bool {
   game.seats.first()?.player_id == game.host_id
     and game.bridge.all(word => is_seated(game, word.author_id))
+    and game.fallen.all(word => is_seated(game, word.author_id))
     and (game.proposal.map(open => is_seated(game, open.proposer_id)) else true)
     and (game.stage is not :gathering or has_no_words(game))
     and every i, seat in game.seats {
@@ -47,4 +48,10 @@ pub fn spans_with_a_joint(game: Game) -> Bool {
   opening.text.size < game.setup.gap
 }
 
-fn has_no_words(game: Game) -> Bool { game.bridge.is_empty() and game.proposal is none }
+pub fn could_take_down(game: Game) -> Bool {
+  game.proposal?.motion != :take_down or may_take_down(game)
+}
+
+fn has_no_words(game: Game) -> Bool {
+  game.bridge.is_empty() and game.fallen.is_empty() and game.proposal is none
+}

@@ -10,6 +10,8 @@ test "the host and each author have a seat, and nobody has two" {
       Game { ..gathering(), host_id: "di" },
       Game { ..gathering(), seats: gathering().seats + [Seat { player_id: "bo" }] },
       Game { ..building(), bridge: [strangers_word] },
+      Game { ..building(), fallen: [strangers_word] },
+      Game { ..gathering(), fallen: building().bridge },
       Game { ..building(), proposal: Proposal.to_lay(strangers_word) },
       Game { ..building(), stage: :gathering },
     )

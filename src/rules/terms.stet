@@ -111,9 +111,29 @@ pub fn ants_in_bridge(game: Game) -> Int { game.bridge.sum(word => new_letters(w
 
 pub fn reaches_far_bank(game: Game) -> Bool { ants_in_bridge(game) >= game.setup.gap }
 
+// Whether the bridge has a last word that this turn may still take down, and the ants in hand would
+// then outnumber those that the gap takes.
+pub fn may_take_down(game: Game) -> Bool {
+  word = game.bridge.last() else return false
+  standing = ants_in_bridge(game) - new_letters(word).size
+  not game.has_taken_down and ants_left(game) > game.setup.gap - standing
+}
+
 pub fn takes_down(before: Game, after: Game) -> Bool { after.bridge.size < before.bridge.size }
 
-// ## Counting ants, for claims
+// Whether the player whose turn it was is away now.
+pub fn is_mover_away(before: Game, after: Game) -> Bool {
+  before.seats.get(before.turn) is some(seat) and after.away.has(seat.player_id)
+}
+
+// With everyone else away, the next turn is the same player's.
+pub fn is_next_turn(before: Game, after: Game) -> Bool {
+  if after.turn != before.turn { return true }
+  if takes_down(before, after) { return is_mover_away(before, after) }
+  after.step != before.step and after.proposal is none and are_others_away(after, after.turn)
+}
+
+// ## Counting ants
 
 pub spec fn tally(ants: [u8], letter: u8) -> Int { ants.count(ant => ant == letter) }
 
@@ -148,17 +168,17 @@ pub spec fn differ_by_cost(paid: Game, unpaid: Game, word: Word) -> Bool {
   }
 }
 
-pub spec fn price(word: Word, id: Str) -> Int {
+pub fn price(word: Word, id: Str) -> Int {
   if word.author_id == id { word.text.size - word.overlap } else { 0 }
 }
 
-pub spec fn ants_held(game: Game, id: Str) -> Int {
+pub fn ants_held(game: Game, id: Str) -> Int {
   at_stake = if game.proposal?.motion is some(:lay(word)) { price(word, id) } else { 0 }
   in_water = game.fallen.sum(word => price(word, id))
   game.setup.hand_size - game.bridge.sum(word => price(word, id)) - in_water - at_stake
 }
 
-pub spec fn ants_left(game: Game) -> Int { game.seats.sum(seat => ants_held(game, seat.player_id)) }
+pub fn ants_left(game: Game) -> Int { game.seats.sum(seat => ants_held(game, seat.player_id)) }
 
 // No joint is overloaded, no ant crosses that isn't in a hand, and none stays that could cross.
 pub spec fn is_result(game: Game, across: Int) -> Bool {
