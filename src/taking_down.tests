@@ -1,3 +1,4 @@
+import tasks
 import server/scenarios { kill, start, wait }
 import ../share/letters
 import ./absence
@@ -152,5 +153,82 @@ test "a take-down outlasts a restart and a skipped voter, and an absent proposer
     friends.set_away(3, false)
     expect friends.players[3].send(Server.moves.vote(seen.id, seen.step, :approve)) fails e
       and e.message.contains("has moved on")
+  })
+}
+
+test "a fallen word may be laid again, and is paid for afresh" {
+  play(() => {
+    friends = dealt(["ann", "bo"], hand_size: 20)
+    (anns, bos) = (friends.board(0).hand, friends.board(1).hand)
+    word = letters.without(anns, letters.without(anns, bos))[..2].utf8_lossy()
+    for author in [0, 1] {
+      friends.propose(author, word)
+      friends.approve()
+      friends.take_down()
+    }
+
+    expect friends.board().fallen.map(fallen => (fallen.text, fallen.author))
+      == [(word, 0), (word, 1)]
+    expect count_ants(friends) == (0, 4, [18, 18])
+  })
+}
+
+test "the proposer has two fresh minutes, even if the vote was closed by someone's leaving" {
+  is_by_vote = each(true, false)
+  play(() => {
+    friends = weak_start(["ann", "bo", "cy"])
+    friends.propose_take_down(2)
+    friends.vote(0, :approve)
+    wait(5m)
+    if is_by_vote { friends.vote(1, :approve) } else { friends.set_away(1, true) }
+    expect count_ants(friends) == (5, 4, [10, 11, 15])
+
+    skip = Server.absence.go_on_without(friends.id, friends.board().players[2].id)
+    wait(115s)
+    expect friends.players[0].send(skip) fails e and e.message.contains("two minutes")
+    wait(5s)
+    friends.players[0].send(skip)
+    expect friends.board().turn == 0
+  })
+}
+
+test "with everyone else away, a take-down waits, and one that passes still counts for the turn" {
+  play(() => {
+    friends = weak_start(["ann", "bo", "cy"])
+    friends.propose_take_down(2)
+    for seat in [0, 1] { friends.set_away(seat, true) }
+    expect count_ants(friends) == (9, 0, [10, 11, 15])
+
+    friends.set_away(0, false)
+    friends.set_away(1, false)
+    friends.vote(0, :approve)
+    for seat in [0, 1] { friends.set_away(seat, true) }
+    expect count_ants(friends) == (5, 4, [10, 11, 15])
+    expect friends.propose_take_down(2) fails e and e.message.starts_with("Only one word")
+  })
+}
+
+test "three friends approve at once as the proposer takes it back, and at most one word falls" {
+  play(() => {
+    friends = weak_start(["ann", "bo", "cy", "di"])
+    friends.propose_take_down(2)
+    (id, step) = (friends.id, friends.board().step)
+    first = each(0, 2)
+    replies = tasks.map_index(4, i => {
+      seat = (first + i) % 4
+      call = if seat == 2 {
+        Server.moves.withdraw(id, step)
+      } else {
+        Server.moves.vote(id, step, :approve)
+      }
+
+      (seat, friends.players[seat].post_call(call).contains("has moved on"))
+    })
+
+    was_too_late = replies.has((2, true))
+    expect count_ants(friends)
+      == if was_too_late { (5, 4, [10, 11, 15, 15]) } else { (9, 0, [10, 11, 15, 15]) }
+    expect friends.board().proposal is none and friends.board().turn == 2
+    expect friends.players[0].send(Server.talk.lines(id)).size == 3
   })
 }
