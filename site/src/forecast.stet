@@ -7,9 +7,10 @@ import ../../src/board { Board, PlayedWord }
 pub data Forecast { length: Int, to_go: Int, weakest: Int?, best_crossing: Int }
 
 pub fn Forecast.new(board: Board, bridge: [PlayedWord]) -> Forecast {
-  length = bridge.sum(word => word.text.size - word.overlap)
+  length = cost_of(bridge)
   overlaps = bridge.map(word => word.overlap).filter(overlap => overlap > 0)
-  spare = board.players.size * board.setup.hand_size - max(length, board.setup.gap)
+  dry = board.players.size * board.setup.hand_size - cost_of(board.fallen)
+  spare = dry - max(length, board.setup.gap)
   Forecast {
     length,
     to_go: max(0, board.setup.gap - length),
@@ -21,9 +22,22 @@ pub fn Forecast.new(board: Board, bridge: [PlayedWord]) -> Forecast {
 
 // A joint can't be longer than the word before it, and leaves room for a new letter.
 fn best_first_joint(board: Board, bridge: [PlayedWord]) -> Int {
-  opening = bridge.first()?.text.size else min(board.setup.hand_size, board.setup.gap - 1)
+  opening = bridge.first()?.text.size else min(fullest_hand(board), board.setup.gap - 1)
   min(opening, max_word_size - 1)
 }
+
+// The most ants that anyone could spend on an empty bridge.
+fn fullest_hand(board: Board) -> Int {
+  var most = 0
+  for seat in 0..board.players.size {
+    lost = cost_of(board.fallen.filter(word => word.author == seat))
+    most = max(most, board.setup.hand_size - lost)
+  }
+
+  most
+}
+
+pub fn cost_of(words: [PlayedWord]) -> Int { words.sum(word => word.text.size - word.overlap) }
 
 pub fn ant_count(count: Int) -> Text { count.with_noun("ant", "ants") }
 
@@ -34,6 +48,9 @@ pub view Figures(board: Board) {
     <div><dt>"Bridged"</dt><dd>"{@now.length} of {board.setup.gap}"</dd></div>
     if board.stage is not :called_off {
       <div><dt>"Ants in hand"</dt><dd>"{board.players.sum(player => player.ants)}"</dd></div>
+    }
+    if not board.fallen.is_empty() {
+      <div><dt>"Fallen"</dt><dd>"{cost_of(board.fallen)}"</dd></div>
     }
     <div>
       <dt>"Weakest joint"</dt>

@@ -73,3 +73,19 @@ test "as many can still cross as would if the bridge were finished perfectly" (
   weakest = bridge[1..].map(word => word.overlap).sorted()[0]
   expect promised == min(3 * weakest, player_count * hand_size - length_of(bridge))
 }
+
+test "fallen ants can neither cross, nor make up a new first word" {
+  var board = board_for(Setup { gap: 10, hand_size: 8 }, 6)
+  for author in 0..6 {
+    expect Forecast(board, []).best_crossing == 24
+    board.fallen.push(PlayedWord { text: "AN", overlap: 0, author })
+  }
+
+  // The longest first word now has 6 letters, and 26 ants are spare.
+  expect Forecast(board, []).best_crossing == 18
+  for author in 0..4 {
+    board.fallen.push(PlayedWord { text: "ANTHEM", overlap: 3, author })
+  }
+
+  expect Forecast(board, []).best_crossing == 14
+}

@@ -12,7 +12,7 @@ import ./gathering { Gathering }
 import ./players { AwayNotice, Players }
 import ./scene { Scene }
 import ./table_talk { TableTalk }
-import ./tiles { WordList }
+import ./tiles { FallenWords, WordList }
 
 view GameScreen(id: Text) at "/games/{id}" in Frame {
   live board = await Server.board.show(id)
@@ -82,6 +82,7 @@ view Table(board: Board, lines: List<Line>) {
         <Composer board={@hoped_for} typed={edit @typed}/>
       }
       <WordList board={board}/>
+      <FallenWords board={board}/>
     </div>
     <div class="stack"><Players board={board}/><TableTalk game_id={board.id} lines={lines}/></div>
   </div>

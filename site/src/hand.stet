@@ -17,7 +17,7 @@ pub view Hand(ants: Text, seat: Int, used: List<u8>, on.pick: u8) {
       </button>
     }
     if ants.is_empty() {
-      <p class="muted">"All of your ants are on the bridge. You still have a vote."</p>
+      <p class="muted">"You've played all of your ants. You still have a vote."</p>
     }
   </div>
 }

@@ -1,7 +1,7 @@
 // Words spelled out in tiles, with the letters of each joint in gold.
 import ../../share/crossing
 import ../../src/board { Board, PlayedWord }
-import ./forecast { ant_count }
+import ./forecast { ant_count, cost_of }
 
 pub view Tiles(word: PlayedWord, is_large: Bool = false) {
   <span class="tiles seat-{word.author}" class.large={is_large} role="img" aria-label={word.text}>
@@ -20,11 +20,31 @@ pub view WordList(board: Board) {
         <li>
           <Tiles word={word}/>
           <small class="muted">
-            "{board.players[word.author].name} paid {ant_count(word.text.size - word.overlap)}"
+            {who_paid(board, word)}
             if word.overlap > 0 { " · carries {word.overlap * crossing.ants_per_letter}" }
           </small>
         </li>
       }
     </ol>
   </div>
+}
+
+pub view FallenWords(board: Board) {
+  if board.fallen.is_empty() { return }
+  <div class="card stack fallen">
+    <hgroup>
+      <h2>"Fallen words"</h2>
+      <p>"{ant_count(cost_of(board.fallen))} fell into the water."</p>
+    </hgroup>
+    <ol class="fallen-list">
+      // The same word can fall twice.
+      for position, word in board.fallen key position {
+        <li><Tiles word={word}/><small class="muted">{who_paid(board, word)}</small></li>
+      }
+    </ol>
+  </div>
+}
+
+fn who_paid(board: Board, word: PlayedWord) -> Text {
+  "{board.players[word.author].name} paid {ant_count(word.text.size - word.overlap)}"
 }
