@@ -20,6 +20,7 @@ pub proof fn sizes_add_up(words: [Word], id: Str) {
 // Every ant that was dealt is in a hand, a word that's being voted on, the bridge or the water.
 pub proof fn no_ant_is_made_or_lost(game: Game) {
   require soundness.seats_each_player_once(game)
+
   spec at_stake = if game.proposal?.motion is some(:lay(word)) { [word] } else { [] }
   claim ants_left(game) + ants_in(at_stake) + ants_in(game.bridge) + ants_in(game.fallen)
     == game.seats.size * game.setup.hand_size

@@ -17,7 +17,10 @@ export mutation propose(user: User, edit db: State, edit tx: Tx, id: Text, step:
 }
 
 export mutation propose_take_down(user: User, edit db: State, edit tx: Tx, id: Text, step: Int) {
-  claim succeeds == (open_to(old db, user, id, step) is some(seen) and terms.may_move(seen, user.id) and terms.may_take_down(seen))
+  claim succeeds
+    == (open_to(old db, user, id, step) is some(seen)
+      and terms.may_move(seen, user.id)
+      and terms.may_take_down(seen))
   claim if succeeds {
     db.games.row(id)?.proposal == Proposal { proposer_id: user.id, motion: :take_down }
   }

@@ -46,3 +46,116 @@ test "fallen ants are left out of how many would cross" {
     expect tab.is_visible("Spans the gap, and 2 would cross")
   })
 }
+
+// The weakest joint and how many could cross, now and then afterwards.
+fn compared(tab: BrowserTab) -> List<Text> { tab.texts(css(".comparison dd")) }
+
+test "the proposer, beforehand, and the voters see what a take-down would do" {
+  play(() => {
+    friends = weak_start(["ann", "bo", "cy"])
+    word = friends.board().bridge[1].text
+    (ann, bo, cy) = (friends.tab(0), friends.tab(1), friends.tab(2))
+    loss = "4 ants would fall into the water, for good."
+    figures: List<Text> = ["1 letter", "3", "None yet", "15"]
+    cy.click("Take down the last word")
+    expect cy.is_visible("Take down {word}?") and cy.is_visible(loss) and compared(cy) == figures
+    cy.click("Cancel")
+    expect friends.board().proposal is none
+
+    cy.click("Take down the last word")
+    cy.click("Propose taking it down")
+    wait(1s)
+    expect cy.is_visible("Your friends are voting on taking down {word}")
+    expect not cy.is_visible("Take it down") and cy.count(css("dialog")) == 0
+    for tab in [ann, bo] {
+      expect tab.is_visible("cy proposes taking down {word}") and not tab.is_visible("Approve")
+      expect tab.is_visible(loss) and compared(tab) == figures
+    }
+
+    ann.click("Take it down")
+    wait(2s)
+    expect cy.texts(css(".tally span"))
+      == ["It needs 2 approvals.", "ann approves the take-down", "bo is deciding"]
+    expect cy.texts(css(".figures dd")) == ["9 of 18", "36", "1 letter", "3"]
+    expect cy.count(css(".bridge-ant")) == 9 and cy.count(css(".bridge-ant.draft")) == 0
+    expect cy.is_visible("Begin with the end of {word}. Those letters are free.")
+
+    bo.click("Take it down")
+    wait(2s)
+    expect cy.is_visible("Your turn") and cy.count(css(".bridge-ant")) == 5
+    expect cy.is_disabled("Take down the last word")
+      and cy.is_visible("Only one word can come down in a turn.")
+  })
+}
+
+test "a take-down that would let fewer cross says so" {
+  play(() => {
+    friends = dealt(["ann", "bo"])
+    for (overlap, cost) in [(0, 5), (3, 2), (2, 7)] { friends.build(overlap, cost) }
+    friends.propose_take_down(1)
+    expect compared(friends.tab(0)) == ["2 letters", "6", "3 letters", "5"]
+  })
+}
+
+test "a take-down is taken back, with a warning the second time, or rejected" {
+  play(() => {
+    friends = weak_start(["ann", "bo", "cy"])
+    (word, cy) = (friends.board().bridge[1].text, friends.tab(2))
+    for is_second in [false, true] {
+      friends.propose_take_down(2)
+      wait(2s)
+      expect cy.is_visible("If you take this proposal back too, your turn ends.") == is_second
+      cy.click("Take back the proposal")
+    }
+
+    friends.propose_take_down(0)
+    wait(2s)
+    cy.click("Keep it")
+    friends.propose_take_down(1)
+    friends.call_off(0)
+    wait(2s)
+    expect cy.texts(css(".lines p"))[2..] == [
+      "cy took back the proposal to take down {word}.",
+      "cy took back the proposal to take down {word}.",
+      "ann proposed taking down {word}, but the group kept it.",
+      "bo proposed taking down {word}, but the game was called off.",
+    ]
+    expect cy.count(css(".bridge-ant")) == 9 and not cy.is_visible("Fallen words")
+  })
+}
+
+fn expect_refusal(tab: BrowserTab, reason: Str) {
+  wait(2s)
+  expect tab.texts(css(".take-down small")) == [reason]
+  expect tab.count(css(".take-down button:enabled")) == 0
+}
+
+test "the page says why a word can't be taken down" {
+  play(() => {
+    friends = dealt(["ann", "bo"], hand_size: 12)
+    ann = friends.tab(0)
+    expect_refusal(ann, "The bridge is empty, so there's no word to take down.")
+    friends.build(overlap: 0, cost: 5)
+    expect_refusal(ann, "You can only propose a take-down on your turn.")
+    word = friends.word(overlap: 1, cost: 6)
+    friends.propose(1, word)
+    expect_refusal(ann, "You can't propose a take-down while a vote is open.")
+    friends.approve()
+    expect_refusal(
+      ann,
+      "Without {word}, the gap would take 13 more ants. You hold 13 between you, so none would be left to cross.",
+    )
+    friends.set_away(0, true)
+    expect_refusal(ann, "You can't propose a take-down while you're away.")
+    friends.call_off(0)
+    expect_refusal(ann, "The game is over, so no word can be taken down.")
+  })
+}
+
+test "how to play explains taking a word down" {
+  play(() => {
+    tab = dealt(["ann", "bo"]).tab(0)
+    tab.click("How to play")
+    expect tab.has_text(css(".rules"), "its ants fall into the water for good")
+  })
+}

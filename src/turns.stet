@@ -52,8 +52,12 @@ pub fn propose(edit game: Game, author_id: Str, text: Str, dealt: [u8]) {
 pub fn propose_take_down(edit game: Game, proposer_id: Str) {
   // It's only a proposal, so the word stands and no ant moves.
   claim if succeeds {
-    game.proposal == Proposal { proposer_id, motion: :take_down }
-      and identical(game, Game { ..old game, proposal: game.proposal, votes: game.votes, step: game.step })
+    game.proposal == Proposal { proposer_id, motion: :take_down } and identical(game, Game {
+      ..old game,
+      proposal: game.proposal,
+      votes: game.votes,
+      step: game.step,
+    })
   }
 
   check_may_move(game, proposer_id)

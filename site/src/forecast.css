@@ -12,3 +12,9 @@
 
 .effect { --gap: .4rem }
 .effect .badge { font-size: .85rem }
+
+.comparison { display: grid; grid-template-columns: 1fr 1fr; gap: .75rem }
+.comparison > div { padding: .6rem .75rem; border: 1px solid var(--border); border-radius: var(--radius) }
+.comparison dl { display: flex; flex-wrap: wrap; gap: .25rem 1.5rem; margin: .25rem 0 0 }
+.comparison dl div { display: block }
+.comparison dd { margin: 0; font-size: 1.1rem; font-weight: 700 }

@@ -1,4 +1,4 @@
-// The figures that players plan by, for the bridge as it is or with one more word.
+// The figures that players plan by, for the bridge as it is or with a word more or less.
 import ../../share/crossing
 import ../../share/words { max_word_size }
 import ../../src/board { Board, PlayedWord }
@@ -19,6 +19,8 @@ pub fn Forecast.new(board: Board, bridge: [PlayedWord]) -> Forecast {
       else min(spare, crossing.ants_per_letter * best_first_joint(board, bridge)),
   }
 }
+
+fn Forecast.weakest_joint(self) -> Text { @weakest?.with_noun("letter", "letters") else "None yet" }
 
 // A joint can't be longer than the word before it, and leaves room for a new letter.
 fn best_first_joint(board: Board, bridge: [PlayedWord]) -> Int {
@@ -54,7 +56,7 @@ pub view Figures(board: Board) {
     }
     <div>
       <dt>"Weakest joint"</dt>
-      <dd>{@now.weakest?.with_noun("letter", "letters") else "None yet"}</dd>
+      <dd>{@now.weakest_joint()}</dd>
     </div>
     if board.stage is :building {
       <div><dt>"Can still cross"</dt><dd>"{@now.best_crossing}"</dd></div>
@@ -84,5 +86,34 @@ pub view Effect(board: Board, word: PlayedWord) {
     } else {
       <span class="badge success">"Spans the gap, and {@next.best_crossing} would cross"</span>
     }
+  </div>
+}
+
+// Says what taking down `word`, the last on the bridge, would cost and gain.
+pub view TakeDownEffect(board: Board, word: PlayedWord) {
+  live now = Forecast(board, board.bridge)
+  live next = Forecast(
+    Board { ..board, fallen: board.fallen + [word] },
+    board.bridge[..board.bridge.size - 1],
+  )
+
+  <p>
+    <strong>
+      "{ant_count(word.text.size - word.overlap)} would fall into the water, for good."
+    </strong>
+  </p>
+  <div class="comparison">
+    <Outlook title="Now" figures={@now}/>
+    <Outlook title="Afterwards" figures={@next}/>
+  </div>
+}
+
+view Outlook(title: Str, figures: Forecast) {
+  <div role="group" aria-label={title}>
+    <h3>{title}</h3>
+    <dl>
+      <div><dt>"Weakest joint"</dt><dd>{figures.weakest_joint()}</dd></div>
+      <div><dt>"Can still cross"</dt><dd>"{figures.best_crossing}"</dd></div>
+    </dl>
   </div>
 }

@@ -12,6 +12,7 @@ import ./gathering { Gathering }
 import ./players { AwayNotice, Players }
 import ./scene { Scene }
 import ./table_talk { TableTalk }
+import ./take_down { TakeDownOffer }
 import ./tiles { FallenWords, WordList }
 
 view GameScreen(id: Text) at "/games/{id}" in Frame {
@@ -81,7 +82,7 @@ view Table(board: Board, lines: List<Line>) {
       } else if Forecast(board, @hoped_for.bridge).to_go > 0 {
         <Composer board={@hoped_for} typed={edit @typed}/>
       }
-      <WordList board={board}/>
+      <WordList board={board}><TakeDownOffer board={board}/></WordList>
       <FallenWords board={board}/>
     </div>
     <div class="stack"><Players board={board}/><TableTalk game_id={board.id} lines={lines}/></div>

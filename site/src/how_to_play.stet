@@ -31,5 +31,9 @@ pub view Rules() {
       <strong>"The weakest joint decides. "</strong>
       "Once the gap is spanned, three ants cross for each letter of the shortest overlap, if you have that many left. ANTHEM and EMBRACE share two letters, so six cross."
     </li>
+    <li>
+      <strong>"A poor word can be taken down. "</strong>
+      "On your turn, ask the group to take down the last word. If they agree, its joint no longer counts and you keep the turn, but its ants fall into the water for good. Only one word comes down in a turn, and you must still hold more ants between you than the rest of the gap takes."
+    </li>
   </ol>
 }

@@ -11,21 +11,24 @@ pub view Tiles(word: PlayedWord, is_large: Bool = false) {
   </span>
 }
 
-pub view WordList(board: Board) {
-  if board.bridge.is_empty() { return }
+// Its children go below the last word.
+pub view WordList(board: Board, children: view()) {
   <div class="card stack">
     <h2>"Words on the bridge"</h2>
-    <ol class="word-list">
-      for word in board.bridge {
-        <li>
-          <Tiles word={word}/>
-          <small class="muted">
-            {who_paid(board, word)}
-            if word.overlap > 0 { " · carries {word.overlap * crossing.ants_per_letter}" }
-          </small>
-        </li>
-      }
-    </ol>
+    if not board.bridge.is_empty() {
+      <ol class="word-list">
+        for word in board.bridge {
+          <li>
+            <Tiles word={word}/>
+            <small class="muted">
+              {who_paid(board, word)}
+              if word.overlap > 0 { " · carries {word.overlap * crossing.ants_per_letter}" }
+            </small>
+          </li>
+        }
+      </ol>
+    }
+    children()
   </div>
 }
 
