@@ -5,6 +5,7 @@
 .figures dd { margin: 0; font-size: 1.1rem; font-weight: 700 }
 
 @media (max-width: 48rem) {
+  .figures:has(> :nth-child(5)) { grid-auto-columns: auto }
   .figures div { flex-direction: column; align-items: center }
   .figures dt { font-size: .72rem }
   .figures dd { font-size: 1rem }

@@ -10,7 +10,7 @@ import ./forecast { Figures, Forecast }
 import ./frame { Frame }
 import ./gathering { Gathering }
 import ./players { AwayNotice, Players }
-import ./scene { Scene }
+import ./scene { ScrollingScene }
 import ./table_talk { TableTalk }
 import ./take_down { TakeDownOffer }
 import ./tiles { FallenWords, WordList }
@@ -59,12 +59,13 @@ view Table(board: Board, lines: List<Line>) {
   }
 
   <div class="card picture">
-    <Scene
+    <ScrollingScene
       gap={board.setup.gap}
       words={board.bridge}
       draft={draft(board, @typed)}
       waiting={board.players.sum(player => player.ants) - @across}
       across={@across}
+      step={board.step}
     />
     <Figures board={board}/>
   </div>

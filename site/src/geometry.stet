@@ -27,6 +27,18 @@ pub fn Span.y(self, place: F64) -> F64 {
 pub fn Span.near_edge(self) -> F64 { @x(0.0) }
 pub fn Span.far_edge(self) -> F64 { @x(F64(@gap)) }
 
+// How many pixels wide the picture has to be for its letters to be in type of 12. A letter is 21 on
+// an ant that's 40 wide.
+pub fn Span.legible_width(self) -> F64 { 1000.0 * 12.0 / (21.0 * @pitch / 40.0) }
+
+// Where the left edge of a frame goes, if it only shows `width` of the picture. It's centered on
+// all the ants if they fit, or else on the `newest` few, but never loses the place `end`.
+pub fn Span.frame_start(self, width: F64, newest: Int, end: Int) -> F64 {
+  first = if F64(@ant_count) * @pitch <= width { 0 } else { @ant_count - newest }
+  centered = @x(F64(first + @ant_count) / 2.0) - width / 2.0
+  min(max(centered, @x(F64(end) + 0.5) - width), @x(F64(end - 1)))
+}
+
 // `is_shared` says that the ant is part of a joint.
 pub data Link { letter: u8, author: Int, is_shared: Bool = false }
 
@@ -97,6 +109,19 @@ test "no ant comes to rest on a letter, or outside the picture, whatever the gap
       (center, belly) = (F64(place) + 0.5, span.pitch * 0.4)
       is_beside = (x - span.x(center)).abs() > belly + 12.0
       expect is_beside or y - 15.0 > span.y(center) + belly or y < span.y(center) - belly
+    }
+  }
+}
+
+test "a narrow frame always shows the bridge's end, and as much of the newest word as fits" {
+  (gap, draft) = (each(10, 18, 40), each(0, 1, 19))
+  for end in 1..gap + if draft == 0 { 19 } else { 0 } {
+    span = Span(gap, end + draft)
+    width = 390.0 * 1000.0 / span.legible_width()
+    for newest in draft + 1..=min(20, end + draft) {
+      start = span.frame_start(width, newest, end)
+      shown = if newest <= 15 { (end + draft - newest, end + draft) } else { (end - 1, end) }
+      expect start <= span.x(F64(shown.0)) and span.x(F64(shown.1)) <= start + width
     }
   }
 }

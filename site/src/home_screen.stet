@@ -7,7 +7,7 @@ import ./forecast { ant_count }
 import ./frame { Frame }
 import ./how_to_play { ExampleScene, Rules }
 import ./layout { Field }
-import ./scene { Scene }
+import ./scene { ScrollingScene }
 
 view HomeScreen() at "/" in Frame {
   live games = await Server.home.games()
@@ -41,7 +41,7 @@ view BestBridge(games: List<ListedGame>) {
   if games.max_by(game => game.ants_across else -1) is some(best)
       and best.ants_across is some(across) {
     <figure class="best">
-      <Scene gap={best.gap} words={best.words} waiting={0} across={across}/>
+      <ScrollingScene gap={best.gap} words={best.words} waiting={0} across={across}/>
       <figcaption class="muted">"Your best bridge, at {best.name}"</figcaption>
     </figure>
   } else {

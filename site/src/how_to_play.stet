@@ -1,6 +1,6 @@
 // The rules, for someone who is new to the game.
 import ../../src/board { PlayedWord }
-import ./scene { Scene }
+import ./scene { ScrollingScene }
 
 const example: List<PlayedWord> = [
   PlayedWord { text: "PLANT", overlap: 0, author: 0 },
@@ -10,7 +10,7 @@ const example: List<PlayedWord> = [
 ]
 
 pub view ExampleScene() {
-  <Scene gap={16} words={example} waiting={4} across={6}/>
+  <ScrollingScene gap={16} words={example} waiting={4} across={6}/>
 }
 
 pub view Rules() {

@@ -1,5 +1,11 @@
 .scene { display: block; width: 100%; border-radius: var(--radius) }
 
+.scene-frame { overflow-x: auto; contain: inline-size; border-radius: var(--radius) }
+
+@media (max-width: 56rem) {
+  .scene-frame .scene { min-width: var(--legible-width) }
+}
+
 .vacancy { fill: #ffffff30; stroke: light-dark(#5f7f6b, #93a9b8); stroke-width: 1.5; stroke-dasharray: 3 4 }
 
 .bridge-ant { transition: opacity .5s, translate .5s }

@@ -1,8 +1,51 @@
 // The picture of the gap, with the bridge so far and the ants on either bank.
+import page
 import ../../src/board { PlayedWord }
 import ./ants { LetterAnt, WalkingAnt }
+import ./forecast { cost_of }
 import ./geometry { Chain, Joint, Span, crowd_spot, ground, max_crowd, sag }
 import ./landscape { Landscape, Shore }
+
+// A scene whose letters can be read on a phone, where it scrolls sideways. It goes back to the
+// bridge's end whenever that or `step` changes.
+pub view ScrollingScene(
+  gap: Int,
+  words: List<PlayedWord>,
+  waiting: Int,
+  draft: PlayedWord? = none,
+  across: Int = 0,
+  step: Int = 0,
+) {
+  var id = page.uuid()
+  live drawn = if draft is some(word) { words + [word] } else { words }
+  live span = Span(gap, cost_of(@drawn))
+
+  task follow_end {
+    restart on @drawn, words, step
+
+    loop {
+      _ = await Window.next_frame()
+      show_end("scene-{@id}", @span, newest: @drawn.last()?.text.size else 0, end: cost_of(words))
+
+      // A phone's height changes as its keyboard or its address bar comes and goes.
+      (width, _) = Window.size()
+      while Window.size().0 == width { await Window.wait_for(["resize"]) }
+    }
+  }
+
+  <div id="scene-{@id}" class="scene-frame" style.--legible-width="{@span.legible_width()}px">
+    <Scene gap={gap} words={words} waiting={waiting} draft={draft} across={across}/>
+  </div>
+}
+
+fn show_end(frame_id: Str, span: Span, newest: Int, end: Int) {
+  frame = page.rect("#{frame_id}") else return
+  picture = page.rect("#{frame_id} svg") else return
+  if picture.width <= frame.width { return }
+  scale = picture.width / 1000.0
+  left = span.frame_start(frame.width / scale, newest, end) * scale
+  Window.scroll(frame_id, left.to_int_clamped(0, 100_000), 0)
+}
 
 // `draft` is a word that's being typed or voted on, which is drawn faintly.
 pub view Scene(

@@ -1,0 +1,87 @@
+import test_tabs { BrowserTab, css, open_tab }
+import server/scenarios { wait }
+import ./friends { dealt }
+import ./main { play }
+import ./talk
+
+with scenarios, test_tabs
+
+fn on_phone(tab: BrowserTab) -> BrowserTab {
+  tab.resize(390, 800)
+  tab.set_reduced_motion(true)
+  tab
+}
+
+// Checks that the last `count` letters can be read, and that the page doesn't scroll sideways.
+fn expect_end_in_view(tab: BrowserTab, count: Int) {
+  wait(2s)
+  frame = tab.bounding_box(css(".scene-frame"))
+  expect frame.x >= 0.0 and frame.x + frame.width <= 390.0
+  expect not tab.overflows_horizontally(css("html"))
+
+  // A letter's type is 21 on a belly that's 32 high, and only a shared one has a ring as well.
+  bellies = tab.bounding_boxes(css(".bridge-ant:not(.shared) .belly"))
+  expect bellies.all(belly => belly.height * 21.0 / 32.0 >= 11.0)
+
+  letters = tab.bounding_boxes(css(".bridge-ant .letter"))
+  for letter in letters[letters.size - count..] {
+    expect frame.x <= letter.x and letter.x + letter.width <= frame.x + frame.width
+  }
+}
+
+test "on a phone, the end of a wide bridge can be read, before and after a take-down" {
+  play(() => {
+    friends = dealt(["ann", "bo", "cy"], gap: 40, hand_size: 20)
+    tab = on_phone(friends.tab(0))
+    for (overlap, cost) in [(0, 8), (2, 8), (2, 8), (2, 7)] {
+      friends.build(overlap, cost)
+      expect_end_in_view(tab, cost)
+    }
+
+    tab.reload()
+    expect_end_in_view(tab, 7)
+    friends.take_down()
+    expect_end_in_view(tab, 8)
+    expect tab.count(css(".bridge-ant")) == 24
+  })
+}
+
+test "a picture that was scrolled by hand stays there until the next move" {
+  play(() => {
+    friends = dealt(["ann", "bo", "cy"], gap: 40, hand_size: 20)
+    for (overlap, cost) in [(0, 12), (2, 12)] { friends.build(overlap, cost) }
+    tab = on_phone(friends.tab(0))
+    expect_end_in_view(tab, 12)
+    tab.scroll_by(css(".scene-frame"), -2000.0, 0.0)
+    friends.players[1].send(Server.talk.say(friends.id, "Hello"))
+    tab.resize(390, 500)
+    wait(2s)
+    expect tab.bounding_box(css(".picture .scene")).x == tab.bounding_box(css(".scene-frame")).x
+    friends.pass(2)
+    expect_end_in_view(tab, 12)
+
+    friends.propose(0, friends.word(overlap: 2, cost: 8))
+    expect_end_in_view(tab, 10)
+  })
+}
+
+test "the letters can be read whatever the gap and overshoot, on the first screen too" {
+  gap = each(10, 18, 29, 40)
+  play(() => {
+    friends = dealt(["ann", "bo", "cy"], gap, hand_size: 20)
+    tab = on_phone(friends.tab(0))
+    first = min(gap - 1, 20)
+    friends.build(overlap: 0, cost: first)
+    if gap - 1 > first { friends.build(overlap: 1, cost: gap - 1 - first) }
+    expect_end_in_view(tab, 9)
+    friends.build(overlap: 1, cost: 19)
+    expect_end_in_view(tab, 15)
+    tab.visit("/")
+    expect tab.count(css(".best .bridge-ant")) == gap + 18
+    expect_end_in_view(tab, 15)
+  })
+}
+
+test "a visitor's phone shows the example's letters" {
+  play(() => expect_end_in_view(on_phone(open_tab("/")), 7))
+}
