@@ -205,6 +205,13 @@ test "with everyone else away, a take-down waits, and one that passes still coun
     for seat in [0, 1] { friends.set_away(seat, true) }
     expect count_ants(friends) == (5, 4, [10, 11, 15])
     expect friends.propose_take_down(2) fails e and e.message.starts_with("Only one word")
+
+    // A free take-back isn't a new turn, though it too leaves Cy to move with nobody there.
+    friends.propose(2, friends.word(overlap: 2, cost: 3))
+    friends.take_back(2)
+    expect friends.propose_take_down(2) fails e and e.message.starts_with("Only one word")
+    friends.pass(2)
+    friends.propose_take_down(2)
   })
 }
 

@@ -4,7 +4,7 @@ import ../game { Game }
 import ../state { State }
 import ./terms {
   all_edits, are_others_away, is_awaited, is_mover_away, is_next_at_table, is_next_turn, is_overdue,
-  is_rejected, takes_down,
+  is_rejected, takes_back, takes_down,
 }
 
 pub fn keep_rules(before: State, after: State, edit tx: Tx) {
@@ -75,19 +75,9 @@ fn must_end_turn(before: Game, after: Game, actor: Str) -> Bool {
   after.stage is :building and after.proposal is none
 }
 
-// A proposer can also lose their vote by skipping a voter, which isn't taking it back.
-fn takes_back(before: Game, after: Game, actor: Str) -> Bool {
-  before.proposal is some(open)
-    and open.proposer_id == actor
-    and after.stage is :building
-    and after.proposal is none
-    and after.bridge == before.bridge
-    and after.away == before.away
-}
-
 fn counts_take_backs(before: Game, after: Game, actor: Str) -> Bool {
   if takes_back(before, after, actor) { return after.has_taken_back != before.has_taken_back }
-  after.has_taken_back == (before.has_taken_back and not is_next_turn(before, after))
+  after.has_taken_back == (before.has_taken_back and not is_next_turn(before, after, actor))
 }
 
 // A move names the step that its player saw, so this is what gets a late one refused.

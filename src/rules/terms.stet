@@ -121,14 +121,25 @@ pub fn may_take_down(game: Game) -> Bool {
 
 pub fn takes_down(before: Game, after: Game) -> Bool { after.bridge.size < before.bridge.size }
 
+// A proposer can also lose their vote by skipping a voter, which isn't taking it back.
+pub fn takes_back(before: Game, after: Game, actor: Str) -> Bool {
+  before.proposal is some(open)
+    and open.proposer_id == actor
+    and after.stage is :building
+    and after.proposal is none
+    and after.bridge == before.bridge
+    and after.away == before.away
+}
+
 // Whether the player whose turn it was is away now.
 pub fn is_mover_away(before: Game, after: Game) -> Bool {
   before.seats.get(before.turn) is some(seat) and after.away.has(seat.player_id)
 }
 
 // With everyone else away, the next turn is the same player's.
-pub fn is_next_turn(before: Game, after: Game) -> Bool {
+pub fn is_next_turn(before: Game, after: Game, actor: Str) -> Bool {
   if after.turn != before.turn { return true }
+  if takes_back(before, after, actor) { return before.has_taken_back }
   if takes_down(before, after) { return is_mover_away(before, after) }
   after.step != before.step and after.proposal is none and are_others_away(after, after.turn)
 }
