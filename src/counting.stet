@@ -20,29 +20,29 @@ pub proof fn sizes_add_up(words: [Word], id: Str) {
 // Every ant that was dealt is in a hand, a word that's being voted on, the bridge or the water.
 pub proof fn no_ant_is_made_or_lost(game: Game) {
   require soundness.seats_each_player_once(game)
-
-  spec at_stake = if game.proposal?.motion is some(:lay(word)) { [word] } else { [] }
-  claim ants_left(game) + ants_in(at_stake) + ants_in(game.bridge) + ants_in(game.fallen)
+  claim ants_left(game)
+      + terms.ants_at_stake(game)
+      + terms.ants_in_bridge(game)
+      + terms.ants_in_water(game)
     == game.seats.size * game.setup.hand_size
 
-  one_seat_pays(game, at_stake)
-  one_seat_pays(game, game.bridge)
-  one_seat_pays(game, game.fallen)
-}
+  spec at_stake = if game.proposal?.motion is some(:lay(word)) { [word] } else { [] }
+  spec words = game.bridge + game.fallen + at_stake
+  spec seats = game.seats
+  prove every seat in seats {
+    terms.ants_held(game, seat.player_id)
+      == game.setup.hand_size - words.sum(word => price(word, seat.player_id))
+  }
 
-spec fn ants_in(words: [Word]) -> Int { words.sum(word => word.text.size - word.overlap) }
-
-// Just one seat pays for each word, so what the players paid adds up to what the words cost.
-proof fn one_seat_pays(game: Game, words: [Word]) {
-  require soundness.seats_each_player_once(game)
-  require words.all(word => terms.is_seated(game, word.author_id))
-  claim game.seats.sum(seat => words.sum(word => price(word, seat.player_id))) == ants_in(words)
-
+  // Just one seat pays for each word, so what the players paid adds up to what the words cost.
+  prove every word in words { terms.is_seated(game, word.author_id) }
   sum_by_rows_or_columns(
-    game.seats,
+    seats,
     words,
     (seat, word) => price(word, seat.player_id),
     seat => words.sum(word => price(word, seat.player_id)),
-    word => word.text.size - word.overlap,
+    word => terms.new_letters(word).size,
   )
+  prove ants_left(game) + words.sum(word => terms.new_letters(word).size)
+    == seats.size * game.setup.hand_size
 }

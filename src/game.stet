@@ -143,12 +143,6 @@ pub fn Game.ants_held_by(self, id: Str) -> Int {
   @setup.hand_size - @played_by(id).size
 }
 
-pub fn Game.ants_in_hands(self) -> Int {
-  claim result == terms.ants_left(self)
-
-  @seats.sum(seat => @ants_held_by(seat.player_id))
-}
-
 // The word that the motion would lay or take down.
 pub fn Game.subject_of(self, motion: Motion) -> Word {
   match motion {
@@ -199,6 +193,8 @@ fn Game.guests(self) -> List<Seat> { @seats.filter(seat => seat.player_id != @ho
 // Shared letters count once, so this is also the number of ants in the bridge.
 pub fn Game.bridge_length(self) -> Int { @bridge.sum(word => word.text.size - word.overlap) }
 
+pub fn Game.fallen_ants(self) -> Int { @fallen.sum(word => word.text.size - word.overlap) }
+
 pub fn Game.is_across(self) -> Bool {
   claim result == terms.reaches_far_bank(self)
 
@@ -210,5 +206,6 @@ pub fn Game.ants_across(self) -> Int? {
   claim terms.reports_result(self, result)
 
   if @stage is not :spanned { return none }
-  crossing.ants_across(@bridge[1..].map(word => word.overlap), @ants_in_hands())
+  ants_left = @seats.sum(seat => @ants_held_by(seat.player_id))
+  crossing.ants_across(@bridge[1..].map(word => word.overlap), ants_left)
 }

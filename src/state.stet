@@ -91,7 +91,7 @@ pub State is saved_state.Stored {
     claim never uses Game.voters
     claim never uses Game.bridge_length
     claim never uses Game.asks_needed
-    claim never uses Game.ants_in_hands
+    claim never uses Game.fallen_ants
 
     // A new table won't compile until it's listed here. Give it a rule, or write `name: _`.
     State { names, games: _, hands: _, talk: entries, rematches } = after

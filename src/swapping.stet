@@ -9,6 +9,7 @@ import ./access
 import ./moves
 import ./nest { Nest }
 import ./rules/holding
+import ./rules/soundness
 import ./rules/terms { tally }
 import ./state { Hand, State }
 import ./talk
@@ -35,8 +36,19 @@ pub Swap is backend.Change {
         and every i, seat in seen.seats { saved.seats[i].player_id == seat.player_id }
     }
 
+    // So whoever laid a word, standing or fallen, still has their seat.
+    claim if succeeds
+        and (old db).games.row(@id) is some(seen)
+        and soundness.seats_each_player_once(seen) {
+      db.games.row(@id) is some(saved) and soundness.seats_each_player_once(saved)
+    }
+
     var game = moves.game_at_step(db, user, @id, @step)
+    spec seen = game
     turns.spend_swap(edit game, user.id)
+    prove every player_id: Text {
+      terms.is_seated(game, player_id) == terms.is_seated(seen, player_id)
+    }
 
     if not db.hands.has((@id, user.id)) { panic("every player is dealt a hand") }
     dealt = access.own_ants(db, user, @id)

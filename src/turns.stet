@@ -78,7 +78,7 @@ pub fn why_no_take_down(game: Game, player_id: Str) -> Text? {
   if not game.is_turn_of(player_id) { return "You can only propose a take-down on your turn." }
   if game.has_taken_down { return "Only one word can come down in a turn." }
 
-  held = game.ants_in_hands()
+  held = game.seats.size * game.setup.hand_size - game.bridge_length() - game.fallen_ants()
   needed = game.setup.gap - game.bridge_length() + word.cost().size
   if held <= needed {
     return "Without {word.text}, the gap would take {needed} more ants. You hold {held} between you, so none would be left to cross."
@@ -88,6 +88,8 @@ pub fn why_no_take_down(game: Game, player_id: Str) -> Text? {
 }
 
 fn open_vote(edit game: Game, take proposal: Proposal) {
+  claim not terms.is_approved(game, proposal) and not terms.is_rejected(game, proposal)
+
   game.proposal = proposal
   game.votes = Map()
   game.step += 1

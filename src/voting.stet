@@ -66,6 +66,14 @@ pub fn settle(edit game: Game) -> Verdict {
     }
   }
 
+  // A word that's taken down widens the gap by just its own ants, and leaves as many in hand.
+  claim if result is :approved and (old game).proposal?.motion == :take_down {
+    (old game).bridge.last() is some(word)
+      and terms.ants_in_bridge(game)
+        == terms.ants_in_bridge(old game) - terms.new_letters(word).size
+      and terms.ants_in_hands(game) == terms.ants_in_hands(old game)
+  }
+
   proposal = game.proposal else return :undecided
   decided = count_votes(game, proposal)
   if decided is :undecided { return decided }

@@ -49,7 +49,7 @@ pub fn spans_with_a_joint(game: Game) -> Bool {
 }
 
 pub fn could_take_down(game: Game) -> Bool {
-  game.proposal?.motion != :take_down or may_take_down(game)
+  game.proposal?.motion != :take_down or (game.stage is :building and may_take_down(game))
 }
 
 fn has_no_words(game: Game) -> Bool {

@@ -3,7 +3,7 @@ import server/saved_state { Tx }
 import ../game { Game }
 import ../state { State }
 import ./soundness
-import ./terms { all_edits, ants_in_bridge, ants_left, is_next_turn, takes_down }
+import ./terms { all_edits, ants_in_bridge, ants_in_hands, is_next_turn, takes_down }
 
 pub fn keep_rules(before: State, after: State, edit tx: Tx) {
   actor = tx.user_id
@@ -27,7 +27,7 @@ fn keeps_the_fallen(before: Game, after: Game) -> Bool {
 
 fn leaves_ants_to_cross(before: Game, after: Game) -> Bool {
   if not takes_down(before, after) or is_unsound(before) { return true }
-  ants_left(after) > after.setup.gap - ants_in_bridge(after)
+  ants_in_hands(after) > after.setup.gap - ants_in_bridge(after)
 }
 
 fn takes_down_once_a_turn(before: Game, after: Game, actor: Str) -> Bool {

@@ -109,6 +109,18 @@ pub fn new_letters(word: Word) -> [u8] { word.text.bytes[word.overlap..] }
 
 pub fn ants_in_bridge(game: Game) -> Int { game.bridge.sum(word => new_letters(word).size) }
 
+pub fn ants_in_water(game: Game) -> Int { game.fallen.sum(word => new_letters(word).size) }
+
+pub fn ants_at_stake(game: Game) -> Int {
+  if game.proposal?.motion is some(:lay(word)) { new_letters(word).size } else { 0 }
+}
+
+// counting.stet proves that this is what the players' own hands add up to.
+pub fn ants_in_hands(game: Game) -> Int {
+  dealt = game.seats.size * game.setup.hand_size
+  dealt - ants_at_stake(game) - ants_in_bridge(game) - ants_in_water(game)
+}
+
 pub fn reaches_far_bank(game: Game) -> Bool { ants_in_bridge(game) >= game.setup.gap }
 
 // Whether the bridge has a last word that this turn may still take down, and the ants in hand would
@@ -116,7 +128,7 @@ pub fn reaches_far_bank(game: Game) -> Bool { ants_in_bridge(game) >= game.setup
 pub fn may_take_down(game: Game) -> Bool {
   word = game.bridge.last() else return false
   standing = ants_in_bridge(game) - new_letters(word).size
-  not game.has_taken_down and ants_left(game) > game.setup.gap - standing
+  not game.has_taken_down and ants_in_hands(game) > game.setup.gap - standing
 }
 
 pub fn takes_down(before: Game, after: Game) -> Bool { after.bridge.size < before.bridge.size }
@@ -144,7 +156,7 @@ pub fn is_next_turn(before: Game, after: Game, actor: Str) -> Bool {
   after.step != before.step and after.proposal is none and are_others_away(after, after.turn)
 }
 
-// ## Counting ants
+// ## Counting ants, for claims
 
 pub spec fn tally(ants: [u8], letter: u8) -> Int { ants.count(ant => ant == letter) }
 
@@ -179,17 +191,17 @@ pub spec fn differ_by_cost(paid: Game, unpaid: Game, word: Word) -> Bool {
   }
 }
 
-pub fn price(word: Word, id: Str) -> Int {
+pub spec fn price(word: Word, id: Str) -> Int {
   if word.author_id == id { word.text.size - word.overlap } else { 0 }
 }
 
-pub fn ants_held(game: Game, id: Str) -> Int {
+pub spec fn ants_held(game: Game, id: Str) -> Int {
   at_stake = if game.proposal?.motion is some(:lay(word)) { price(word, id) } else { 0 }
   in_water = game.fallen.sum(word => price(word, id))
   game.setup.hand_size - game.bridge.sum(word => price(word, id)) - in_water - at_stake
 }
 
-pub fn ants_left(game: Game) -> Int { game.seats.sum(seat => ants_held(game, seat.player_id)) }
+pub spec fn ants_left(game: Game) -> Int { game.seats.sum(seat => ants_held(game, seat.player_id)) }
 
 // No joint is overloaded, no ant crosses that isn't in a hand, and none stays that could cross.
 pub spec fn is_result(game: Game, across: Int) -> Bool {
