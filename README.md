@@ -1,6 +1,6 @@
 # The Living Word Bridge
 
-A cooperative word game for 2 to 6 friends. Letters are ants, and each of you holds a secret hand of them. You bridge a gap with words that overlap, as in PL**ANT** › **ANT**HEM, paying only for the new letters, and the group votes on each word. Then three ants cross for each letter of the shortest overlap, if you have that many left.
+A cooperative word game for 2 to 6 friends. Letters are ants, and each of you holds a secret hand of them. You bridge a gap with words that overlap, as in PL**ANT** › **ANT**HEM, paying only for the new letters, and the group votes on each word. It can also vote to take the last word down, though that word's ants are lost. Then three ants cross for each letter of the shortest overlap, if you have that many left.
 
     stet run --watch    # serves it at http://127.0.0.1:8081, and needs Node 22.15 or later
 
@@ -16,30 +16,34 @@ That needs no settings. Create an account, with the code that the server prints 
 - Only the host sets the gap, removes another player, changes the code or deals. A deal takes two players and more ants than the gap, and fixes the gap and the players.
 - A game never forgets whom its host has removed, and a new code doesn't change how an earlier game finds it.
 - A game is only called off by its host, or by more than half of its guests while the host is away. Nobody asks for someone else, or while they're away themselves. An ask lasts until it's taken back or the host returns, and no longer.
-- A word is proposed only by the player whose turn it is. It has 2 to 20 letters, isn't on the bridge already, and overlaps the one before as far as it can, by at least a letter.
-- Nobody votes for another player, or on their own word. A vote closes as soon as its outcome is sure.
-- The bridge only changes by gaining a word that more than half of its voters approved. A word is only dropped by its author, by the group's vote, or when the game is called off.
-- A turn only ends when the group decides on its word, or its player gives it up, is away or takes back a second word. It then goes to the next player who is there. A second take-back always ends it, so there's never a third.
+- A word or a take-down is proposed only by the player whose turn it is. A word has 2 to 20 letters, isn't on the bridge already, and overlaps the one before as far as it can, by at least a letter.
+- Nobody votes for another player, or on their own proposal. A vote closes as soon as its outcome is sure.
+- The bridge only changes by gaining a proposed word or losing its last, as more than half of the voters approved. A proposal is only dropped by its proposer, by the group's vote, or when the game is called off.
+- A word that's taken down goes into the water, with its author and its cost. Nothing else does, and nothing leaves. Only one comes down in a turn, and it leaves more ants in hand than the rest of the gap takes.
+- A turn only ends when the group lays its word or rejects its proposal, or its player gives it up, is away or takes back a second proposal of either kind. It then goes to the next player who is there. A second take-back always ends it, so there's never a third.
 - Nobody is marked away by another until they've owed a move or a vote for two minutes. That wait starts again just when NOTES.md says, so only a move or a new voter gives a slow player longer.
-- The deal gives each player a full hand. From then on only its owner can change it, by spending a swap and their turn to trade up to three ants that they haven't played. A word's new letters are all in its author's hand, and a hand that covers all of its owner's words goes on doing so.
+- The deal gives each player a full hand. From then on only its owner can change it, by spending a swap and their turn to trade up to three ants that they haven't played. A word's new letters are all in its author's hand, and a hand that covers all of its owner's words, standing or fallen, goes on doing so.
 - A game ends with the word that spans its gap, and a game that's over never changes.
 - Nobody hosts more than 100 games in a day.
 
 **Proved of every saved game,** and checked on older ones when a new build starts:
 - Nobody has two seats, and the host and each word's author have one.
+- Every ant that was dealt is counted just once, in a hand, the word that's being voted on, the bridge or the water.
+- A take-down is only open to a vote while the rules would allow it.
 - While a game is in play and no vote is open, the turn is never left with someone who is away while another player is there.
 - A spanned bridge has at least two words, and so a joint and a result.
 
 **Proved of particular functions:**
-- The board and the list of games give a result just when the gap is spanned. It's three times the shortest of all the overlaps, or the ants left in all hands if that's smaller. Those ants and the bridge's add up to the ants that were dealt. Only a game's players are sent either of the two. That the list leaves out none of someone's games is only tested.
-- The board has the saved bridge's words, and the very word that's being voted on.
+- The board and the list of games give a result just when the gap is spanned. It's three times the shortest of all the overlaps, or the ants left in all hands if that's smaller. Only a game's players are sent either of the two. That the list leaves out none of someone's games is only tested.
+- The board has the saved standing and fallen words, and the very word that's being voted on, with whether it would be laid or taken down. Who laid each is only tested.
 - A game is only dealt with the players, gap and size of hand that the host's page sent. That it sends what it shows is only tested.
 - Calling off, asking to and taking an ask back are accepted just when the rules allow. The ask that makes a majority ends the game, and any other changes nothing in it but who is asking. Showing who that is, and how many it takes, is only tested.
 - A player of a finished game who asks for another gets a seat in one that isn't over, unless they've hosted 100 that day.
 - Asking for another game never seats someone in one that they were removed from, and a code only seats them in the game that has it now. The compiler checks that no other route calls the function that gives out seats.
 - Proposing a word takes exactly its new letters from its author, and none from anyone else. A rejection, or taking it back, returns those same letters. Turning a hand into the board's text is only tested.
+- Proposing a take-down moves no ant, and closing its vote changes nobody's letters, whichever way it goes.
 - A swap takes the chosen ants out of the hand, and brings none with any of their letters.
-- A vote, a pass or a withdrawal is accepted just when the rules allow it and the player's screen is up to date. A word that follows the rules is accepted too, though tidying what was typed and saving the word are only tested.
+- A vote, a pass, a withdrawal or a proposal to take a word down is accepted just when the rules allow it and the player's screen is up to date. A word that follows the rules is accepted too, though tidying what was typed and saving the word are only tested.
 - No game's query or mutation replies or refuses differently for what's in another player's hand, and no mutation saves a trace of a hand in any other row. A word still shows the letters that it plays. The proofs in src/secrecy.stet name each of those routes, and a script in test/ fails until a new one is added there. They leave out timing, the log and the routes for accounts. The compiler checks that no route at all opens another player's hand, though that alone wouldn't stop one from comparing a hand with a guess.
 
 The rules and these claims are written in their own terms, in src/rules/terms.stet. The only helpers that they share with the game are those that count a hand's letters, which have proofs of their own.
@@ -53,8 +57,9 @@ The rules and these claims are written in their own terms, in src/rules/terms.st
 - That only players can read a game's talk, and strangers on every route.
 - The secrecy of hands through the whole server, on every route, during a game and after either ending.
 - What's recorded in the talk, and that its newest lines are kept.
+- That games which the last build saved open and play on, in test/old_games.py.
 - Whole games against a plain model; races, lost replies and crashes.
-- The page, about which nothing is proved.
+- The page, about which nothing is proved. That includes its forecasts, its reasons for refusing a take-down, and the picture on a phone.
 
 ## Where things are
 - share/ has the rules for words and crossing, which the page and the server both use.
@@ -63,7 +68,7 @@ The rules and these claims are written in their own terms, in src/rules/terms.st
 - site/src/ is the page, which starts in app.stet. scene.stet draws the bridge.
 - Anyone can join, with a code that's mailed to them. Staff can invite and disable members, and admins give roles, and can demote or disable each other. Neither can look into a game.
 
-The page uses Stet's look, dialog, toasts, avatar and icons. It leaves extra/data_table, since games and words are short lists of links and tiles with no columns to sort. It leaves extra/sortable too, since a tap on an ant spells with it, and a hand stays in alphabetical order.
+The page uses Stet's look, dialog, toasts, avatar and icons. It leaves extra/data_table, since games and words are short lists of links and tiles with no columns to sort. It leaves extra/sortable too, since a tap on an ant spells with it, and a hand stays in alphabetical order. And it leaves extra/zoomable, since on a phone the picture has to be legible without a pinch, and only needs to scroll one way.
 
 ## Putting it online
 Stet's pages are experimental, and `stet doc KNOWN.pages` lists their known bugs.
