@@ -1,10 +1,13 @@
 # Notes
 
+## Open questions
+- Should the other players ever read a swap's letters? The ticket puts them in the talk, which everyone shares, but SPEC.md and rule 1 keep a hand secret. So only the player who swapped reads them. The rest read "Ann swapped 3 ants.", even once the game is over.
+
 ## Rules that always hold
 Who may see and do what:
 - A **visitor** can only sign in or make an account.
 - **Anyone who is signed in** can host a game. With its invitation code, they can see its name, host and gap, and take a seat before the deal.
-- A **player** sees their game's bridge, fallen words, votes and talk, their own letters, and how many ants each friend holds.
+- A **player** sees their game's bridge, fallen words, votes and talk, their own letters and what their own swaps traded, and how many ants each friend holds.
 - The **host** is a player who also sets the gap and the size of a hand, removes players before the deal, deals, and can call the game off.
 - **Staff and admins** look after accounts. In games they're like anyone else.
 
@@ -28,6 +31,8 @@ In every game:
 17. Every ant is in just one place: a hand, a word being voted on, the bridge or the water. None ever leaves the water.
 18. Taking a word down always leaves more ants in hand than the rest of the gap takes.
 19. Only one word comes down in a turn.
+20. A swap's line never names the wrong ants: they're the ones that left the hand and the ones that joined it.
+21. Nothing that happens later changes the letters in a swap's line.
 
 ## Other rules
 - A game has 2 to 6 players, a gap of 10 to 40 ants, and hands of 8 to 20. It can't be dealt unless there are more ants than the gap takes.
@@ -53,6 +58,7 @@ In every game:
 - The first take-back in a turn is free, whether it's of a word or a take-down, and they count together. The second ends the turn as a pass does, and the page warns of that beforehand. The count starts afresh with each turn, even if that's the same player's because the rest are away. In a game from an older build, it starts at none.
 - A player may pass, and passing never ends a game.
 - Twice in a game, a player can spend their turn to swap up to three ants for new ones, which bring the hand as near as they can to two vowels in five. None of them has a letter that was given up in that swap.
+- A player's own swap reads "Ann swapped Q, X and Z for A, E and T." in their talk: the ants that were given up and then the new ones, each in alphabetical order, with a letter for every ant. Anyone else's swap, or one that an older build saved, gives just the number. A refused swap leaves no line.
 - A player can step away, and anyone who still owes a move or a vote two minutes after the last one was made can be marked away by another. Turns and votes then go on without them until they come back. Their ants still count, and a word always needs at least one friend's approval.
 - Those two minutes start again when a vote closes or someone is left the turn. Otherwise only a player's first vote on a proposal restarts them, and no coming or going does. Someone who comes back gets two minutes of their own, every time.
 - The host can call a game off alone, even while away. No ants cross then.
@@ -65,5 +71,5 @@ In every game:
 - After a game, the first player to ask for another hosts it, and the rest can follow them in. Someone who finds it full or already dealt hosts another, which the rest are then offered instead.
 - A removal from a rematch shuts out only that player. Their old game offers "Build another bridge", which hosts a separate game and never replaces what the others are offered. A rematch that an older build closed by a removal stays closed.
 - The picture draws at most 21 ants on each bank, and the figures under it are exact. If the bridge overshoots into their place, the ants that crossed rest on the shore below it, so that they hide no letter.
-- On a narrow screen, a bridge's letters are in type of at least 11 pixels. Its picture scrolls sideways if it has to, and goes back to the bridge's end after each move. The page never scrolls sideways. Before the deal, the picture has no letters, and shows the whole gap.
+- On a narrow screen, a bridge's letters are in type of at least 11 pixels. Its picture scrolls sideways if it has to, and goes back to the bridge's end after each move. Once the gap is spanned, it rests with the ants that crossed and the bridge's last letter in view, as do the best bridge and the example on the first screen. The page never scrolls sideways. Before the deal, the picture has no letters, and shows the whole gap.
 - A game keeps the newest 200 lines of its talk and moves.
