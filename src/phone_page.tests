@@ -29,6 +29,18 @@ fn expect_end_in_view(tab: BrowserTab, count: Int) {
   }
 }
 
+// Checks that `count` ants have crossed, and that they and the last letter are on the screen.
+fn expect_crossing_in_view(tab: BrowserTab, count: Int) {
+  expect_end_in_view(tab, 1)
+  frame = tab.bounding_box(css(".scene-frame"))
+  ants = tab.bounding_boxes(css(".crossing-ant"))
+  expect ants.size == count
+  for ant in ants {
+    expect frame.x <= ant.x and ant.x + ant.width <= frame.x + frame.width
+    expect 0.0 <= ant.y and ant.y + ant.height <= 800.0
+  }
+}
+
 test "on a phone, the end of a wide bridge can be read, before and after a take-down" {
   play(() => {
     friends = dealt(["ann", "bo", "cy"], gap: 40, hand_size: 20)
@@ -43,6 +55,24 @@ test "on a phone, the end of a wide bridge can be read, before and after a take-
     friends.take_down()
     expect_end_in_view(tab, 8)
     expect tab.count(css(".bridge-ant")) == 24
+  })
+}
+
+test "a finished picture rests on the ants that crossed, whenever the page was opened" {
+  play(() => {
+    friends = dealt(["ann", "bo", "cy"], gap: 40, hand_size: 20)
+    for overlap in [0, 3, 3, 3] { friends.build(overlap, cost: 8) }
+    friends.propose(1, friends.word(overlap: 3, cost: 8))
+    friends.vote(2, :approve)
+    voter = on_phone(friends.tab(0))
+    expect_end_in_view(voter, 8)
+    voter.click("Approve")
+    expect_crossing_in_view(voter, 9)
+
+    latecomer = on_phone(friends.tab(2))
+    expect_crossing_in_view(latecomer, 9)
+    latecomer.visit("/")
+    expect_crossing_in_view(latecomer, 9)
   })
 }
 
@@ -76,6 +106,7 @@ test "the letters can be read whatever the gap and overshoot, on the first scree
     expect_end_in_view(tab, 9)
     friends.build(overlap: 1, cost: 19)
     expect_end_in_view(tab, 15)
+    expect_crossing_in_view(tab, min(3, 42 - gap))
     tab.visit("/")
     expect tab.count(css(".best .bridge-ant")) == gap + 18
     expect_end_in_view(tab, 15)

@@ -33,7 +33,9 @@ pub fn Span.legible_width(self) -> F64 { 1000.0 * 12.0 / (21.0 * @pitch / 40.0) 
 
 // Where the left edge of a frame goes, if it only shows `width` of the picture. It's centered on
 // all the ants if they fit, or else on the `newest` few, but never loses the place `end`.
-pub fn Span.frame_start(self, width: F64, newest: Int, end: Int) -> F64 {
+// Ants that are `across` rest at the picture's right edge, so then it goes all the way there.
+pub fn Span.frame_start(self, width: F64, newest: Int, end: Int, across: Int = 0) -> F64 {
+  if across > 0 { return 1000.0 - width }
   first = if F64(@ant_count) * @pitch <= width { 0 } else { @ant_count - newest }
   centered = @x(F64(first + @ant_count) / 2.0) - width / 2.0
   min(max(centered, @x(F64(end) + 0.5) - width), @x(F64(end - 1)))
@@ -122,6 +124,24 @@ test "a narrow frame always shows the bridge's end, and as much of the newest wo
       start = span.frame_start(width, newest, end)
       shown = if newest <= 15 { (end + draft - newest, end + draft) } else { (end - 1, end) }
       expect start <= span.x(F64(shown.0)) and span.x(F64(shown.1)) <= start + width
+    }
+  }
+}
+
+test "a narrow frame shows the last letter and every ant that crossed, whatever the overshoot" {
+  (gap, overshoot) = (each(10..=40), each(0..=18))
+  (end, span) = (gap + overshoot, Span(gap, gap + overshoot))
+
+  // The first of these is a small phone's, less the margins of the first screen.
+  for pixels in [288.0, 390.0] {
+    width = pixels * 1000.0 / span.legible_width()
+    for across in 1..=max_crowd {
+      start = span.frame_start(width, newest: overshoot + 2, end, across)
+      expect start <= span.x(F64(end - 1)) and span.x(F64(end)) <= start + width
+      for index in 0..across {
+        (x, _) = span.resting_spot(index)
+        expect start <= x - 12.0 and x + 12.0 <= start + width
+      }
     }
   }
 }

@@ -7,7 +7,7 @@ import ./geometry { Chain, Joint, Span, crowd_spot, ground, max_crowd, sag }
 import ./landscape { Landscape, Shore }
 
 // A scene whose letters can be read on a phone, where it scrolls sideways. It goes back to the
-// bridge's end whenever that or `step` changes.
+// bridge's end whenever that or `step` changes, and on to the ants that have crossed, if any have.
 pub view ScrollingScene(
   gap: Int,
   words: List<PlayedWord>,
@@ -21,11 +21,12 @@ pub view ScrollingScene(
   live span = Span(gap, cost_of(@drawn))
 
   task follow_end {
-    restart on @drawn, words, step
+    restart on @drawn, words, across, step
 
     loop {
       _ = await Window.next_frame()
-      show_end("scene-{@id}", @span, newest: @drawn.last()?.text.size else 0, end: cost_of(words))
+      newest = @drawn.last()?.text.size else 0
+      show_end("scene-{@id}", @span, newest, end: cost_of(words), across)
 
       // A phone's height changes as its keyboard or its address bar comes and goes.
       (width, _) = Window.size()
@@ -38,12 +39,12 @@ pub view ScrollingScene(
   </div>
 }
 
-fn show_end(frame_id: Str, span: Span, newest: Int, end: Int) {
+fn show_end(frame_id: Str, span: Span, newest: Int, end: Int, across: Int) {
   frame = page.rect("#{frame_id}") else return
   picture = page.rect("#{frame_id} svg") else return
   if picture.width <= frame.width { return }
   scale = picture.width / 1000.0
-  left = span.frame_start(frame.width / scale, newest, end) * scale
+  left = span.frame_start(frame.width / scale, newest, end, across) * scale
   Window.scroll(frame_id, left.to_int_clamped(0, 100_000), 0)
 }
 
