@@ -5,7 +5,7 @@ import server/backend { User }
 import server/private_rows
 import ../share/codes
 import ./game { Game }
-import ./state { State }
+import ./state { Hand, State }
 
 // The games that the user has a seat in, with their ids, newest first.
 pub fn own_games(db: State, user: User) -> List<(Text, Game)> {
@@ -40,10 +40,10 @@ pub fn game_by_code(db: State, code: Str) -> (Text, Game) {
     else fail calls.not_found("No game has that code. Ask the host to send it again.")
 }
 
-// The ants that the user was dealt in a game, which are none before the deal.
-pub fn own_ants(db: State, user: User, id: Str) -> List<u8> {
+// The user's hand in a game, which is empty before the deal.
+pub fn own_hand(db: State, user: User, id: Str) -> Hand {
   claim before private_rows.read_as(owner) { owner == user.id }
 
-  stored = db.hands.get((id, user.id)) else return []
-  stored.read(private_rows.read_as(user.id))?.dealt else panic("a hand is saved under its owner")
+  stored = db.hands.get((id, user.id)) else return Hand { dealt: [] }
+  stored.read(private_rows.read_as(user.id)) else panic("a hand is saved under its owner")
 }

@@ -85,7 +85,7 @@ export query show(user: User, now: Now, db: State, id: Text) -> Board {
     stage: game.stage,
     players: game.seats.map(seat => shown_player(db, game, seat, now)),
     me,
-    hand: game.hand_of(user.id, access.own_ants(db, user, id)).sorted().utf8_lossy(),
+    hand: game.hand_of(user.id, access.own_hand(db, user, id).dealt).sorted().utf8_lossy(),
     swaps_left: game.seats[me].swaps_left,
     bridge: game.bridge.map(word => shown_word(game, word)),
     fallen: game.fallen.map(word => shown_word(game, word)),

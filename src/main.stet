@@ -22,15 +22,17 @@ import ./routes
 import ./secrecy  // so that its claim is proved
 import ./state { database }
 import ./swapping
+import ./talk
 
 // A query or a mutation can only look inside the hand of whoever called it.
-claim never uses private_rows.read_as except [access.own_ants, state.State.rules]
+claim never uses private_rows.read_as except [access.own_hand, state.State.rules]
 
-// Only these three do even that, so a route that's added later can't pass its caller's letters on.
-claim never uses access.own_ants except [board.show, moves.propose, swapping.Swap.save]
+// Only these four do even that, so a route that's added later can't pass its caller's letters on.
+claim never uses access.own_hand except [board.show, moves.propose, swapping.Swap.save, talk.lines]
 
-// A board has those letters too, so only its own route gets one.
+// A board and the talk have those letters too, so only their own routes get them.
 claim never uses board.show except [board.add_routes]
+claim never uses talk.lines except [talk.add_routes]
 
 // Each of these two has a claim that keeps out a removed player who hasn't the new code.
 claim never uses invitations.take_seat except [invitations.accept, endings.play_again]

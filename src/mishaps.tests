@@ -1,11 +1,12 @@
 // What a game has to survive: a bad network, a screen that's behind, and a server that stops.
 import test_tabs { css }
 import server/scenarios { kill, start, wait }
+import ../share/letters
 import ./friends { dealt }
 import ./main { play }
 import ./moves
 import ./swapping
-import ./talk
+import ./talk { Trade }
 
 with scenarios
 
@@ -58,11 +59,16 @@ test "a swap is made once, even if the server crashes or its disk fails" {
   play(() => {
     friends = dealt(["ann", "bo"])
     ann = friends.players[0].with_header("idempotency-key", "first-swap")
-    call = Server.swapping.swap(friends.id, friends.board().step, friends.board().hand[..2])
+    hand = friends.board().hand
+    call = Server.swapping.swap(friends.id, friends.board().step, hand[..2])
     _ = simulate(() => ann.post_call(call))
     ann.send(call)
     board = friends.board()
     expect board.swaps_left == 1 and board.hand.size == 15 and board.turn == 1
     expect friends.players[1].send(Server.talk.lines(friends.id)).size == 1
+
+    drawn = letters.without(board.hand, hand[2..])
+    expect friends.players[0].send(Server.talk.lines(friends.id))[0].trade
+      == Trade { line: 0, given_up: hand.bytes[..2], drawn }
   })
 }

@@ -12,7 +12,7 @@ import ./voting
 
 export mutation propose(user: User, edit db: State, edit tx: Tx, id: Text, step: Int, word: Text) {
   var game = game_at_step(db, user, id, step)
-  turns.propose(edit game, user.id, words.tidy(word), access.own_ants(db, user, id))
+  turns.propose(edit game, user.id, words.tidy(word), access.own_hand(db, user, id).dealt)
   save(edit db, id, game, tx.now)
 }
 

@@ -15,7 +15,7 @@ import ./rules/seating
 import ./rules/soundness { stays_true }
 import ./rules/taking_down
 import ./rules/terms
-import ./talk { Event }
+import ./talk { Event, Trade }
 
 // A form shows the message that follows each `where`.
 pub type UserName = Text
@@ -47,7 +47,8 @@ pub GameIndexes is store.Indexes<Text, Game> {
 
 // All of a player's ants, including those that they've played. What they still hold is this less
 // their words, so no vote has to touch a hand, and a word that's dropped gives its ants back.
-pub data Hand { dealt: List<u8> }
+// The talk is shared, so what their swaps traded is kept here, where it's as secret as the hand.
+pub data Hand { dealt: List<u8>, trades: List<Trade> = [] }
 
 pub data TalkEntry { player_id: Text, event: Event }
 

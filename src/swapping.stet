@@ -12,7 +12,7 @@ import ./rules/holding
 import ./rules/soundness
 import ./rules/terms { tally }
 import ./state { Hand, State }
-import ./talk
+import ./talk { Trade }
 import ./turns
 
 export mutation swap(_: User, id: Text, step: Int, ants: Text) -> After<Swap, ()> {
@@ -51,8 +51,15 @@ pub Swap is backend.Change {
     }
 
     if not db.hands.has((@id, user.id)) { panic("every player is dealt a hand") }
-    dealt = access.own_ants(db, user, @id)
-    swapped = Hand { dealt: @trade(dealt, game.played_by(user.id)) }
+    hand = access.own_hand(db, user, @id)
+    dealt = @trade(hand.dealt, game.played_by(user.id))
+    trade = Trade {
+      line: talk.next_number(db, @id),
+      given_up: @leaving.sorted(),
+      drawn: letters.without(dealt, letters.without(hand.dealt, @leaving)).sorted(),
+    }
+
+    swapped = Hand { dealt, trades: hand.trades + [trade] }
     db.hands.put((@id, user.id), Private(user.id, swapped))
     talk.record(edit db, @id, user.id, :swapped(@leaving.size))
     moves.save(edit db, @id, game, tx.now)

@@ -10,6 +10,8 @@ fn swap_as(friends: Friends, seat: Int, ants: Str) {
   friends.players[seat].send(Server.swapping.swap(friends.id, friends.board().step, ants))
 }
 
+fn three(ants: [u8]) -> Text { "{Char(ants[0])}, {Char(ants[1])} and {Char(ants[2])}" }
+
 test "a swap replaces just the chosen ants, and takes the turn" with test_tabs {
   play(() => {
     friends = dealt(["ann", "bo"])
@@ -21,8 +23,10 @@ test "a swap replaces just the chosen ants, and takes the turn" with test_tabs {
 
     new_hand = friends.board().hand
     expect new_hand.size == 11 and new_hand != hand and letters.can_pay(new_hand, hand[..8])
-    expect not letters.without(new_hand, hand[..8]).any(ant => hand[8..].has(ant))
-    expect tab.is_visible("ann swapped 3 ants.") and tab.is_visible("bo is thinking")
+    drawn = letters.without(new_hand, hand[..8])
+    expect not drawn.any(ant => hand[8..].has(ant))
+    expect tab.is_visible("ann swapped {three(hand[8..])} for {three(drawn)}.")
+    expect tab.is_visible("bo is thinking") and friends.tab(1).is_visible("ann swapped 3 ants.")
     expect tab.count(css("dialog")) == 0
   })
 }

@@ -21,19 +21,25 @@ pub type Event =
 
 pub type Outcome = approved | rejected | taken_back | called_off
 
-// `seat` is none for someone who left before the deal.
-pub data Line { key number: Int, name: Text, seat: Int?, event: Event }
+// The letters of the swap that has the number `line` in the talk, in alphabetical order.
+pub data Trade { line: Int, given_up: List<u8>, drawn: List<u8> }
+
+// `seat` is none for someone who left before the deal. Only the reader's own swaps have a `trade`,
+// and not those that an older build saved.
+pub data Line { key number: Int, name: Text, seat: Int?, event: Event, trade: Trade? }
 
 const max_lines = 200
 
 // Gives the oldest line first.
 export query lines(user: User, db: State, id: Text) -> List<Line> {
   game = access.own_game(db, user, id)
+  trades = access.own_hand(db, user, id).trades
   db.talk.all().under(id).to_list().map((((_, number), entry)) => Line {
     number,
     name: account.name_of(db, entry.player_id),
     seat: game.seat_of(entry.player_id),
     event: entry.event,
+    trade: trades.first_where(trade => trade.line == number),
   })
 }
 
@@ -56,8 +62,13 @@ pub fn record_outcome(edit db: State, id: Str, proposal: Proposal, word: Str, ou
 }
 
 pub fn record(edit db: State, id: Str, player_id: Str, take event: Event) {
-  newest = db.talk.all().under(id).reversed().limit(1).keys()
-  number = if newest.first() is some((_, last)) { last + 1 } else { 0 }
+  number = next_number(db, id)
   db.talk.insert((id, number), state.TalkEntry { player_id, event })
   db.talk.remove((id, number - max_lines))
+}
+
+// The newest line is always kept, so a game never uses a number twice.
+pub fn next_number(db: State, id: Str) -> Int {
+  newest = db.talk.all().under(id).reversed().limit(1).keys()
+  if newest.first() is some((_, last)) { last + 1 } else { 0 }
 }

@@ -50,7 +50,10 @@ fn describe(line: Line) -> Text {
     :passed => "{name} passed."
     :went_away => "{name} is away."
     :came_back => "{name} is back."
-    :swapped(count) => "{name} swapped {ant_count(count)}."
+    :swapped(count) => match line.trade {
+      some(trade) => "{name} swapped {listed(trade.given_up)} for {listed(trade.drawn)}."
+      none => "{name} swapped {ant_count(count)}."
+    }
     :proposed_take_down(word, outcome) => match outcome {
       :approved => "{name} had {word} taken down, and its ants fell into the water."
       :rejected => "{name} proposed taking down {word}, but the group kept it."
@@ -59,3 +62,13 @@ fn describe(line: Line) -> Text {
     }
   }
 }
+
+fn listed(ants: [u8]) -> Text {
+  names = ants.map(ant => "{Char(ant)}")
+  if names.size < 2 { return names.join("") }
+  "{names[..names.size - 1].join(", ")} and {names[names.size - 1]}"
+}
+
+expect listed("Q") == "Q"
+expect listed("UU") == "U and U"
+expect listed("QXZ") == "Q, X and Z"
