@@ -15,6 +15,7 @@ import ./rules/seating
 import ./rules/soundness { stays_true }
 import ./rules/taking_down
 import ./rules/terms
+import ./rules/trading
 import ./talk { Event, Trade }
 
 // A form shows the message that follows each `where`.
@@ -110,6 +111,7 @@ pub State is saved_state.Stored {
     pacing.keep_rules(before, after, edit tx)
     holding.keep_rules(before, after, edit tx)
     taking_down.keep_rules(before, after, edit tx)
+    trading.keep_rules(before, after, edit tx)
 
     actor = tx.user_id
     own_words = entries.all_changes(before.talk, ((id, _), _, new_entry) => {

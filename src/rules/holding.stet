@@ -41,7 +41,7 @@ pub fn keep_rules(before: State, after: State, edit tx: Tx) {
   keep_letters(before, after, edit tx)
 }
 
-// These are the only rules that look inside the hands.
+// Only these rules, and those in trading.stet, look inside the hands.
 fn keep_letters(before: State, after: State, edit tx: Tx) {
   is_paid_for = after.games.all_changes(before.games, (id, old_game, new_game) => {
     (some(was), some(now)) = (old_game, new_game) else return true

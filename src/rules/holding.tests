@@ -1,17 +1,11 @@
 import ../game { Word }
 import ./samples {
   broken_game_rule, broken_rule, building, deal, end_turn, gathering, give_hand, put_forward,
-  voting,
-}
-
-fn spend_swap(edit game: Game) {
-  game.seats[game.turn].swaps_left -= 1
-  end_turn(edit game)
+  put_swap, true_trade, voting,
 }
 
 fn swap_to(edit db: State, player_id: Str, dealt: Str) {
-  give_hand(edit db, player_id, dealt)
-  _ = db.games.update("1", spend_swap)
+  put_swap(edit db, player_id, dealt, [true_trade()])
 }
 
 test "once a hand is dealt, only its owner changes it" {

@@ -3,12 +3,17 @@
 import server/private_rows { Private }
 import server/saved_state
 import ../game { Game, Proposal, Seat, Vote, Word }
-import ../state { Hand, State }
+import ../state { Hand, State, TalkEntry }
+import ../talk { Trade }
 
 // In each sample, the last move was a minute before this.
 pub const change_time = Moment.epoch() + 1m
 
 pub const sample_hand = "PLANTHEMBERSOIL"
+pub const swapped_hand = "PLANTHEMBERSXYZ"
+
+// This turns the first of those into the second.
+pub fn true_trade() -> Trade { Trade { line: 0, given_up: "ILO".bytes, drawn: "XYZ".bytes } }
 
 pub fn gathering() -> Game {
   seats = ["ann", "bo", "cy"].map(player_id => Seat { player_id })
@@ -45,8 +50,18 @@ pub fn give_turn(edit game: Game, seat: Int) {
   count_move(edit game)
 }
 
-pub fn give_hand(edit db: State, player_id: Str, dealt: Str) {
-  db.hands.put(("1", player_id), Private(player_id, Hand { dealt: dealt.bytes }))
+pub fn give_hand(edit db: State, player_id: Str, dealt: Str, trades: List<Trade> = []) {
+  db.hands.put(("1", player_id), Private(player_id, Hand { dealt: dealt.bytes, trades }))
+}
+
+// Spends the swap of whoever's turn it is, and adds a line which says that three ants were traded.
+pub fn put_swap(edit db: State, player_id: Str, dealt: Str, trades: List<Trade>, line: Int = 0) {
+  give_hand(edit db, player_id, dealt, trades)
+  db.talk.put(("1", line), TalkEntry { player_id, event: :swapped(3) })
+  _ = db.games.update("1", game => {
+    game.seats[game.turn].swaps_left -= 1
+    end_turn(edit game)
+  })
 }
 
 pub fn deal(edit db: State) {
@@ -65,6 +80,10 @@ pub fn broken_rule(start: Game, actor: Str, role: Int = 0, make_edit: fn(edit St
     for seat in start.seats { give_hand(edit before, seat.player_id, sample_hand) }
   }
 
+  broken_rule_from(before, actor, role, make_edit)
+}
+
+pub fn broken_rule_from(before: State, actor: Str, role: Int, make_edit: fn(edit State)) -> Text? {
   var after = copy before, tx = saved_state.fake_tx(actor, change_time, role)
   make_edit(edit after)
   saved_state.run_rules(before, after, edit tx)
