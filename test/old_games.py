@@ -1,8 +1,6 @@
 #!/usr/bin/env python3
-# Starts the built server on games that were saved by the last build without take-downs.
-# Ann, Bo and Cy have three there, each with a first word of 5 and a second that overlaps it by 1
-# and costs 4. In one Cy's word is being voted on, and in another it has spanned the gap.
-import json, os, pathlib, subprocess, time, urllib.request, uuid
+# Starts the built server on games that older builds saved, which are in the archives in data/.
+import base64, collections, json, os, pathlib, subprocess, time, urllib.request, uuid
 
 URL = os.environ["URL"]
 
@@ -21,6 +19,11 @@ class Player:
 
     def board(self, game):
         return json.load(self.post("board/show", id=game))
+
+    def talk(self, game):
+        """Each line's event, with the letters that were given up and drawn if it names them."""
+        spell = lambda trade: trade and tuple(base64.b64decode(trade[side]).decode() for side in ["given_up", "drawn"])
+        return [(line["event"], spell(line.get("trade"))) for line in json.load(self.post("talk/lines", id=game))]
 
     def move(self, game, name, **arguments):
         self.post(f"moves/{name}", id=game, step=self.board(game)["step"], **arguments)
@@ -45,7 +48,9 @@ def wait_for_server():
     raise SystemExit("The server didn't start on the old games.")
 
 
-def play_on():
+def take_a_word_down():
+    """Ann, Bo and Cy have three games, each with a first word of 5 and a second that overlaps it by
+    1 and costs 4. In one Cy's word is being voted on, and in another it has spanned the gap."""
     ann, bo, cy = Player("ann"), Player("bo"), Player("cy")
     finished, voting, weak = [game["id"] for game in json.load(ann.post("home/games"))]
 
@@ -65,13 +70,33 @@ def play_on():
     expect(cy.board(finished)["ants_across"], 3)
 
 
-os.mkdir("old", 0o700)
-archive = pathlib.Path(__file__).parent / "data" / "before_take_downs.tar.gz"
-subprocess.run(["tar", "-xzf", archive, "--no-same-owner", "-C", "old"], check=True)
-server = subprocess.Popen([os.environ["PROGRAM"]], env={**os.environ, "DATA": "old", "DATA_THERE": "1"})
-try:
-    wait_for_server()
-    play_on()
-finally:
-    server.terminate()
-    server.wait()
+def swap_again():
+    """In her newest game, Ann has swapped 2 ants and Bo has passed."""
+    ann, bo = Player("ann"), Player("bo")
+    game = json.load(ann.post("home/games"))[0]["id"]
+    old_lines = [({"swapped": 2}, None), ("passed", None)]
+    expect(ann.talk(game), old_lines)
+
+    seen = ann.board(game)
+    expect(seen["hand"], "FIILNOOOPRRSTTU")
+    ann.post("swapping/swap", id=game, step=seen["step"], ants="F")
+    [drawn] = (collections.Counter(ann.board(game)["hand"]) - collections.Counter(seen["hand"])).elements()
+    expect(ann.talk(game), old_lines + [({"swapped": 1}, ("F", drawn))])
+    expect(bo.talk(game), old_lines + [({"swapped": 1}, None)])
+
+
+def play_on(saved, play):
+    os.mkdir(saved, 0o700)
+    archive = pathlib.Path(__file__).parent / "data" / f"{saved}.tar.gz"
+    subprocess.run(["tar", "-xzf", archive, "--no-same-owner", "-C", saved], check=True)
+    server = subprocess.Popen([os.environ["PROGRAM"]], env={**os.environ, "DATA": saved, "DATA_THERE": "1"})
+    try:
+        wait_for_server()
+        play()
+    finally:
+        server.terminate()
+        server.wait()
+
+
+play_on("before_take_downs", take_a_word_down)
+play_on("before_swap_letters", swap_again)
