@@ -10,6 +10,7 @@ import ./lobby
 import ./moves
 import ./nest { Nest }
 import ./rules/holding
+import ./rules/trading
 import ./state { Hand, State }
 
 // All that a deal fixes for good.
@@ -52,6 +53,7 @@ fn Deal.draw_hands(self, game: Game) -> Map<Text, Private<Hand>> {
     game.has_player(player_id)
       and hand.owner == player_id
       and holding.size_of(hand) == game.setup.hand_size
+      and trading.trades_in(hand).is_empty()
   }
 
   var drawn = Map<Text, Private<Hand>>()

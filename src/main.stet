@@ -19,7 +19,7 @@ import ./invitations
 import ./moves
 import ./people
 import ./routes
-import ./secrecy  // so that its claim is proved
+import ./secrecy  // so that its claims are proved
 import ./state { database }
 import ./swapping
 import ./talk

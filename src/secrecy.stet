@@ -15,45 +15,21 @@ import ./state { Hand, State }
 import ./swapping { Swap }
 import ./talk { Message }
 
-// Whatever hand another player is given, in any game, the user gets the same replies or refusals.
-pub fn other_hands_make_no_difference(
-  edit db: State,
-  user: User,
-  now: Now,
-  query: Query,
-  hand_key: (Text, Text),
-  other_hand: Private<Hand>,
-) -> ProofOnly<Bool> fails nothing {
-  claim result
-
-  (_, holder_id) = hand_key
-  if holder_id == user.id { return proof_only(true) }
-  before = outcome(() => ask(user, now, db, query))
-  db.hands.put(hand_key, other_hand)
-  after = outcome(() => ask(user, now, db, query))
-  proof_only(identical(before, after))
-}
-
-// Add a case for each new query.
-pub type Query = board(id: Text) | games | invitation(code: Text) | lines(id: Text)
-
-type Reply =
-  | board(board.Board)
-  | games(List<home.ListedGame>)
-  | invitation(invitations.Invitation)
-  | lines(List<talk.Line>)
-
-fn ask(user: User, now: Now, db: State, query: Query) -> Reply {
-  match query {
-    :board(id) => :board(board.show(user, now, db, id))
-    :games => :games(home.games(user, db))
-    :invitation(code) => :invitation(invitations.read(user, db, code))
-    :lines(id) => :lines(talk.lines(user, db, id))
-  }
-}
-
 // A call is tried on `db`, and again with `other_hand` in place of any one hand.
 pub data Trial { user: User, db: State, tx: Tx, hand_key: (Text, Text), other_hand: Private<Hand> }
+
+// Whatever hand another player is given, in any game, the user gets the same reply or refusal.
+fn Trial.shows_the_same<T, E>(self, query: fn(User, State) -> T fails E) -> ProofOnly<Bool>
+    fails nothing {
+  if @hand_key.1 == @user.id { return proof_only(true) }
+  var other_db = copy @db
+
+  // allow(lost-edit): the other hand is only there to be queried.
+  other_db.hands.put(@hand_key, @other_hand)
+  first = outcome(() => query(@user, @db))
+  second = outcome(() => query(@user, other_db))
+  proof_only(identical(first, second))
+}
 
 // Whether the mutation replies the same both times, and saves the same in every other row, so that
 // no query can find a trace of the hand later. One that `spends` ants may be refused for want of
@@ -105,7 +81,31 @@ fn outcome<T, E>(call: fn() -> T fails E) -> Outcome<T, E> {
   :replied(call() catch failure { return :refused(failure) })
 }
 
-// Each mutation has a proof of its own, since one for them all is too slow. Add one for a new one.
+// Each route has a proof of its own, since one for them all is too slow. Add one for a new one.
+
+pub fn show_board(trial: Trial, now: Now, id: Text) -> ProofOnly<Bool> {
+  claim result
+
+  trial.shows_the_same((user, db) => board.show(user, now, db, id))
+}
+
+pub fn list_games(trial: Trial) -> ProofOnly<Bool> {
+  claim result
+
+  trial.shows_the_same((user, db) => home.games(user, db))
+}
+
+pub fn read_invitation(trial: Trial, code: Text) -> ProofOnly<Bool> {
+  claim result
+
+  trial.shows_the_same((user, db) => invitations.read(user, db, code))
+}
+
+pub fn read_talk(trial: Trial, id: Text) -> ProofOnly<Bool> {
+  claim result
+
+  trial.shows_the_same((user, db) => talk.lines(user, db, id))
+}
 
 pub fn host(trial: Trial, name: GameName) -> ProofOnly<Bool> {
   claim result

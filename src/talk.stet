@@ -3,6 +3,7 @@ import server/backend { User }
 import ./access
 import ./account
 import ./game { Proposal }
+import ./rules/trading
 import ./state { State }
 
 pub type Message = Text
@@ -32,6 +33,23 @@ const max_lines = 200
 
 // Gives the oldest line first.
 export query lines(user: User, db: State, id: Text) -> List<Line> {
+  // A line has just the letters that the reader's own hand has kept for it.
+  claim if succeeds {
+    spec kept = trading.trades_in(db.hands.row((id, user.id)))
+    every line in result {
+      line.trade == kept.first_where(trade => trade.line == line.number)
+    }
+  }
+
+  // No line is left out.
+  claim if succeeds {
+    every number: Int {
+      if db.talk.row((id, number)) is some(entry) {
+        any line in result { line.number == number and line.event == entry.event }
+      }
+    }
+  }
+
   game = access.own_game(db, user, id)
   trades = access.own_hand(db, user, id).trades
   db.talk.all().under(id).to_list().map((((_, number), entry)) => Line {
@@ -62,6 +80,8 @@ pub fn record_outcome(edit db: State, id: Str, proposal: Proposal, word: Str, ou
 }
 
 pub fn record(edit db: State, id: Str, player_id: Str, take event: Event) {
+  claim next_number(db, id) == next_number(old db, id) + 1
+
   number = next_number(db, id)
   db.talk.insert((id, number), state.TalkEntry { player_id, event })
   db.talk.remove((id, number - max_lines))
@@ -69,6 +89,10 @@ pub fn record(edit db: State, id: Str, player_id: Str, take event: Event) {
 
 // The newest line is always kept, so a game never uses a number twice.
 pub fn next_number(db: State, id: Str) -> Int {
+  claim every number: Int { db.talk.row((id, number)) is none or number < result }
+  claim db.talk.row((id, result - 1)) is not none
+    or (result == 0 and every number: Int { db.talk.row((id, number)) is none })
+
   newest = db.talk.all().under(id).reversed().limit(1).keys()
   if newest.first() is some((_, last)) { last + 1 } else { 0 }
 }

@@ -17,8 +17,7 @@ pub fn keep_rules(before: State, after: State, edit tx: Tx) {
   proved require kept_trades
 
   is_true = all_new_trades(before, after, (_, trade, was, now) => {
-    are_same_ants(trade.given_up, letters.without(ants_in(was), ants_in(now)))
-      and are_same_ants(trade.drawn, letters.without(ants_in(now), ants_in(was)))
+    names_the_change(trade, ants_in(was), ants_in(now))
   })
 
   kept_letters = tx.keeps_rule("a swap names the ants that left and joined the hand", is_true)
@@ -41,7 +40,14 @@ pub fn keep_rules(before: State, after: State, edit tx: Tx) {
   kept_talk = tx.keeps_rule("a line of the talk is never rewritten", is_fixed)
   proved require kept_talk
 
-  // Lines are only dropped in old age, so a swap's number never comes round for another.
+  // By these last two, a swap's number never comes round for another line.
+  is_last = after.talk.all_changes(before.talk, ((id, number), was, now) => {
+    was is not none or now is none or number >= talk.next_number(before, id)
+  })
+
+  kept_order = tx.keeps_rule("a new line comes after all the others", is_last)
+  proved require kept_order
+
   is_outlived = after.talk.all_changes(before.talk, ((id, number), was, now) => {
     was is none or now is not none or after.talk.has((id, number + 200))
   })
@@ -65,6 +71,11 @@ fn all_new_trades(
 pub fn trades_in(row: Private<Hand>?) -> List<Trade> {
   stored = row else return []
   stored.read(private_rows.read_as(stored.owner))?.trades else []
+}
+
+pub fn names_the_change(trade: Trade, before: [u8], after: [u8]) -> Bool {
+  are_same_ants(trade.given_up, letters.without(before, after))
+    and are_same_ants(trade.drawn, letters.without(after, before))
 }
 
 fn are_same_ants(ants: [u8], others: [u8]) -> Bool {

@@ -71,6 +71,13 @@ test "a line of the talk is never rewritten" {
   })) == "a line of the talk is never rewritten"
 }
 
+test "a new line comes after all the others" {
+  entry = TalkEntry { player_id: "bo", event: :passed }
+  expect broken_after_swap(db => db.talk.put(("1", 1), entry)) is none
+  expect broken_after_swap(db => db.talk.put(("1", -1), entry))
+    == "a new line comes after all the others"
+}
+
 test "a line is only dropped for the 200th after it" {
   number = each(1, 199, 200)
   broken = broken_after_swap(db => {
