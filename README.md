@@ -23,6 +23,8 @@ That needs no settings. Create an account, with the code that the server prints 
 - A turn only ends when the group lays its word or rejects its proposal, or its player gives it up, is away or takes back a second proposal of either kind. It then goes to the next player who is there. A second take-back always ends it, so there's never a third.
 - Nobody is marked away by another until they've owed a move or a vote for two minutes. That wait starts again just when NOTES.md says, so only a move or a new voter gives a slow player longer.
 - The deal gives each player a full hand. From then on only its owner can change it, by spending a swap and their turn to trade up to three ants that they haven't played. A word's new letters are all in its author's hand, and a hand that covers all of its owner's words, standing or fallen, goes on doing so.
+- Each swap saves its letters with its player's hand, for the line that it adds to the talk. They're just the ants that left the hand and those that joined it, and no later change alters or removes them.
+- A line of the talk is never rewritten. A new one comes after all the others, and an old one is only dropped for the 200th after it.
 - A game ends with the word that spans its gap, and a game that's over never changes.
 - Nobody hosts more than 100 games in a day.
 
@@ -42,11 +44,12 @@ That needs no settings. Create an account, with the code that the server prints 
 - Asking for another game never seats someone in one that they were removed from, and a code only seats them in the game that has it now. The compiler checks that no other route calls the function that gives out seats.
 - Proposing a word takes exactly its new letters from its author, and none from anyone else. A rejection, or taking it back, returns those same letters. Turning a hand into the board's text is only tested.
 - Proposing a take-down moves no ant, and closing its vote changes nobody's letters, whichever way it goes.
-- A swap takes the chosen ants out of the hand, and brings none with any of their letters.
+- A swap takes the chosen ants out of the hand, and brings none with any of their letters. Its line names those chosen ants, and has both lists in alphabetical order.
+- A player who is sent the talk gets all of its saved lines, each with just the letters that their own hand has kept for it. Turning those into a sentence is only tested.
 - A vote, a pass, a withdrawal or a proposal to take a word down is accepted just when the rules allow it and the player's screen is up to date. A word that follows the rules is accepted too, though tidying what was typed and saving the word are only tested.
-- No game's query or mutation replies or refuses differently for what's in another player's hand, and no mutation saves a trace of a hand in any other row. A word still shows the letters that it plays. The proofs in src/secrecy.stet name each of those routes, and a script in test/ fails until a new one is added there. They leave out timing, the log and the routes for accounts. The compiler checks that no route at all opens another player's hand, though that alone wouldn't stop one from comparing a hand with a guess.
+- No game's query or mutation replies or refuses differently for what's in another player's hand or what their swaps traded, and no mutation saves a trace of a hand in any other row. A word still shows the letters that it plays. The proofs in src/secrecy.stet name each of those routes, and a script in test/ fails until a new one is added there. They leave out timing, the log and the routes for accounts. The compiler checks that no route at all opens another player's hand, though that alone wouldn't stop one from comparing a hand with a guess.
 
-The rules and these claims are written in their own terms, in src/rules/terms.stet. The only helpers that they share with the game are those that count a hand's letters, which have proofs of their own.
+The rules and these claims are written in their own terms, in src/rules/terms.stet. The only helpers that they share with the game are those that count a hand's letters and number the talk's next line, which have proofs of their own.
 
 **Checked on every save, but not proved:** that a removal changes the code, that a hand which an older build saved has the right size and covers its owner's words, and that only staff set another person's name.
 
@@ -56,10 +59,10 @@ The rules and these claims are written in their own terms, in src/rules/terms.st
 - The limit on calls a second.
 - That only players can read a game's talk, and strangers on every route.
 - The secrecy of hands through the whole server, on every route, during a game and after either ending.
-- What's recorded in the talk, and that its newest lines are kept.
-- That games which the last build saved open and play on, in test/old_games.py.
+- What else is recorded in the talk, and that it keeps no more than 200 lines.
+- That games which two older builds saved open and play on, and an old swap keeps its line, in test/old_games.py.
 - Whole games against a plain model; races, lost replies and crashes.
-- The page, about which nothing is proved. That includes its forecasts, its reasons for refusing a take-down, and the picture on a phone.
+- The page, about which nothing is proved. That includes its forecasts, its reasons for refusing a take-down, and the picture on a phone, with where it comes to rest.
 
 ## Where things are
 - share/ has the rules for words and crossing, which the page and the server both use.
