@@ -9,24 +9,26 @@ That needs no settings. Create an account, with the code that the server prints 
 [NOTES.md](NOTES.md) has the rules in full.
 
 ## How sure it is
-`stet prove --thorough` and `stet test --thorough --scripts` check all of this. The proofs trust Stet's store and sign-in, and say nothing of a request that panics, which saves nothing.
+`stet prove --thorough` and `stet test --thorough --scripts` run the proofs and tests below. The proofs trust Stet's store and sign-in, and say nothing of a request that panics, which saves nothing.
 
 **Proved for every mutation,** including any that's added later. These are in src/rules/ and `State.rules`, and are also checked on every save.
 - Only its players change a game or talk in it. An outsider can take the next of six seats before the deal, and change nothing else. Nobody is seated by someone else.
 - Only the host sets the gap, removes another player, changes the code or deals. A deal takes two players and more ants than the gap, and fixes the gap and the players.
-- A game never forgets whom its host has removed, and a new code doesn't change how an earlier game finds it.
+- A game never forgets whom its host has removed.
 - A game is only called off by its host, or by more than half of its guests while the host is away. Nobody asks for someone else, or while they're away themselves. An ask lasts until it's taken back or the host returns, and no longer.
 - A word or a take-down is proposed only by the player whose turn it is. A word has 2 to 20 letters, isn't on the bridge already, and overlaps the one before as far as it can, by at least a letter.
 - Nobody votes for another player, or on their own proposal. A vote closes as soon as its outcome is sure.
-- The bridge only changes by gaining a proposed word or losing its last, as more than half of the voters approved. A proposal is only dropped by its proposer, by the group's vote, or when the game is called off.
-- A word that's taken down goes into the water, with its author and its cost. Nothing else does, and nothing leaves. Only one comes down in a turn, and it leaves more ants in hand than the rest of the gap takes.
+- The bridge only changes by gaining a proposed word or losing its last, when more than half of the voters approve. The voters are the other players, less any who are away and haven't voted.
+- A proposal is only dropped by its proposer, by the group's vote, or when the game is called off.
+- A word that's taken down goes into the water, with its author and its cost. Nothing else does, and nothing leaves. Only one word comes down in a turn, and that leaves more ants in hand than the rest of the gap takes.
 - A turn only ends when the group lays its word or rejects its proposal, or its player gives it up, is away or takes back a second proposal of either kind. It then goes to the next player who is there. A second take-back always ends it, so there's never a third.
-- Nobody is marked away by another until they've owed a move or a vote for two minutes. That wait starts again just when NOTES.md says, so only a move or a new voter gives a slow player longer.
-- The deal gives each player a full hand. From then on only its owner can change it, by spending a swap and their turn to trade up to three ants that they haven't played. A word's new letters are all in its author's hand, and a hand that covers all of its owner's words, standing or fallen, goes on doing so.
+- Nobody is marked away by another until they've owed a move or a vote for two minutes. A move, or someone's first vote on a proposal, starts that wait again. Otherwise a slow player only gets longer by stepping away and coming back, which gives them two more minutes every time.
+- The deal gives each player a full hand. From then on only its owner can change it, by spending a swap and their turn to trade up to three ants that they haven't played.
+- Nobody spends an ant that they don't hold, or one that's already in the bridge or the water.
 - Each swap saves its letters with its player's hand, for the line that it adds to the talk. They're just the ants that left the hand and those that joined it, and no later change alters or removes them.
-- A line of the talk is never rewritten. A new one comes after all the others, and an old one is only dropped for the 200th after it.
-- A game ends with the word that spans its gap, and a game that's over never changes.
-- Nobody hosts more than 100 games in a day.
+- A line of the talk is never rewritten. A new one comes after all the others, and an old one is only dropped once 200 have followed it.
+- A game ends with the word that spans its gap, and once a game is over, its words, hands and result never change.
+- Nobody hosts another game once 100 have been counted for them that day. Counting them is only tested.
 
 **Proved of every saved game,** and checked on older ones when a new build starts:
 - Nobody has two seats, and the host and each word's author have one.
@@ -36,22 +38,26 @@ That needs no settings. Create an account, with the code that the server prints 
 - A spanned bridge has at least two words, and so a joint and a result.
 
 **Proved of particular functions:**
-- The board and the list of games give a result just when the gap is spanned. It's three times the shortest of all the overlaps, or the ants left in all hands if that's smaller. Only a game's players are sent either of the two. That the list leaves out none of someone's games is only tested.
-- The board has the saved standing and fallen words, and the very word that's being voted on, with whether it would be laid or taken down. Who laid each is only tested.
+- A game's board, which is what its page is sent, and the first screen's list of games only go to that game's players. That the list leaves out none of someone's games is only tested.
+- Both give a result just when the gap is spanned. It's three times the shortest of all the overlaps, or the ants left in all hands if that's smaller.
+- The board has the saved standing and fallen words, and the very word that's being voted on, with whether it would be laid or taken down. It also has how many ants each player holds. The rest of it is only tested, such as who laid each word, whose turn it is, the votes, who is asking to call off, and the player's own letters.
 - A game is only dealt with the players, gap and size of hand that the host's page sent. That it sends what it shows is only tested.
-- Calling off, asking to and taking an ask back are accepted just when the rules allow. The ask that makes a majority ends the game, and any other changes nothing in it but who is asking. Showing who that is, and how many it takes, is only tested.
-- A player of a finished game who asks for another gets a seat in one that isn't over, unless they've hosted 100 that day.
+- Calling off, asking to and taking an ask back are accepted just when the rules allow. The ask that makes a majority ends the game, and any other changes nothing in it but who is asking.
+- A player of a finished game who asks for another gets a seat in one that isn't over, unless they've reached the day's limit for hosting.
 - Asking for another game never seats someone in one that they were removed from, and a code only seats them in the game that has it now. The compiler checks that no other route calls the function that gives out seats.
-- Proposing a word takes exactly its new letters from its author, and none from anyone else. A rejection, or taking it back, returns those same letters. Turning a hand into the board's text is only tested.
+- Proposing a word takes exactly its new letters from its author, and none from anyone else. A rejection, or taking it back, returns those same letters.
 - Proposing a take-down moves no ant, and closing its vote changes nobody's letters, whichever way it goes.
 - A swap takes the chosen ants out of the hand, and brings none with any of their letters. Its line names those chosen ants, and has both lists in alphabetical order.
-- A player who is sent the talk gets all of its saved lines, each with just the letters that their own hand has kept for it. Turning those into a sentence is only tested.
-- A vote, a pass, a withdrawal or a proposal to take a word down is accepted just when the rules allow it and the player's screen is up to date. A word that follows the rules is accepted too, though tidying what was typed and saving the word are only tested.
-- No game's query or mutation replies or refuses differently for what's in another player's hand or what their swaps traded, and no mutation saves a trace of a hand in any other row. A word still shows the letters that it plays. The proofs in src/secrecy.stet name each of those routes, and a script in test/ fails until a new one is added there. They leave out timing, the log and the routes for accounts. The compiler checks that no route at all opens another player's hand, though that alone wouldn't stop one from comparing a hand with a guess.
+- A player who is sent the talk gets all of its saved lines, with the letters of their own swaps and of nobody else's. The lines' order, names and wording are only tested.
+- A vote, a pass, a take-back or a proposal to take a word down is accepted just when the rules allow it and the player's screen is up to date.
+- A word that follows the rules is accepted, though tidying what was typed and saving the word are only tested.
+- Once a hand is saved, none of the game's routes gives it away. No reply or refusal depends on another player's letters or on what their earlier swaps traded, and nothing from a saved hand is copied to where others could read it. A word still shows the letters that it plays.
+  - **That the deal, or a swap as it's being made, gives no letters away is only tested.** The proofs don't follow the letters that are being drawn or given up. They also leave out timing, the log and the routes for accounts.
+  - src/secrecy.stet has a proof for each route, and a script in test/ fails until a new route is added there. The compiler also checks that no route at all opens another player's hand, though that alone wouldn't stop one from comparing a hand with a guess.
 
-The rules and these claims are written in their own terms, in src/rules/terms.stet. The only helpers that they share with the game are those that count a hand's letters and number the talk's next line, which have proofs of their own.
+The rules and these claims are written in their own terms, in src/rules/terms.stet, so that one slip can't change both a move and its rule. They do share the count of a day's games and the tidying of a typed code, which are only tested. The other helpers that they share count a hand's letters and number the talk's next line, and have proofs of their own.
 
-**Checked on every save, but not proved:** that a removal changes the code, that a hand which an older build saved has the right size and covers its owner's words, and that only staff set another person's name.
+**Checked on every save, but not proved:** that a removal changes the code, that a hand which an older build saved has the right size and the ants for its owner's words, and that only staff set another person's name.
 
 **Only tested:**
 - That hosting, joining, dealing, swapping and stepping away are accepted when they should be, that friends get the same rematch, and which letters are dealt.
@@ -63,6 +69,8 @@ The rules and these claims are written in their own terms, in src/rules/terms.st
 - That games which two older builds saved open and play on, and an old swap keeps its line, in test/old_games.py.
 - Whole games against a plain model; races, lost replies and crashes.
 - The page, about which nothing is proved. That includes its forecasts, its reasons for refusing a take-down, and the picture on a phone, with where it comes to rest.
+
+**Neither proved nor tested:** that a word or a swap from an out-of-date screen is refused.
 
 ## Where things are
 - share/ has the rules for words and crossing, which the page and the server both use.
