@@ -37,3 +37,28 @@ The program has none of these faults. I put them all into a scratch copy, where 
 - Games are counted under the wrong key, so that the limit of 100 a day never applies.
 - A rematch is looked up by its present code, so that a removal hides it from the other friends.
 - A word from an out-of-date screen is accepted. `stet test` passes with that too, and with the same fault in a swap.
+
+## 2027-01-08, at 4ee1bd4
+A second look, where the review above didn't go. One cosmetic bug, and no wrong result, lost data, leaked hand or panic. The code hasn't changed since that review, so its three bugs are still open.
+
+### What I tried
+All of this was on the built server, with the page in Chromium.
+- Upgrades: 160 random games, saved by the builds at 9bf1361, 29c741b, 5f1304f and f6ad96c. Forty were carried through each later one in turn. Every hand, turn, open vote, result and talk was the same afterwards, and they played on. A tab left open across a deploy asked to be reloaded.
+- The page against the server: 380 moves made in three live tabs, with a word that fell twice and a full talk. After each, every tab's hand, words, picture, figures and ballot were right. "Propose" agreed with an independent rule on 819 typed words.
+- Accounts: joining from an invitation's link, a wrong code, a taken or invited address, a reset link used twice, a session that ends under an open game, two people at one browser, staff acting above their rank, and a call from another site.
+- Slow and lost connections: typing during a save, a deal straight after the sliders, and a vote and a swap made offline. A late vote didn't count for the next word.
+- Markup and control characters in names and talk, odd links, a hidden tab's title, plain HTTP on a local network, a phone turned sideways, six players, a bridge of 39 words, and a player with 594 games.
+- Each data file cut short, altered and removed, and two servers on one folder. Games were only lost with the end of a journal that I cut off, and the log said so.
+- Not tried: `stet deploy docker`, and so out/backup, since this copy of Stet lacks the tool that writes them.
+
+### Bugs
+**1. A right-to-left name lands in the middle of its owner's message.**
+- Input: a player named שרה says "3 letters would be better" in the table talk.
+- Right answer: her name, a colon and then the message, as for anyone else, since a name may be in any script.
+- What it did: from left to right, the line shows "3", the colon, her name, and then "letters would be better". The saved text is right.
+
+### For the owner to decide
+- **Should the page say when a vote is waiting for someone who is away?** Ann plays with Bo, who steps away, and she proposes a word. By NOTES.md it can't pass until he returns. But he reads "turns and votes go on without you", and neither his tab's title nor his first screen says "Your move". She reads "Your friends are voting", with no voter listed.
+- **Should a large phone on its side count as a narrow screen?** With a gap of 40, the bridge's letters are in type of 12 pixels on screens up to 896 wide. They drop to 8 at 915 and 932 wide, and are 9 on a tablet 1,024 wide. NOTES.md promises 11 "on a narrow screen".
+- **Should a host be able to shut out someone who has just left?** Ann presses Remove on Cy, who leaves before she confirms. Her dialog closes, the code stays the same, and Cy sits down again with it. Only a removal changes the code, so someone who keeps leaving can come back and read the talk until the deal.
+- **Should hosting and joining come before the finished games on a phone?** Both forms are below every game that a player has had. After 20 games, on a screen 390 by 844, "Start a bridge" is 2,340 pixels down, and each game adds about 100.
