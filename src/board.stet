@@ -75,6 +75,17 @@ export query show(user: User, now: Now, db: State, id: Text) -> Board {
       and asks_about(saved, result.proposal?.question)
   }
 
+  // The page says "Your move" by `needs_me`, and that a vote is waiting by its having no voters.
+  claim if succeeds and db.games.row(id) is some(saved) {
+    result.needs_me == terms.is_needed(saved, user.id)
+      and (result.proposal is some(shown) and shown.voters.is_empty()) == terms.has_no_voter(saved)
+  }
+
+  // A vote never stalls without telling everyone who could come back for it.
+  claim if succeeds and db.games.row(id) is some(saved) and terms.could_end_stall(saved, user.id) {
+    result.needs_me and result.proposal is some(shown) and shown.voters.is_empty()
+  }
+
   game = access.own_game(db, user, id)
   me = position_of(game, user.id)
   Board {

@@ -32,6 +32,13 @@ export query games(user: User, db: State) -> List<ListedGame> {
       and terms.reports_result(saved, listed.ants_across)
   }
 
+  // "Your move" is as on the board, so a stalled vote calls its players back from here too.
+  claim succeeds and every listed in result {
+    db.games.row(listed.id) is some(saved)
+      and listed.needs_me == terms.is_needed(saved, user.id)
+      and (listed.needs_me or not terms.could_end_stall(saved, user.id))
+  }
+
   access.own_games(db, user).map(((id, game)) => ListedGame {
     id,
     name: game.name,

@@ -89,6 +89,30 @@ pub fn is_rejected(game: Game, proposal: Proposal) -> Bool {
   rejections > 0 and 2 * rejections >= count_voters(game, proposal)
 }
 
+// Whether a proposal is open, and everyone but its proposer is away without having voted.
+pub spec fn has_no_voter(game: Game) -> Bool {
+  game.proposal is some(open) and every seat in game.seats {
+    id = seat.player_id
+    id == open.proposer_id or (game.away.has(id) and not game.votes.has(id))
+  }
+}
+
+// Who gets "Your move": whoever owes a move or a vote, or could come back to a vote with no voter.
+pub spec fn is_needed(game: Game, id: Str) -> Bool {
+  could_vote = game.stage is :building and is_seated(game, id) and game.proposal?.proposer_id != id
+  is_awaited(game, id) or (could_vote and has_no_voter(game))
+}
+
+// Whether a vote is undecided, nobody at the table owes a vote, and this player could cast one.
+pub spec fn could_end_stall(game: Game, id: Str) -> Bool {
+  open = game.proposal else return false
+  game.stage is :building
+    and not is_approved(game, open)
+    and not is_rejected(game, open)
+    and (every seat in game.seats { not is_awaited(game, seat.player_id) })
+    and id != open.proposer_id
+}
+
 // The overlap sets both the word's cost and the game's result, so only the longest will do.
 pub fn has_longest_overlap(game: Game, word: Word) -> Bool {
   previous = game.bridge.last() else return word.overlap == 0
