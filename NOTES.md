@@ -33,6 +33,7 @@ In every game:
 19. Only one word comes down in a turn.
 20. A swap's line never names the wrong ants: they're the ones that left the hand and the ones that joined it.
 21. Nothing that happens later changes the letters in a swap's line.
+22. When a vote can't go on until someone returns, everyone who could return for it is told.
 
 ## Other rules
 - A game has 2 to 6 players, a gap of 10 to 40 ants, and hands of 8 to 20. It can't be dealt unless there are more ants than the gap takes.
@@ -60,6 +61,7 @@ In every game:
 - Twice in a game, a player can spend their turn to swap up to three ants for new ones, which bring the hand as near as they can to two vowels in five. None of them has a letter that was given up in that swap.
 - A player's own swap reads "Ann swapped Q, X and Z for A, E and T." in their talk: the ants that were given up and then the new ones, each in alphabetical order, with a letter for every ant. Anyone else's swap, or one that an older build saved, gives just the number. A refused swap leaves no line.
 - A player can step away, and anyone who still owes a move or a vote two minutes after the last one was made can be marked away by another. Turns and votes then go on without them until they come back. Their ants still count, and a word always needs at least one friend's approval.
+- While a word or a take-down has no voter, because everyone but its proposer is away, the proposer reads "Waiting for a friend to come back and vote". The others read "Ann is waiting for a friend to come back and vote." in place of the usual notice, and their tab's title and first screen say "Your move", though none of them can be skipped. That ends once one of them returns or the proposal is gone. A proposer who is away too keeps the usual notice, and has no "Your move".
 - Those two minutes start again when a vote closes or someone is left the turn. Otherwise only a player's first vote on a proposal restarts them, and no coming or going does. Someone who comes back gets two minutes of their own, every time.
 - The host can call a game off alone, even while away. No ants cross then.
 - While the host is away from a dealt game, a guest can ask to call it off. It ends once more than half of all the guests, away or not, are asking, and if too few are left to agree, it waits. Every player sees who is asking and how many it takes.

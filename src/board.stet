@@ -104,7 +104,7 @@ export query show(user: User, now: Now, db: State, id: Text) -> Board {
     why_no_take_down: turns.why_no_take_down(game, user.id),
     turn: game.turn,
     step: game.step,
-    needs_me: game.is_waiting_for(user.id),
+    needs_me: game.needs(user.id),
     may_call_off: access.may_call_off(game, user),
     may_ask_to_end: access.may_ask_to_end(game, user),
     asks_needed: game.asks_needed(),

@@ -168,6 +168,17 @@ pub fn Game.is_waiting_for(self, id: Str) -> Bool {
   @voters(open).any(seat => seat.player_id == id) and not @votes.has(id)
 }
 
+// Whether it's this player's move. A vote with no voter needs any of those who could come back.
+pub fn Game.needs(self, id: Str) -> Bool {
+  claim result == terms.is_needed(self, id)
+
+  if @stage is :building and @proposal is some(open) and @voters(open).is_empty() {
+    return @has_player(id) and id != open.proposer_id
+  }
+
+  @is_waiting_for(id)
+}
+
 pub fn Game.is_held_up_by(self, id: Str, now: Moment) -> Bool {
   claim result == terms.is_overdue(self, id, now)
 

@@ -46,7 +46,7 @@ export query games(user: User, db: State) -> List<ListedGame> {
     stage: game.stage,
     gap: game.setup.gap,
     words: game.bridge.map(word => board.shown_word(game, word)),
-    needs_me: game.is_waiting_for(user.id),
+    needs_me: game.needs(user.id),
     ants_across: game.ants_across(),
   })
 }

@@ -51,6 +51,7 @@ pub view BallotCard(board: Board, ballot: Ballot) {
 
 fn heading(board: Board, ballot: Ballot) -> Text {
   (name, is_mine) = (board.players[ballot.proposer].name, ballot.proposer == board.me)
+  if is_mine and ballot.voters.is_empty() { return "Waiting for a friend to come back and vote" }
   match ballot.question {
     :lay(_) if is_mine => "Your friends are voting"
     :lay(word) => "{name} proposes {word.text}"

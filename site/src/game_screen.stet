@@ -72,7 +72,7 @@ view Table(board: Board, lines: List<Line>) {
   <div class="two-columns">
     <div class="stack">
       if board.stage is :building and board.players[board.me].is_away {
-        <AwayNotice game_id={board.id}/>
+        <AwayNotice board={board}/>
       }
       <Asks board={board}/>
       if board.proposal is some(open) {

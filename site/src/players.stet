@@ -57,10 +57,16 @@ view SeatButton(board: Board, player: Player) {
   }
 }
 
-pub view AwayNotice(game_id: Text) {
+pub view AwayNotice(board: Board) {
   <div class="card row my-turn">
-    <p>"You're marked as away, so turns and votes go on without you."</p>
-    <button class="primary end" on.click={await Server.absence.set_away(game_id, false)}>
+    <p role="status">
+      if board.needs_me and board.proposal is some(open) {
+        "{board.players[open.proposer].name} is waiting for a friend to come back and vote."
+      } else {
+        "You're marked as away, so turns and votes go on without you."
+      }
+    </p>
+    <button class="primary end" on.click={await Server.absence.set_away(board.id, false)}>
       "I'm back"
     </button>
   </div>

@@ -105,12 +105,17 @@ pub spec fn is_needed(game: Game, id: Str) -> Bool {
 
 // Whether a vote is undecided, nobody at the table owes a vote, and this player could cast one.
 pub spec fn could_end_stall(game: Game, id: Str) -> Bool {
+  claim if result { has_no_voter(game) }
+
   open = game.proposal else return false
-  game.stage is :building
-    and not is_approved(game, open)
-    and not is_rejected(game, open)
-    and (every seat in game.seats { not is_awaited(game, seat.player_id) })
-    and id != open.proposer_id
+  if game.stage is not :building or game.seats.any(seat => is_awaited(game, seat.player_id)) {
+    return false
+  }
+
+  // Every voter has voted, so if there were any, the vote would be decided.
+  prove count_voters(game, open)
+    == count_votes(game, open, :approve) + count_votes(game, open, :reject)
+  not is_approved(game, open) and not is_rejected(game, open) and id != open.proposer_id
 }
 
 // The overlap sets both the word's cost and the game's result, so only the longest will do.
