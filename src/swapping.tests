@@ -78,3 +78,24 @@ test "any swap comes as near as it can to two vowels in five" (places: List<Plac
   expect letters.without(traded, played).count(is_vowel)
     == (hand.size * 2 / 5).clamp(kept_vowels, kept_vowels + leaving.size)
 }
+
+test "a swap from a small hand draws the vowels that it needs" {
+  (hand, leaving, vowels) = each(("BC", "BC", 1), ("CLMP", "CLM", 2), ("C", "C", 0))
+  played = "AAEEIORSTTN"
+  swapped = Swap { id: "", step: 0, leaving: leaving.bytes, nest: Nest() }
+  traded = swapped.trade(concat([played, hand]), played)
+  drawn = letters.without(traded, letters.without(concat([played, hand]), leaving))
+  expect drawn.size == leaving.size and drawn.count(is_vowel) == vowels
+  expect not drawn.any(ant => leaving.has(ant))
+}
+
+test "the deal rounds its vowels down, and a swap rounds to the nearest" {
+  (hand_size, dealt_vowels) = each((14, 5), (15, 6))
+  play(() => {
+    friends = dealt(["ann", "bo"], hand_size: hand_size)
+    hand = friends.board().hand.into_bytes()
+    expect hand.count(is_vowel) == dealt_vowels
+    swap_as(friends, 0, hand.filter(ant => not is_vowel(ant))[..1].utf8_lossy())
+    expect friends.board().hand.bytes.count(is_vowel) == 6
+  })
+}
