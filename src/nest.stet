@@ -5,6 +5,8 @@ const all_vowels = "AAAAEEEEEEIIIOOOUU"
 const all_consonants = "BBCCCDDDDFFGGGHHHJKLLLLLMMMNNNNNNPPPQRRRRRRRSSSSSSTTTTTTTVWWXYYZ"
 
 pub type Nest { vowels: List<u8>, consonants: List<u8> }
+  claim every ant in @vowels { is_vowel(ant) }
+  claim every ant in @consonants { not is_vowel(ant) }
 
 pub fn Nest.new() -> Nest {
   Nest { vowels: shuffled(all_vowels), consonants: shuffled(all_consonants) }

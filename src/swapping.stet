@@ -10,7 +10,7 @@ import ./moves
 import ./nest { Nest }
 import ./rules/holding
 import ./rules/soundness
-import ./rules/terms { tally }
+import ./rules/terms { imbalance, tally, vowels_in }
 import ./rules/trading
 import ./state { Hand, State }
 import ./talk { Trade }
@@ -28,6 +28,12 @@ pub Swap is backend.Change {
     claim if succeeds and db.games.row(@id) is some(saved) {
       spec now = holding.ants_in(db.hands.row((@id, user.id)))
       holding.is_fair_swap(was, now, saved.played_by(user.id)) and gives_up(was, now, @leaving)
+    }
+
+    // No other draw would leave the saved hand nearer to two vowels in five.
+    claim if succeeds and db.games.row(@id) is some(saved) {
+      spec now = holding.ants_in(db.hands.row((@id, user.id)))
+      draws_best_mix(was, now, saved.played_by(user.id), @leaving)
     }
 
     // Its line names the very ants that were chosen, and has both lists in alphabetical order.
@@ -92,6 +98,7 @@ fn Swap.trade(self, dealt: [u8], played: [u8]) -> List<u8> {
   claim if succeeds and letters.can_pay(dealt, played) { letters.can_pay(result, played) }
   claim if succeeds { gives_up(dealt, result, @leaving) }
   claim if succeeds { loses_only(dealt, result, @leaving) }
+  claim if succeeds { draws_best_mix(dealt, result, played, @leaving) }
 
   hand = letters.without(dealt, played)
   if not (1 <= @leaving.size <= max_swap_size and letters.can_pay(hand, @leaving)) {
@@ -142,6 +149,15 @@ spec fn loses_only(before: [u8], after: [u8], leaving: [u8]) -> Bool {
   every letter: u8 {
     max(0, tally(before, letter) - tally(after, letter)) == tally(leaving, letter)
   }
+}
+
+// `before` and `after` include the ants that were played, which a sound hand has always paid for.
+spec fn draws_best_mix(before: [u8], after: [u8], played: [u8], leaving: [u8]) -> Bool {
+  if not letters.can_pay(before, played) { return true }
+  size = after.size - played.size
+  held = vowels_in(after) - vowels_in(played)
+  kept = vowels_in(before) - vowels_in(played) - vowels_in(leaving)
+  every other in kept..=kept + leaving.size { imbalance(held, size) <= imbalance(other, size) }
 }
 
 spec fn is_alphabetical(ants: [u8]) -> Bool {

@@ -75,8 +75,9 @@ test "any swap comes as near as it can to two vowels in five" (places: List<Plac
   traded = Swap { id: "", step: 0, leaving, nest: Nest() }.trade(dealt_ants, played)
 
   kept_vowels = hand.count(is_vowel) - leaving.count(is_vowel)
+  could_hold = List.filled_by(leaving.size + 1, drawn => kept_vowels + drawn)
   expect letters.without(traded, played).count(is_vowel)
-    == (hand.size * 2 / 5).clamp(kept_vowels, kept_vowels + leaving.size)
+    == could_hold.min_by(vowels => (F64(vowels) / F64(hand.size) - 0.4).abs())
 }
 
 test "a swap from a small hand draws the vowels that it needs" {
