@@ -34,6 +34,7 @@ In every game:
 20. A swap's line never names the wrong ants: they're the ones that left the hand and the ones that joined it.
 21. Nothing that happens later changes the letters in a swap's line.
 22. When a vote can't go on until someone returns, everyone who could return for it is told.
+23. No other draw would leave a swapped hand nearer to two vowels in five.
 
 ## Other rules
 - A game has 2 to 6 players, a gap of 10 to 40 ants, and hands of 8 to 20. It can't be dealt unless there are more ants than the gap takes.
@@ -41,7 +42,7 @@ In every game:
 - Games are kept for good, and the first screen lists all of a player's.
 - Two players may have the same name.
 - One account can make 200 calls a second, after a burst of 1,000.
-- Two in five of a hand's ants are vowels, rounded down. Hands are never refilled.
+- Two in five of the ants in a dealt hand are vowels, rounded down. Hands are never refilled.
 - The host goes first, and the others follow in the order that they sat down.
 - A word has 2 to 20 letters from A to Z, adds at least one, and isn't on the bridge already. There's no dictionary: the group decides.
 - The first word is paid for in full, and has to be shorter than the gap, so that a bridge always has a joint.
@@ -58,7 +59,7 @@ In every game:
 - Once a word has fallen, the game's page shows how many ants have, and lists the fallen words apart, with who laid each and what it cost. The talk records how each proposed take-down ended, even if that's by the game being called off.
 - The first take-back in a turn is free, whether it's of a word or a take-down, and they count together. The second ends the turn as a pass does, and the page warns of that beforehand. The count starts afresh with each turn, even if that's the same player's because the rest are away. In a game from an older build, it starts at none.
 - A player may pass, and passing never ends a game.
-- Twice in a game, a player can spend their turn to swap up to three ants for new ones, which bring the hand as near as they can to two vowels in five. None of them has a letter that was given up in that swap.
+- Twice in a game, a player can spend their turn to swap up to three ants for new ones, which aim for the whole number of vowels that's nearest to two in five: 1 in a hand of 2, 2 in 4, 3 in 7, 4 in 9, and so on. None of them has a letter that was given up in that swap.
 - A player's own swap reads "Ann swapped Q, X and Z for A, E and T." in their talk: the ants that were given up and then the new ones, each in alphabetical order, with a letter for every ant. Anyone else's swap, or one that an older build saved, gives just the number. A refused swap leaves no line.
 - A player can step away, and anyone who still owes a move or a vote two minutes after the last one was made can be marked away by another. Turns and votes then go on without them until they come back. Their ants still count, and a word always needs at least one friend's approval.
 - While a word or a take-down has no voter, because everyone but its proposer is away, the proposer reads "Waiting for a friend to come back and vote". The others read "Ann is waiting for a friend to come back and vote." in place of the usual notice, and their tab's title and first screen say "Your move", though none of them can be skipped. That ends once one of them returns or the proposal is gone. A proposer who is away too keeps the usual notice, and has no "Your move".

@@ -14,6 +14,9 @@ pub fn without(letters: [u8], taken: [u8]) -> List<u8> {
   }
 
   claim if can_pay(letters, taken) { result.size == letters.size - taken.size }
+  claim if can_pay(letters, taken) {
+    result.count(is_vowel) == letters.count(is_vowel) - taken.count(is_vowel)
+  }
 
   var rest: List<u8> = copy letters
   for ant in taken {

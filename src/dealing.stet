@@ -58,7 +58,7 @@ fn Deal.draw_hands(self, game: Game) -> Map<Text, Private<Hand>> {
 
   var drawn = Map<Text, Private<Hand>>()
   for position, seat in game.seats {
-    dealt = @nests[position].recruits([], game.setup.hand_size)
+    dealt = @nests[position].new_hand(game.setup.hand_size)
     drawn[seat.player_id] = Private(seat.player_id, Hand { dealt })
   }
 

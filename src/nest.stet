@@ -1,5 +1,6 @@
 // Where new ants come from. Common letters are in the nest several times.
 import ../share/letters { is_vowel }
+import ./rules/terms { imbalance, vowels_in }
 
 const all_vowels = "AAAAEEEEEEIIIOOOUU"
 const all_consonants = "BBCCCDDDDFFGGGHHHJKLLLLLMMMNNNNNNPPPQRRRRRRRSSSSSSTTTTTTTVWWXYYZ"
@@ -27,19 +28,35 @@ pub fn Nest.without(self, unwanted: [u8]) -> Nest {
   }
 }
 
-// Picks ants to join `hand`, aiming for two vowels in every five so that it can spell something.
+// Two vowels in every five let a hand spell something. The deal rounds that down.
+pub fn Nest.new_hand(self, size: Size) -> List<u8> {
+  claim result.size == size
+
+  @draw(size, vowel_count: size * 2 / 5)
+}
+
+// Picks ants to join `hand`, aiming for the whole number of vowels that's nearest to two in five.
 pub fn Nest.recruits(self, hand: [u8], count: Size) -> List<u8> {
   claim result.size == count
   claim every ant in result { @vowels.has(ant) or @consonants.has(ant) }
+  claim every other in 0..=count {
+    spec size = hand.size + count
+    imbalance(vowels_in(hand) + vowels_in(result), size) <= imbalance(vowels_in(hand) + other, size)
+  }
 
-  vowels_wanted = (hand.size + count) * 2 / 5 - hand.count(is_vowel)
-  vowel_count = vowels_wanted.clamp(0, count)
+  vowels_wanted = ((hand.size + count) * 2 + 2) / 5 - hand.count(is_vowel)
+  @draw(count, vowel_count: vowels_wanted.clamp(0, count))
+}
+
+fn Nest.draw(self, count: Size, vowel_count: Size) -> List<u8> {
+  claim vowels_in(result) == vowel_count
+
   @vowels[..vowel_count] + @consonants[..count - vowel_count]
 }
 
 test "two in five of a new hand are vowels" {
-  (size, vowels) = each((8, 3), (15, 6), (19, 7), (20, 8))
-  expect Nest().recruits("", size).count(is_vowel) == vowels
+  (size, vowels) = each((8, 3), (14, 5), (15, 6), (19, 7), (20, 8))
+  expect Nest().new_hand(size).count(is_vowel) == vowels
 }
 
 test "recruits make up for what a hand lacks" {

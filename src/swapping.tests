@@ -69,7 +69,7 @@ test "swapping vowels from a fresh hand brings only other vowels" {
 type Place = Int where 0 <= it < 20
 
 test "any swap comes as near as it can to two vowels in five" (places: List<Place>, spent: Place) {
-  dealt_ants = Nest().recruits([], 20)
+  dealt_ants = Nest().new_hand(20)
   (played, hand) = (dealt_ants.reversed()[..spent], dealt_ants[..20 - spent])
   leaving = Set.of(places).filter_map(place => hand.get(place)).chunks(3).first() else return
   traded = Swap { id: "", step: 0, leaving, nest: Nest() }.trade(dealt_ants, played)

@@ -189,12 +189,12 @@ pub fn is_next_turn(before: Game, after: Game, actor: Str) -> Bool {
 
 pub spec fn tally(ants: [u8], letter: u8) -> Int { ants.count(ant => ant == letter) }
 
-pub spec fn vowels_in(ants: [u8]) -> Int {
-  tally(ants, 'A') + tally(ants, 'E') + tally(ants, 'I') + tally(ants, 'O') + tally(ants, 'U')
-}
+pub spec fn vowels_in(ants: [u8]) -> Int { ants.count(ant => ant is 'A' | 'E' | 'I' | 'O' | 'U') }
 
 // How far a hand is from two vowels in five, in fifths of an ant.
-pub spec fn imbalance(vowels: Int, size: Int) -> Int { max(5 * vowels - 2 * size, 2 * size - 5 * vowels) }
+pub spec fn imbalance(vowels: Int, size: Int) -> Int {
+  max(5 * vowels - 2 * size, 2 * size - 5 * vowels)
+}
 
 // How many ants with this letter the word costs this player.
 pub spec fn charge(word: Word, id: Str, letter: u8) -> Int {
