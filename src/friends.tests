@@ -18,9 +18,10 @@ import ./swapping
 pub data Friends { id: Text, players: List<TestClient> }
 
 // Seats everyone in a new game, which the first of them hosts.
-pub fn gathered(names: [Str]) -> Friends {
-  players = names.map(name => joined(name))
-  friends = Friends { id: players[0].send(Server.home.host("Creek")), players }
+pub fn gathered(names: [Str]) -> Friends { gathered_at("Creek", names.map(name => joined(name))) }
+
+pub fn gathered_at(game_name: Str, players: List<TestClient>) -> Friends {
+  friends = Friends { id: players[0].send(Server.home.host(game_name)), players }
   for guest in friends.players[1..] { friends.seat(guest) }
 
   friends
