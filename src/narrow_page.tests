@@ -4,8 +4,8 @@ import server/scenarios { wait }
 import ./account { joined, joined_as }
 import ./endings
 import ./friends { dealt, gathered_at }
-import ./lobby
 import ./main { play }
+import ./tour { tour }
 
 with scenarios, test_tabs
 
@@ -64,4 +64,24 @@ test "the longest names fit, from the invitation to the best bridge" {
     expect bo.is_visible("Your best bridge, at {"W".repeat(40)}")
     expect_no_sideways_scroll(bo)
   })
+}
+
+// These are the narrowest, two phones, and the narrowest of each wider layout.
+const all_widths = [320, 360, 390, 577, 769, 896]
+
+test "every screen fits at any width, with its buttons whole, whatever people have written" {
+  set_time_limit(5m)
+
+  // A word, many words, and a run of characters that no line may break.
+  text = each("W", "Wo ", "\u{1F468}\u{200D}").repeat(200)
+  play(() => tour(text.first_chars(100), text.first_chars(40), text.first_chars(200), expect_fit))
+}
+
+// The picture's frame is the only one of a screen's boxes that may hold more than its width.
+fn expect_fit(tab: BrowserTab, stop: Str) {
+  for width in all_widths {
+    tab.resize(width, 800)
+    spills = tab.overflows_horizontally(css("html, .card, dialog, .lines, button, .button"))
+    expect (stop, width, spills) == (stop, width, false)
+  }
 }
