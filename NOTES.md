@@ -35,6 +35,7 @@ In every game:
 21. Nothing that happens later changes the letters in a swap's line.
 22. When a vote can't go on until someone returns, everyone who could return for it is told.
 23. No other draw would leave a swapped hand nearer to two vowels in five.
+24. From 320 wide up, the page never scrolls sideways.
 
 ## Other rules
 - A game has 2 to 6 players, a gap of 10 to 40 ants, and hands of 8 to 20. It can't be dealt unless there are more ants than the gap takes.
@@ -74,5 +75,6 @@ In every game:
 - After a game, the first player to ask for another hosts it, and the rest can follow them in. Someone who finds it full or already dealt hosts another, which the rest are then offered instead.
 - A removal from a rematch shuts out only that player. Their old game offers "Build another bridge", which hosts a separate game and never replaces what the others are offered. A rematch that an older build closed by a removal stays closed.
 - The picture draws at most 21 ants on each bank, and the figures under it are exact. If the bridge overshoots into their place, the ants that crossed rest on the shore below it, so that they hide no letter.
-- On a narrow screen, a bridge's letters are in type of at least 11 pixels. Its picture scrolls sideways if it has to, and goes back to the bridge's end after each move. Once the gap is spanned, it rests with the ants that crossed and the bridge's last letter in view, as do the best bridge and the example on the first screen. The page never scrolls sideways. Before the deal, the picture has no letters, and shows the whole gap.
+- On a narrow screen, a bridge's letters are in type of at least 11 pixels. Its picture scrolls sideways if it has to, and goes back to the bridge's end after each move. Once the gap is spanned, it rests with the ants that crossed and the bridge's last letter in view, as do the best bridge and the example on the first screen. Before the deal, the picture has no letters, and shows the whole gap.
+- From 320 wide up, every screen fits with any name or message, and every button stays whole and says what it does. Long text wraps, and is only cut off where no line can break in it, as in a chain of joined emoji.
 - A game keeps the newest 200 lines of its talk and moves.

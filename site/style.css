@@ -17,9 +17,17 @@
 html, body { background: var(--paper) }
 main.flow { max-width: 74rem }
 main.flow.narrow { max-width: 42rem }
-h1, h2, h3 { overflow-wrap: anywhere }
 .card { background: var(--card) }
 .card.my-turn { border-color: var(--primary); box-shadow: 0 0 0 3px color-mix(in srgb, var(--primary) 22%, transparent) }
+
+/* Nothing that people write widens the page. It wraps, or is cut off if no line can break in it. */
+h1, h2, h3, p, small, figcaption, .wraps { overflow-wrap: anywhere; overflow-x: clip }
+h1, h2, h3, p, small, figcaption, .wraps, div, hgroup, ul, ol, li { min-width: 0 }
+
+/* The picture reaches the screen's edges by taking back just this much. */
+@media (max-width: 36rem) {
+  main.flow { --page-margin: min(1rem, 4vw); padding-inline: var(--page-margin) }
+}
 
 /* Each seat's ants have a color, on which a white letter can be read. */
 .seat-0 { --seat: #b4451f }

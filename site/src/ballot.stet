@@ -86,9 +86,9 @@ view Tally(board: Board, ballot: Ballot) {
     for voter in ballot.voters {
       name = board.players[voter.player].name
       match voter.vote {
-        some(:approve) => <span class="status success">"{name} approves{subject}"</span>
-        some(:reject) => <span class="status danger">"{name} rejects{subject}"</span>
-        none => <span class="status">"{name} is deciding"</span>
+        some(:approve) => <span class="wraps status success">"{name} approves{subject}"</span>
+        some(:reject) => <span class="wraps status danger">"{name} rejects{subject}"</span>
+        none => <span class="wraps status">"{name} is deciding"</span>
       }
     }
   </div>

@@ -12,6 +12,6 @@
 .advice { flex: 1 1 18rem; align-content: center; min-height: 2rem }
 
 @media (max-width: 36rem) {
-  .starters { flex: 1 0 100%; flex-wrap: nowrap }
+  .starters { flex: 1 0 100% }
   .starters button { flex: 1; flex-direction: column; gap: 0; height: auto; padding: .25rem 0; line-height: 1.2 }
 }

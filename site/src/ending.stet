@@ -21,7 +21,7 @@ pub view Ending(board: Board) {
     <div class="row">
       <button class="primary" on.click={play_again(board.id)}>
         if board.rematch_host is some(host) {
-          "Join {host}'s next game"
+          <span class="wraps">"Join {host}'s next game"</span>
         } else {
           "Build another bridge"
         }

@@ -5,5 +5,5 @@ header { flex-wrap: nowrap; justify-content: space-between }
 
 /* On a phone, the bridge needs all the width that there is. */
 @media (max-width: 36rem) {
-  .picture { margin-inline: -1rem; border-inline: 0; border-radius: 0 }
+  .picture { margin-inline: calc(-1 * var(--page-margin)); border-inline: 0; border-radius: 0 }
 }

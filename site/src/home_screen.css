@@ -10,7 +10,6 @@
   border-radius: var(--radius);
   color: inherit;
   text-decoration: none;
-  overflow-wrap: anywhere;
 }
 
 .games p { margin: .15rem 0 0 }

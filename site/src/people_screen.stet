@@ -41,7 +41,7 @@ view PeopleScreen() at "/people" in Narrow {
 
 view PersonRow(person: Person, is_admin: Bool) {
   <li tabindex="-1">
-    <div>
+    <div class="wraps">
       "{person.name} ({person.email})"
       <small>
         {person.role.name}

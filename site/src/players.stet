@@ -16,7 +16,7 @@ pub view Players(board: Board) {
         >
           <span class="token" aria-hidden="true"></span>
           <div>
-            <strong>{player.name}</strong>
+            <strong class="wraps">{player.name}</strong>
             <small class="muted">{notes_on(board, position).join(" · ")}</small>
           </div>
           <SeatButton board={board} player={player}/>

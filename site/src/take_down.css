@@ -1,1 +1,1 @@
-.take-down small { flex: 1 1 14rem; overflow-wrap: anywhere }
+.take-down small { flex: 1 1 14rem }

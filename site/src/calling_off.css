@@ -1,1 +1,0 @@
-.asks p { overflow-wrap: anywhere }
