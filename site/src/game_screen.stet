@@ -1,14 +1,14 @@
 // One game, from gathering its players to watching the ants cross.
 import tab
 import ../../src/board { Board, PlayedWord }
-import ../../src/talk { Line }
+import ../../src/talk
 import ./ballot { BallotCard }
 import ./calling_off { AskToEndButton, Asks, CallOffButton }
 import ./composer { Composer }
 import ./ending { Ending }
 import ./forecast { Figures, Forecast }
 import ./frame { Frame }
-import ./gathering { Gathering }
+import ./gathering { Gathering, GatheringScene }
 import ./players { AwayNotice, Players }
 import ./scene { ScrollingScene }
 import ./table_talk { TableTalk }
@@ -18,6 +18,7 @@ import ./tiles { FallenWords, WordList }
 view GameScreen(id: Text) at "/games/{id}" in Frame {
   live board = await Server.board.show(id)
   live lines = await Server.talk.lines(id)
+  var typed = ""  // the word that this player is spelling
 
   // A hidden tab doesn't follow changes, but its title should still call the player back.
   task watch_while_hidden {
@@ -41,16 +42,41 @@ view GameScreen(id: Text) at "/games/{id}" in Frame {
     }
   </header>
   if @board.stage is :gathering {
-    <Gathering board={@board} lines={@lines}/>
+    <GatheringScene board={@board}/>
   } else {
-    <Table board={@board} lines={@lines}/>
+    <Picture board={@board} typed={@typed}/>
   }
+  <div class="two-columns">
+    <div class="stack">
+      if @board.stage is :gathering {
+        <Gathering board={@board}/>
+      } else {
+        <Table board={@board} typed={edit @typed}/>
+      }
+    </div>
+
+    // Every stage shares this one talk, so that a message that's being typed lasts through them.
+    <div class="stack"><Players board={@board}/><TableTalk game_id={id} lines={@lines}/></div>
+  </div>
 }
 
-view Table(board: Board, lines: List<Line>) {
-  var typed = ""
+view Picture(board: Board, typed: Text) {
   live across = board.ants_across else 0
 
+  <div class="card picture">
+    <ScrollingScene
+      gap={board.setup.gap}
+      words={board.bridge}
+      draft={draft(board, typed)}
+      waiting={board.players.sum(player => player.ants) - @across}
+      across={@across}
+      step={board.step}
+    />
+    <Figures board={board}/>
+  </div>
+}
+
+view Table(board: Board, edit typed: Text) {
   // During a vote on a word, players plan their next as if it will be approved.
   live hoped_for = if board.proposal?.question is some(:lay(word)) {
     Board { ..board, bridge: board.bridge + [word] }
@@ -58,36 +84,18 @@ view Table(board: Board, lines: List<Line>) {
     board
   }
 
-  <div class="card picture">
-    <ScrollingScene
-      gap={board.setup.gap}
-      words={board.bridge}
-      draft={draft(board, @typed)}
-      waiting={board.players.sum(player => player.ants) - @across}
-      across={@across}
-      step={board.step}
-    />
-    <Figures board={board}/>
-  </div>
-  <div class="two-columns">
-    <div class="stack">
-      if board.stage is :building and board.players[board.me].is_away {
-        <AwayNotice board={board}/>
-      }
-      <Asks board={board}/>
-      if board.proposal is some(open) {
-        <BallotCard key={board.step} board={board} ballot={open}/>
-      }
-      if board.stage is not :building {
-        <Ending board={board}/>
-      } else if Forecast(board, @hoped_for.bridge).to_go > 0 {
-        <Composer board={@hoped_for} typed={edit @typed}/>
-      }
-      <WordList board={board}><TakeDownOffer board={board}/></WordList>
-      <FallenWords board={board}/>
-    </div>
-    <div class="stack"><Players board={board}/><TableTalk game_id={board.id} lines={lines}/></div>
-  </div>
+  if board.stage is :building and board.players[board.me].is_away { <AwayNotice board={board}/> }
+  <Asks board={board}/>
+  if board.proposal is some(open) {
+    <BallotCard key={board.step} board={board} ballot={open}/>
+  }
+  if board.stage is not :building {
+    <Ending board={board}/>
+  } else if Forecast(board, @hoped_for.bridge).to_go > 0 {
+    <Composer board={@hoped_for} typed={edit @typed}/>
+  }
+  <WordList board={board}><TakeDownOffer board={board}/></WordList>
+  <FallenWords board={board}/>
 }
 
 // The picture shows the word that's being voted on, or else the one that this player is typing.

@@ -8,32 +8,31 @@ import ../../share/setup { Setup, max_gap, max_hand_size, min_gap, min_hand_size
 import ../../src/board { Board }
 import ../../src/dealing { Lineup }
 import ../../src/lobby
-import ../../src/talk { Line }
-import ./players { Players }
 import ./scene { Scene }
-import ./table_talk { TableTalk }
 
-pub view Gathering(board: Board, lines: List<Line>) {
-  // The host's own picture follows the sliders at once, and doesn't wait for the server.
-  live chosen = Setup {
+// The host's own page follows the sliders at once, and doesn't wait for the server.
+fn chosen_setup(board: Board) -> Setup {
+  Setup {
     gap: Server.lobby.set_gap.pending_for(board.id)?.gap else board.setup.gap,
     hand_size: Server.lobby.set_hand_size.pending_for(board.id)?.hand_size
       else board.setup.hand_size,
   }
+}
+
+pub view GatheringScene(board: Board) {
+  live chosen = chosen_setup(board)
 
   <Scene gap={@chosen.gap} words={[]} waiting={@chosen.hand_size * board.players.size}/>
-  <div class="two-columns">
-    <div class="stack">
-      <Invite code={board.code}/>
-      <div class="card stack">
-        if board.players[board.me].is_host {
-          <HostControls board={board} chosen={@chosen}/>
-        } else {
-          <GuestControls board={board}/>
-        }
-      </div>
-    </div>
-    <div class="stack"><Players board={board}/><TableTalk game_id={board.id} lines={lines}/></div>
+}
+
+pub view Gathering(board: Board) {
+  <Invite code={board.code}/>
+  <div class="card stack">
+    if board.players[board.me].is_host {
+      <HostControls board={board} chosen={chosen_setup(board)}/>
+    } else {
+      <GuestControls board={board}/>
+    }
   </div>
 }
 
