@@ -78,4 +78,5 @@ In every game:
 - On a narrow screen, a bridge's letters are in type of at least 11 pixels. Its picture scrolls sideways if it has to, and goes back to the bridge's end after each move. Once the gap is spanned, it rests with the ants that crossed and the bridge's last letter in view, as do the best bridge and the example on the first screen. Before the deal, the picture has no letters, and shows the whole gap.
 - From 320 wide up, every screen fits with any name or message, and every button stays whole and says what it does. Long text wraps, and is only cut off where no line can break in it, as in a chain of joined emoji.
 - A message that's being typed stays in its field, unsent and with the focus, whatever the other players do, so long as its writer has a seat. It never shows up in another game's talk.
+- Wherever a name or a message is set among other words, it stays in one piece and leaves them in order, whichever way it runs. It's saved just as it was typed, but shown without the unseen marks that could break that.
 - A game keeps the newest 200 lines of its talk and moves.

@@ -40,6 +40,8 @@ test "no mark of direction in a name turns its message round" {
     "\u{2067}",
     "\u{2029}\u{202E}",
     "\u{85}\u{202E}",
+    "\n\u{202E}",
+    "\r\u{202E}",
     "\u{1C}\u{202E}",
   )
   play(() => { _ = expect_line_in_order("שרה{marks}שרה", "3 שלום") })

@@ -4,7 +4,6 @@ import server/scenarios { wait }
 import ./account { joined_as, signed_in }
 import ./endings
 import ./friends { Friends, gathered_at }
-import ./home
 import ./lobby
 import ./people
 import ./talk
@@ -35,7 +34,12 @@ fn stop_at_dialog(tab: BrowserTab, button: Str, title: Str, check: fn(BrowserTab
   tab.press("escape")
 }
 
-fn tour_gathering(friends: Friends, host: BrowserTab, guest: BrowserTab, check: fn(BrowserTab, Str)) {
+fn tour_gathering(
+  friends: Friends,
+  host: BrowserTab,
+  guest: BrowserTab,
+  check: fn(BrowserTab, Str),
+) {
   stop(guest, "invitation", check)
   guest.click("Take a seat")
   stop(guest, "guest before the deal", check)

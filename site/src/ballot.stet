@@ -4,6 +4,7 @@ import ../../src/board { Ballot, Board }
 import ../../src/game { Vote }
 import ../../src/moves
 import ./forecast { Effect, TakeDownEffect }
+import ./isolation { Isolated }
 import ./tiles { Tiles }
 
 pub view BallotCard(board: Board, ballot: Ballot) {
@@ -20,7 +21,7 @@ pub view BallotCard(board: Board, ballot: Ballot) {
     class.my-turn={@me is some(voter) and voter.vote is none}
     class.taking-down={is_take_down}
   >
-    <h2 role="status">{heading(board, ballot)}</h2>
+    <h2 role="status"><Heading board={board} ballot={ballot}/></h2>
     <div class="row">
       <Tiles word={word} is_large={true}/>
       if not board.players[board.me].is_away {
@@ -49,14 +50,15 @@ pub view BallotCard(board: Board, ballot: Ballot) {
   </div>
 }
 
-fn heading(board: Board, ballot: Ballot) -> Text {
+view Heading(board: Board, ballot: Ballot) {
   (name, is_mine) = (board.players[ballot.proposer].name, ballot.proposer == board.me)
-  if is_mine and ballot.voters.is_empty() { return "Waiting for a friend to come back and vote" }
+
   match ballot.question {
+    _ if is_mine and ballot.voters.is_empty() => "Waiting for a friend to come back and vote"
     :lay(_) if is_mine => "Your friends are voting"
-    :lay(word) => "{name} proposes {word.text}"
+    :lay(word) => { <Isolated text={name}/>" proposes {word.text}" }
     :take_down(word) if is_mine => "Your friends are voting on taking down {word.text}"
-    :take_down(word) => "{name} proposes taking down {word.text}"
+    :take_down(word) => { <Isolated text={name}/>" proposes taking down {word.text}" }
   }
 }
 
@@ -84,12 +86,20 @@ view Tally(board: Board, ballot: Ballot) {
   <div class="row tally">
     <span class="muted">"It needs {needed.with_noun("approval", "approvals")}."</span>
     for voter in ballot.voters {
-      name = board.players[voter.player].name
-      match voter.vote {
-        some(:approve) => <span class="wraps status success">"{name} approves{subject}"</span>
-        some(:reject) => <span class="wraps status danger">"{name} rejects{subject}"</span>
-        none => <span class="wraps status">"{name} is deciding"</span>
-      }
+      <div
+        class="status"
+        class.success={voter.vote == :approve}
+        class.danger={voter.vote == :reject}
+      >
+        <span class="wraps">
+          <Isolated text={board.players[voter.player].name}/>
+          match voter.vote {
+            some(:approve) => " approves{subject}"
+            some(:reject) => " rejects{subject}"
+            none => " is deciding"
+          }
+        </span>
+      </div>
     }
   </div>
 }

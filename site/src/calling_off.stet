@@ -2,6 +2,7 @@
 import widgets/dialog
 import ../../src/board { Board }
 import ../../src/endings
+import ./isolation { NameList }
 
 pub view CallOffButton(game_id: Text) {
   <button
@@ -53,7 +54,8 @@ pub view Asks(board: Board) {
   if board.stage is :building and not names.is_empty() {
     <div class="card row asks">
       <p role="status">
-        "{names.join(" and ")} {if names.size == 1 { "is" } else { "are" }} asking to call off this bridge. It takes {board.asks_needed} guests."
+        <NameList names={names} separator=" and "/>
+        " {if names.size == 1 { "is" } else { "are" }} asking to call off this bridge. It takes {board.asks_needed} guests."
       </p>
       if board.players[board.me].is_asking_to_end {
         <button class="end" on.click={await Server.endings.take_back_ask(board.id)}>

@@ -6,6 +6,7 @@ import ../../src/board { Board, PlayedWord }
 import ../../src/moves
 import ./forecast { Effect }
 import ./hand { Hand }
+import ./isolation { Isolated }
 import ./swap_dialog { SwapDialog }
 
 const max_starters = 4
@@ -49,7 +50,7 @@ pub view Composer(board: Board, edit typed: Text) {
     }
   >
     <div class="row">
-      <h2 role="status">{heading(board)}</h2>
+      <h2 role="status"><Heading board={board}/></h2>
       <Starters
         previous={@previous}
         on.choose={
@@ -110,12 +111,14 @@ pub view Composer(board: Board, edit typed: Text) {
   if @swap_step == board.step { <SwapDialog board={board} on.close={@swap_step = none}/> }
 }
 
-fn heading(board: Board) -> Text {
+view Heading(board: Board) {
   if board.proposal is not none or board.players[board.turn].is_away {
-    return "Plan your next word"
+    "Plan your next word"
+  } else if board.turn == board.me {
+    "Your turn"
+  } else {
+    <Isolated text={board.players[board.turn].name}/>" is thinking"
   }
-
-  if board.turn == board.me { "Your turn" } else { "{board.players[board.turn].name} is thinking" }
 }
 
 // The ends of the last word that the next could begin with, and what each joint would carry.

@@ -4,6 +4,7 @@ import ../../share/crossing { ants_per_letter }
 import ../../src/board { Board }
 import ../../src/endings
 import ./forecast { Forecast, ant_count }
+import ./isolation { Isolated }
 
 pub view Ending(board: Board) {
   <div class="card stack ending">
@@ -21,7 +22,7 @@ pub view Ending(board: Board) {
     <div class="row">
       <button class="primary" on.click={play_again(board.id)}>
         if board.rematch_host is some(host) {
-          <span class="wraps">"Join {host}'s next game"</span>
+          <span class="wraps">"Join "<Isolated text={host}/>"'s next game"</span>
         } else {
           "Build another bridge"
         }

@@ -9,6 +9,7 @@ import ./ending { Ending }
 import ./forecast { Figures, Forecast }
 import ./frame { Frame }
 import ./gathering { Gathering, GatheringScene }
+import ./isolation { Isolated, isolated }
 import ./players { AwayNotice, Players }
 import ./scene { ScrollingScene }
 import ./table_talk { TableTalk }
@@ -31,10 +32,10 @@ view GameScreen(id: Text) at "/games/{id}" in Frame {
   }
 
   <title>
-    {if @board.needs_me { "Your move · {@board.name}" } else { @board.name }}
+    {if @board.needs_me { "Your move · {isolated(@board.name)}" } else { @board.name }}
   </title>
   <header>
-    <h1>{@board.name}</h1>
+    <h1><Isolated text={@board.name}/></h1>
     if @board.may_call_off {
       <CallOffButton game_id={id}/>
     } else if @board.may_ask_to_end and not @board.players[@board.me].is_asking_to_end {

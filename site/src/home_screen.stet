@@ -6,6 +6,7 @@ import ../../src/invitations
 import ./forecast { ant_count }
 import ./frame { Frame }
 import ./how_to_play { ExampleScene, Rules }
+import ./isolation { Isolated, NameList }
 import ./layout { Field }
 import ./scene { ScrollingScene }
 
@@ -42,7 +43,7 @@ view BestBridge(games: List<ListedGame>) {
       and best.ants_across is some(across) {
     <figure class="best">
       <ScrollingScene gap={best.gap} words={best.words} waiting={0} across={across}/>
-      <figcaption class="muted">"Your best bridge, at {best.name}"</figcaption>
+      <figcaption class="muted">"Your best bridge, at "<Isolated text={best.name}/></figcaption>
     </figure>
   } else {
     <ExampleScene/>
@@ -118,8 +119,8 @@ view GameList(title: Str, games: List<ListedGame>) {
 view GameLink(game: ListedGame) {
   <a href="/games/{game.id}">
     <div>
-      <h3>{game.name}</h3>
-      <p class="muted">"{game.players.join(", ")} · a gap of {game.gap}"</p>
+      <h3><Isolated text={game.name}/></h3>
+      <p class="muted"><NameList names={game.players} separator=", "/>" · a gap of {game.gap}"</p>
       <p class="words">{game.words.map(word => word.text).join(" › ")}</p>
     </div>
     if game.needs_me {

@@ -3,16 +3,19 @@ import router
 import ../../src/invitations
 import ./frame { Frame }
 import ./how_to_play { Rules }
+import ./isolation { Isolated, isolated }
 import ./scene { Scene }
 
 view InvitationScreen(code: Text) at "/join/{code}" in Frame {
   live invitation = await Server.invitations.read(code)
 
-  <title>"Join {@invitation.name}"</title>
+  <title>"Join {isolated(@invitation.name)}"</title>
   <header>
     <hgroup>
-      <h1>{@invitation.name}</h1>
-      <p>"{@invitation.host} needs help to bridge a gap of {@invitation.gap} ants."</p>
+      <h1><Isolated text={@invitation.name}/></h1>
+      <p>
+        <Isolated text={@invitation.host}/>" needs help to bridge a gap of {@invitation.gap} ants."
+      </p>
     </hgroup>
     match @invitation.offer {
       :free_seat => {

@@ -2,6 +2,7 @@
 import ../../src/account
 import ../../src/people { Person }
 import ../../src/roles { Role }
+import ./isolation { Isolated }
 import ./layout { Field, Narrow }
 
 view PeopleScreen() at "/people" in Narrow {
@@ -42,7 +43,7 @@ view PeopleScreen() at "/people" in Narrow {
 view PersonRow(person: Person, is_admin: Bool) {
   <li tabindex="-1">
     <div class="wraps">
-      "{person.name} ({person.email})"
+      <Isolated text={person.name}/>" ({person.email})"
       <small>
         {person.role.name}
         if person.is_invited { ", invited" }

@@ -4,6 +4,7 @@ import ../../src/absence
 import ../../src/board { Board, Player }
 import ../../src/lobby
 import ./forecast { ant_count }
+import ./isolation { Isolated, isolated }
 
 pub view Players(board: Board) {
   <div class="card stack">
@@ -16,7 +17,7 @@ pub view Players(board: Board) {
         >
           <span class="token" aria-hidden="true"></span>
           <div>
-            <strong class="wraps">{player.name}</strong>
+            <strong class="wraps"><Isolated text={player.name}/></strong>
             <small class="muted">{notes_on(board, position).join(" · ")}</small>
           </div>
           <SeatButton board={board} player={player}/>
@@ -61,7 +62,8 @@ pub view AwayNotice(board: Board) {
   <div class="card row my-turn">
     <p role="status">
       if board.needs_me and board.proposal is some(open) {
-        "{board.players[open.proposer].name} is waiting for a friend to come back and vote."
+        <Isolated text={board.players[open.proposer].name}/>
+        " is waiting for a friend to come back and vote."
       } else {
         "You're marked as away, so turns and votes go on without you."
       }
@@ -79,7 +81,7 @@ view RemoveButton(game_id: Text, player: Player) {
     on.click={
       detail = "The invitation code will change, so send the new one to anyone who has yet to join."
       if await dialog.confirm(
-        "Remove {player.name}?",
+        "Remove {isolated(player.name)}?",
         detail,
         accept: "Remove",
         is_destructive: true,

@@ -2,6 +2,7 @@
 import icons { Icon }
 import ../../src/talk { Line }
 import ./forecast { ant_count }
+import ./isolation { Isolated }
 
 pub view TableTalk(game_id: Text, lines: List<Line>) {
   var sent_count = 0
@@ -13,7 +14,9 @@ pub view TableTalk(game_id: Text, lines: List<Line>) {
         <span class="muted">"Plot together, or argue that it's a real word."</span>
       }
       for line in lines {
-        <p class="seat-{line.seat else -1}" class.said={line.event is :said(_)}>{describe(line)}</p>
+        <p class="seat-{line.seat else -1}" class.said={line.event is :said(_)}>
+          <Sentence line={line}/>
+        </p>
       }
     </div>
     <form
@@ -40,25 +43,27 @@ pub view TableTalk(game_id: Text, lines: List<Line>) {
   </div>
 }
 
-fn describe(line: Line) -> Text {
-  name = line.name
+// Every line begins with its player's name, except a rejection, which ends with it.
+view Sentence(line: Line) {
+  if line.event is :got_rejection(word) { "{word} was rejected, and its ants went back to " }
+  <Isolated text={line.name}/>
   match line.event {
-    :said(message) => "{name}: {message}"
-    :got_approval(word) => "{name} added {word} to the bridge."
-    :got_rejection(word) => "{word} was rejected, and its ants went back to {name}."
-    :took_back(word) => "{name} took back {word}."
-    :passed => "{name} passed."
-    :went_away => "{name} is away."
-    :came_back => "{name} is back."
+    :said(message) => { ": "<Isolated text={message}/> }
+    :got_approval(word) => " added {word} to the bridge."
+    :got_rejection(_) => "."
+    :took_back(word) => " took back {word}."
+    :passed => " passed."
+    :went_away => " is away."
+    :came_back => " is back."
     :swapped(count) => match line.trade {
-      some(trade) => "{name} swapped {listed(trade.given_up)} for {listed(trade.drawn)}."
-      none => "{name} swapped {ant_count(count)}."
+      some(trade) => " swapped {listed(trade.given_up)} for {listed(trade.drawn)}."
+      none => " swapped {ant_count(count)}."
     }
     :proposed_take_down(word, outcome) => match outcome {
-      :approved => "{name} had {word} taken down, and its ants fell into the water."
-      :rejected => "{name} proposed taking down {word}, but the group kept it."
-      :taken_back => "{name} took back the proposal to take down {word}."
-      :called_off => "{name} proposed taking down {word}, but the game was called off."
+      :approved => " had {word} taken down, and its ants fell into the water."
+      :rejected => " proposed taking down {word}, but the group kept it."
+      :taken_back => " took back the proposal to take down {word}."
+      :called_off => " proposed taking down {word}, but the game was called off."
     }
   }
 }

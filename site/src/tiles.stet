@@ -2,6 +2,7 @@
 import ../../share/crossing
 import ../../src/board { Board, PlayedWord }
 import ./forecast { ant_count, cost_of }
+import ./isolation { Isolated }
 
 pub view Tiles(word: PlayedWord, is_large: Bool = false) {
   <span class="tiles seat-{word.author}" class.large={is_large} role="img" aria-label={word.text}>
@@ -21,7 +22,7 @@ pub view WordList(board: Board, children: view()) {
           <li>
             <Tiles word={word}/>
             <small class="muted">
-              {who_paid(board, word)}
+              <WhoPaid board={board} word={word}/>
               if word.overlap > 0 { " · carries {word.overlap * crossing.ants_per_letter}" }
             </small>
           </li>
@@ -42,12 +43,15 @@ pub view FallenWords(board: Board) {
     <ol class="fallen-list">
       // The same word can fall twice.
       for position, word in board.fallen key position {
-        <li><Tiles word={word}/><small class="muted">{who_paid(board, word)}</small></li>
+        <li>
+          <Tiles word={word}/><small class="muted"><WhoPaid board={board} word={word}/></small>
+        </li>
       }
     </ol>
   </div>
 }
 
-fn who_paid(board: Board, word: PlayedWord) -> Text {
-  "{board.players[word.author].name} paid {ant_count(word.text.size - word.overlap)}"
+view WhoPaid(board: Board, word: PlayedWord) {
+  <Isolated text={board.players[word.author].name}/>
+  " paid {ant_count(word.text.size - word.overlap)}"
 }
