@@ -41,6 +41,7 @@ That needs no settings. Create an account, with the code that the server prints 
 - A game's board, which is what its page is sent, and the first screen's list of games only go to that game's players. That the list leaves out none of someone's games is only tested.
 - Both give a result just when the gap is spanned. It's three times the shortest of all the overlaps, or the ants left in all hands if that's smaller.
 - The board has the saved standing and fallen words, and the very word that's being voted on, with whether it would be laid or taken down. It also has how many ants each player holds. The rest of it is only tested, such as who laid each word, whose turn it is, the votes, who is asking to call off, and the player's own letters.
+- Both mark a game as "Your move" just when the player owes a move or a vote, or could come back to a vote that has no voter. So if a vote is undecided and nobody at the table owes one, it's marked for everyone but its proposer, and their boards list no voters. What the page then says is only tested.
 - A game is only dealt with the players, gap and size of hand that the host's page sent. That it sends what it shows is only tested.
 - Calling off, asking to and taking an ask back are accepted just when the rules allow. The ask that makes a majority ends the game, and any other changes nothing in it but who is asking.
 - A player of a finished game who asks for another gets a seat in one that isn't over, unless they've reached the day's limit for hosting.
@@ -48,6 +49,7 @@ That needs no settings. Create an account, with the code that the server prints 
 - Proposing a word takes exactly its new letters from its author, and none from anyone else. A rejection, or taking it back, returns those same letters.
 - Proposing a take-down moves no ant, and closing its vote changes nobody's letters, whichever way it goes.
 - A swap takes the chosen ants out of the hand, and brings none with any of their letters. Its line names those chosen ants, and has both lists in alphabetical order.
+- No other draw would leave a swapped hand nearer to two vowels in five, provided that the hand had the ants for its owner's words. The deal's vowels are only tested.
 - A player who is sent the talk gets all of its saved lines, with the letters of their own swaps and of nobody else's. The lines' order, names and wording are only tested.
 - A vote, a pass, a take-back or a proposal to take a word down is accepted just when the rules allow it and the player's screen is up to date.
 - A word that follows the rules is accepted, though tidying what was typed and saving the word are only tested.
@@ -55,7 +57,7 @@ That needs no settings. Create an account, with the code that the server prints 
   - **That the deal, or a swap as it's being made, gives no letters away is only tested.** The proofs don't follow the letters that are being drawn or given up. They also leave out timing, the log and the routes for accounts.
   - src/secrecy.stet has a proof for each route, and a script in test/ fails until a new route is added there. The compiler also checks that no route at all opens another player's hand, though that alone wouldn't stop one from comparing a hand with a guess.
 
-The rules and these claims are written in their own terms, in src/rules/terms.stet, so that one slip can't change both a move and its rule. They do share the count of a day's games and the tidying of a typed code, which are only tested. The other helpers that they share count a hand's letters and number the talk's next line, and have proofs of their own.
+The rules and these claims are written in their own terms, in src/rules/terms.stet, so that one slip can't change both a move and its rule. They do share the count of a day's games and the tidying of a typed code, which are only tested. The other helpers that they share count a hand's letters, say whether it can pay for others and number the talk's next line, and have proofs of their own.
 
 **Checked on every save, but not proved:** that a removal changes the code, that a hand which an older build saved has the right size and the ants for its owner's words, and that only staff set another person's name.
 
@@ -69,6 +71,8 @@ The rules and these claims are written in their own terms, in src/rules/terms.st
 - That games which two older builds saved open and play on, and an old swap keeps its line, in test/old_games.py.
 - Whole games against a plain model; races, lost replies and crashes.
 - The page, about which nothing is proved. That includes its forecasts, its reasons for refusing a take-down, and the picture on a phone, with where it comes to rest.
+  - src/tour.tests walks through the screens and dialogs. In Chromium, each has to fit at six widths from 320 up with the longest names, and to keep right-to-left names apart from the words around them. Add a stop there for a new screen.
+  - A message that's being typed has to last through each kind of move by the other players.
 
 **Neither proved nor tested:** that a word or a swap from an out-of-date screen is refused.
 
@@ -76,7 +80,7 @@ The rules and these claims are written in their own terms, in src/rules/terms.st
 - share/ has the rules for words and crossing, which the page and the server both use.
 - src/ is the server. Start at game.stet and state.stet. turns.stet and voting.stet have the moves, access.stet says who may do what, and board.stet is what a player sees.
 - src/rules/ has what every change has to obey, with tests that break each rule on purpose.
-- site/src/ is the page, which starts in app.stet. scene.stet draws the bridge.
+- site/src/ is the page, which starts in app.stet. scene.stet draws the bridge, and every name or message is shown through isolation.stet.
 - Anyone can join, with a code that's mailed to them. Staff can invite and disable members, and admins give roles, and can demote or disable each other. Neither can look into a game.
 
 The page uses Stet's look, dialog, toasts, avatar and icons. It leaves extra/data_table, since games and words are short lists of links and tiles with no columns to sort. It leaves extra/sortable too, since a tap on an ant spells with it, and a hand stays in alphabetical order. And it leaves extra/zoomable, since on a phone the picture has to be legible without a pinch, and only needs to scroll one way.
