@@ -1,7 +1,7 @@
 // From 320 wide up, every screen fits.
 import test_tabs { BoundingBox, BrowserTab, css }
 import server/scenarios { wait }
-import ./account { joined, joined_as }
+import ./account { joined, joined_as, signed_in }
 import ./endings
 import ./friends { dealt, gathered_at }
 import ./main { play }
@@ -63,6 +63,17 @@ test "the longest names fit, from the invitation to the best bridge" {
     bo.visit("/")
     expect bo.is_visible("Your best bridge, at {"W".repeat(40)}")
     expect_no_sideways_scroll(bo)
+  })
+}
+
+test "the staff's buttons leave room to read each person's name" {
+  play(() => {
+    _ = joined("Bo")
+    office = signed_in("admin").open_tab("/people")
+    for width in [320, 390] {
+      office.resize(width, 800)
+      expect office.bounding_boxes(css(".list li > div")).all(name => name.width >= 120.0)
+    }
   })
 }
 
