@@ -79,6 +79,36 @@ test "a second vote doesn't start the wait again, even if it's a change of mind"
   })
 }
 
+test "a change of mind that closes the vote gives the next player two minutes" {
+  play(() => {
+    friends = dealt(["Ann", "Bo", "Cy"])
+    hand = friends.board().hand
+    friends.propose(0, friends.word(overlap: 0, cost: 4))
+    friends.vote(1, :approve)
+    wait(5m)
+    friends.vote(1, :reject)
+    board = friends.board()
+    expect board.proposal is none and board.bridge.is_empty()
+    expect board.hand == hand and board.turn == 1
+
+    wait(119s)
+    expect mark_away(friends, 0, absent: 1) fails e and e.message.contains("two minutes")
+    wait(1s)
+    mark_away(friends, 0, absent: 1)
+    expect friends.board().turn == 2
+  })
+}
+
+test "saying that you're back, without having been away, earns no time" {
+  play(() => {
+    friends = dealt(["Ann", "Bo"])
+    wait(2m)
+    friends.set_away(0, false)
+    mark_away(friends, 1, absent: 0)
+    expect friends.board().turn == 1
+  })
+}
+
 test "a voter who keeps leaving and coming back can't hold a vote open" {
   play(() => {
     friends = dealt(["ann", "bo", "cy", "di"])

@@ -16,6 +16,20 @@ test "someone's own games are listed, newest first" with test_tabs {
   })
 }
 
+test "a game's name has up to 40 characters" with test_tabs {
+  play(() => {
+    (ann, longest) = (joined("Ann").open_tab("/"), "W".repeat(40))
+    ann.type("Name your game", "W".repeat(41))
+    ann.click("Host a game")
+    expect ann.is_visible("Enter a name of up to 40 characters.")
+    ann.type("Name your game", longest)
+    ann.click("Host a game")
+    expect ann.texts(css("h1")) == [longest]
+    ann.visit("/")
+    expect ann.texts(css("li h3")) == [longest]
+  })
+}
+
 test "the list says whose move it is, and how a game ended" with test_tabs {
   play(() => {
     friends = dealt(["ann", "bo"], gap: 10)

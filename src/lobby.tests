@@ -1,7 +1,9 @@
+import test_tabs { css }
 import server/scenarios
 import ./friends { gathered }
 import ./main { play }
 import ./invitations
+import ./talk
 
 with scenarios
 
@@ -31,6 +33,23 @@ test "a guest can leave, but the host can't" {
     friends.players[1].send(leaving)
     expect friends.board().players.size == 1
     expect friends.board(1) fails e and e.kind is :not_found
+  })
+}
+
+test "a guest who has left keeps their line, can't be removed, and comes back by the same code"
+    with test_tabs {
+  play(() => {
+    friends = gathered(["Ann", "Bo", "Cy"])
+    (ann, bo, seen) = (friends.players[0], friends.players[1], friends.board(1))
+    bo.send(Server.talk.say(seen.id, "Back soon"))
+    bo.send(Server.lobby.leave(seen.id))
+    expect friends.tab(0).texts(css(".lines p")) == ["Bo: Back soon"]
+
+    expect ann.send(Server.lobby.remove_player(seen.id, seen.players[1].id)) fails e
+      and e.message == "That player has already left."
+    expect friends.board().code == seen.code
+    friends.seat(bo)
+    expect friends.board().players.map(player => player.name) == ["Ann", "Cy", "Bo"]
   })
 }
 

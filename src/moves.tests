@@ -2,6 +2,8 @@ import server/scenarios { kill, start }
 import ../share/letters
 import ./friends { dealt, gathered }
 import ./main { play }
+import ./swapping
+import ./talk
 
 with scenarios
 
@@ -86,6 +88,28 @@ test "a pass from an earlier round doesn't give up this turn" {
     stale = Server.moves.pass(friends.id, friends.board().step)
     for seat in [0, 1] { friends.pass(seat) }
     expect friends.players[0].send(stale) fails e and e.message.contains("has moved on")
+  })
+}
+
+test "a word or a swap from an earlier round is refused, and changes nothing" {
+  play(() => {
+    friends = dealt(["Ann", "Bo"])
+    (ann, seen, word) = (friends.players[0], friends.board(), friends.word(overlap: 0, cost: 4))
+    for seat in [0, 1] { friends.pass(seat) }
+    for stale in [
+      Server.moves.propose(seen.id, seen.step, word),
+      Server.swapping.swap(seen.id, seen.step, seen.hand[..1]),
+    ] {
+      expect ann.send(stale) fails e
+        and e.message == "The game has moved on since you saw it. Have another look."
+    }
+
+    board = friends.board()
+    expect board.hand == seen.hand and board.swaps_left == 2 and board.turn == 0
+    expect ann.send(Server.talk.lines(seen.id)).map(line => (line.name, line.event))
+      == [("Ann", :passed), ("Bo", :passed)]
+    friends.propose(0, word)
+    expect friends.board().proposal?.question is some(:lay(proposed)) and proposed.text == word
   })
 }
 

@@ -3,7 +3,9 @@ import calls
 import test_tabs { css }
 import server/backend { fake_user }
 import server/saved_state { fake_tx }
-import server/scenarios
+import server/scenarios { wait }
+import ../share/setup { Setup }
+import ./account { joined }
 import ./endings
 import ./friends { Friends, dealt }
 import ./game { Game, Seat }
@@ -26,6 +28,29 @@ fn play_again(last: Friends, seat: Int) -> Text {
 
 fn remove(last: Friends, next: Friends, seat: Int) {
   next.players[0].send(Server.lobby.remove_player(next.id, last.board().players[seat].id))
+}
+
+test "someone who finds the next game full hosts another like it, which the rest are offered"
+    with scenarios, test_tabs {
+  play(() => {
+    last = dealt(["Ann", "Bo", "Cy"], gap: 10, hand_size: 12)
+    for overlap in [0, 2] { last.build(overlap, cost: 5) }
+    full = Friends { ..last, id: play_again(last, 0) }
+    for name in ["di", "ed", "flo", "gus", "hal"] { full.seat(joined(name)) }
+
+    (bo, cy) = (last.tab(1), last.tab(2))
+    expect cy.is_visible("Build another bridge")
+    bo.click("Build another bridge")
+    wait(2s)
+    cy.click("Join Bo's next game")
+    next_id = play_again(last, 1)
+    expect bo.address() == "/games/{next_id}" and cy.address() == bo.address()
+
+    next = Friends { ..last, id: next_id }.board(1)
+    expect next.name == "Creek" and next.setup == Setup { gap: 10, hand_size: 12 }
+    expect next.players.map(player => (player.name, player.is_host))
+      == [("Bo", true), ("Cy", false)]
+  })
 }
 
 test "removing Bo from a rematch shuts out only Bo" with scenarios, test_tabs {

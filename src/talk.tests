@@ -25,6 +25,34 @@ test "friends see each other's messages among the moves" with scenarios, test_ta
   })
 }
 
+test "stepping away twice leaves one line, and a word that's called off leaves none"
+    with scenarios, test_tabs {
+  play(() => {
+    friends = dealt(["Ann", "Bo", "Cy"])
+    word = friends.word(overlap: 0, cost: 4)
+    friends.propose(0, word)
+    friends.take_back(0)
+    for is_away in [true, true, false] { friends.set_away(1, is_away) }
+    friends.propose(0, friends.word(overlap: 0, cost: 5))
+    friends.call_off(0)
+    expect friends.tab(2).texts(css(".lines p"))
+      == ["Ann took back {word}.", "Bo is away.", "Bo is back."]
+  })
+}
+
+test "a message has up to 200 characters, and isn't blank" with scenarios, test_tabs {
+  play(() => {
+    friends = dealt(["Ann", "Bo"])
+    (ann, longest) = (friends.tab(0), "é".repeat(200))
+    ann.type("Message", longest)
+    ann.click("Send")
+    ann.type("Message", each("é".repeat(201), "   "))
+    ann.click("Send")
+    expect ann.is_visible("Write a message of up to 200 characters.")
+    expect friends.tab(1).texts(css(".lines p")) == ["Ann: {longest}"]
+  })
+}
+
 test "a stranger can't listen or speak" with scenarios {
   play(() => {
     (id, stranger) = (dealt(["ann", "bo"]).id, joined("mal"))

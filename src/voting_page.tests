@@ -89,6 +89,23 @@ test "the ending shows when there were too few ants left, or none" {
   })
 }
 
+test "a player with no ants still votes, and the ending shows a perfect fit" {
+  play(() => {
+    friends = dealt(["Ann", "Bo"], gap: 10, hand_size: 8)
+    friends.build(overlap: 0, cost: 8)
+    ann = friends.tab(0)
+    expect ann.is_visible("You've played all of your ants. You still have a vote.")
+    friends.propose(1, friends.word(overlap: 2, cost: 2))
+    wait(2s)
+    ann.click("Approve")
+    expect ann.is_visible("6 ants got across!")
+    expect ann.is_visible(
+      "A perfect fit: the bridge was just strong enough for every ant that you had left."
+    )
+    expect ann.texts(css(".deciding dd")) == ["2 × 3 = 6", "6"]
+  })
+}
+
 test "the ants that crossed hide none of the letters beyond the gap" {
   play(() => {
     friends = dealt(["ann", "bo", "cy"], gap: 40, hand_size: 20)
