@@ -1,15 +1,10 @@
 import test_tabs { css }
 import server/scenarios { wait }
-import ./friends { Friends, dealt }
+import ./friends { dealt }
 import ./game { Vote }
 import ./main { play }
 
 with scenarios
-
-fn mark_away(friends: Friends, seat: Int, absent: Int) {
-  absent_id = friends.board().players[absent].id
-  friends.players[seat].send(Server.absence.go_on_without(friends.id, absent_id))
-}
 
 test "the table goes on without a slow player, who can come back" with test_tabs {
   play(() => {
@@ -31,17 +26,17 @@ test "the table goes on without a slow player, who can come back" with test_tabs
 test "only someone who is holding up the table can be marked away" {
   play(() => {
     friends = dealt(["ann", "bo", "cy"])
-    expect mark_away(friends, 1, absent: 0) fails e and e.message.contains("two minutes")
+    expect friends.mark_away(1, absent: 0) fails e and e.message.contains("two minutes")
     wait(3h)
-    expect mark_away(friends, 1, absent: 2) fails e and e.message.contains("two minutes")
+    expect friends.mark_away(1, absent: 2) fails e and e.message.contains("two minutes")
 
     // A new word starts the wait again, so its author can't shrink the vote.
     friends.propose(0, friends.word(overlap: 0, cost: 4))
-    expect mark_away(friends, 0, absent: 2) fails e and e.message.contains("two minutes")
+    expect friends.mark_away(0, absent: 2) fails e and e.message.contains("two minutes")
     friends.vote(1, :approve)
     wait(2m)
-    expect mark_away(friends, 0, absent: 1) fails e and e.message.contains("two minutes")
-    mark_away(friends, 0, absent: 2)
+    expect friends.mark_away(0, absent: 1) fails e and e.message.contains("two minutes")
+    friends.mark_away(0, absent: 2)
     expect friends.board().bridge.size == 1
   })
 }
@@ -52,7 +47,7 @@ test "two slow voters are both skipped after the same two minutes" {
     friends.propose(0, friends.word(overlap: 0, cost: 4))
     friends.vote(1, :approve)
     wait(2m)
-    for absent in [2, 3] { mark_away(friends, 0, absent) }
+    for absent in [2, 3] { friends.mark_away(0, absent) }
     expect friends.board().bridge.size == 1
   })
 }
@@ -92,9 +87,9 @@ test "a change of mind that closes the vote gives the next player two minutes" {
     expect board.hand == hand and board.turn == 1
 
     wait(119s)
-    expect mark_away(friends, 0, absent: 1) fails e and e.message.contains("two minutes")
+    expect friends.mark_away(0, absent: 1) fails e and e.message.contains("two minutes")
     wait(1s)
-    mark_away(friends, 0, absent: 1)
+    friends.mark_away(0, absent: 1)
     expect friends.board().turn == 2
   })
 }
@@ -104,7 +99,7 @@ test "saying that you're back, without having been away, earns no time" {
     friends = dealt(["Ann", "Bo"])
     wait(2m)
     friends.set_away(0, false)
-    mark_away(friends, 1, absent: 0)
+    friends.mark_away(1, absent: 0)
     expect friends.board().turn == 1
   })
 }
@@ -117,7 +112,7 @@ test "a voter who keeps leaving and coming back can't hold a vote open" {
     wait(90s)
     for is_away in [true, false] { friends.set_away(2, is_away) }
     wait(30s)
-    mark_away(friends, 0, absent: 3)
+    friends.mark_away(0, absent: 3)
     friends.set_away(2, true)
     expect friends.board().bridge.size == 1
   })
@@ -128,15 +123,15 @@ test "someone who comes back to a vote, or is left the turn, gets two minutes" {
     friends = dealt(["ann", "bo", "cy"])
     wait(2m)
     friends.set_away(0, true)
-    expect mark_away(friends, 2, absent: 1) fails e and e.message.contains("two minutes")
+    expect friends.mark_away(2, absent: 1) fails e and e.message.contains("two minutes")
 
     friends.propose(1, friends.word(overlap: 0, cost: 4))
     wait(2m)
     friends.set_away(0, false)
     wait(119s)
-    expect mark_away(friends, 1, absent: 0) fails e and e.message.contains("two minutes")
+    expect friends.mark_away(1, absent: 0) fails e and e.message.contains("two minutes")
     wait(1s)
-    mark_away(friends, 1, absent: 0)
+    friends.mark_away(1, absent: 0)
   })
 }
 

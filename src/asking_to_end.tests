@@ -2,7 +2,6 @@
 import tasks
 import test_tabs { css }
 import server/scenarios { kill, start, wait }
-import ./absence
 import ./endings
 import ./friends { Friends, dealt }
 import ./main { play }
@@ -21,7 +20,7 @@ test "one guest of five can't end the game by skipping its host, but three can" 
   play(() => {
     friends = dealt(six)
     wait(2m)
-    friends.players[5].send(Server.absence.go_on_without(friends.id, friends.board().players[0].id))
+    friends.mark_away(5, absent: 0)
     for _ in 0..2 { friends.call_off(5) }
     expect friends.board().stage is :building
     for seat in 0..6 {
@@ -50,7 +49,7 @@ test "an ask lapses when the host returns, and can be taken back" {
 
     friends.set_away(1, true)
     expect friends.call_off(1) fails e and e.message.contains("You're marked as away")
-    friends.players[2].send(Server.endings.take_back_ask(friends.id))
+    friends.take_back_ask(2)
     friends.set_away(1, false)
     friends.call_off(1)
     expect friends.board().stage is :building and asking(friends) == ["bo"]
@@ -77,7 +76,7 @@ test "asking doesn't restart the two minutes, or put anyone's screen out of date
     (passing, asker) = (Server.moves.pass(friends.id, friends.board().step), each(1, 2))
     wait(2m)
     friends.call_off(asker)
-    friends.players[asker].send(Server.endings.take_back_ask(friends.id))
+    friends.take_back_ask(asker)
     friends.call_off(asker)
     expect friends.board().players[1].is_overdue
     friends.players[1].send(passing)

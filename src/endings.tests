@@ -3,7 +3,6 @@ import test_tabs { css }
 import server/scenarios { wait }
 import ./friends { Friends, dealt, gathered }
 import ./main { play }
-import ./absence
 
 with scenarios
 
@@ -29,11 +28,9 @@ test "the host calls a game off, and a friend follows them into another" with te
 test "a guest can only call a game off while the host is away" {
   play(() => {
     friends = dealt(["ann", "bo"])
-    (ann, bo, calling_off) =
-      (friends.players[0], friends.players[1], Server.endings.call_off(friends.id))
-    expect bo.send(calling_off) fails e and e.message == "Only the host can do that."
-    ann.send(Server.absence.set_away(friends.id, true))
-    bo.send(calling_off)
+    expect friends.call_off(1) fails e and e.message == "Only the host can do that."
+    friends.set_away(0, true)
+    friends.call_off(1)
     expect friends.board().stage is :called_off and friends.board().ants_across is none
   })
 }
@@ -41,13 +38,11 @@ test "a guest can only call a game off while the host is away" {
 test "a result stands, and friends who ask for another game at once get the same one" {
   play(() => {
     friends = dealt(["ann", "bo", "cy"], gap: 10)
-    again = Server.endings.play_again(friends.id)
-    expect friends.players[0].send(again) fails e and e.message == "This game isn't over yet."
+    expect friends.play_again(0) fails e and e.message == "This game isn't over yet."
     for overlap in [0, 2] { friends.build(overlap, cost: 5) }
-    expect friends.players[0].send(Server.endings.call_off(friends.id)) fails e
-      and e.message == "This game is over."
+    expect friends.call_off(0) fails e and e.message == "This game is over."
 
-    ids = tasks.map_index(3, seat => friends.players[seat].send(again))
+    ids = tasks.map_index(3, seat => friends.play_again(seat))
     expect ids[0] != friends.id and Set.of(ids).size == 1
   })
 }
@@ -55,8 +50,8 @@ test "a result stands, and friends who ask for another game at once get the same
 test "someone who missed the next game can start another" with test_tabs {
   play(() => {
     friends = dealt(["ann", "bo", "cy"])
-    friends.players[0].send(Server.endings.call_off(friends.id))
-    ids = friends.players[..2].map(player => player.send(Server.endings.play_again(friends.id)))
+    friends.call_off(0)
+    ids = [0, 1].map(seat => friends.play_again(seat))
     Friends { ..friends, id: ids[0] }.deal()
     expect friends.board(1).rematch_host == "ann"
 
@@ -72,11 +67,7 @@ test "however a game ends, any count of the ants in hand is the real one" with t
     (friends, progress) = (gathered(["ann", "bo"]), each(0..4))
     if progress >= 1 { friends.deal() }
     if progress >= 2 { friends.build(overlap: 0, cost: 9) }
-    if progress == 3 {
-      friends.build(overlap: 2, cost: 9)
-    } else {
-      friends.players[0].send(Server.endings.call_off(friends.id))
-    }
+    if progress == 3 { friends.build(overlap: 2, cost: 9) } else { friends.call_off(0) }
 
     (tab, held) = (friends.tab(1), friends.board(0).hand.size + friends.board(1).hand.size)
     if tab.texts(css(".figures dt")).find("Ants in hand") is some(position) {

@@ -1,7 +1,8 @@
 // Helpers for scenes in which several friends play one game.
 import calls { Seen }
-import test_tabs { BrowserTab }
+import test_tabs { BrowserTab, css }
 import server/scenarios { TestClient, wait }
+import ../share/letters
 import ../share/words
 import ./absence
 import ./account { joined }
@@ -50,6 +51,8 @@ pub fn Friends.seat(self, guest: TestClient) {
 
 pub fn Friends.tab(self, seat: Int) -> BrowserTab { @players[seat].open_tab("/games/{@id}") }
 
+pub fn letters_in(tab: BrowserTab, selector: Str) -> Text { tab.texts(css(selector)).join("") }
+
 pub fn Friends.lineup(self) -> Lineup {
   board = @board()
   Lineup { player_ids: board.players.map(player => player.id), setup: board.setup }
@@ -77,11 +80,31 @@ pub fn Friends.vote(self, seat: Int, vote: Vote) {
   @players[seat].send(Server.moves.vote(@id, @board().step, vote))
 }
 
+// Returns the ants that joined the hand, in alphabetical order.
+pub fn Friends.swap(self, seat: Int, ants: Str) -> Text {
+  seen = @board(seat)
+  @players[seat].send(Server.swapping.swap(@id, seen.step, ants))
+  letters.without(@board(seat).hand, letters.without(seen.hand, ants)).utf8_lossy()
+}
+
 pub fn Friends.set_away(self, seat: Int, is_away: Bool) {
   @players[seat].send(Server.absence.set_away(@id, is_away))
 }
 
+pub fn Friends.mark_away(self, seat: Int, absent: Int) {
+  @players[seat].send(Server.absence.go_on_without(@id, @board(seat).players[absent].id))
+}
+
 pub fn Friends.call_off(self, seat: Int) { @players[seat].send(Server.endings.call_off(@id)) }
+
+pub fn Friends.take_back_ask(self, seat: Int) {
+  @players[seat].send(Server.endings.take_back_ask(@id))
+}
+
+// Returns the next game's id.
+pub fn Friends.play_again(self, seat: Int) -> Text {
+  @players[seat].send(Server.endings.play_again(@id))
+}
 
 // Hands are random, so this makes up a word that has the given shape for whoever's turn it is.
 pub fn Friends.word(self, overlap: Int, cost: Int) -> Text {
@@ -126,23 +149,22 @@ pub fn make_every_move(players: List<TestClient>, name: Str) {
   friends.seat(guest)
   guest.send(Server.lobby.leave(id))
   friends.seat(guest)
-  guest_id = friends.board().players[1].id
-  host.send(Server.lobby.remove_player(id, guest_id))
+  host.send(Server.lobby.remove_player(id, friends.board().players[1].id))
   friends.seat(guest)
   host.send(Server.lobby.set_gap(id, 20))
   host.send(Server.lobby.set_hand_size(id, 12))
   friends.deal()
 
   friends.propose(0, friends.word(overlap: 0, cost: 3))
-  host.send(Server.moves.withdraw(id, friends.board().step))
+  friends.take_back(0)
   friends.build(overlap: 0, cost: 3)
   friends.take_down()
   friends.pass(1)
-  host.send(Server.swapping.swap(id, friends.board().step, friends.board().hand[..1]))
+  _ = friends.swap(0, friends.board().hand[..1])
   wait(2m)
-  host.send(Server.absence.go_on_without(id, guest_id))
-  guest.send(Server.absence.set_away(id, false))
-  guest.send(Server.endings.take_back_ask(id))
-  host.send(Server.endings.call_off(id))
-  _ = host.send(Server.endings.play_again(id))
+  friends.mark_away(0, absent: 1)
+  friends.set_away(1, false)
+  friends.take_back_ask(1)
+  friends.call_off(0)
+  _ = friends.play_again(0)
 }

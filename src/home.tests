@@ -48,8 +48,8 @@ test "a player's record adds up the games that were spanned" with test_tabs {
     for overlap in [3, 1] {
       friends.build(overlap: 0, cost: 5)
       friends.build(overlap, cost: 5)
-      again = Server.endings.play_again(friends.id)
-      for seat in [0, 1] { friends.id = friends.players[seat].send(again) }
+      last = friends
+      for seat in [0, 1] { friends.id = last.play_again(seat) }
       friends.deal()
     }
 
@@ -65,7 +65,7 @@ test "someone can host a game every five minutes, but only a hundred in a day" {
   play(() => {
     friends = dealt(["ann", "bo"])
     (ann, bo) = (friends.players[0], friends.players[1])
-    ann.send(Server.endings.call_off(friends.id))
+    friends.call_off(0)
     for _ in 1..100 {
       wait(5m)
       _ = ann.send(Server.home.host("Ditch"))

@@ -4,7 +4,6 @@ import server/scenarios { kill, start, wait }
 import ../share/letters
 import ./friends { dealt }
 import ./main { play }
-import ./moves
 import ./swapping
 import ./talk { Trade }
 
@@ -30,7 +29,7 @@ test "an approval that arrives late isn't counted for another word" with test_ta
     bo = friends.tab(1)
     bo.set_network(:late_request(1500ms))
     bo.click("Approve")
-    friends.players[0].send(Server.moves.withdraw(friends.id, friends.board().step))
+    friends.take_back(0)
     other_word = friends.word(overlap: 0, cost: 9)
     friends.propose(0, other_word)
     wait(5s)

@@ -16,10 +16,8 @@ test "a word takes its ants from its author's hand, and returns them if it's tak
     expect friends.board(0).hand == anns[4..] and friends.board(1).hand == bos
     expect friends.board(1).players.map(player => player.ants) == [11, 15]
 
-    taking_back = Server.moves.withdraw(friends.id, friends.board().step)
-    expect friends.players[1].send(taking_back) fails e
-      and e.message == "Only its author can take a word back."
-    friends.players[0].send(taking_back)
+    expect friends.take_back(1) fails e and e.message == "Only its author can take a word back."
+    friends.take_back(0)
     expect friends.board(0).hand == anns and friends.board().turn == 0
   })
 }

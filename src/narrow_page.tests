@@ -2,7 +2,6 @@
 import test_tabs { BoundingBox, BrowserTab, css }
 import server/scenarios { wait }
 import ./account { joined, joined_as, signed_in }
-import ./endings
 import ./friends { dealt, gathered_at }
 import ./main { play }
 import ./tour { tour }
@@ -26,7 +25,7 @@ test "the button for a long-named friend's next game lies inside its card" {
   play(() => {
     friends = gathered_at("Creek", [joined_as("maria", name), joined("Bo")])
     friends.call_off(0)
-    next_id = friends.players[0].send(Server.endings.play_again(friends.id))
+    next_id = friends.play_again(0)
     (bo, button) = (friends.tab(1), "Join {name}'s next game")
     expect_no_sideways_scroll(bo, [width])
     expect is_between_sides(bo.bounding_box(button), bo.bounding_box(css(".ending")))

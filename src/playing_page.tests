@@ -1,11 +1,9 @@
-import test_tabs { BrowserTab, css }
+import test_tabs { css }
 import server/scenarios { wait }
-import ./friends { dealt }
+import ./friends { dealt, letters_in }
 import ./main { play }
 
 with scenarios, test_tabs
-
-fn letters_in(tab: BrowserTab, selector: Str) -> Text { tab.texts(css(selector)).join("") }
 
 test "a player spells a word by tapping their own ants" {
   play(() => {

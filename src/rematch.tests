@@ -18,12 +18,8 @@ import ./state { State }
 fn two_games() -> (Friends, Friends) {
   last = dealt(["ann", "bo", "cy", "di"], gap: 10)
   for overlap in [0, 2] { last.build(overlap, cost: 5) }
-  next = Friends { ..last, id: play_again(last, 0) }
+  next = Friends { ..last, id: last.play_again(0) }
   (last, next)
-}
-
-fn play_again(last: Friends, seat: Int) -> Text {
-  last.players[seat].send(Server.endings.play_again(last.id))
 }
 
 fn remove(last: Friends, next: Friends, seat: Int) {
@@ -35,7 +31,7 @@ test "someone who finds the next game full hosts another like it, which the rest
   play(() => {
     last = dealt(["Ann", "Bo", "Cy"], gap: 10, hand_size: 12)
     for overlap in [0, 2] { last.build(overlap, cost: 5) }
-    full = Friends { ..last, id: play_again(last, 0) }
+    full = Friends { ..last, id: last.play_again(0) }
     for name in ["di", "ed", "flo", "gus", "hal"] { full.seat(joined(name)) }
 
     (bo, cy) = (last.tab(1), last.tab(2))
@@ -43,7 +39,7 @@ test "someone who finds the next game full hosts another like it, which the rest
     bo.click("Build another bridge")
     wait(2s)
     cy.click("Join Bo's next game")
-    next_id = play_again(last, 1)
+    next_id = last.play_again(1)
     expect bo.address() == "/games/{next_id}" and cy.address() == bo.address()
 
     next = Friends { ..last, id: next_id }.board(1)
@@ -57,7 +53,7 @@ test "removing Bo from a rematch shuts out only Bo" with scenarios, test_tabs {
   play(() => {
     (last, next) = two_games()
     first_code = next.board().code
-    expect play_again(last, 1) == next.id
+    expect last.play_again(1) == next.id
     remove(last, next, 1)
     expect last.players[1].send(Server.invitations.accept(first_code)) fails e
       and e.kind is :not_found
@@ -82,13 +78,13 @@ test "a removed player's own game isn't offered, even once the rematch is dealt 
     with scenarios {
   play(() => {
     (last, next) = two_games()
-    for seat in [1, 2] { _ = play_again(last, seat) }
+    for seat in [1, 2] { _ = last.play_again(seat) }
     remove(last, next, 1)
     next.deal()
     is_over = each(false, true)
     if is_over { next.call_off(0) }
 
-    _ = play_again(last, 1)
+    _ = last.play_again(1)
     expect last.board(2).rematch_host == if is_over { none } else { some("ann") }
     expect last.board(3).rematch_host is none
   })

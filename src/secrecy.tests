@@ -26,7 +26,7 @@ fn after_secret_swap(edit worlds: Worlds) -> Scene {
   // Bo fishes for her letters by trying to spell with them.
   expect friends.propose(1, seen.hand) fails _
   friends.propose(1, friends.board(1).hand[..3])
-  friends.players[1].send(Server.moves.withdraw(friends.id, friends.board(1).step))
+  friends.take_back(1)
 
   // The outsiders have a game of their own, and someone new sets a password.
   make_every_move([friends.players[1], copy admin], "bo")
@@ -54,18 +54,17 @@ test "neither a friend nor an admin can tell what's in a player's hand" {
   set_time_limit(5m)
   two_worlds.run(play, worlds => {
     scene = after_secret_swap(edit worlds)
-    (friends, id) = (scene.friends, scene.friends.id)
-    (ann, bo) = (friends.players[0], friends.players[1])
+    friends = scene.friends
     friends.pass(1)
     friends.propose(0, scene.kept)
     scene.pry(scene.admin)
     friends.vote(1, :reject)
     friends.pass(1)
-    scene.pry(bo)
+    scene.pry(friends.players[1])
 
     wait(2m)
-    bo.send(Server.absence.go_on_without(id, friends.board(1).players[0].id))
-    ann.send(Server.absence.set_away(id, false))
+    friends.mark_away(1, absent: 0)
+    friends.set_away(0, false)
   })
 }
 
@@ -79,11 +78,7 @@ test "a hand stays secret once the game is over, and in the next one" {
     friends.pass(1)
     friends.propose(0, scene.kept)
     friends.vote(1, :approve)
-    if is_spanned {
-      friends.build(overlap: 2, cost: 9)
-    } else {
-      ann.send(Server.endings.call_off(id))
-    }
+    if is_spanned { friends.build(overlap: 2, cost: 9) } else { friends.call_off(0) }
 
     expect friends.board(1).ants_across == if is_spanned { some(6) } else { none }
     for outsider in [bo, scene.admin] { scene.pry(outsider) }

@@ -1,7 +1,6 @@
 // A vote that has no voter, because everyone but its proposer is away.
 import test_tabs { BrowserTab, css }
 import server/scenarios { wait }
-import ./absence
 import ./friends { Friends, dealt }
 import ./main { play }
 
@@ -35,8 +34,7 @@ test "a word that has no voter calls the absent friend back, until it's taken ba
     expect bo.is_visible(call) and bo.is_visible("I'm back") and not bo.is_visible(usual_notice)
 
     wait(3m)
-    skip_bo = Server.absence.go_on_without(friends.id, friends.board().players[1].id)
-    expect friends.players[0].send(skip_bo) fails e and e.message.contains("two minutes")
+    expect friends.mark_away(0, absent: 1) fails e and e.message.contains("two minutes")
     expect ann.is_visible(waiting) and not ann.is_visible("Skip Bo")
 
     ann.click("Take it back")

@@ -5,7 +5,7 @@ import server/saved_state { fake_tx }
 import server/scenarios { kill, start, wait }
 import ../share/letters
 import ./account { sign_in_by_form }
-import ./friends { Friends, dealt }
+import ./friends { dealt }
 import ./main { play }
 import ./nest { Nest, stacked }
 import ./rules/samples { building, change_time, give_hand }
@@ -14,13 +14,6 @@ import ./swapping { Swap }
 import ./talk { Trade }
 
 with scenarios, test_tabs
-
-// Returns the ants that joined the hand, in alphabetical order.
-fn Friends.swap(self, seat: Int, ants: Str) -> Text {
-  seen = @board(seat)
-  @players[seat].send(Server.swapping.swap(@id, seen.step, ants))
-  letters.without(@board(seat).hand, letters.without(seen.hand, ants)).utf8_lossy()
-}
 
 fn after_bos_swap(hand: Str, picked: Str, nest: Nest) -> State {
   var db = State {}, tx = fake_tx("bo", change_time)

@@ -1,14 +1,10 @@
 import test_tabs { css }
 import server/scenarios
 import ../share/letters { is_vowel }
-import ./friends { Friends, dealt }
+import ./friends { dealt }
 import ./main { play }
 
 with scenarios
-
-fn swap_as(friends: Friends, seat: Int, ants: Str) {
-  friends.players[seat].send(Server.swapping.swap(friends.id, friends.board().step, ants))
-}
 
 fn three(ants: [u8]) -> Text { "{Char(ants[0])}, {Char(ants[1])} and {Char(ants[2])}" }
 
@@ -35,24 +31,24 @@ test "a swap is of one to three ants that the player holds, in their turn" {
   play(() => {
     friends = dealt(["ann", "bo"])
     hand = friends.board().hand
-    expect swap_as(friends, 1, friends.board(1).hand[..1]) fails e
+    expect friends.swap(1, friends.board(1).hand[..1]) fails e
       and e.message == "It isn't your turn."
     for ants in ["", "?", hand[..4]] {
-      expect swap_as(friends, 0, ants) fails e and e.message.contains("from your own hand")
+      expect friends.swap(0, ants) fails e and e.message.contains("from your own hand")
     }
 
     // An ant that's on the bridge can't be swapped.
     friends.build(overlap: 0, cost: 15)
     friends.pass(1)
-    expect swap_as(friends, 0, hand[..1]) fails e and e.message.contains("from your own hand")
+    expect friends.swap(0, hand[..1]) fails e and e.message.contains("from your own hand")
   })
 }
 
 test "each player has two swaps" {
   play(() => {
     friends = dealt(["ann", "bo"])
-    for seat in [0, 1, 0, 1] { swap_as(friends, seat, friends.board(seat).hand[..1]) }
-    expect swap_as(friends, 0, friends.board().hand[..1]) fails e
+    for seat in [0, 1, 0, 1] { _ = friends.swap(seat, friends.board(seat).hand[..1]) }
+    expect friends.swap(0, friends.board().hand[..1]) fails e
       and e.message == "You have no swaps left."
   })
 }
@@ -96,7 +92,7 @@ test "the deal rounds its vowels down, and a swap rounds to the nearest" {
     friends = dealt(["ann", "bo"], hand_size: hand_size)
     hand = friends.board().hand.into_bytes()
     expect hand.count(is_vowel) == dealt_vowels
-    swap_as(friends, 0, hand.filter(ant => not is_vowel(ant))[..1].utf8_lossy())
+    _ = friends.swap(0, hand.filter(ant => not is_vowel(ant))[..1].utf8_lossy())
     expect friends.board().hand.bytes.count(is_vowel) == 6
   })
 }

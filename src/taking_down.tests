@@ -1,11 +1,9 @@
 import tasks
 import server/scenarios { kill, start, wait }
 import ../share/letters
-import ./absence
 import ./friends { Friends, dealt, weak_start }
 import ./main { play }
 import ./moves
-import ./swapping
 import ./talk { Event }
 
 with scenarios
@@ -106,12 +104,10 @@ test "an emptied bridge takes a first word again, and fallen ants can't be spent
     friends.build(overlap: 0, cost: 4)
     expect count_ants(friends) == (4, 5, [10, 11])
 
-    (ann, seen) = (friends.players[0], friends.board())
-    expect friends.propose(0, seen.bridge[0].text + lost) fails e
+    expect friends.propose(0, friends.board().bridge[0].text + lost) fails e
       and e.message == "You're short of ants: {lost}."
-    expect ann.send(Server.swapping.swap(seen.id, seen.step, lost)) fails e
-      and e.message.contains("from your own hand")
-    ann.send(Server.swapping.swap(seen.id, seen.step, kept[..1]))
+    expect friends.swap(0, lost) fails e and e.message.contains("from your own hand")
+    _ = friends.swap(0, kept[..1])
     expect count_ants(friends) == (4, 5, [10, 11])
   })
 }
@@ -144,7 +140,7 @@ test "a take-down outlasts a restart and a skipped voter, and an absent proposer
     kill()
     start([])
     wait(2m)
-    friends.players[2].send(Server.absence.go_on_without(seen.id, seen.players[3].id))
+    friends.mark_away(2, absent: 3)
     friends.set_away(2, true)
     expect friends.board().proposal is not none
     friends.vote(1, :approve)
@@ -183,11 +179,10 @@ test "the proposer has two fresh minutes, even if the vote was closed by someone
     if is_by_vote { friends.vote(1, :approve) } else { friends.set_away(1, true) }
     expect count_ants(friends) == (5, 4, [10, 11, 15])
 
-    skip = Server.absence.go_on_without(friends.id, friends.board().players[2].id)
     wait(115s)
-    expect friends.players[0].send(skip) fails e and e.message.contains("two minutes")
+    expect friends.mark_away(0, absent: 2) fails e and e.message.contains("two minutes")
     wait(5s)
-    friends.players[0].send(skip)
+    friends.mark_away(0, absent: 2)
     expect friends.board().turn == 0
   })
 }

@@ -1,11 +1,9 @@
 import test_tabs { BrowserTab, css }
 import server/scenarios { wait }
-import ./friends { dealt, weak_start }
+import ./friends { dealt, letters_in, weak_start }
 import ./main { play }
 
 with scenarios, test_tabs
-
-fn letters_in(tab: BrowserTab, selector: Str) -> Text { tab.texts(css(selector)).join("") }
 
 test "the page shows the bridge as it stands, and the fallen words apart, even after the game" {
   play(() => {

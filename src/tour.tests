@@ -2,7 +2,6 @@
 import test_tabs { BrowserTab, css, open_tab }
 import server/scenarios { wait }
 import ./account { joined_as, signed_in }
-import ./endings
 import ./friends { Friends, gathered_at }
 import ./lobby
 import ./people
@@ -101,7 +100,7 @@ fn tour_absence(friends: Friends, guest: BrowserTab, check: fn(BrowserTab, Str))
 
 fn tour_ending(friends: Friends, guest: BrowserTab, check: fn(BrowserTab, Str)) {
   friends.build(overlap: 3, cost: 10)
-  _ = friends.players[0].send(Server.endings.play_again(friends.id))
+  _ = friends.play_again(0)
   stop(guest, "ending", check)
   guest.click(css(".ending .primary"))
   guest.visit("/")

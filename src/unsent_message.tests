@@ -1,12 +1,9 @@
 // A message that has been typed in the table talk, and not yet sent.
 import test_tabs { BrowserTab, css }
 import server/scenarios { wait }
-import ./absence
-import ./endings
 import ./friends { Friends, gathered }
 import ./lobby
 import ./main { play }
-import ./swapping
 import ./talk
 
 with scenarios, test_tabs
@@ -64,7 +61,7 @@ test "nothing that the others do clears a message, and it never reaches another 
     }
 
     expect_kept(bo, "the ending")
-    next_id = ann.send(Server.endings.play_again(id))
+    next_id = friends.play_again(0)
     expect_kept(bo, "an offer of another game")
 
     bo.click("Join Ann's next game")
@@ -77,15 +74,14 @@ test "nothing that the others do clears a message, and it never reaches another 
 
 // Ann and Cy make each kind of move, and go on without Bo, who is still typing.
 fn play_around(friends: Friends, bo: BrowserTab) {
-  (id, ann) = (friends.id, friends.players[0])
   friends.deal()
   expect_kept(bo, "the deal")
-  ann.send(Server.swapping.swap(id, friends.board().step, friends.board().hand[..1]))
+  _ = friends.swap(0, friends.board().hand[..1])
   expect_kept(bo, "a swap")
   friends.pass(1)
   expect_kept(bo, "a pass, which leaves him the turn")
   wait(2m)
-  ann.send(Server.absence.go_on_without(id, friends.board().players[2].id))
+  friends.mark_away(0, absent: 2)
   expect_kept(bo, "being skipped")
 
   friends.propose(0, friends.word(overlap: 0, cost: 3))

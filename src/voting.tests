@@ -55,7 +55,7 @@ test "a vote on one word never counts for the next" {
     friends.propose(0, friends.board().hand[..5])
     friends.vote(1, :approve)
     step = friends.board().step
-    friends.players[0].send(Server.moves.withdraw(friends.id, step))
+    friends.take_back(0)
     friends.propose(0, friends.board().hand[..4])
     expect friends.players[1].send(Server.moves.vote(friends.id, step, :approve)) fails e
       and e.message.contains("has moved on")

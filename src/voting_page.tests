@@ -1,6 +1,6 @@
 import test_tabs { css }
 import server/scenarios { wait }
-import ./friends { dealt }
+import ./friends { dealt, letters_in }
 import ./main { play }
 
 with scenarios, test_tabs
@@ -18,7 +18,7 @@ test "two friends approve a word, and everyone watches the votes come in" {
       == ["It needs 2 approvals.", "bo approves", "cy is deciding"]
     cy.click("Approve")
     wait(1s)
-    expect bo.is_visible("Your turn") and bo.texts(css(".word-list .tiles span")).join("") == word
+    expect bo.is_visible("Your turn") and letters_in(bo, ".word-list .tiles span") == word
   })
 }
 
@@ -53,7 +53,7 @@ test "an author is warned before the take-back that ends their turn" {
       ann.click("Take it back")
     }
 
-    expect ann.is_visible("bo is thinking") and ann.texts(css(".hand button")).join("") == hand
+    expect ann.is_visible("bo is thinking") and letters_in(ann, ".hand button") == hand
     friends.propose(1, friends.word(overlap: 0, cost: 4))
     wait(2s)
     expect bo.is_visible("Take it back") and not bo.is_visible(warning)
@@ -161,7 +161,7 @@ test "a ballot marks the shared letters, and asks for a majority and not for eve
     word = friends.word(overlap: 2, cost: 3)
     friends.propose(1, word)
     tab = friends.tab(3)
-    expect tab.texts(css(".tiles.large .shared")).join("") == word[..2]
+    expect letters_in(tab, ".tiles.large .shared") == word[..2]
     expect tab.is_visible("It needs 2 approvals.")
   })
 }
