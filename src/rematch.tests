@@ -1,5 +1,6 @@
-// Removing a player from the game that a group has gone on to.
+// Going on to another game: who hosts it, who is offered it, and who is shut out of it.
 import calls
+import tasks
 import test_tabs { css }
 import server/backend { fake_user }
 import server/saved_state { fake_tx }
@@ -24,6 +25,47 @@ fn two_games() -> (Friends, Friends) {
 
 fn remove(last: Friends, next: Friends, seat: Int) {
   next.players[0].send(Server.lobby.remove_player(next.id, last.board().players[seat].id))
+}
+
+test "a friend follows the host into another game" with scenarios, test_tabs {
+  play(() => {
+    friends = dealt(["ann", "bo"], gap: 22)
+    friends.propose(0, friends.word(overlap: 0, cost: 4))
+    (ann, bo) = (friends.tab(0), friends.tab(1))
+    friends.call_off(0)
+    wait(2s)
+    ann.click("Build another bridge")
+    wait(2s)
+    bo.click("Join ann's next game")
+    expect bo.address() == ann.address() and bo.texts(css(".players strong")) == ["ann", "bo"]
+    expect bo.count(css(".vacancy")) == 22
+  })
+}
+
+test "once a game is over, friends who ask for another at once get the same one" with scenarios {
+  play(() => {
+    friends = dealt(["ann", "bo", "cy"], gap: 10)
+    expect friends.play_again(0) fails e and e.message == "This game isn't over yet."
+    for overlap in [0, 2] { friends.build(overlap, cost: 5) }
+
+    ids = tasks.map_index(3, seat => friends.play_again(seat))
+    expect ids[0] != friends.id and Set.of(ids).size == 1
+  })
+}
+
+test "someone who missed the next game can start another" with scenarios, test_tabs {
+  play(() => {
+    friends = dealt(["ann", "bo", "cy"])
+    friends.call_off(0)
+    ids = [0, 1].map(seat => friends.play_again(seat))
+    Friends { ..friends, id: ids[0] }.deal()
+    expect friends.board(1).rematch_host == "ann"
+
+    cy = friends.tab(2)
+    expect not cy.is_visible("Join ann's next game")
+    cy.click("Build another bridge")
+    expect cy.texts(css(".players strong")) == ["cy"]
+  })
 }
 
 test "someone who finds the next game full hosts another like it, which the rest are offered"

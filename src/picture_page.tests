@@ -1,3 +1,4 @@
+// The picture of the gap: what it hides, and where it scrolls to on a phone.
 import test_tabs { BrowserTab, css, open_tab }
 import server/scenarios { wait }
 import ./friends { dealt }
@@ -39,6 +40,39 @@ fn expect_crossing_in_view(tab: BrowserTab, count: Int) {
     expect frame.x <= ant.x and ant.x + ant.width <= frame.x + frame.width
     expect 0.0 <= ant.y and ant.y + ant.height <= 800.0
   }
+}
+
+test "the ants that crossed hide none of the letters beyond the gap" {
+  play(() => {
+    friends = dealt(["ann", "bo", "cy"], gap: 40, hand_size: 20)
+    friends.build(overlap: 0, cost: 8)
+    for cost in [8, 8, 7, 6, 8] { friends.build(overlap: 3, cost) }
+    tab = friends.tab(0)
+    tab.resize(1200, 900)
+    tab.set_reduced_motion(true)  // so that they're at rest
+    expect tab.is_visible("9 ants got across!")
+
+    (bridge, crowd) =
+      (tab.bounding_boxes(css(".bridge-ant")), tab.bounding_boxes(css(".crossing-ant")))
+    expect bridge.size == 45 and crowd.size == 9
+    expect bridge.count(letter => crowd.any(ant => ant.overlaps(letter))) == 0
+
+    // Making room by shrinking the letters would leave them too small to read.
+    picture = tab.bounding_box(css(".picture .scene"))
+    expect bridge[40..].all(letter => {
+      letter.width >= 20.0 and letter.x + letter.width <= picture.x + picture.width
+    })
+  })
+}
+
+test "both banks reach the picture's edges, even after the longest overshoot" {
+  play(() => {
+    friends = dealt(["ann", "bo"], gap: 10, hand_size: 20)
+    for (overlap, cost) in [(0, 9), (1, 19)] { friends.build(overlap, cost) }
+    tab = friends.tab(0)
+    (picture, banks) = (tab.bounding_box(css(".picture .scene")), tab.bounding_boxes(css(".earth")))
+    expect banks[0].x <= picture.x and banks[1].x + banks[1].width >= picture.x + picture.width
+  })
 }
 
 test "on a phone, the end of a wide bridge can be read, before and after a take-down" {

@@ -1,4 +1,4 @@
-// From 320 wide up, every screen fits.
+// From 320 wide up, every screen fits. picture_page.tests has the picture, which may scroll.
 import test_tabs { BoundingBox, BrowserTab, css }
 import server/scenarios { wait }
 import ./account { joined, joined_as, signed_in }

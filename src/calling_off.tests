@@ -1,4 +1,4 @@
-// Guests who ask to call a game off while its host is away.
+// Calling a game off, which its host does alone, and its guests can ask for while the host is away.
 import tasks
 import test_tabs { css }
 import server/scenarios { kill, start, wait }
@@ -14,6 +14,37 @@ const six: List<Str> = ["ann", "bo", "cy", "di", "ed", "flo"]
 fn asking(friends: Friends, seen_by: Int = 0) -> List<Text> {
   players = friends.board(seen_by).players
   players.filter(player => player.is_asking_to_end).map(player => player.name)
+}
+
+test "the host calls a game off, even during a vote" with test_tabs {
+  play(() => {
+    friends = dealt(["ann", "bo"])
+    friends.propose(0, friends.word(overlap: 0, cost: 4))
+    (ann, bo) = (friends.tab(0), friends.tab(1))
+    expect not bo.is_visible("Call off")
+    ann.click("Call off")
+    ann.click("End the game")
+    wait(1s)
+    expect bo.is_visible("The bridge was called off") and not bo.is_visible("Approve")
+  })
+}
+
+test "a result stands, and can't be called off" {
+  play(() => {
+    friends = dealt(["ann", "bo", "cy"], gap: 10)
+    for overlap in [0, 2] { friends.build(overlap, cost: 5) }
+    expect friends.call_off(0) fails e and e.message == "This game is over."
+  })
+}
+
+test "a guest can only call a game off while the host is away" {
+  play(() => {
+    friends = dealt(["ann", "bo"])
+    expect friends.call_off(1) fails e and e.message == "Only the host can do that."
+    friends.set_away(0, true)
+    friends.call_off(1)
+    expect friends.board().stage is :called_off and friends.board().ants_across is none
+  })
 }
 
 test "one guest of five can't end the game by skipping its host, but three can" {
