@@ -3,18 +3,15 @@ import router
 import ../../share/crossing { ants_per_letter }
 import ../../src/board { Board }
 import ../../src/endings
-import ./forecast { Forecast, ant_count }
+import ./ant_counts { ants_in_hands, ants_phrase }
+import ./forecast { Forecast }
 import ./isolation { Isolated }
 
 pub view Ending(board: Board) {
   <div class="card stack ending">
     if board.ants_across is some(across)
         and Forecast(board, board.bridge).weakest is some(weakest) {
-      <Crossing
-        across={across}
-        weakest={weakest}
-        ants_left={board.players.sum(player => player.ants)}
-      />
+      <Crossing across={across} weakest={weakest} ants_left={ants_in_hands(board)}/>
     } else {
       <h2 role="status">"The bridge was called off"</h2>
       <p>"No ants crossed this time. The strawberry will keep."</p>
@@ -46,7 +43,7 @@ view Crossing(across: Int, weakest: Int, ants_left: Int) {
     if across == 0 {
       "A fine bridge, and nobody left to cross it"
     } else {
-      "{ant_count(across)} got across!"
+      "{ants_phrase(across)} got across!"
     }
   </h2>
   <dl class="limits">

@@ -2,14 +2,15 @@
 import ../../share/crossing
 import ../../share/words { max_word_size }
 import ../../src/board { Board, PlayedWord }
+import ./ant_counts { ants_in_hands, ants_phrase, cost_of, total_cost }
 
 // `best_crossing` supposes that the rest of the gap is filled exactly, with no weaker joint.
 pub data Forecast { length: Int, to_go: Int, weakest: Int?, best_crossing: Int }
 
 pub fn Forecast.new(board: Board, bridge: [PlayedWord]) -> Forecast {
-  length = cost_of(bridge)
+  length = total_cost(bridge)
   overlaps = bridge.map(word => word.overlap).filter(overlap => overlap > 0)
-  dry = board.players.size * board.setup.hand_size - cost_of(board.fallen)
+  dry = board.players.size * board.setup.hand_size - total_cost(board.fallen)
   spare = dry - max(length, board.setup.gap)
   Forecast {
     length,
@@ -32,16 +33,12 @@ fn best_first_joint(board: Board, bridge: [PlayedWord]) -> Int {
 fn fullest_hand(board: Board) -> Int {
   var most = 0
   for seat in 0..board.players.size {
-    lost = cost_of(board.fallen.filter(word => word.author == seat))
+    lost = total_cost(board.fallen.filter(word => word.author == seat))
     most = max(most, board.setup.hand_size - lost)
   }
 
   most
 }
-
-pub fn cost_of(words: [PlayedWord]) -> Int { words.sum(word => word.text.size - word.overlap) }
-
-pub fn ant_count(count: Int) -> Text { count.with_noun("ant", "ants") }
 
 pub view Figures(board: Board) {
   live now = Forecast(board, board.bridge)
@@ -49,10 +46,10 @@ pub view Figures(board: Board) {
   <dl class="figures">
     <div><dt>"Bridged"</dt><dd>"{@now.length} of {board.setup.gap}"</dd></div>
     if board.stage is not :called_off {
-      <div><dt>"Ants in hand"</dt><dd>"{board.players.sum(player => player.ants)}"</dd></div>
+      <div><dt>"Ants in hand"</dt><dd>"{ants_in_hands(board)}"</dd></div>
     }
     if not board.fallen.is_empty() {
-      <div><dt>"Fallen"</dt><dd>"{cost_of(board.fallen)}"</dd></div>
+      <div><dt>"Fallen"</dt><dd>"{total_cost(board.fallen)}"</dd></div>
     }
     <div>
       <dt>"Weakest joint"</dt>
@@ -72,7 +69,7 @@ pub view Effect(board: Board, word: PlayedWord) {
   live is_weaker = Forecast(board, board.bridge).weakest is some(weakest) and word.overlap < weakest
 
   <div class="row effect">
-    <span class="badge">"Costs {ant_count(word.text.size - word.overlap)}"</span>
+    <span class="badge">"Costs {ants_phrase(cost_of(word))}"</span>
     if word.overlap > 0 {
       load = word.overlap * crossing.ants_per_letter
       if @is_weaker {
@@ -97,11 +94,7 @@ pub view TakeDownEffect(board: Board, word: PlayedWord) {
     board.bridge[..board.bridge.size - 1],
   )
 
-  <p>
-    <strong>
-      "{ant_count(word.text.size - word.overlap)} would fall into the water, for good."
-    </strong>
-  </p>
+  <p><strong>"{ants_phrase(cost_of(word))} would fall into the water, for good."</strong></p>
   <div class="comparison">
     <Outlook title="Now" figures={@now}/>
     <Outlook title="Afterwards" figures={@next}/>

@@ -2,6 +2,7 @@
 import tab
 import ../../src/board { Board, PlayedWord }
 import ../../src/talk
+import ./ant_counts { ants_in_hands }
 import ./ballot { BallotCard }
 import ./calling_off { AskToEndButton, Asks, CallOffButton }
 import ./composer { Composer }
@@ -69,7 +70,7 @@ view Picture(board: Board, typed: Text) {
       gap={board.setup.gap}
       words={board.bridge}
       draft={draft(board, typed)}
-      waiting={board.players.sum(player => player.ants) - @across}
+      waiting={ants_in_hands(board) - @across}
       across={@across}
       step={board.step}
     />

@@ -3,7 +3,7 @@ import router
 import ../../share/codes
 import ../../src/home { ListedGame }
 import ../../src/invitations
-import ./forecast { ant_count }
+import ./ant_counts { ants_phrase }
 import ./frame { Frame }
 import ./how_to_play { ExampleScene, Rules }
 import ./isolation { Isolated, NameList }
@@ -126,7 +126,7 @@ view GameLink(game: ListedGame) {
     if game.needs_me {
       <span class="badge warning">"Your move"</span>
     } else if game.ants_across is some(across) {
-      <span class="badge success">"{ant_count(across)} across"</span>
+      <span class="badge success">"{ants_phrase(across)} across"</span>
     } else {
       <span class="badge">
         match game.stage {

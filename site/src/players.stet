@@ -3,7 +3,7 @@ import widgets/dialog
 import ../../src/absence
 import ../../src/board { Board, Player }
 import ../../src/lobby
-import ./forecast { ant_count }
+import ./ant_counts { ants_phrase }
 import ./isolation { Isolated, isolated }
 
 pub view Players(board: Board) {
@@ -34,7 +34,7 @@ fn notes_on(board: Board, position: Int) -> List<Text> {
   if player.is_host { notes.push("host") }
   if player.is_away and board.stage is :building { notes.push("away") }
   if player.is_asking_to_end and board.stage is :building { notes.push("asking to call off") }
-  if board.stage is :building | :spanned { notes.push(ant_count(player.ants)) }
+  if board.stage is :building | :spanned { notes.push(ants_phrase(player.ants)) }
   notes
 }
 

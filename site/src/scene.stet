@@ -1,8 +1,8 @@
 // The picture of the gap, with the bridge so far and the ants on either bank.
 import page
 import ../../src/board { PlayedWord }
+import ./ant_counts { total_cost }
 import ./ants { LetterAnt, WalkingAnt }
-import ./forecast { cost_of }
 import ./geometry { Chain, Joint, Span, crowd_spot, ground, max_crowd, sag }
 import ./landscape { Landscape, Shore }
 
@@ -18,7 +18,7 @@ pub view ScrollingScene(
 ) {
   var id = page.uuid()
   live drawn = if draft is some(word) { words + [word] } else { words }
-  live span = Span(gap, cost_of(@drawn))
+  live span = Span(gap, total_cost(@drawn))
 
   task follow_end {
     restart on @drawn, words, across, step
@@ -26,7 +26,7 @@ pub view ScrollingScene(
     loop {
       _ = await Window.next_frame()
       newest = @drawn.last()?.text.size else 0
-      show_end("scene-{@id}", @span, newest, end: cost_of(words), across)
+      show_end("scene-{@id}", @span, newest, end: total_cost(words), across)
 
       // A phone's height changes as its keyboard or its address bar comes and goes.
       (width, _) = Window.size()

@@ -1,7 +1,7 @@
 // What a game's players have said and done.
 import icons { Icon }
 import ../../src/talk { Line }
-import ./forecast { ant_count }
+import ./ant_counts { ants_phrase }
 import ./isolation { Isolated }
 
 pub view TableTalk(game_id: Text, lines: List<Line>) {
@@ -57,7 +57,7 @@ view Sentence(line: Line) {
     :came_back => " is back."
     :swapped(count) => match line.trade {
       some(trade) => " swapped {listed(trade.given_up)} for {listed(trade.drawn)}."
-      none => " swapped {ant_count(count)}."
+      none => " swapped {ants_phrase(count)}."
     }
     :proposed_take_down(word, outcome) => match outcome {
       :approved => " had {word} taken down, and its ants fell into the water."

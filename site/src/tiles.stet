@@ -1,7 +1,7 @@
 // Words spelled out in tiles, with the letters of each joint in gold.
 import ../../share/crossing
 import ../../src/board { Board, PlayedWord }
-import ./forecast { ant_count, cost_of }
+import ./ant_counts { ants_phrase, cost_of, total_cost }
 import ./isolation { Isolated }
 
 pub view Tiles(word: PlayedWord, is_large: Bool = false) {
@@ -38,7 +38,7 @@ pub view FallenWords(board: Board) {
   <div class="card stack fallen">
     <hgroup>
       <h2>"Fallen words"</h2>
-      <p>"{ant_count(cost_of(board.fallen))} fell into the water."</p>
+      <p>"{ants_phrase(total_cost(board.fallen))} fell into the water."</p>
     </hgroup>
     <ol class="fallen-list">
       // The same word can fall twice.
@@ -53,5 +53,5 @@ pub view FallenWords(board: Board) {
 
 view WhoPaid(board: Board, word: PlayedWord) {
   <Isolated text={board.players[word.author].name}/>
-  " paid {ant_count(word.text.size - word.overlap)}"
+  " paid {ants_phrase(cost_of(word))}"
 }
