@@ -14,6 +14,7 @@ import ./rules/pacing
 import ./rules/seating
 import ./rules/soundness { stays_true }
 import ./rules/taking_down
+import ./rules/talking
 import ./rules/terms
 import ./rules/trading
 import ./talk { Event, Trade }
@@ -96,7 +97,7 @@ pub State is saved_state.Stored {
     claim never uses Game.fallen_ants
 
     // A new table won't compile until it's listed here. Give it a rule, or write `name: _`.
-    State { names, games: _, hands: _, talk: entries, rematches } = after
+    State { names, games: _, hands: _, talk: _, rematches } = after
 
     only_own_name = names.all_changes(before.names, (member_id, _, _) => member_id == tx.user_id)
     tx.guard_rule(
@@ -104,7 +105,7 @@ pub State is saved_state.Stored {
       only_own_name or tx.role >= Role.staff.rank(),
     )
 
-    // These have the rules for games and hands.
+    // These have the rules for games, hands and the talk.
     seating.keep_rules(before, after, edit tx)
     calling_off.keep_rules(before, after, edit tx)
     bridging.keep_rules(before, after, edit tx)
@@ -112,18 +113,11 @@ pub State is saved_state.Stored {
     holding.keep_rules(before, after, edit tx)
     taking_down.keep_rules(before, after, edit tx)
     trading.keep_rules(before, after, edit tx)
+    talking.keep_rules(before, after, edit tx)
 
     actor = tx.user_id
-    own_words = entries.all_changes(before.talk, ((id, _), _, new_entry) => {
-      is_forged = new_entry is some(entry) and entry.event is :said(_) and entry.player_id != actor
-      is_player(before, id, actor) and not is_forged
-    })
-
-    kept_talk = tx.keeps_rule("only players talk, each in their own name", own_words)
-    proved require kept_talk
-
     own_rematch =
-      rematches.all_changes(before.rematches, (id, _, _) => is_player(before, id, actor))
+      rematches.all_changes(before.rematches, (id, _, _) => terms.is_player(before, id, actor))
     kept_rematches = tx.keeps_rule("only a player offers another game", own_rematch)
     proved require kept_rematches
   }
@@ -147,8 +141,4 @@ pub State is saved_state.Stored {
     kept_vote = checks.keeps_rule("a take-down is only voted on if it could be made", allowed)
     proved require kept_vote
   }
-}
-
-fn is_player(db: State, id: Str, actor: Str) -> Bool {
-  db.games.get(id) is some(game) and terms.is_seated(game, actor)
 }

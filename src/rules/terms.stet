@@ -13,6 +13,10 @@ pub fn all_edits(before: State, after: State, rule: fn(Game, Game) -> Bool) -> B
 
 pub fn is_seated(game: Game, id: Str) -> Bool { game.seats.any(seat => seat.player_id == id) }
 
+pub fn is_player(db: State, game_id: Str, id: Str) -> Bool {
+  db.games.get(game_id) is some(game) and is_seated(game, id)
+}
+
 // Whether the player was removed, and hasn't been let back in.
 pub fn is_shut_out(game: Game, id: Str) -> Bool { game.removed.has(id) and not is_seated(game, id) }
 

@@ -32,28 +32,6 @@ pub fn keep_rules(before: State, after: State, edit tx: Tx) {
 
   kept_lines = tx.keeps_rule("a swap's letters belong to the line that it adds", has_line)
   proved require kept_lines
-
-  is_fixed = after.talk.all_changes(before.talk, (_, was, now) => {
-    was is none or now is none or was == now
-  })
-
-  kept_talk = tx.keeps_rule("a line of the talk is never rewritten", is_fixed)
-  proved require kept_talk
-
-  // By these last two, a swap's number never comes round for another line.
-  is_last = after.talk.all_changes(before.talk, ((id, number), was, now) => {
-    was is not none or now is none or number >= talk.next_number(before, id)
-  })
-
-  kept_order = tx.keeps_rule("a new line comes after all the others", is_last)
-  proved require kept_order
-
-  is_outlived = after.talk.all_changes(before.talk, ((id, number), was, now) => {
-    was is none or now is not none or after.talk.has((id, number + 200))
-  })
-
-  kept_newest = tx.keeps_rule("a line is only dropped for the 200th after it", is_outlived)
-  proved require kept_newest
 }
 
 // Tests the newest trade of each hand that has changed since the deal.

@@ -63,28 +63,3 @@ test "a swap's letters belong to the line that it adds" {
     db.talk.put(("1", 0), entry)
   })
 }
-
-test "a line of the talk is never rewritten" {
-  expect broken_after_swap(db => db.talk.put(("1", 0), TalkEntry {
-    player_id: "bo",
-    event: :passed,
-  })) == "a line of the talk is never rewritten"
-}
-
-test "a new line comes after all the others" {
-  entry = TalkEntry { player_id: "bo", event: :passed }
-  expect broken_after_swap(db => db.talk.put(("1", 1), entry)) is none
-  expect broken_after_swap(db => db.talk.put(("1", -1), entry))
-    == "a new line comes after all the others"
-}
-
-test "a line is only dropped for the 200th after it" {
-  number = each(1, 199, 200)
-  broken = broken_after_swap(db => {
-    db.talk.put(("1", number), TalkEntry { player_id: "bo", event: :passed })
-    db.talk.remove(("1", 0))
-  })
-
-  expect broken
-    == if number == 200 { none } else { "a line is only dropped for the 200th after it" }
-}
