@@ -106,15 +106,15 @@ pub fn Game.played_by(self, id: Str) -> List<u8> {
 // The ants that the player paid for any of these words.
 fn paid_for(words: [Word], id: Str) -> List<u8> {
   claim every letter: u8 {
-    terms.tally(result, letter) == words.sum(word => terms.charge(word, id, letter))
+    terms.tally(result, letter) == words.sum(word => terms.letter_price(word, id, letter))
   }
 
-  claim result.size == words.sum(word => terms.price(word, id))
+  claim result.size == words.sum(word => terms.total_price(word, id))
 
   ants = words.filter(word => word.author_id == id).flat_map(word => word.cost())
   proof counting.sizes_add_up(words, id)
   prove every letter: u8 {
-    terms.tally(ants, letter) == words.sum(word => terms.charge(word, id, letter))
+    terms.tally(ants, letter) == words.sum(word => terms.letter_price(word, id, letter))
   } by {
     counting.costs_add_up(words, id, letter)
   }

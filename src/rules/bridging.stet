@@ -8,7 +8,7 @@ import ./terms { all_edits, is_approved, is_rejected, may_move, reaches_far_bank
 pub fn keep_rules(before: State, after: State, edit tx: Tx) {
   actor = tx.user_id
   in_turn = all_edits(before, after, (was, now) => proposes_in_turn(was, now, actor))
-  kept_turns = tx.keeps_rule("a word is proposed in turn, in its author's name", in_turn)
+  kept_turns = tx.keeps_rule("a proposal is made in turn, in its proposer's name", in_turn)
   proved require kept_turns
 
   overlaps = all_edits(before, after, proposes_the_longest_overlap)
@@ -20,7 +20,7 @@ pub fn keep_rules(before: State, after: State, edit tx: Tx) {
   proved require kept_words
 
   own_vote = all_edits(before, after, (was, now) => casts_only_own_vote(was, now, actor))
-  kept_votes = tx.keeps_rule("nobody votes for another player, or on their own word", own_vote)
+  kept_votes = tx.keeps_rule("nobody votes for another player, or on their own proposal", own_vote)
   proved require kept_votes
 
   approved = all_edits(before, after, builds_by_approval)
@@ -29,7 +29,7 @@ pub fn keep_rules(before: State, after: State, edit tx: Tx) {
   proved require kept_bridge
 
   dropped = all_edits(before, after, (was, now) => drops_fairly(was, now, actor))
-  kept_proposals = tx.keeps_rule("only its author or the group drops a word", dropped)
+  kept_proposals = tx.keeps_rule("only its proposer or the group drops a proposal", dropped)
   proved require kept_proposals
 
   closes = all_edits(before, after, closes_a_sure_vote)

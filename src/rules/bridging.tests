@@ -4,8 +4,8 @@ import ./samples {
   reject_as_cy, take_back, voting,
 }
 
-test "a word is proposed in turn, in its author's name" {
-  rule = "a word is proposed in turn, in its author's name"
+test "a proposal is made in turn, in its proposer's name" {
+  rule = "a proposal is made in turn, in its proposer's name"
   expect broken_game_rule(building(), "bo", game => put_forward(edit game, "bo")) is none
   expect broken_game_rule(building(), "cy", game => put_forward(edit game, each("bo", "cy")))
     == rule
@@ -43,8 +43,8 @@ test "only a playable word is proposed" {
   expect broken_by(opening, each("A", "METABOLISE"), 0) == rule
 }
 
-test "nobody votes for another player, or on their own word" {
-  rule = "nobody votes for another player, or on their own word"
+test "nobody votes for another player, or on their own proposal" {
+  rule = "nobody votes for another player, or on their own proposal"
   unvoted = Game { ..voting(), votes: Map() }
   expect broken_game_rule(unvoted, "cy", game => cast(edit game, "cy", :approve)) is none
   expect broken_game_rule(voting(), "bo", game => { game.votes[each("bo", "cy")] = :approve })
@@ -71,8 +71,8 @@ test "the bridge only changes at its end, as the group has approved" {
   })
 }
 
-test "only its author or the group drops a word" {
-  rule = "only its author or the group drops a word"
+test "only its proposer or the group drops a proposal" {
+  rule = "only its proposer or the group drops a proposal"
   expect broken_game_rule(voting(), "bo", take_back) is none
   expect broken_game_rule(voting(), "cy", reject_as_cy) is none
   expect broken_game_rule(voting(), each("ann", "cy"), drop_proposal) == rule

@@ -54,11 +54,12 @@ test "a word only leaves the bridge from its end, by the group's vote" {
 
 test "a take-down is proposed, taken back and rejected as a word is" {
   expect broken_by_proposing(building()) is none
-  expect broken_by_proposing(building(), "cy") == "a word is proposed in turn, in its author's name"
+  expect broken_by_proposing(building(), "cy")
+    == "a proposal is made in turn, in its proposer's name"
   expect broken_game_rule(voting_down(), "bo", take_back) is none
   expect broken_game_rule(voting_down(), "cy", reject_as_cy) is none
   expect broken_game_rule(voting_down(), "ann", drop_proposal)
-    == "only its author or the group drops a word"
+    == "only its proposer or the group drops a proposal"
 }
 
 test "a take-down leaves the turn, and its take-back, with the proposer" {

@@ -201,14 +201,19 @@ pub spec fn imbalance(vowels: Int, size: Int) -> Int {
 }
 
 // How many ants with this letter the word costs this player.
-pub spec fn charge(word: Word, id: Str, letter: u8) -> Int {
+pub spec fn letter_price(word: Word, id: Str, letter: u8) -> Int {
   if word.author_id == id { tally(new_letters(word), letter) } else { 0 }
 }
 
 pub spec fn spent(game: Game, id: Str, letter: u8) -> Int {
-  at_stake = if game.proposal?.motion is some(:lay(word)) { charge(word, id, letter) } else { 0 }
-  in_water = game.fallen.sum(word => charge(word, id, letter))
-  game.bridge.sum(word => charge(word, id, letter)) + in_water + at_stake
+  at_stake = if game.proposal?.motion is some(:lay(word)) {
+    letter_price(word, id, letter)
+  } else {
+    0
+  }
+
+  in_water = game.fallen.sum(word => letter_price(word, id, letter))
+  game.bridge.sum(word => letter_price(word, id, letter)) + in_water + at_stake
 }
 
 pub spec fn can_afford(game: Game, word: Word, dealt: [u8]) -> Bool {
@@ -226,19 +231,20 @@ pub spec fn differ_by_cost(paid: Game, unpaid: Game, word: Word) -> Bool {
 
   every id: Text {
     every letter: u8 {
-      spent(paid, id, letter) == spent(unpaid, id, letter) + charge(word, id, letter)
+      spent(paid, id, letter) == spent(unpaid, id, letter) + letter_price(word, id, letter)
     }
   }
 }
 
-pub spec fn price(word: Word, id: Str) -> Int {
+// How many ants the word costs this player, whatever their letters.
+pub spec fn total_price(word: Word, id: Str) -> Int {
   if word.author_id == id { word.text.size - word.overlap } else { 0 }
 }
 
 pub spec fn ants_held(game: Game, id: Str) -> Int {
-  at_stake = if game.proposal?.motion is some(:lay(word)) { price(word, id) } else { 0 }
-  in_water = game.fallen.sum(word => price(word, id))
-  game.setup.hand_size - game.bridge.sum(word => price(word, id)) - in_water - at_stake
+  at_stake = if game.proposal?.motion is some(:lay(word)) { total_price(word, id) } else { 0 }
+  in_water = game.fallen.sum(word => total_price(word, id))
+  game.setup.hand_size - game.bridge.sum(word => total_price(word, id)) - in_water - at_stake
 }
 
 pub spec fn ants_left(game: Game) -> Int { game.seats.sum(seat => ants_held(game, seat.player_id)) }
