@@ -2,19 +2,19 @@
 import calls
 import server/backend { Tx, User }
 import ./game { Game }
-import ./moves
+import ./playing
 import ./state { State }
 import ./talk
 import ./turns
 
 export mutation set_away(user: User, edit db: State, edit tx: Tx, id: Text, is_away: Bool) {
-  game = moves.game_in_play(db, user, id)
+  game = playing.game_in_play(db, user, id)
   change_presence(edit db, id, game, user.id, is_away, tx.now)
 }
 
 // Marks someone else away.
 export mutation go_on_without(user: User, edit db: State, edit tx: Tx, id: Text, player_id: Text) {
-  game = moves.game_in_play(db, user, id)
+  game = playing.game_in_play(db, user, id)
   if not game.is_held_up_by(player_id, tx.now) {
     fail calls.invalid(
       "You can only go on without someone who has kept you waiting for two minutes."
@@ -38,13 +38,9 @@ fn change_presence(
   if not is_away and player_id == game.host_id { game.asking_to_end.clear() }
   talk.record(edit db, id, player_id, if is_away { :went_away } else { :came_back })
 
-  step = game.step
-  moves.settle_vote(edit db, id, edit game)
+  playing.settle_vote(edit db, id, edit game)
   turns.skip_absent(edit game)
-
-  // The others' wait only starts again if that has closed the vote or moved the turn.
-  if game.step != step { game.last_move_at = now }
-  db.games.put(id, game)
+  playing.save_and_time_wait(edit db, id, game, now)
 }
 
 fn mark(edit away: Set<Text>, player_id: Str, is_away: Bool) {

@@ -7,8 +7,8 @@ import ../share/setup { Setup, max_players }
 import ./access
 import ./game { Game }
 import ./lobby
-import ./moves
 import ./nest { Nest }
+import ./playing
 import ./rules/holding
 import ./rules/trading
 import ./state { Hand, State }
@@ -43,7 +43,7 @@ pub Deal is backend.Change {
 
     hand_out(edit db.hands, @id, @draw_hands(game))
     game.stage = :building
-    moves.save(edit db, @id, game, tx.now)
+    playing.save_and_time_wait(edit db, @id, game, tx.now)
   }
 }
 

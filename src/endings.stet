@@ -6,14 +6,14 @@ import ./access
 import ./game { Game }
 import ./home
 import ./invitations
-import ./moves
+import ./playing
 import ./rules/terms
 import ./state { State }
 import ./talk
 import ./turns
 
 // The host ends the game at once. A guest only asks, and it ends if enough of them are asking.
-export mutation call_off(user: User, edit db: State, id: Text) {
+export mutation call_off(user: User, edit db: State, edit tx: Tx, id: Text) {
   claim succeeds == ((old db).games.row(id) is some(was) and may_end_or_ask(was, user.id))
 
   // An ask is counted, and unless it makes a majority, nothing else about the game changes.
@@ -47,7 +47,7 @@ export mutation call_off(user: User, edit db: State, id: Text) {
     }
   }
 
-  db.games.put(id, game)
+  playing.save_and_time_wait(edit db, id, game, tx.now)
 }
 
 spec fn may_end_or_ask(game: Game, id: Str) -> Bool {
@@ -55,7 +55,7 @@ spec fn may_end_or_ask(game: Game, id: Str) -> Bool {
   terms.is_seated(game, id) and game.stage is :gathering | :building
 }
 
-export mutation take_back_ask(user: User, edit db: State, id: Text) {
+export mutation take_back_ask(user: User, edit db: State, edit tx: Tx, id: Text) {
   claim succeeds
     == ((old db).games.row(id) is some(was)
       and terms.is_seated(was, user.id)
@@ -66,9 +66,9 @@ export mutation take_back_ask(user: User, edit db: State, id: Text) {
       and identical(saved, Game { ..was, asking_to_end: saved.asking_to_end })
   }
 
-  var game = moves.game_in_play(db, user, id)
+  var game = playing.game_in_play(db, user, id)
   game.asking_to_end.swap_remove(user.id)
-  db.games.put(id, game)
+  playing.save_and_time_wait(edit db, id, game, tx.now)
 }
 
 // The first player to ask hosts the next game, and the rest take seats in it. Returns its id.

@@ -186,6 +186,13 @@ pub fn Game.is_held_up_by(self, id: Str, now: Moment) -> Bool {
   @is_waiting_for(id) and now - since >= patience
 }
 
+// A game gets on by the deal, a move, or someone's first vote on a proposal. A change of mind, a
+// coming or a going only counts if it closes the vote or moves the turn.
+pub fn Game.has_got_on_since(self, earlier: Game) -> Bool {
+  is_deal = earlier.stage is :gathering and @stage is :building
+  is_deal or @step != earlier.step or @votes.size > earlier.votes.size
+}
+
 // How many guests it takes to call the game off without its host.
 pub fn Game.asks_needed(self) -> Int {
   claim result == terms.count_guests(self) / 2 + 1

@@ -209,13 +209,13 @@ pub fn say(trial: Trial, id: Text, message: Message) -> ProofOnly<Bool> {
 pub fn call_off(trial: Trial, id: Text) -> ProofOnly<Bool> {
   claim result
 
-  trial.agrees((user, db, _) => endings.call_off(user, edit db, id))
+  trial.agrees((user, db, tx) => endings.call_off(user, edit db, edit tx, id))
 }
 
 pub fn take_back_ask(trial: Trial, id: Text) -> ProofOnly<Bool> {
   claim result
 
-  trial.agrees((user, db, _) => endings.take_back_ask(user, edit db, id))
+  trial.agrees((user, db, tx) => endings.take_back_ask(user, edit db, edit tx, id))
 }
 
 pub fn play_again(trial: Trial, id: Text) -> ProofOnly<Bool> {

@@ -95,6 +95,7 @@ pub State is saved_state.Stored {
     claim never uses Game.bridge_length
     claim never uses Game.asks_needed
     claim never uses Game.fallen_ants
+    claim never uses Game.has_got_on_since
 
     // A new table won't compile until it's listed here. Give it a rule, or write `name: _`.
     State { names, games: _, hands: _, talk: _, rematches } = after

@@ -6,8 +6,8 @@ import ../share/letters
 import ../share/setup { max_swap_size }
 import ../share/words
 import ./access
-import ./moves
 import ./nest { Nest }
+import ./playing
 import ./rules/holding
 import ./rules/soundness
 import ./rules/terms { imbalance, tally, vowels_in }
@@ -73,7 +73,7 @@ pub Swap is backend.Change {
       db.games.row(@id) is some(saved) and soundness.seats_each_player_once(saved)
     }
 
-    var game = moves.game_at_step(db, user, @id, @step)
+    var game = playing.game_at_step(db, user, @id, @step)
     spec seen = game
     turns.spend_swap(edit game, user.id)
     prove every player_id: Text {
@@ -88,7 +88,7 @@ pub Swap is backend.Change {
     trade = @name_ants(talk.next_number(db, @id), hand.dealt, dealt)
     talk.record(edit db, @id, user.id, :swapped(@leaving.size))
     db.hands.put((@id, user.id), Private(user.id, Hand { dealt, trades: hand.trades + [trade] }))
-    moves.save(edit db, @id, game, tx.now)
+    playing.save_and_time_wait(edit db, @id, game, tx.now)
   }
 }
 
