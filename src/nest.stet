@@ -32,7 +32,7 @@ pub fn Nest.without(self, unwanted: [u8]) -> Nest {
 pub fn Nest.new_hand(self, size: Size) -> List<u8> {
   claim result.size == size
 
-  @draw(size, vowel_count: size * 2 / 5)
+  @draw(size, vowel_count: two_in_five(size, :down))
 }
 
 // Picks ants to join `hand`, aiming for the whole number of vowels that's nearest to two in five.
@@ -44,9 +44,11 @@ pub fn Nest.recruits(self, hand: [u8], count: Size) -> List<u8> {
     imbalance(vowels_in(hand) + vowels_in(result), size) <= imbalance(vowels_in(hand) + other, size)
   }
 
-  vowels_wanted = ((hand.size + count) * 2 + 2) / 5 - hand.count(is_vowel)
+  vowels_wanted = two_in_five(hand.size + count, :half_up) - hand.count(is_vowel)
   @draw(count, vowel_count: vowels_wanted.clamp(0, count))
 }
+
+fn two_in_five(size: Size, rounding: Round) -> Size { size.mul_div(2, 5, rounding) else never }
 
 fn Nest.draw(self, count: Size, vowel_count: Size) -> List<u8> {
   claim vowels_in(result) == vowel_count

@@ -2,14 +2,13 @@
 import calls
 import server/backend { After, Tx, User }
 import server/private_rows { Private }
-import ../share/letters
+import ../share/letters { count_of }
 import ../share/setup { max_swap_size }
 import ../share/words
 import ./access
 import ./nest { Nest }
 import ./playing
 import ./rules/holding
-import ./rules/soundness
 import ./rules/terms { imbalance, tally, vowels_in }
 import ./rules/trading
 import ./state { Hand, State }
@@ -24,81 +23,39 @@ pub data Swap { id: Text, step: Int, leaving: List<u8>, nest: Nest }
 
 pub Swap is backend.Change {
   fn save(self, user: User, edit db: State, edit tx: Tx) {
-    spec was = holding.ants_in((old db).hands.row((@id, user.id)))
-    claim if succeeds and db.games.row(@id) is some(saved) {
-      spec now = holding.ants_in(db.hands.row((@id, user.id)))
-      holding.is_fair_swap(was, now, saved.played_by(user.id)) and gives_up(was, now, @leaving)
-    }
-
-    // No other draw would leave the saved hand nearer to two vowels in five.
-    claim if succeeds and db.games.row(@id) is some(saved) {
-      spec now = holding.ants_in(db.hands.row((@id, user.id)))
-      draws_best_mix(was, now, saved.played_by(user.id), @leaving)
-    }
-
-    // Its line names the very ants that were chosen, and has both lists in alphabetical order.
-    claim if succeeds {
-      trading.trades_in(db.hands.row((@id, user.id))).last() is some(trade)
-        and (every letter: u8 { tally(trade.given_up, letter) == tally(@leaving, letter) })
-        and is_alphabetical(trade.given_up)
-        and is_alphabetical(trade.drawn)
-    }
-
-    // Those letters are added to the hand's, and belong to a line that's new.
-    claim if succeeds {
-      spec earlier = trading.trades_in((old db).hands.row((@id, user.id)))
-      spec stored = db.hands.row((@id, user.id))
-      spec trades = trading.trades_in(stored)
-      trades.size == earlier.size + 1
-        and trades[..earlier.size] == earlier
-        and trades.last() is some(trade)
-        and trading.names_the_change(trade, was, holding.ants_in(stored))
-        and trade.line == talk.next_number(old db, @id)
-        and db.talk.row((@id, trade.line)) is some(entry)
-        and entry.player_id == user.id
-        and entry.event == :swapped(trade.given_up.size)
-    }
-
-    // Spending a swap edits a seat, but not who is in it.
-    claim if succeeds and (old db).games.row(@id) is some(seen) {
-      db.games.row(@id) is some(saved)
-        and saved.seats.size == seen.seats.size
-        and every i, seat in seen.seats { saved.seats[i].player_id == seat.player_id }
-    }
-
-    // So whoever laid a word, standing or fallen, still has their seat.
-    claim if succeeds
-        and (old db).games.row(@id) is some(seen)
-        and soundness.seats_each_player_once(seen) {
-      db.games.row(@id) is some(saved) and soundness.seats_each_player_once(saved)
-    }
+    claim if succeeds { costs_a_swap(old db, db, @id, user.id) }
+    claim if succeeds { trades_the_chosen_ants(old db, db, @id, user.id, @leaving) }
+    claim if succeeds { adds_its_line(old db, db, @id, user.id, @leaving) }
 
     var game = playing.game_at_step(db, user, @id, @step)
-    spec seen = game
     turns.spend_swap(edit game, user.id)
-    prove every player_id: Text {
-      terms.is_seated(game, player_id) == terms.is_seated(seen, player_id)
-    }
-
-    prove if soundness.seats_each_player_once(seen) { soundness.seats_each_player_once(game) }
 
     if not db.hands.has((@id, user.id)) { panic("every player is dealt a hand") }
     hand = access.own_hand(db, user, @id)
-    dealt = @trade(hand.dealt, game.played_by(user.id))
-    trade = @name_ants(talk.next_number(db, @id), hand.dealt, dealt)
-    talk.record(edit db, @id, user.id, :swapped(@leaving.size))
+    played = game.played_by(user.id)
+    trade = @trade(hand.dealt, played, line: talk.next_number(db, @id))
+    dealt = after_trade(hand.dealt, trade)
+    talk.record(edit db, @id, user.id, :swapped(trade.given_up.size))
     db.hands.put((@id, user.id), Private(user.id, Hand { dealt, trades: hand.trades + [trade] }))
     playing.save_and_time_wait(edit db, @id, game, tx.now)
+    prove db.games.row(@id)?.played_by(user.id) == played
   }
 }
 
-// Returns all of the player's ants after the swap, including those that they've played.
-fn Swap.trade(self, dealt: [u8], played: [u8]) -> List<u8> {
-  claim if succeeds { holding.is_fair_swap(dealt, result, played) }
-  claim if succeeds and letters.can_pay(dealt, played) { letters.can_pay(result, played) }
-  claim if succeeds { gives_up(dealt, result, @leaving) }
-  claim if succeeds { loses_only(dealt, result, @leaving) }
-  claim if succeeds { draws_best_mix(dealt, result, played, @leaving) }
+// Draws new ants for the chosen ones. `dealt` has all of the player's, including those `played`.
+fn Swap.trade(self, dealt: [u8], played: [u8], line: Int) -> Trade {
+  claim if succeeds { result.line == line and lists_in_order(result, @leaving) }
+  claim if succeeds {
+    spec traded = after_trade(dealt, result)
+    holding.is_fair_swap(dealt, traded, played)
+      and loses_only(dealt, traded, @leaving)
+      and draws_best_mix(dealt, traded, played, @leaving)
+      and trading.names_the_change(result, dealt, traded)
+  }
+
+  claim if succeeds and letters.can_pay(dealt, played) {
+    letters.can_pay(after_trade(dealt, result), played)
+  }
 
   hand = letters.without(dealt, played)
   if not (1 <= @leaving.size <= max_swap_size and letters.can_pay(hand, @leaving)) {
@@ -107,44 +64,72 @@ fn Swap.trade(self, dealt: [u8], played: [u8]) -> List<u8> {
 
   recruits = @nest.without(@leaving).recruits(letters.without(hand, @leaving), @leaving.size)
   prove every letter in @leaving { tally(recruits, letter) == 0 }
-  traded = letters.without(dealt, @leaving) + recruits
-  prove letters.can_pay(@leaving, letters.without(dealt, traded))
-  traded
+  trade = Trade { line, given_up: in_order(@leaving), drawn: in_order(recruits) }
+  proof changes_by_just_its_ants(dealt, trade)
+  trade
 }
 
-// Says what the swap traded, given the player's ants before and after it.
-fn Swap.name_ants(self, line: Int, before: [u8], after: [u8]) -> Trade {
-  claim result.line == line and result.given_up.size == @leaving.size
-  claim is_alphabetical(result.given_up) and is_alphabetical(result.drawn)
-  claim every letter: u8 { tally(result.given_up, letter) == tally(@leaving, letter) }
+fn in_order(ants: [u8]) -> List<u8> {
+  claim is_alphabetical(result) and result.size == ants.size
+  claim vowels_in(result) == vowels_in(ants)
+  claim every letter: u8 { tally(result, letter) == tally(ants, letter) }
 
-  claim if loses_only(before, after, @leaving) { trading.names_the_change(result, before, after) }
-
-  (given_up, drawn) = (@leaving.sorted(), letters.without(after, before).sorted())
-  prove every letter: u8 {
-    letters.count_of(given_up, letter) == letters.count_of(@leaving, letter)
-  }
-
-  prove every letter: u8 {
-    letters.count_of(drawn, letter) == letters.count_of(letters.without(after, before), letter)
-  }
-
-  prove if loses_only(before, after, @leaving) {
-    every letter: u8 {
-      letters.count_of(given_up, letter) == letters.count_of(letters.without(before, after), letter)
-    }
-  }
-
-  Trade { line, given_up, drawn }
+  ants.sorted()
 }
 
-// Every ant that's given up leaves the hand, and none with its letter comes in.
-spec fn gives_up(before: [u8], after: [u8], leaving: [u8]) -> Bool {
-  every letter in leaving {
-    tally(after, letter) == tally(before, letter) - tally(leaving, letter)
+fn after_trade(dealt: [u8], trade: Trade) -> List<u8> {
+  claim if letters.can_pay(dealt, trade.given_up) {
+    result.size == dealt.size - trade.given_up.size + trade.drawn.size
+      and vowels_in(result) == vowels_in(dealt) - vowels_in(trade.given_up) + vowels_in(trade.drawn)
+      and every letter: u8 {
+        tally(result, letter)
+          == tally(dealt, letter) - tally(trade.given_up, letter) + tally(trade.drawn, letter)
+      }
   }
+
+  letters.without(dealt, trade.given_up) + trade.drawn
 }
 
+// ## The terms of the claims above
+
+spec fn costs_a_swap(before: State, after: State, id: Str, player_id: Str) -> Bool {
+  before.games.row(id) is some(seen)
+    and after.games.row(id) is some(saved)
+    and terms.spends_just_a_swap(seen, saved, player_id)
+}
+
+// The hand loses just those ants, and no other draw would leave it nearer to two vowels in five.
+spec fn trades_the_chosen_ants(
+  before: State,
+  after: State,
+  id: Str,
+  player_id: Str,
+  leaving: [u8],
+) -> Bool {
+  saved = after.games.row(id) else return false
+  was = holding.ants_in(before.hands.row((id, player_id)))
+  now = holding.ants_in(after.hands.row((id, player_id)))
+  holding.is_fair_swap(was, now, saved.played_by(player_id))
+    and loses_only(was, now, leaving)
+    and draws_best_mix(was, now, saved.played_by(player_id), leaving)
+}
+
+// The hand keeps one more trade, which names its change and belongs to a new line of the talk.
+spec fn adds_its_line(before: State, after: State, id: Str, player_id: Str, leaving: [u8]) -> Bool {
+  (was, now) = (before.hands.row((id, player_id)), after.hands.row((id, player_id)))
+  (earlier, trades) = (trading.trades_in(was), trading.trades_in(now))
+  trades.size == earlier.size + 1
+    and trades[..earlier.size] == earlier
+    and trades.last() is some(trade)
+    and lists_in_order(trade, leaving)
+    and trading.names_the_change(trade, holding.ants_in(was), holding.ants_in(now))
+    and trade.line == talk.next_number(before, id)
+    and after.talk.row((id, trade.line)) is some(entry)
+    and entry.player_id == player_id
+    and entry.event == :swapped(trade.given_up.size)
+}
+
+// Every ant that's given up leaves the hand, none with its letter comes in, and no other leaves.
 spec fn loses_only(before: [u8], after: [u8], leaving: [u8]) -> Bool {
   every letter: u8 {
     max(0, tally(before, letter) - tally(after, letter)) == tally(leaving, letter)
@@ -160,6 +145,30 @@ spec fn draws_best_mix(before: [u8], after: [u8], played: [u8], leaving: [u8]) -
   every other in kept..=kept + leaving.size { imbalance(held, size) <= imbalance(other, size) }
 }
 
+// The trade gives up the very ants that were chosen, and has both lists in alphabetical order.
+spec fn lists_in_order(trade: Trade, leaving: [u8]) -> Bool {
+  trade.given_up.size == leaving.size
+    and (every letter: u8 { tally(trade.given_up, letter) == tally(leaving, letter) })
+    and is_alphabetical(trade.given_up)
+    and is_alphabetical(trade.drawn)
+}
+
 spec fn is_alphabetical(ants: [u8]) -> Bool {
   every i in 1..ants.size { ants[i - 1] <= ants[i] }
+}
+
+// If no letter is both given up and drawn, the two lists are all that the hand loses and gains.
+proof fn changes_by_just_its_ants(dealt: [u8], trade: Trade) {
+  require letters.can_pay(dealt, trade.given_up)
+  require every letter: u8 {
+    tally(trade.given_up, letter) == 0 or tally(trade.drawn, letter) == 0
+  }
+
+  claim trading.names_the_change(trade, dealt, after_trade(dealt, trade))
+
+  spec traded = after_trade(dealt, trade)
+  spec lost = letters.without(dealt, traded)
+  spec gained = letters.without(traded, dealt)
+  prove every letter: u8 { count_of(trade.given_up, letter) == count_of(lost, letter) }
+  prove every letter: u8 { count_of(trade.drawn, letter) == count_of(gained, letter) }
 }

@@ -6,6 +6,12 @@ import ./main { play }
 
 with scenarios
 
+// Returns all of the player's ants after the swap, including those that they've played.
+fn after_swap(dealt_ants: [u8], played: [u8], leaving: [u8]) -> List<u8> {
+  swapped = Swap { id: "", step: 0, leaving, nest: Nest() }
+  after_trade(dealt_ants, swapped.trade(dealt_ants, played, line: 0))
+}
+
 fn three(ants: [u8]) -> Text { "{Char(ants[0])}, {Char(ants[1])} and {Char(ants[2])}" }
 
 test "a swap replaces just the chosen ants, and takes the turn" with test_tabs {
@@ -56,7 +62,7 @@ test "each player has two swaps" {
 test "swapping vowels from a fresh hand brings only other vowels" {
   (hand, (leaving, others)) = ("AEEIOUBCDLNRSTT", each(("AEO", "IU"), ("E", "AIOU")))
   for _ in 0..120 {
-    traded = Swap { id: "", step: 0, leaving: leaving.bytes, nest: Nest() }.trade(hand, played: [])
+    traded = after_swap(hand, played: [], leaving)
     recruits = letters.without(traded, letters.without(hand, leaving))
     expect recruits.size == leaving.size and recruits.all(ant => others.has(ant))
   }
@@ -68,7 +74,7 @@ test "any swap comes as near as it can to two vowels in five" (places: List<Plac
   dealt_ants = Nest().new_hand(20)
   (played, hand) = (dealt_ants.reversed()[..spent], dealt_ants[..20 - spent])
   leaving = Set.of(places).filter_map(place => hand.get(place)).chunks(3).first() else return
-  traded = Swap { id: "", step: 0, leaving, nest: Nest() }.trade(dealt_ants, played)
+  traded = after_swap(dealt_ants, played, leaving)
 
   kept_vowels = hand.count(is_vowel) - leaving.count(is_vowel)
   could_hold = List.filled_by(leaving.size + 1, drawn => kept_vowels + drawn)
@@ -79,8 +85,7 @@ test "any swap comes as near as it can to two vowels in five" (places: List<Plac
 test "a swap from a small hand draws the vowels that it needs" {
   (hand, leaving, vowels) = each(("BC", "BC", 1), ("CLMP", "CLM", 2), ("C", "C", 0))
   played = "AAEEIORSTTN"
-  swapped = Swap { id: "", step: 0, leaving: leaving.bytes, nest: Nest() }
-  traded = swapped.trade(concat([played, hand]), played)
+  traded = after_swap(concat([played, hand]), played, leaving)
   drawn = letters.without(traded, letters.without(concat([played, hand]), leaving))
   expect drawn.size == leaving.size and drawn.count(is_vowel) == vowels
   expect not drawn.any(ant => leaving.has(ant))

@@ -81,6 +81,9 @@ pub fn record_outcome(edit db: State, id: Str, proposal: Proposal, word: Str, ou
 
 pub fn record(edit db: State, id: Str, player_id: Str, take event: Event) {
   claim next_number(db, id) == next_number(old db, id) + 1
+  claim db.talk.row((id, next_number(old db, id))) is some(entry)
+    and entry.player_id == player_id
+    and entry.event == event
 
   number = next_number(db, id)
   db.talk.insert((id, number), state.TalkEntry { player_id, event })

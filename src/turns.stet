@@ -144,6 +144,8 @@ pub fn pass(edit game: Game, player_id: Str) {
 }
 
 pub fn spend_swap(edit game: Game, player_id: Str) {
+  claim if succeeds { terms.spends_just_a_swap(old game, game, player_id) }
+
   check_may_move(game, player_id)
   edit seat = game.seats[game.turn]
   if seat.swaps_left == 0 { fail calls.invalid("You have no swaps left.") }

@@ -189,6 +189,27 @@ pub fn is_next_turn(before: Game, after: Game, actor: Str) -> Bool {
   after.step != before.step and after.proposal is none and are_others_away(after, after.turn)
 }
 
+// The player whose turn it was has one swap fewer, and otherwise only the turn has moved on.
+pub spec fn spends_just_a_swap(before: Game, after: Game, id: Str) -> Bool {
+  has_turn(before, id)
+    and not before.away.has(id)
+    and before.proposal is none
+    and identical(after, Game {
+      ..before,
+      seats: after.seats,
+      turn: after.turn,
+      has_taken_back: false,
+      has_taken_down: false,
+      step: after.step,
+      last_move_at: after.last_move_at,
+    })
+    and after.seats.size == before.seats.size
+    and (every i, seat in before.seats {
+      after.seats[i].player_id == seat.player_id
+        and after.seats[i].swaps_left + Int(i == before.turn) == seat.swaps_left
+    })
+}
+
 // ## Counting ants, for claims
 
 pub spec fn tally(ants: [u8], letter: u8) -> Int { ants.count(ant => ant == letter) }
